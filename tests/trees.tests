@@ -1,0 +1,36 @@
+import origins { Tree }
+import ./helpers { chain, parse, show }
+
+test "nodes are listed in document order" {
+  expect parse("a(b(c d) e)").nodes().map(node => node.value) == ["a", "b", "c", "d", "e"]
+}
+
+test "a rewrite goes from left to right, children first" {
+  var seen = List<Text>()
+  tree = parse("a(b(c d) e)").rewrite((take node) => {
+    seen.push(show(node))
+    if node.value == "b" { Tree.new("x") } else { node }
+  })
+
+  expect seen == ["c", "d", "b(c d)", "e", "a(x e)"]
+  expect show(tree) == "a(x e)"
+}
+
+data Rejected { value: Text }
+
+test "a rewrite passes on its closure's failure" {
+  expect parse("a(b c)").rewrite((take node) => {
+    if node.value != "b" { fail Rejected { value: node.value } }
+    node
+  }) fails Rejected { value: "c" }
+}
+
+test "map changes the values' type and keeps the shape" {
+  sizes = parse("a(bb(ccc) dddd)").map(value => value.size)
+  expect show(sizes.map(size => "{size}")) == "1(2(3) 4)"
+}
+
+test "a deep tree doesn't overflow the stack" {
+  tree = chain(200_000).map(n => n + 1).rewrite((take node) => node)
+  expect tree.nodes().last()?.value == 200_000
+}
