@@ -1,0 +1,60 @@
+// Lists of numbers that are packed end to end. A history has a short list for every node, and a
+// List for each would take several times the memory.
+
+pub type Rows { ends: List<Size> = [], items: List<Int> = [] }
+  claim every end in @ends { end <= @items.size }
+  claim every at in 1..@ends.size { @ends[at - 1] <= @ends[at] }
+  claim (@ends.last() else 0) == @items.size
+
+pub fn Rows.new() -> Rows {
+  claim result.size() == 0 and result.item_count() == 0
+
+  Rows {}
+}
+
+pub fn Rows.size(self) -> Size { @ends.size }
+
+pub fn Rows.item_count(self) -> Size { @items.size }
+
+pub fn Rows.row(self, at: Int) -> [Int] {
+  require 0 <= at < @size()
+
+  start = if at == 0 { 0 } else { @ends[at - 1] }
+  @items[start..@ends[at]]
+}
+
+pub fn Rows.push(edit self, row: [Int]) {
+  claim @size() == (old self).size() + 1
+  claim @item_count() == (old self).item_count() + row.size
+  claim @row(@size() - 1) == row
+  claim every at in 0..(old self).size() { @row(at) == (old self).row(at) }
+
+  claim every at: Int, item: Int {
+    @has(at, item) == ((old self).has(at, item) or (at == (old self).size() and row.has(item)))
+  }
+
+  @items.extend(row)
+  @ends.push(@items.size)
+}
+
+// Returns every item of the chosen rows, in ascending order and without repeats.
+pub fn Rows.gather(self, chosen: [Int]) -> List<Int> {
+  require every at in chosen { 0 <= at < @size() }
+
+  claim every item: Int {
+    result.has(item) == any at in chosen { @has(at, item) }
+  }
+
+  var items = List<Int>()
+  for at in chosen { items.extend(@row(at)) }
+  items.sort()
+  items.dedup()
+  items
+}
+
+// Whether there's a row at that position, and it has that item.
+pub spec fn Rows.has(self, at: Int, item: Int) -> Bool {
+  opaque
+
+  0 <= at < @size() and @row(at).has(item)
+}
