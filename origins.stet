@@ -3,6 +3,68 @@
 
 pub module
 
+import ./core/chains
+import ./core/ids
+import ./core/linking
+import ./core/steps { Step }
 import ./core/trees
 
 pub type Tree<T: Owned> = trees.Tree<T>
+pub type Id = ids.Id
+pub type Problem = ids.Problem
+
+// Passes are numbered from 1, which tells two runs of the same pass apart.
+pub data Pass { number: Int, name: Text }
+
+// Where a node came from. At least one of the lists has something in it, and both do for a merge
+// of an original with something invented.
+pub data Origin {
+  originals: List<Id>,      // These are in document order.
+  invented_by: List<Pass>,  // These are in the order that they ran.
+}
+
+// The record of a tree's rewrites. It holds none of the nodes' values. Nothing ties an id to one
+// history, so use a tree only with the history that recorded it.
+pub type History { original_size: Size, pass_names: List<Text>, steps: List<Step> }
+
+// Starts a history, and gives each of the tree's nodes its id as an original.
+pub fn History.new<T: Owned>(edit tree: Tree<T>) -> History {
+  trees.assign_ids(edit tree, 0)
+  History { original_size: tree.nodes().size, pass_names: [], steps: [] }
+}
+
+// Records that the named pass made this tree from the latest one, and gives each node a new id.
+// If a node comes from any other tree, this fails and changes nothing.
+pub fn History.record<T: Owned>(edit self, name: Str, edit tree: Tree<T>) fails Problem {
+  input_size = @size_after(@steps.size)
+  links = linking.link(trees.marks(tree), @pass_count(), input_size)
+  @pass_names.push(name)
+  @steps.push(Step.of_pass(@pass_count(), input_size, links))
+  trees.assign_ids(edit tree, @pass_count())
+}
+
+// Returns how many passes have been recorded, which is also the number of the latest tree.
+pub fn History.pass_count(self) -> Size { @pass_names.size }
+
+// Says where a node came from. It can be a node of any tree.
+pub fn History.origin(self, id: Id) -> Origin fails Problem {
+  roots = chains.follow_back(@steps[..@steps_before(id)], id.position)
+  Origin {
+    originals: roots.originals.map(position => Id { tree: 0, position }),
+    invented_by: roots.inventors.map(number => @pass(number)),
+  }
+}
+
+fn History.pass(self, number: Int) -> Pass { Pass { number, name: @pass_names[number - 1] } }
+
+// Returns how many steps lead up to a node's tree, or fails if there's no such node.
+fn History.steps_before(self, id: Id) -> Size fails Problem {
+  if not 0 <= id.tree <= @pass_count() { fail :unknown_node(id) }
+  if not 0 <= id.position < @size_after(id.tree) { fail :unknown_node(id) }
+  id.tree
+}
+
+// Returns the size of the tree that the first steps lead to.
+fn History.size_after(self, step_count: Int) -> Size {
+  if step_count == 0 { @original_size } else { @steps[step_count - 1].output_size() }
+}

@@ -1,10 +1,38 @@
 // The tree that passes rewrite. Nothing here recurses, so a tree may be as deep as memory allows.
 
-// A node and everything below it. A pass may edit the value and the children as it likes.
-pub type Tree<T: Owned> { pub value: T, pub children: List<Tree<T>> }
+import ./ids { Id, Problem }
 
+// What a pass says about where a node came from.
+pub type Mark = unmarked | kept(Id) | invented
+
+// A node and everything below it. A pass may edit the value and the children as it likes, and may
+// move the node anywhere. A node that was in the pass's input then counts as kept.
+pub type Tree<T: Owned> { pub value: T, pub children: List<Tree<T>>, mark: Mark }
+
+// Makes an unmarked node, whose origin is inferred when the pass is recorded.
 pub fn Tree.new(take value: T, take children: List<Tree<T>> = []) -> Tree<T> {
-  Tree { value, children }
+  Tree { value, children, mark: :unmarked }
+}
+
+// Makes a node that comes from nothing in the pass's input.
+pub fn Tree.invented(take value: T, take children: List<Tree<T>> = []) -> Tree<T> {
+  Tree { value, children, mark: :invented }
+}
+
+// Makes a node that carries on as `source`, with a new value and new children.
+pub fn Tree.kept<T: Owned, S: Owned>(
+  source: Tree<S>,
+  take value: T,
+  take children: List<Tree<T>> = [],
+) -> Tree<T> {
+  Tree { value, children, mark: source.mark }
+}
+
+// Returns the id that the node was given when its tree was recorded. During a pass, that's the id
+// of the input node that it keeps.
+pub fn Tree.id(self) -> Id fails Problem {
+  :kept(id) = @mark else fail :not_recorded
+  id
 }
 
 // Lists the nodes in document order, in which a node comes before its children.
@@ -25,13 +53,32 @@ pub fn Tree.rewrite<T: Owned, E>(take self, change: fn(take Tree<T>) -> Tree<T> 
   assemble(take_apart(self), change)
 }
 
-// Makes a tree of the same shape, with each node's value converted, in document order.
+// Makes a tree of the same shape, with each node's value converted, in document order. Every
+// node is kept.
 pub fn Tree.map<T: Owned, U: Owned, E>(self, convert: fn(T) -> U fails E) -> Tree<U> fails E {
   pieces = @nodes().map(node => {
-    Piece { node: Tree.new(convert(node.value)), child_count: node.children.size }
+    Piece { node: Tree.kept(node, convert(node.value)), child_count: node.children.size }
   })
 
   assemble(pieces, (take node) => node)
+}
+
+// Returns the nodes' marks in document order.
+pub fn marks<T: Owned>(tree: Tree<T>) -> List<Mark> { tree.nodes().map(node => node.mark) }
+
+// Gives each node its id as a part of the tree with that number, in place of its mark.
+pub fn assign_ids<T: Owned>(edit tree: Tree<T>, number: Int) {
+  tree.mark = :kept(Id { tree: number, position: 0 })
+  var position = 1
+  for child in take tree.children.take() {
+    var pieces = take_apart(child)
+    for edit piece in pieces {
+      piece.node.mark = :kept(Id { tree: number, position })
+      position += 1
+    }
+
+    tree.children.push(assemble(pieces, (take node) => node))
+  }
 }
 
 // A node whose children have been taken off.

@@ -1,4 +1,4 @@
-import origins { Tree }
+import origins { History, Id, Tree }
 
 // Reads a tree that's written as in "add(x neg(y))".
 pub fn parse(text: Str) -> Tree<Text> {
@@ -29,3 +29,37 @@ pub fn chain(size: Int) -> Tree<Int> {
   for n in reverse 0..size - 1 { tree = Tree.new(n, [tree]) }
   tree
 }
+
+// A history with its first and latest trees, so that a test can name nodes by their values.
+pub data Run { original: Tree<Text>, tree: Tree<Text>, history: History }
+
+pub fn Run.new(text: Str) -> Run {
+  var tree = parse(text)
+  history = History.new(edit tree)
+  Run { original: tree, tree, history }
+}
+
+// Returns the first node of the latest tree that has this value, with its children.
+pub fn Run.node(self, value: Str) -> Tree<Text> { named(@tree, value) }
+
+pub fn Run.record(edit self, name: Str, take output: Tree<Text>) {
+  var tree = output
+  @history.record(name, edit tree)
+  @tree = tree
+}
+
+// Describes the origin of the first node of the latest tree that has this value.
+pub fn Run.origin(self, value: Str) -> Text {
+  origin = @history.origin(@node(value).id())
+  var words = origin.originals.map(id => value_at(@original, id))
+  words.append(origin.invented_by.map(pass => "invented by {pass.name}"))
+  words.join(", ")
+}
+
+fn named(tree: Tree<Text>, value: Str) -> Tree<Text> {
+  nodes = tree.nodes()
+  at = nodes.find_where(node => node.value == value) else panic("no node is called {value}")
+  nodes[at]
+}
+
+fn value_at(tree: Tree<Text>, id: Id) -> Text { tree.nodes()[id.position].value }

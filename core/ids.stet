@@ -1,0 +1,21 @@
+// How nodes are named, and what's refused.
+
+// A node of one of a history's trees. Tree 0 is the original, and tree n is the output of pass n.
+// The position counts from 0 in document order, so it's the node's index in `Tree.nodes`.
+pub data Id { tree: Int, position: Int }
+
+Id is Shown {
+  fn text(self) -> Text { "node {@position} of tree {@tree}" }
+}
+
+pub type Problem = not_recorded | unknown_node(Id) | not_in_latest_tree(Id)
+
+Problem is Shown {
+  fn text(self) -> Text {
+    match self {
+      :not_recorded => "the node has no id until its pass is recorded"
+      :unknown_node(id) => "the history has no {id}"
+      :not_in_latest_tree(id) => "a pass can only build on the latest tree, and not on {id}"
+    }
+  }
+}
