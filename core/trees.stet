@@ -3,7 +3,11 @@
 import ./ids { Id, Problem }
 
 // What a pass says about where a node came from.
-pub type Mark = unmarked | kept(Id) | invented
+pub type Mark = unmarked | kept(Id) | copied(Id) | merged(Parts) | invented
+
+// What went into a merge. The sources are a set, or a pass that keeps merging a node with its own
+// copy would double them each time.
+pub data Parts { sources: Set<Id> = Set(), has_invented_part: Bool = false }
 
 // A node and everything below it. A pass may edit the value and the children as it likes, and may
 // move the node anywhere. A node that was in the pass's input then counts as kept.
@@ -28,11 +32,58 @@ pub fn Tree.kept<T: Owned, S: Owned>(
   Tree { value, children, mark: source.mark }
 }
 
+// Copies a node and everything below it.
+pub fn Tree.copy_of<T: Owned + Copy>(source: Tree<T>) -> Tree<T> {
+  (copy source).rewrite((take node) => match node.mark {
+    :kept(id) => Tree { ..node, mark: :copied(id) }
+    :unmarked | :copied(_) | :merged(_) | :invented => node
+  })
+}
+
+// Makes one node that stands for all of `parts`, and for everything that's still below them. So
+// take out any children that live on. The parts may be nodes that this pass has made, and the
+// unmarked ones add nothing.
+pub fn Tree.merged<T: Owned, S: Owned>(
+  take parts: List<Tree<S>>,
+  take value: T,
+  take children: List<Tree<T>> = [],
+) -> Tree<T> {
+  var all = Parts {}, waiting = parts
+  while waiting.pop() is some(part) {
+    waiting.append(take part.children)
+    all.add(take part.mark)
+  }
+
+  Tree { value, children, mark: all.into_mark() }
+}
+
+fn Parts.add(edit self, take mark: Mark) {
+  match take mark {
+    :unmarked => {}
+    :kept(id) | :copied(id) => @sources.add(id)
+    :invented => @has_invented_part = true
+    :merged(parts) => {
+      // Adding the smaller set to the larger keeps a long chain of merges from being quadratic.
+      var other = parts
+      if other.sources.size > @sources.size { swap(edit @sources, edit other.sources) }
+      @sources.add_all(other.sources)
+      if other.has_invented_part { @has_invented_part = true }
+    }
+  }
+}
+
+fn Parts.into_mark(take self) -> Mark {
+  if not @sources.is_empty() { return :merged(self) }
+  if @has_invented_part { :invented } else { :unmarked }
+}
+
 // Returns the id that the node was given when its tree was recorded. During a pass, that's the id
-// of the input node that it keeps.
+// of the input node that it keeps or copies.
 pub fn Tree.id(self) -> Id fails Problem {
-  :kept(id) = @mark else fail :not_recorded
-  id
+  match @mark {
+    :kept(id) | :copied(id) => id
+    :unmarked | :merged(_) | :invented => fail :not_recorded
+  }
 }
 
 // Lists the nodes in document order, in which a node comes before its children.

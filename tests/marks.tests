@@ -1,0 +1,68 @@
+import origins { History, Tree }
+import ./helpers { Run, chain }
+
+test "each node of a copy is traced to the node that it copies" {
+  var run = Run.new("a(b(c))")
+  var twin = Tree.copy_of(run.node("b"))
+  twin.value = "b2"
+  twin.children[0].value = "c2"
+  run.record("unroll", Tree.kept(run.tree, "a", [run.node("b"), twin]))
+  expect run.origin("b2") == "b" and run.origin("c2") == "c" and run.origin("c") == "c"
+}
+
+test "a merge stands for its parts and what's below them, in document order" {
+  var run = Run.new("a(b(c) d e)")
+  run.record("fold", Tree.merged([run.node("e"), run.node("b")], "x"))
+  expect run.origin("x") == "b, c, e"
+}
+
+test "children that were taken out aren't part of a merge" {
+  var run = Run.new("doc(list1(a) list2(b))")
+  var first = run.node("list1"), second = run.node("list2")
+  items = first.children.take() + second.children.take()
+  run.record("join", Tree.merged([first, second], "list", items))
+  expect run.origin("list") == "list1, list2" and run.origin("b") == "b"
+}
+
+test "a merge takes in what the same pass has merged, copied and invented" {
+  var run = Run.new("a(b c d)")
+  inner = Tree<Text>.merged([run.node("b"), Tree.invented("zero")], "inner")
+  run.record("fold", Tree.merged([inner, Tree.copy_of(run.node("d")), Tree.new("extra")], "x"))
+  expect run.origin("x") == "b, d, invented by fold"
+}
+
+test "a merge of invented nodes names each pass" {
+  var run = Run.new("a")
+  run.record("first", Tree.invented("x"))
+  run.record("second", Tree.invented("y", [run.tree]))
+  run.record("fold", Tree.merged([run.tree], "z"))
+  expect run.origin("z") == "invented by first, invented by second"
+}
+
+test "a merge of nothing is unmarked" {
+  var run = Run.new("a")
+  run.record("fold", Tree.merged(List<Tree<Text>>(), "x"))
+  expect run.origin("x") == "a"
+}
+
+test "a merge with a node of an older tree is refused" {
+  var run = Run.new("a")
+  run.record("nothing", run.tree)
+  expect run.record("fold", Tree.merged([run.tree, run.original], "x")) fails :not_in_latest_tree(_)
+}
+
+test "merging a node with its own copy over and over stays small" {
+  var run = Run.new("a(b)")
+  var node = copy run.tree
+  for _ in 0..100 { node = Tree.merged([Tree.copy_of(node), node], "x") }
+  run.record("double", node)
+  expect run.origin("x") == "a, b"
+}
+
+test "a long chain is folded in one pass" {
+  var tree = chain(50_000)
+  var history = History.new(edit tree)
+  tree = tree.rewrite((take node) => Tree.merged([node], 0))
+  history.record("fold", edit tree)
+  expect history.origin(tree.id()).originals.size == 50_000
+}
