@@ -23,6 +23,10 @@ pub data Origin {
   invented_by: List<Pass>,  // These are in the order that they ran.
 }
 
+// What became of a node: nodes of the latest tree, in document order, or else the pass that removed
+// the last thing that came from it.
+pub type Fate = became(List<Id>) | removed_by(Pass)
+
 // The record of a tree's rewrites. It holds none of the nodes' values. Nothing ties an id to one
 // history, so use a tree only with the history that recorded it.
 pub type History { original_size: Size, pass_names: List<Text>, steps: List<Step> }
@@ -52,6 +56,14 @@ pub fn History.origin(self, id: Id) -> Origin fails Problem {
   Origin {
     originals: roots.originals.map(position => Id { tree: 0, position }),
     invented_by: roots.inventors.map(number => @pass(number)),
+  }
+}
+
+// Says what became of a node. It can be an original, or a node of any later tree.
+pub fn History.fate(self, id: Id) -> Fate fails Problem {
+  match chains.follow_forward(@steps[@steps_before(id)..], id.position) {
+    :became(nodes) => :became(nodes.map(position => Id { tree: @pass_count(), position }))
+    :removed_by(number) => :removed_by(@pass(number))
   }
 }
 

@@ -15,3 +15,22 @@ pub fn follow_back(steps: [Step], node: Int) -> Roots {
 
   Roots { originals: nodes, inventors }
 }
+
+// What a node leads on to: nodes of the chain's last tree, or else the pass that removed it.
+pub type Outcome = became(List<Int>) | removed_by(Int)
+
+// Follows a node of the chain's first tree as far as it goes.
+pub fn follow_forward(steps: [Step], node: Int) -> Outcome {
+  var nodes: List<Int> = [node]
+  for step in steps {
+    next = step.successors.gather(nodes)
+    if next.is_empty() {
+      last_tree = step.last_tree_of(nodes) else panic("something was left before this step")
+      return :removed_by(last_tree + 1)
+    }
+
+    nodes = next
+  }
+
+  :became(nodes)
+}

@@ -52,6 +52,41 @@ pub fn Rows.gather(self, chosen: [Int]) -> List<Int> {
   items
 }
 
+// Returns `size` rows, in which row n lists the positions of the rows here that have n.
+pub fn Rows.inverted(self, size: Size) -> Rows {
+  claim result.size() == size
+  claim every at: Int, item: Int { result.has(item, at) == @has(at, item) }
+
+  var lists = List.filled(size, List<Int>())
+  for at in 0..@size() {
+    invariant lists.size == size
+    invariant every a: Int, b: Int {
+      (a < at and @has(a, b)) == (0 <= b < size and lists[b].has(a))
+    }
+
+    row = @row(at)
+    for done, item in row {
+      invariant lists.size == size
+      invariant every a: Int, b: Int {
+        ((a < at and @has(a, b)) or (a == at and row[..done].has(b)))
+          == (0 <= b < size and lists[b].has(a))
+      }
+
+      lists[item].push(at)
+    }
+  }
+
+  var inverse = Rows.new()
+  for done, list in lists {
+    invariant inverse.size() == done
+    invariant every a: Int, b: Int { inverse.has(b, a) == (0 <= b < done and lists[b].has(a)) }
+
+    inverse.push(list)
+  }
+
+  inverse
+}
+
 // Whether there's a row at that position, and it has that item.
 pub spec fn Rows.has(self, at: Int, item: Int) -> Bool {
   opaque

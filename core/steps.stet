@@ -8,17 +8,19 @@ pub data Link { sources: List<Int>, is_invented: Bool }
 
 pub type Step {
   pub readonly last_pass: Int,
-  pub readonly input_size: Size,
   // For each output node, the input nodes that it came from, and the passes that invented it or a
   // part of it.
   pub readonly sources: Rows,
   pub readonly inventors: Rows,
+  // For each input node, the output nodes that came from it, and the number of the step's last tree
+  // in which anything was left of it.
+  pub readonly successors: Rows,
+  last_trees: List<Int>,
 }
-  claim @inventors.size() == @sources.size()
+  claim @inventors.size() == @sources.size() and @last_trees.size == @successors.size()
 
-  claim every node: Int, source: Int {
-    if @sources.has(node, source) { 0 <= source < @input_size }
-  }
+  // The links are the same in both directions.
+  claim every node: Int, source: Int { @sources.has(node, source) == @successors.has(source, node) }
 
   // No node comes from nowhere.
   claim every node in 0..@sources.size() {
@@ -33,7 +35,7 @@ pub fn Step.of_pass(pass: Int, input_size: Size, links: [Link]) -> Step {
   }
 
   claim result.last_pass == pass
-  claim result.input_size == input_size and result.output_size() == links.size
+  claim result.input_size() == input_size and result.output_size() == links.size
 
   var sources = Rows.new(), inventors = Rows.new()
   for link in links {
@@ -41,7 +43,18 @@ pub fn Step.of_pass(pass: Int, input_size: Size, links: [Link]) -> Step {
     if link.is_invented { inventors.push([pass]) } else { inventors.push([]) }
   }
 
-  Step { last_pass: pass, input_size, sources, inventors }
+  successors = sources.inverted(input_size)
+  last_trees = List.filled_by(input_size, node => {
+    if successors.row(node).is_empty() { pass - 1 } else { pass }
+  })
+
+  Step { last_pass: pass, sources, inventors, successors, last_trees }
 }
 
+pub fn Step.input_size(self) -> Size { @successors.size() }
+
 pub fn Step.output_size(self) -> Size { @sources.size() }
+
+// Returns the number of the step's last tree in which anything was left of these input nodes, or
+// none if there are no nodes.
+pub fn Step.last_tree_of(self, nodes: [Int]) -> Int? { nodes.map(node => @last_trees[node]).max() }

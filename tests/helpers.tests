@@ -56,6 +56,14 @@ pub fn Run.origin(self, value: Str) -> Text {
   words.join(", ")
 }
 
+// Describes what became of the first original that has this value.
+pub fn Run.fate(self, value: Str) -> Text {
+  match @history.fate(named(@original, value).id()) {
+    :became(ids) => ids.map(id => value_at(@tree, id)).join(", ")
+    :removed_by(pass) => "removed by {pass.name}"
+  }
+}
+
 fn named(tree: Tree<Text>, value: Str) -> Tree<Text> {
   nodes = tree.nodes()
   at = nodes.find_where(node => node.value == value) else panic("no node is called {value}")

@@ -64,6 +64,7 @@ test "an id that names no node is refused" {
   (tree, position) = each((0, 2), (0, -1), (1, 1), (2, 0), (-1, 0), (Int.min_value(), 0))
   id = Id { tree, position }
   expect run.history.origin(id) fails :unknown_node(_)
+  expect run.history.fate(id) fails :unknown_node(_)
 }
 
 test "a new history forgets a tree's earlier marks" {
