@@ -5,7 +5,9 @@ pub module
 
 import ./core/chains
 import ./core/ids
+import ./core/inference
 import ./core/linking
+import ./core/shapes { Shape }
 import ./core/steps { Step }
 import ./core/trees
 
@@ -21,6 +23,7 @@ pub data Pass { number: Int, name: Text }
 pub data Origin {
   originals: List<Id>,      // These are in document order.
   invented_by: List<Pass>,  // These are in the order that they ran.
+  is_inferred: Bool,        // Some pass on the way left a node unmarked, so this answer is a guess.
 }
 
 // What became of a node: nodes of the latest tree, in document order, or else the pass that removed
@@ -29,21 +32,25 @@ pub type Fate = became(List<Id>) | removed_by(Pass)
 
 // The record of a tree's rewrites. It holds none of the nodes' values. Nothing ties an id to one
 // history, so use a tree only with the history that recorded it.
-pub type History { original_size: Size, pass_names: List<Text>, steps: List<Step> }
+pub type History { original_size: Size, pass_names: List<Text>, steps: List<Step>, latest: Shape }
 
 // Starts a history, and gives each of the tree's nodes its id as an original.
 pub fn History.new<T: Owned>(edit tree: Tree<T>) -> History {
   trees.assign_ids(edit tree, 0)
-  History { original_size: tree.nodes().size, pass_names: [], steps: [] }
+  shape = trees.shape(tree)
+  History { original_size: shape.size(), pass_names: [], steps: [], latest: shape }
 }
 
 // Records that the named pass made this tree from the latest one, and gives each node a new id.
 // If a node comes from any other tree, this fails and changes nothing.
 pub fn History.record<T: Owned>(edit self, name: Str, edit tree: Tree<T>) fails Problem {
   input_size = @size_after(@steps.size)
-  links = linking.link(trees.marks(tree), @pass_count(), input_size)
+  marked = linking.link(trees.marks(tree), @pass_count(), input_size)
+  shape = trees.shape(tree)
+  links = inference.complete(@latest, shape, marked)
   @pass_names.push(name)
   @steps.push(Step.of_pass(@pass_count(), input_size, links))
+  @latest = shape
   trees.assign_ids(edit tree, @pass_count())
 }
 
@@ -56,6 +63,7 @@ pub fn History.origin(self, id: Id) -> Origin fails Problem {
   Origin {
     originals: roots.originals.map(position => Id { tree: 0, position }),
     invented_by: roots.inventors.map(number => @pass(number)),
+    is_inferred: roots.is_inferred,
   }
 }
 

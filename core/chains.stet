@@ -3,17 +3,18 @@
 import ./steps { Step }
 
 // What a node leads back to: nodes of the chain's first tree, and passes.
-pub data Roots { originals: List<Int>, inventors: List<Int> }
+pub data Roots { originals: List<Int>, inventors: List<Int>, is_inferred: Bool }
 
 // Follows a node of the chain's last tree all the way back.
 pub fn follow_back(steps: [Step], node: Int) -> Roots {
-  var nodes: List<Int> = [node], inventors = List<Int>()
+  var nodes: List<Int> = [node], inventors = List<Int>(), is_inferred = false
   for step in reverse steps {
+    if nodes.any(at => step.hows[at] == :inferred) { is_inferred = true }
     inventors = step.inventors.gather(nodes) + inventors
     nodes = step.sources.gather(nodes)
   }
 
-  Roots { originals: nodes, inventors }
+  Roots { originals: nodes, inventors, is_inferred }
 }
 
 // What a node leads on to: nodes of the chain's last tree, or else the pass that removed it.

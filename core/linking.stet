@@ -4,20 +4,18 @@ import ./ids { Id, Problem }
 import ./steps { Link }
 import ./trees { Mark }
 
-// Returns a link for each mark. The input is the tree with that number and size.
-pub fn link(marks: [Mark], input: Int, input_size: Size) -> List<Link> fails Problem {
+// Returns a link for each node that's marked. The input is the tree with that number and size.
+pub fn link(marks: [Mark], input: Int, input_size: Size) -> List<Link?> fails Problem {
   marks.map(mark => match mark {
-    :kept(id) | :copied(id) => Link {
-      sources: [position_in(input, input_size, id)],
-      is_invented: false,
-    }
+    :unmarked => none
+    :kept(id) => Link { how: :kept, sources: [position_in(input, input_size, id)] }
+    :copied(id) => Link { how: :copied, sources: [position_in(input, input_size, id)] }
     :merged(parts) => Link {
+      how: :merged,
       sources: parts.sources.map(id => position_in(input, input_size, id)).sorted(),
       is_invented: parts.has_invented_part,
     }
-    :invented => Link { sources: [], is_invented: true }
-    // All that's known of an unmarked node is that it came from somewhere under the root.
-    :unmarked => Link { sources: [0], is_invented: false }
+    :invented => Link { how: :invented, sources: [], is_invented: true }
   })
 }
 

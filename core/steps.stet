@@ -3,13 +3,17 @@
 
 import ./rows { Rows }
 
-// Where one output node of a pass came from.
-pub data Link { sources: List<Int>, is_invented: Bool }
+// How a node was made. It's `inferred` if the pass left it unmarked.
+pub type How = kept | copied | invented | merged | inferred
+
+// Where one output node of a pass came from. The sources are in ascending order.
+pub data Link { how: How, sources: List<Int>, is_invented: Bool = false }
 
 pub type Step {
   pub readonly last_pass: Int,
-  // For each output node, the input nodes that it came from, and the passes that invented it or a
-  // part of it.
+  // For each output node, how it was made, the input nodes that it came from, and the passes that
+  // invented it or a part of it.
+  pub readonly hows: List<How>,
   pub readonly sources: Rows,
   pub readonly inventors: Rows,
   // For each input node, the output nodes that came from it, and the number of the step's last tree
@@ -17,7 +21,8 @@ pub type Step {
   pub readonly successors: Rows,
   last_trees: List<Int>,
 }
-  claim @inventors.size() == @sources.size() and @last_trees.size == @successors.size()
+  claim @hows.size == @sources.size() and @inventors.size() == @sources.size()
+  claim @last_trees.size == @successors.size()
 
   // The links are the same in both directions.
   claim every node: Int, source: Int { @sources.has(node, source) == @successors.has(source, node) }
@@ -48,7 +53,8 @@ pub fn Step.of_pass(pass: Int, input_size: Size, links: [Link]) -> Step {
     if successors.row(node).is_empty() { pass - 1 } else { pass }
   })
 
-  Step { last_pass: pass, sources, inventors, successors, last_trees }
+  hows = links.map(link => link.how)
+  Step { last_pass: pass, hows, sources, inventors, successors, last_trees }
 }
 
 pub fn Step.input_size(self) -> Size { @successors.size() }

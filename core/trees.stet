@@ -1,6 +1,7 @@
 // The tree that passes rewrite. Nothing here recurses, so a tree may be as deep as memory allows.
 
 import ./ids { Id, Problem }
+import ./shapes { Shape }
 
 // What a pass says about where a node came from.
 pub type Mark = unmarked | kept(Id) | copied(Id) | merged(Parts) | invented
@@ -116,6 +117,10 @@ pub fn Tree.map<T: Owned, U: Owned, E>(self, convert: fn(T) -> U fails E) -> Tre
 
 // Returns the nodes' marks in document order.
 pub fn marks<T: Owned>(tree: Tree<T>) -> List<Mark> { tree.nodes().map(node => node.mark) }
+
+pub fn shape<T: Owned>(tree: Tree<T>) -> Shape {
+  Shape.new(tree.nodes().map(node => node.children.size))
+}
 
 // Gives each node its id as a part of the tree with that number, in place of its mark.
 pub fn assign_ids<T: Owned>(edit tree: Tree<T>, number: Int) {

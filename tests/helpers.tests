@@ -48,12 +48,28 @@ pub fn Run.record(edit self, name: Str, take output: Tree<Text>) {
   @tree = tree
 }
 
+// Records a pass whose output is written as for `parse`. There "=x" keeps the node x, "*x" copies
+// it and "+x" is invented, and any other node is unmarked.
+pub fn Run.pass(edit self, name: Str, output: Str) {
+  tree = parse(output).rewrite((take node) => {
+    value = node.value[1..]
+    match node.value[0] {
+      '=' => Tree.kept(@node(value), value, node.children)
+      '*' => Tree.kept(Tree.copy_of(@node(value)), node.value, node.children)
+      '+' => Tree.invented(value, node.children)
+      else => node
+    }
+  })
+
+  @record(name, tree)
+}
+
 // Describes the origin of the first node of the latest tree that has this value.
 pub fn Run.origin(self, value: Str) -> Text {
   origin = @history.origin(@node(value).id())
   var words = origin.originals.map(id => value_at(@original, id))
   words.append(origin.invented_by.map(pass => "invented by {pass.name}"))
-  words.join(", ")
+  words.join(", ") + if origin.is_inferred { " (inferred)" } else { "" }
 }
 
 // Describes what became of the first original that has this value.

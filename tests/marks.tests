@@ -42,7 +42,7 @@ test "a merge of invented nodes names each pass" {
 test "a merge of nothing is unmarked" {
   var run = Run.new("a")
   run.record("fold", Tree.merged(List<Tree<Text>>(), "x"))
-  expect run.origin("x") == "a"
+  expect run.origin("x") == "a (inferred)"
 }
 
 test "a merge with a node of an older tree is refused" {
