@@ -1,6 +1,7 @@
 // Infers the origins of the nodes that a pass left unmarked, from where they sit among the others.
 // README.md has the rules. "Before" is the pass's input and "after" its output.
 
+import ./rows { Rows }
 import ./shapes { Shape }
 import ./steps { Link }
 
@@ -10,6 +11,9 @@ type Placement {
   // The input node whose position this one carries into the output. A copy has none, since it says
   // nothing about what happened around its source.
   anchor: Int? = none,
+  // The node was added beside or around its sources, and doesn't replace them. So its children
+  // don't replace theirs.
+  is_extra: Bool = false,
 }
 
 // Returns a link for each output node. Those that the pass gave are returned as they are.
@@ -17,7 +21,7 @@ pub fn complete(before: Shape, after: Shape, take marked: List<Link?>) -> List<L
   var placements = List<Placement>()
   for link in take marked { placements.push(Placement { link }) }
   infer_from_children(before, after, edit placements)
-  infer_from_parents(after, edit placements)
+  infer_from_parents(before, after, edit placements)
 
   var links = List<Link>()
   for placement in take placements {
@@ -38,23 +42,25 @@ fn infer_from_children(before: Shape, after: Shape, edit placements: [Placement]
       :copied => {}
       :invented => placements[node].anchor = anchors(placements, children).min()
       none => {
-        sources = if node == 0 and is_missing[0] {
+        replaced = if node == 0 and is_missing[0] {
           [0].list()
         } else {
-          sources_around(before, is_missing, placements, children)
+          lost_parents(before, is_missing, placements, children)
         }
 
+        is_extra = replaced.is_empty()
+        sources = if is_extra { anchors(placements, children) } else { replaced }
         if sources.min() is some(anchor) {
-          placements[node] = Placement { link: inferred(sources), anchor }
+          placements[node] = Placement { link: inferred(sources), anchor, is_extra }
         }
       }
     }
   }
 }
 
-// Returns the parents that these children have lost, or if they've lost none, the children's own
-// anchors. A child that the pass marked is better evidence than one that was inferred.
-fn sources_around(
+// Returns the parents that these children have lost. A child that the pass marked is better
+// evidence than one that was inferred, so those are asked first.
+fn lost_parents(
   before: Shape,
   is_missing: [Bool],
   placements: [Placement],
@@ -62,24 +68,78 @@ fn sources_around(
 ) -> List<Int> {
   marked = children.filter(child => placements[child].link?.how != :inferred)
   for evidence in [marked[..], children] {
-    lost = anchors(placements, evidence)
-      .filter_map(anchor => before.parent_of(anchor))
-      .filter(parent => is_missing[parent])
+    parents = anchors(placements, evidence).filter_map(anchor => before.parent_of(anchor))
+    lost = parents.filter(parent => is_missing[parent])
     if not lost.is_empty() { return lost }
   }
 
-  anchors(placements, children)
+  []
 }
 
-// Goes down the output, and gives each node that's still unplaced its parent's first origin.
-fn infer_from_parents(after: Shape, edit placements: [Placement]) {
+// Goes down the output. A node that's still unplaced comes from the missing node whose place it
+// took, or else from its parent's first origin.
+fn infer_from_parents(before: Shape, after: Shape, edit placements: [Placement]) {
   if placements[0].link is none { placements[0].link = inferred([0]) }
+  lost_children = missing_children(before, missing_nodes(before, placements))
   for parent in 0..after.size() {
+    children = after.children_of(parent)
     source = placements[parent].link?.sources.first()
-    for child in after.children_of(parent) {
-      if placements[child].link is none { placements[child].link = inherited(source) }
+    if source is some(old_parent) and not placements[parent].is_extra {
+      fill_gaps(before, old_parent, lost_children.row(old_parent), children, edit placements)
+    }
+
+    for child in children {
+      if placements[child].link is none {
+        placements[child] = Placement { link: inherited(source), is_extra: true }
+      }
     }
   }
+}
+
+// The children that still have the same parent divide the others into gaps, and divide the lost
+// children in the same way. This matches each gap with what was lost there.
+fn fill_gaps(
+  before: Shape,
+  old_parent: Int,
+  lost: [Int],
+  children: [Int],
+  edit placements: [Placement],
+) {
+  var gap_start = 0, lost_start = 0
+  for at, child in children {
+    anchor = placements[child].anchor else continue
+    if before.parent_of(anchor) != old_parent { continue }
+
+    // If the children were reordered, the ends can cross, and then nothing was lost between them.
+    lost_end = lost.partition_point(node => node < anchor)
+    if lost_start < lost_end {
+      fill_gap(lost[lost_start..lost_end], children[gap_start..at], edit placements)
+    }
+
+    gap_start = at + 1
+    lost_start = lost_end
+  }
+
+  fill_gap(lost[lost_start..], children[gap_start..], edit placements)
+}
+
+// Pairs the lost nodes with all of the gap, or else with its unplaced nodes. If neither has the
+// right size it does nothing, since the parent is a safer guess than the wrong sibling.
+fn fill_gap(lost: [Int], gap: [Int], edit placements: [Placement]) {
+  successors = gap.filter(node => gap.size == lost.size or placements[node].link is none)
+  if successors.size != lost.size { return }
+  for at, node in successors {
+    if placements[node].link is none { placements[node].link = inferred([lost[at]]) }
+  }
+}
+
+fn missing_children(before: Shape, is_missing: [Bool]) -> Rows {
+  var rows = Rows.new()
+  for node in 0..before.size() {
+    rows.push(before.children_of(node).filter(child => is_missing[child]))
+  }
+
+  rows
 }
 
 // Says which input nodes nothing in the output carries on. Being copied doesn't count.

@@ -65,3 +65,40 @@ test "a guess is still a guess after later passes" {
   run.record("fold", Tree.merged([run.tree], "all"))
   expect run.origin("all") == "doc, p, x (inferred)"
 }
+
+test "a pass that marks nothing and keeps the shape is matched node for node" {
+  run = after("a(b(c d) e(f))", "A(B(C D) E(F))")
+  for name in ["a", "b", "c", "d", "e", "f"] { expect run.fate(name) == name.upper_ascii() }
+}
+
+test "a node comes from the one whose place it took, whatever happened to other siblings" {
+  run = after("doc(gone a b c d e)", "=doc(=a B =c +extra =d E)")
+  expect run.origin("B") == "b (inferred)" and run.origin("E") == "e (inferred)"
+  expect run.fate("gone") == "removed by edit"
+}
+
+test "a marked node can take a place, or be added beside one" {
+  expect after("doc(x p(a b))", "=doc(=x =p(*x B))").origin("B") == "b (inferred)"
+  expect after("doc(a)", "=doc(+extra A)").origin("A") == "a (inferred)"
+}
+
+test "a node that's built around a copy comes from what it replaced" {
+  run = after("doc(let(body) main(call))", "=doc(=main(X(*body)))")
+  expect run.origin("X") == "call (inferred)" and run.fate("let") == "removed by edit"
+}
+
+test "if it's unclear which sibling was replaced, the parent is blamed" {
+  expect after("doc(a b)", "=doc(X)").origin("X") == "doc (inferred)"
+  expect after("doc(a)", "=doc(X Y)").origin("Y") == "doc (inferred)"
+  expect after("doc(a b c)", "=doc(=c X =a)").origin("X") == "doc (inferred)"
+}
+
+test "a node that moved away isn't replaced" {
+  expect after("doc(p(a) q)", "=doc(=p(X) =q(=a))").origin("X") == "p (inferred)"
+  expect after("doc(p(a(x)) q)", "=doc(=p(X) =q(A(=x)))").origin("X") == "p (inferred)"
+}
+
+test "the children of an added node replace nothing" {
+  run = after("doc(a)", "=doc(X(Z) Y)")
+  expect run.origin("Z") == "doc (inferred)" and run.fate("a") == "removed by edit"
+}
