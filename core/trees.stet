@@ -87,6 +87,34 @@ pub fn Tree.id(self) -> Id fails Problem {
   }
 }
 
+// Returns a node that has this id, if there is one.
+pub fn Tree.find(self, id: Id) -> read Tree<T>? {
+  // Until a pass edits the tree, its ids are in document order, and lead straight to the node.
+  var node: read Tree<T> = self
+  while not node.has_id(id) {
+    past = node.children.partition_point(child => {
+      child.mark is :kept(other) and other.position <= id.position
+    })
+
+    if past == 0 { return @search(id) }
+    node = node.children[past - 1]
+  }
+
+  node
+}
+
+fn Tree.search(self, id: Id) -> read Tree<T>? {
+  for node in @nodes() {
+    if node.has_id(id) { return node }
+  }
+
+  none
+}
+
+fn Tree.has_id(self, id: Id) -> Bool {
+  (@mark is :kept(kept) and kept == id) or (@mark is :copied(copied) and copied == id)
+}
+
 // Lists the nodes in document order, in which a node comes before its children.
 pub fn Tree.nodes(self) -> List<read Tree<T>> {
   var found = List<read Tree<T>>(), waiting: List<read Tree<T>> = [self]

@@ -86,4 +86,4 @@ fn named(tree: Tree<Text>, value: Str) -> Tree<Text> {
   nodes[at]
 }
 
-fn value_at(tree: Tree<Text>, id: Id) -> Text { tree.nodes()[id.position].value }
+fn value_at(tree: Tree<Text>, id: Id) -> Text { tree.find(id)?.value else panic("there's no {id}") }

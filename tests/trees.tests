@@ -1,5 +1,5 @@
-import origins { Tree }
-import ./helpers { chain, parse, show }
+import origins { Id, Tree }
+import ./helpers { Run, chain, parse, show }
 
 test "nodes are listed in document order" {
   expect parse("a(b(c d) e)").nodes().map(node => node.value) == ["a", "b", "c", "d", "e"]
@@ -33,4 +33,12 @@ test "map changes the values' type and keeps the shape" {
 test "a deep tree doesn't overflow the stack" {
   tree = chain(200_000).map(n => n + 1).rewrite((take node) => node)
   expect tree.nodes().last()?.value == 200_000
+}
+
+test "each node is found by its id, even after it's been moved" {
+  var run = Run.new("a(b(c d) e f(g))")
+  if each(false, true) { run.tree.children.reverse() }
+  for node in run.original.nodes() { expect run.tree.find(node.id())?.value == node.value }
+  expect run.tree.find(Id { tree: 1, position: 0 }) is none
+  expect run.tree.find(Id { tree: 0, position: 7 }) is none
 }
