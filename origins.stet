@@ -13,6 +13,7 @@ import ./core/trees
 
 pub type Tree<T: Owned> = trees.Tree<T>
 pub type Id = ids.Id
+pub type How = steps.How
 pub type Problem = ids.Problem
 
 // Passes are numbered from 1, which tells two runs of the same pass apart.
@@ -30,6 +31,9 @@ pub data Origin {
 // the last thing that came from it.
 pub type Fate = became(List<Id>) | removed_by(Pass)
 
+// One link in a node's ancestry: how `node` was made, and from which nodes of the tree before.
+pub data Hop { node: Id, how: How, sources: List<Id>, pass: Pass }
+
 // The record of a tree's rewrites. It holds none of the nodes' values. Nothing ties an id to one
 // history, so use a tree only with the history that recorded it.
 pub type History { original_size: Size, pass_names: List<Text>, steps: List<Step>, latest: Shape }
@@ -45,9 +49,10 @@ pub fn History.new<T: Owned>(edit tree: Tree<T>) -> History {
 // If a node comes from any other tree, this fails and changes nothing.
 pub fn History.record<T: Owned>(edit self, name: Str, edit tree: Tree<T>) fails Problem {
   input_size = @size_after(@steps.size)
-  marked = linking.link(trees.marks(tree), @pass_count(), input_size)
+  marked = linking.read_marks(trees.marks(tree), @pass_count(), input_size)
   shape = trees.shape(tree)
-  links = inference.complete(@latest, shape, marked)
+  var links = inference.complete(@latest, shape, marked)
+  linking.mark_repeats_as_copies(edit links, input_size)
   @pass_names.push(name)
   @steps.push(Step.of_pass(@pass_count(), input_size, links))
   @latest = shape
@@ -61,7 +66,7 @@ pub fn History.pass_count(self) -> Size { @pass_names.size }
 pub fn History.origin(self, id: Id) -> Origin fails Problem {
   roots = chains.follow_back(@steps[..@steps_before(id)], id.position)
   Origin {
-    originals: roots.originals.map(position => Id { tree: 0, position }),
+    originals: ids_in(0, roots.originals),
     invented_by: roots.inventors.map(number => @pass(number)),
     is_inferred: roots.is_inferred,
   }
@@ -70,9 +75,33 @@ pub fn History.origin(self, id: Id) -> Origin fails Problem {
 // Says what became of a node. It can be an original, or a node of any later tree.
 pub fn History.fate(self, id: Id) -> Fate fails Problem {
   match chains.follow_forward(@steps[@steps_before(id)..], id.position) {
-    :became(nodes) => :became(nodes.map(position => Id { tree: @pass_count(), position }))
+    :became(nodes) => :became(ids_in(@pass_count(), nodes))
     :removed_by(number) => :removed_by(@pass(number))
   }
+}
+
+// Explains an origin, with a hop for the node and for each of its ancestors, newest first. An
+// original needs none.
+pub fn History.trail(self, id: Id) -> List<Hop> fails Problem {
+  var hops = List<Hop>(), nodes: List<Int> = [id.position]
+  for step in reverse @steps[..@steps_before(id)] {
+    for position in nodes {
+      hops.push(Hop {
+        node: Id { tree: step.last_pass, position },
+        how: step.hows[position],
+        sources: ids_in(step.last_pass - 1, step.sources.row(position)),
+        pass: @pass(step.last_pass),
+      })
+    }
+
+    nodes = step.sources.gather(nodes)
+  }
+
+  hops
+}
+
+fn ids_in(tree: Int, positions: [Int]) -> List<Id> {
+  positions.map(position => Id { tree, position })
 }
 
 fn History.pass(self, number: Int) -> Pass { Pass { number, name: @pass_names[number - 1] } }

@@ -5,7 +5,7 @@ import ./steps { Link }
 import ./trees { Mark }
 
 // Returns a link for each node that's marked. The input is the tree with that number and size.
-pub fn link(marks: [Mark], input: Int, input_size: Size) -> List<Link?> fails Problem {
+pub fn read_marks(marks: [Mark], input: Int, input_size: Size) -> List<Link?> fails Problem {
   marks.map(mark => match mark {
     :unmarked => none
     :kept(id) => Link { how: :kept, sources: [position_in(input, input_size, id)] }
@@ -17,6 +17,17 @@ pub fn link(marks: [Mark], input: Int, input_size: Size) -> List<Link?> fails Pr
     }
     :invented => Link { how: :invented, sources: [], is_invented: true }
   })
+}
+
+// A pass can put one node in its output twice without saying so. The first in document order is
+// then the one that's kept, and the others are copies.
+pub fn mark_repeats_as_copies(edit links: [Link], input_size: Size) {
+  var is_kept = List.filled(input_size, false)
+  for edit link in links {
+    if link.how != :kept { continue }
+    if is_kept[link.sources[0]] { link.how = :copied }
+    is_kept[link.sources[0]] = true
+  }
 }
 
 fn position_in(tree: Int, size: Size, id: Id) -> Int fails Problem {

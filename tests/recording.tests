@@ -65,6 +65,7 @@ test "an id that names no node is refused" {
   id = Id { tree, position }
   expect run.history.origin(id) fails :unknown_node(_)
   expect run.history.fate(id) fails :unknown_node(_)
+  expect run.history.trail(id) fails :unknown_node(_)
 }
 
 test "a new history forgets a tree's earlier marks" {
