@@ -31,8 +31,9 @@ pub data Origin {
 // the last thing that came from it.
 pub type Fate = became(List<Id>) | removed_by(Pass)
 
-// One link in a node's ancestry: how `node` was made, and from which nodes of the tree before.
-pub data Hop { node: Id, how: How, sources: List<Id>, pass: Pass }
+// One link in a node's ancestry: how `node` was made, and from which nodes of the tree before. The
+// two passes are the same one unless several were squashed.
+pub data Hop { node: Id, how: How, sources: List<Id>, first_pass: Pass, last_pass: Pass }
 
 // The record of a tree's rewrites. It holds none of the nodes' values. Nothing ties an id to one
 // history, so use a tree only with the history that recorded it.
@@ -62,7 +63,7 @@ pub fn History.record<T: Owned>(edit self, name: Str, edit tree: Tree<T>) fails 
 // Returns how many passes have been recorded, which is also the number of the latest tree.
 pub fn History.pass_count(self) -> Size { @pass_names.size }
 
-// Says where a node came from. It can be a node of any tree.
+// Says where a node came from. It can be a node of any tree that hasn't been squashed away.
 pub fn History.origin(self, id: Id) -> Origin fails Problem {
   roots = chains.follow_back(@steps[..@steps_before(id)], id.position)
   Origin {
@@ -72,7 +73,8 @@ pub fn History.origin(self, id: Id) -> Origin fails Problem {
   }
 }
 
-// Says what became of a node. It can be an original, or a node of any later tree.
+// Says what became of a node. It can be an original, or a node of any later tree that hasn't
+// been squashed away.
 pub fn History.fate(self, id: Id) -> Fate fails Problem {
   match chains.follow_forward(@steps[@steps_before(id)..], id.position) {
     :became(nodes) => :became(ids_in(@pass_count(), nodes))
@@ -89,8 +91,9 @@ pub fn History.trail(self, id: Id) -> List<Hop> fails Problem {
       hops.push(Hop {
         node: Id { tree: step.last_pass, position },
         how: step.hows[position],
-        sources: ids_in(step.last_pass - 1, step.sources.row(position)),
-        pass: @pass(step.last_pass),
+        sources: ids_in(step.first_pass - 1, step.sources.row(position)),
+        first_pass: @pass(step.first_pass),
+        last_pass: @pass(step.last_pass),
       })
     }
 
@@ -99,6 +102,21 @@ pub fn History.trail(self, id: Id) -> List<Hop> fails Problem {
 
   hops
 }
+
+// Saves space by forgetting the trees between the original and the latest one. No origin or fate of
+// the nodes that are left changes, but their trails get shorter. A tree stays if forgetting it
+// could take more space, as when a large merge is then copied many times.
+pub fn History.squash(edit self) { @steps = chains.squashed(@steps.take(), 1, @pass_count()) }
+
+// Like `squash`, but only forgets the trees between the passes with these numbers.
+pub fn History.squash_passes(edit self, first: Int, last: Int) fails Problem {
+  if not 1 <= first <= last <= @pass_count() { fail :unknown_passes(first, last) }
+  @steps = chains.squashed(@steps.take(), first, last)
+}
+
+// Counts the numbers that are stored for the passes, which is what squashing saves. Each takes at
+// most eight bytes.
+pub fn History.size(self) -> Int { @steps.sum(step => step.size()) }
 
 fn ids_in(tree: Int, positions: [Int]) -> List<Id> {
   positions.map(position => Id { tree, position })
@@ -109,8 +127,15 @@ fn History.pass(self, number: Int) -> Pass { Pass { number, name: @pass_names[nu
 // Returns how many steps lead up to a node's tree, or fails if there's no such node.
 fn History.steps_before(self, id: Id) -> Size fails Problem {
   if not 0 <= id.tree <= @pass_count() { fail :unknown_node(id) }
-  if not 0 <= id.position < @size_after(id.tree) { fail :unknown_node(id) }
-  id.tree
+  count = if id.tree == 0 {
+    0
+  } else {
+    last = @steps.find_last_where(step => step.last_pass == id.tree) else fail :squashed_away(id)
+    last + 1
+  }
+
+  if not 0 <= id.position < @size_after(count) { fail :unknown_node(id) }
+  count
 }
 
 // Returns the size of the tree that the first steps lead to.

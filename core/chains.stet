@@ -35,3 +35,25 @@ pub fn follow_forward(steps: [Step], node: Int) -> Outcome {
 
   :became(nodes)
 }
+
+// Joins the steps on either side of each tree between the passes `first` and `last`, wherever
+// that's sure not to take more space.
+pub fn squashed(take steps: List<Step>, first: Int, last: Int) -> List<Step> {
+  var done = List<Step>()
+  for step in take steps {
+    var current = step
+    while done.last() is some(earlier) and should_join(earlier, current, first, last) {
+      current = earlier.joined(current)
+      done.pop()
+    }
+
+    done.push(current)
+  }
+
+  done
+}
+
+fn should_join(earlier: Step, later: Step, first: Int, last: Int) -> Bool {
+  first <= earlier.last_pass < last
+    and earlier.joined_size_limit(later) <= earlier.size() + later.size()
+}

@@ -8,7 +8,12 @@ Id is Shown {
   fn text(self) -> Text { "node {@position} of tree {@tree}" }
 }
 
-pub type Problem = not_recorded | unknown_node(Id) | not_in_latest_tree(Id)
+pub type Problem =
+  | not_recorded
+  | unknown_node(Id)
+  | not_in_latest_tree(Id)
+  | squashed_away(Id)
+  | unknown_passes(first: Int, last: Int)
 
 Problem is Shown {
   fn text(self) -> Text {
@@ -16,6 +21,8 @@ Problem is Shown {
       :not_recorded => "the node has no id until its pass is recorded"
       :unknown_node(id) => "the history has no {id}"
       :not_in_latest_tree(id) => "a pass can only build on the latest tree, and not on {id}"
+      :squashed_away(id) => "{id} was between passes that have been squashed"
+      :unknown_passes(first, last) => "the history has no passes {first} to {last}"
     }
   }
 }

@@ -1,15 +1,17 @@
-// A step links the nodes of one tree to those of the next. Nodes are named by their positions, and
-// passes by their numbers.
+// A step links the nodes of one tree to those of a later one, across one pass or several that were
+// squashed. Nodes are named by their positions, and passes by their numbers.
 
 import ./rows { Rows }
 
-// How a node was made. It's `inferred` if the pass left it unmarked.
+// How a node was made. It's `inferred` if the pass left it unmarked. Across squashed passes, it's
+// whichever of these comes last in the list, of all that happened to the node on its way.
 pub type How = kept | copied | invented | merged | inferred
 
 // Where one output node of a pass came from. The sources are in ascending order.
 pub data Link { how: How, sources: List<Int>, is_invented: Bool = false }
 
 pub type Step {
+  pub readonly first_pass: Int,
   pub readonly last_pass: Int,
   // For each output node, how it was made, the input nodes that it came from, and the passes that
   // invented it or a part of it.
@@ -39,7 +41,7 @@ pub fn Step.of_pass(pass: Int, input_size: Size, links: [Link]) -> Step {
     every source in link.sources { 0 <= source < input_size }
   }
 
-  claim result.last_pass == pass
+  claim result.first_pass == pass and result.last_pass == pass
   claim result.input_size() == input_size and result.output_size() == links.size
 
   var sources = Rows.new(), inventors = Rows.new()
@@ -54,7 +56,7 @@ pub fn Step.of_pass(pass: Int, input_size: Size, links: [Link]) -> Step {
   })
 
   hows = links.map(link => link.how)
-  Step { last_pass: pass, hows, sources, inventors, successors, last_trees }
+  Step { first_pass: pass, last_pass: pass, hows, sources, inventors, successors, last_trees }
 }
 
 pub fn Step.input_size(self) -> Size { @successors.size() }
@@ -64,3 +66,57 @@ pub fn Step.output_size(self) -> Size { @sources.size() }
 // Returns the number of the step's last tree in which anything was left of these input nodes, or
 // none if there are no nodes.
 pub fn Step.last_tree_of(self, nodes: [Int]) -> Int? { nodes.map(node => @last_trees[node]).max() }
+
+// Returns one step that does the work of this one and the next.
+pub fn Step.joined(self, next: Step) -> Step {
+  require @output_size() == next.input_size()
+
+  var hows = List<How>(), sources = Rows.new(), inventors = Rows.new()
+  for node in 0..next.output_size() {
+    middle = next.sources.row(node)
+    hows.push(@combined_how(middle, next.hows[node]))
+    sources.push(@sources.gather(middle))
+    inventors.push(@inventors.gather(middle) + next.inventors.row(node))
+  }
+
+  last_trees = List.filled_by(@input_size(), node => {
+    next.last_tree_of(@successors.row(node)) else @last_trees[node]
+  })
+
+  successors = sources.inverted(@input_size())
+  Step {
+    first_pass: @first_pass,
+    last_pass: next.last_pass,
+    hows,
+    sources,
+    inventors,
+    successors,
+    last_trees,
+  }
+}
+
+fn Step.combined_how(self, nodes: [Int], then: How) -> How {
+  var how = then
+  for node in nodes {
+    if Int(@hows[node]) > Int(how) { how = @hows[node] }
+  }
+
+  how
+}
+
+// Counts the numbers that the step stores. Each link is stored in both directions.
+pub fn Step.size(self) -> Int {
+  3 * @output_size() + 2 * @input_size() + 2 * @sources.item_count() + @inventors.item_count()
+}
+
+// Returns a limit on the size of `joined`, without building it. That can be far above the two
+// steps' own sizes: if n nodes are merged and then copied m times, n + m links become n * m.
+pub fn Step.joined_size_limit(self, next: Step) -> Int {
+  var size = 3 * next.output_size() + 2 * @input_size() + next.inventors.item_count()
+  for node in 0..@output_size() {
+    inherited = 2 * @sources.row(node).size + @inventors.row(node).size
+    size += inherited * next.successors.row(node).size
+  }
+
+  size
+}
