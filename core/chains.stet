@@ -7,10 +7,34 @@ pub data Roots { originals: List<Int>, inventors: List<Int>, is_inferred: Bool }
 
 // Follows a node of the chain's last tree all the way back.
 pub fn follow_back(steps: [Step], node: Int) -> Roots {
+  claim every original: Int {
+    result.originals.has(original) == descends(steps, node, original)
+  }
+
+  claim every pass: Int {
+    result.inventors.has(pass) == is_invented_by(steps, node, pass)
+  }
+
+  claim result.originals.size > 0 or result.inventors.size > 0
+
   var nodes: List<Int> = [node], inventors = List<Int>(), is_inferred = false
-  for step in reverse steps {
+  for done, step in reverse steps {
+    invariant nodes.size > 0 or inventors.size > 0
+
+    invariant every original: Int {
+      descends(steps, node, original) == any at in nodes { descends(steps[..done], at, original) }
+    }
+
+    invariant every pass: Int {
+      is_invented_by(steps, node, pass)
+        == (inventors.has(pass) or any at in nodes { is_invented_by(steps[..done], at, pass) })
+    }
+
     if nodes.any(at => step.hows[at] == :inferred) { is_inferred = true }
     inventors = step.inventors.gather(nodes) + inventors
+    prove nodes.is_empty()
+      or step.sources.row(nodes[0]).size > 0
+      or step.inventors.row(nodes[0]).size > 0
     nodes = step.sources.gather(nodes)
   }
 
@@ -22,10 +46,21 @@ pub type Outcome = became(List<Int>) | removed_by(Int)
 
 // Follows a node of the chain's first tree as far as it goes.
 pub fn follow_forward(steps: [Step], node: Int) -> Outcome {
+  claim every last: Int {
+    (result is :became(nodes) and nodes.has(last)) == descends(steps, last, node)
+  }
+
+  claim if result is :became(nodes) { nodes.size > 0 }
+
   var nodes: List<Int> = [node]
-  for step in steps {
+  for done, step in steps {
+    invariant nodes.size > 0
+    invariant every at: Int { nodes.has(at) == descends(steps[..done], at, node) }
+
     next = step.successors.gather(nodes)
+    prove every at: Int { next.has(at) == descends(steps[..done + 1], at, node) }
     if next.is_empty() {
+      proof stays_gone(steps, done + 1, node)
       last_tree = step.last_tree_of(nodes) else panic("something was left before this step")
       return :removed_by(last_tree + 1)
     }
@@ -39,21 +74,81 @@ pub fn follow_forward(steps: [Step], node: Int) -> Outcome {
 // Joins the steps on either side of each tree between the passes `first` and `last`, wherever
 // that's sure not to take more space.
 pub fn squashed(take steps: List<Step>, first: Int, last: Int) -> List<Step> {
-  var done = List<Step>()
-  for step in take steps {
-    var current = step
-    while done.last() is some(earlier) and should_join(earlier, current, first, last) {
-      current = earlier.joined(current)
-      done.pop()
-    }
+  claim gives_same_answers(result, old steps)
 
-    done.push(current)
+  var done = List<Step>()
+  for count, step in take steps {
+    invariant gives_same_answers(done, (old steps)[..count])
+
+    spec so_far = (old steps)[..count + 1]
+    proof extend_both(done, (old steps)[..count], step)
+    prove identical(so_far, (old steps)[..count] + [step])
+    done.push(step)
+    while done.size >= 2 and should_join(done[done.size - 2], done[done.size - 1], first, last) {
+      invariant gives_same_answers(done, so_far)
+      decreases done.size
+
+      join_last_two(edit done)
+    }
   }
 
   done
 }
 
+fn join_last_two(edit steps: List<Step>) {
+  require steps.size >= 2
+
+  claim steps.size == old steps.size - 1
+  claim gives_same_answers(steps, old steps)
+
+  joined = steps[steps.size - 2].joined(steps[steps.size - 1])
+  steps.truncate(steps.size - 2)
+  steps.push(joined)
+  spec before = (old steps)[..steps.size]
+  prove identical(before[..before.size - 1], steps[..steps.size - 1])
+}
+
 fn should_join(earlier: Step, later: Step, first: Int, last: Int) -> Bool {
   first <= earlier.last_pass < last
     and earlier.joined_size_limit(later) <= earlier.size() + later.size()
+}
+
+// Whether a path of links leads from a node of the chain's last tree to a node of its first.
+pub spec fn descends(steps: [Step], node: Int, original: Int) -> Bool {
+  step = steps.last() else return node == original
+  any source: Int {
+    step.sources.has(node, source) and descends(steps[..steps.size - 1], source, original)
+  }
+}
+
+// Whether a pass invented a node of the chain's last tree, or anything that it came from.
+pub spec fn is_invented_by(steps: [Step], node: Int, pass: Int) -> Bool {
+  step = steps.last() else return false
+  step.inventors.has(node, pass) or any source: Int {
+    step.sources.has(node, source) and is_invented_by(steps[..steps.size - 1], source, pass)
+  }
+}
+
+// Whether two chains trace every node to the same originals and the same inventors.
+pub spec fn gives_same_answers(a: [Step], b: [Step]) -> Bool {
+  (every node: Int, original: Int { descends(a, node, original) == descends(b, node, original) })
+    and every node: Int, pass: Int {
+      is_invented_by(a, node, pass) == is_invented_by(b, node, pass)
+    }
+}
+
+proof fn extend_both(a: [Step], b: [Step], step: Step) {
+  require gives_same_answers(a, b)
+
+  claim gives_same_answers(a + [step], b + [step])
+}
+
+// Once nothing is left of an original, no later step brings it back.
+proof fn stays_gone(steps: [Step], count: Int, original: Int) {
+  require 0 <= count <= steps.size
+  require every node: Int { not descends(steps[..count], node, original) }
+
+  claim every node: Int { not descends(steps, node, original) }
+
+  if count < steps.size { stays_gone(steps[..steps.size - 1], count, original) }
 }

@@ -45,6 +45,10 @@ pub fn Rows.gather(self, chosen: [Int]) -> List<Int> {
     result.has(item) == any at in chosen { @has(at, item) }
   }
 
+  claim every at in chosen { @row(at).is_empty() or result.size > 0 } by {
+    prove @row(at).is_empty() or @has(at, @row(at)[0])
+  }
+
   var items = List<Int>()
   for at in chosen { items.extend(@row(at)) }
   items.sort()

@@ -44,6 +44,11 @@ pub fn Step.of_pass(pass: Int, input_size: Size, links: [Link]) -> Step {
   claim result.first_pass == pass and result.last_pass == pass
   claim result.input_size() == input_size and result.output_size() == links.size
 
+  claim every node in 0..links.size {
+    result.sources.row(node) == links[node].sources
+      and result.inventors.row(node) == if links[node].is_invented { [pass] } else { [] }
+  }
+
   var sources = Rows.new(), inventors = Rows.new()
   for link in links {
     sources.push(link.sources)
@@ -71,12 +76,55 @@ pub fn Step.last_tree_of(self, nodes: [Int]) -> Int? { nodes.map(node => @last_t
 pub fn Step.joined(self, next: Step) -> Step {
   require @output_size() == next.input_size()
 
+  claim result.first_pass == @first_pass and result.last_pass == next.last_pass
+  claim result.input_size() == @input_size() and result.output_size() == next.output_size()
+
+  claim every node: Int, source: Int {
+    result.sources.has(node, source) == any middle: Int {
+      next.sources.has(node, middle) and @sources.has(middle, source)
+    }
+  }
+
+  claim every node: Int, pass: Int {
+    result.inventors.has(node, pass)
+      == (next.inventors.has(node, pass) or any middle: Int {
+        next.sources.has(node, middle) and @inventors.has(middle, pass)
+      })
+  }
+
   var hows = List<How>(), sources = Rows.new(), inventors = Rows.new()
   for node in 0..next.output_size() {
-    middle = next.sources.row(node)
-    hows.push(@combined_how(middle, next.hows[node]))
-    sources.push(@sources.gather(middle))
-    inventors.push(@inventors.gather(middle) + next.inventors.row(node))
+    invariant hows.size == node and sources.size() == node and inventors.size() == node
+    invariant every at in 0..node { sources.row(at).size > 0 or inventors.row(at).size > 0 }
+
+    invariant every at: Int, source: Int {
+      sources.has(at, source)
+        == (at < node and any middle: Int {
+          next.sources.has(at, middle) and @sources.has(middle, source)
+        })
+    }
+
+    invariant every at: Int, pass: Int {
+      inventors.has(at, pass)
+        == (at < node
+          and (next.inventors.has(at, pass) or any middle: Int {
+            next.sources.has(at, middle) and @inventors.has(middle, pass)
+          }))
+    }
+
+    middles = next.sources.row(node)
+    prove every middle: Int { next.sources.has(node, middle) == middles.has(middle) }
+    prove every pass: Int {
+      next.inventors.has(node, pass) == next.inventors.row(node).has(pass)
+    }
+
+    inputs = @sources.gather(middles)
+    passes = @inventors.gather(middles) + next.inventors.row(node)
+    prove middles.is_empty() or 0 <= middles[0] < @output_size()
+    prove inputs.size > 0 or passes.size > 0
+    hows.push(@combined_how(middles, next.hows[node]))
+    sources.push(inputs)
+    inventors.push(passes)
   }
 
   last_trees = List.filled_by(@input_size(), node => {
