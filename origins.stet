@@ -38,6 +38,11 @@ pub data Hop { node: Id, how: How, sources: List<Id>, first_pass: Pass, last_pas
 // The record of a tree's rewrites. It holds none of the nodes' values. Nothing ties an id to one
 // history, so use a tree only with the history that recorded it.
 pub type History { original_size: Size, pass_names: List<Text>, steps: List<Step>, latest: Shape }
+  claim if @steps.last() is some(step) {
+    step.last_pass == @pass_names.size > 0
+  } else {
+    @pass_names.is_empty()
+  }
 
 // Starts a history, and gives each of the tree's nodes its id as an original.
 pub fn History.new<T: Owned>(edit tree: Tree<T>) -> History {
@@ -49,13 +54,15 @@ pub fn History.new<T: Owned>(edit tree: Tree<T>) -> History {
 // Records that the named pass made this tree from the latest one, and gives each node a new id.
 // If a node comes from any other tree, this fails and changes nothing.
 pub fn History.record<T: Owned>(edit self, name: Str, edit tree: Tree<T>) fails Problem {
+  claim if succeeds { @pass_names == old @pass_names + [name] } else { identical(self, old self) }
+
   input_size = @size_after(@steps.size)
   marked = linking.read_marks(trees.marks(tree), @pass_count(), input_size)
   shape = trees.shape(tree)
   var links = inference.complete(@latest, shape, marked)
   linking.mark_repeats_as_copies(edit links, input_size)
+  @steps.push(Step.of_pass(@pass_count() + 1, input_size, links))
   @pass_names.push(name)
-  @steps.push(Step.of_pass(@pass_count(), input_size, links))
   @latest = shape
   trees.assign_ids(edit tree, @pass_count())
 }
@@ -65,6 +72,17 @@ pub fn History.pass_count(self) -> Size { @pass_names.size }
 
 // Says where a node came from. It can be a node of any tree that hasn't been squashed away.
 pub fn History.origin(self, id: Id) -> Origin fails Problem {
+  claim if succeeds { result.originals.size > 0 or result.invented_by.size > 0 }
+  claim if @is_final(id) { succeeds }
+
+  claim if succeeds and @is_final(id) {
+    every original: Id { result.originals.has(original) == @traces(id, original) }
+  }
+
+  claim if succeeds and @is_final(id) {
+    every pass: Pass { result.invented_by.has(pass) == @credits(id, pass) }
+  }
+
   roots = chains.follow_back(@steps[..@steps_before(id)], id.position)
   Origin {
     originals: ids_in(0, roots.originals),
@@ -76,6 +94,15 @@ pub fn History.origin(self, id: Id) -> Origin fails Problem {
 // Says what became of a node. It can be an original, or a node of any later tree that hasn't
 // been squashed away.
 pub fn History.fate(self, id: Id) -> Fate fails Problem {
+  claim if @is_original(id) { succeeds }
+  claim if succeeds and result is :became(nodes) { nodes.size > 0 }
+
+  claim if succeeds and @is_original(id) {
+    every node: Id {
+      (result is :became(nodes) and nodes.has(node)) == @traces(node, id)
+    }
+  }
+
   match chains.follow_forward(@steps[@steps_before(id)..], id.position) {
     :became(nodes) => :became(ids_in(@pass_count(), nodes))
     :removed_by(number) => :removed_by(@pass(number))
@@ -106,10 +133,17 @@ pub fn History.trail(self, id: Id) -> List<Hop> fails Problem {
 // Saves space by forgetting the trees between the original and the latest one. No origin or fate of
 // the nodes that are left changes, but their trails get shorter. A tree stays if forgetting it
 // could take more space, as when a large merge is then copied many times.
-pub fn History.squash(edit self) { @steps = chains.squashed(@steps.take(), 1, @pass_count()) }
+pub fn History.squash(edit self) {
+  claim @answers_like(old self)
+
+  @steps = chains.squashed(@steps.take(), 1, @pass_names.size)
+}
 
 // Like `squash`, but only forgets the trees between the passes with these numbers.
 pub fn History.squash_passes(edit self, first: Int, last: Int) fails Problem {
+  claim fails == not 1 <= first <= last <= @pass_count()
+  claim if succeeds { @answers_like(old self) } else { identical(self, old self) }
+
   if not 1 <= first <= last <= @pass_count() { fail :unknown_passes(first, last) }
   @steps = chains.squashed(@steps.take(), first, last)
 }
@@ -119,6 +153,11 @@ pub fn History.squash_passes(edit self, first: Int, last: Int) fails Problem {
 pub fn History.size(self) -> Int { @steps.sum(step => step.size()) }
 
 fn ids_in(tree: Int, positions: [Int]) -> List<Id> {
+  claim result.size == positions.size
+  claim every id: Id {
+    result.has(id) == (id.tree == tree and positions.has(id.position))
+  }
+
   positions.map(position => Id { tree, position })
 }
 
@@ -141,4 +180,37 @@ fn History.steps_before(self, id: Id) -> Size fails Problem {
 // Returns the size of the tree that the first steps lead to.
 fn History.size_after(self, step_count: Int) -> Size {
   if step_count == 0 { @original_size } else { @steps[step_count - 1].output_size() }
+}
+
+// The claims above are written in terms of these definitions.
+
+pub spec fn History.is_original(self, id: Id) -> Bool {
+  id.tree == 0 and 0 <= id.position < @original_size
+}
+
+// Whether the id names a node of the latest tree.
+pub spec fn History.is_final(self, id: Id) -> Bool {
+  id.tree == @pass_count() and 0 <= id.position < @size_after(@steps.size)
+}
+
+// Whether the recorded links lead from a final node back to an original.
+pub spec fn History.traces(self, node: Id, original: Id) -> Bool {
+  node.tree == @pass_count()
+    and original.tree == 0
+    and chains.descends(@steps, node.position, original.position)
+}
+
+// Whether they lead from a final node back to something that this pass invented.
+pub spec fn History.credits(self, node: Id, pass: Pass) -> Bool {
+  chains.is_invented_by(@steps, node.position, pass.number)
+    and 1 <= pass.number <= @pass_count()
+    and pass.name == @pass_names[pass.number - 1]
+}
+
+// Whether two histories have the same originals and final nodes, and link them in the same way.
+pub spec fn History.answers_like(self, other: History) -> Bool {
+  @original_size == other.original_size
+    and @pass_names == other.pass_names
+    and chains.has_same_end(@steps, other.steps)
+    and chains.gives_same_answers(@steps, other.steps)
 }

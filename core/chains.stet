@@ -74,18 +74,19 @@ pub fn follow_forward(steps: [Step], node: Int) -> Outcome {
 // Joins the steps on either side of each tree between the passes `first` and `last`, wherever
 // that's sure not to take more space.
 pub fn squashed(take steps: List<Step>, first: Int, last: Int) -> List<Step> {
-  claim gives_same_answers(result, old steps)
+  claim gives_same_answers(result, old steps) and has_same_end(result, old steps)
 
   var done = List<Step>()
   for count, step in take steps {
     invariant gives_same_answers(done, (old steps)[..count])
+    invariant has_same_end(done, (old steps)[..count])
 
     spec so_far = (old steps)[..count + 1]
     proof extend_both(done, (old steps)[..count], step)
     prove identical(so_far, (old steps)[..count] + [step])
     done.push(step)
     while done.size >= 2 and should_join(done[done.size - 2], done[done.size - 1], first, last) {
-      invariant gives_same_answers(done, so_far)
+      invariant gives_same_answers(done, so_far) and has_same_end(done, so_far)
       decreases done.size
 
       join_last_two(edit done)
@@ -99,7 +100,7 @@ fn join_last_two(edit steps: List<Step>) {
   require steps.size >= 2
 
   claim steps.size == old steps.size - 1
-  claim gives_same_answers(steps, old steps)
+  claim gives_same_answers(steps, old steps) and has_same_end(steps, old steps)
 
   joined = steps[steps.size - 2].joined(steps[steps.size - 1])
   steps.truncate(steps.size - 2)
@@ -135,6 +136,13 @@ pub spec fn gives_same_answers(a: [Step], b: [Step]) -> Bool {
     and every node: Int, pass: Int {
       is_invented_by(a, node, pass) == is_invented_by(b, node, pass)
     }
+}
+
+// Whether two chains end at the same tree.
+pub spec fn has_same_end(a: [Step], b: [Step]) -> Bool {
+  if a.size == 0 or b.size == 0 { return a.size == b.size }
+  a[a.size - 1].last_pass == b[b.size - 1].last_pass
+    and a[a.size - 1].output_size() == b[b.size - 1].output_size()
 }
 
 proof fn extend_both(a: [Step], b: [Step], step: Step) {

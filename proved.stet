@@ -1,0 +1,36 @@
+// The rules that take more than one call to state. This file is only here for its proofs, and the
+// package's users can't import it.
+
+import ./origins { History, Id, Origin, Pass }
+
+// A final node is traced to an original exactly when that original is said to have become it.
+pub proof fn questions_agree(history: History, node: Id, original: Id) {
+  require history.is_final(node), history.is_original(original)
+
+  claim if history.origin(node) returns origin and history.fate(original) returns fate {
+    origin.originals.has(original) == (fate is :became(nodes) and nodes.has(node))
+  }
+}
+
+// Returns a final node's origin before and after a squash, of all the passes or of some.
+pub fn origins_around_squash(
+  edit history: History,
+  passes: (Int, Int)?,
+  node: Id,
+) -> (Origin, Origin) {
+  claim if (old history).is_final(node) and passes is none { succeeds }
+
+  claim if succeeds and (old history).is_final(node) {
+    (every original: Id {
+      result.0.originals.has(original) == result.1.originals.has(original)
+    })
+      and every pass: Pass {
+        result.0.invented_by.has(pass) == result.1.invented_by.has(pass)
+      }
+  }
+
+  before = history.origin(node)
+  if passes is some((first, last)) { history.squash_passes(first, last) } else { history.squash() }
+  prove history.is_final(node) == (old history).is_final(node)
+  (before, history.origin(node))
+}
