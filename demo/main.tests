@@ -1,0 +1,17 @@
+import system { FakeLog, FakeStdout }
+
+test "the broken link is blamed on its paragraph's lines" {
+  var stdout = FakeStdout.new()
+  code = with Console = edit stdout, Log = FakeLog.new() { main() }
+  expect code == 0
+  expect stdout.out.utf8_lossy().trim() == """
+    error: no heading is called Tuning, at line 3 and line 4
+    <nav> came from the pass 'add contents'
+    'Setup' became <a> and <h1>
+    '<!-- Check this with support. -->' was removed by the pass 'strip comments'
+    'Unpack the kit, and then see' became <p>
+    '[Tuning] for the rest.' became <p>
+    'Usage' became <a> and <h1>
+    'Plug it in.' became <p>
+    """
+}
