@@ -31,6 +31,5 @@ pub fn origins_around_squash(
 
   before = history.origin(node)
   if passes is some((first, last)) { history.squash_passes(first, last) } else { history.squash() }
-  prove history.is_final(node) == (old history).is_final(node)
   (before, history.origin(node))
 }

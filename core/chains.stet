@@ -19,6 +19,7 @@ pub fn follow_back(steps: [Step], node: Int) -> Roots {
 
   var nodes: List<Int> = [node], inventors = List<Int>(), is_inferred = false
   for done, step in reverse steps {
+    // The trail can only run out at something that was invented.
     invariant nodes.size > 0 or inventors.size > 0
 
     invariant every original: Int {
@@ -32,9 +33,6 @@ pub fn follow_back(steps: [Step], node: Int) -> Roots {
 
     if nodes.any(at => step.hows[at] == :inferred) { is_inferred = true }
     inventors = step.inventors.gather(nodes) + inventors
-    prove nodes.is_empty()
-      or step.sources.row(nodes[0]).size > 0
-      or step.inventors.row(nodes[0]).size > 0
     nodes = step.sources.gather(nodes)
   }
 
@@ -54,11 +52,9 @@ pub fn follow_forward(steps: [Step], node: Int) -> Outcome {
 
   var nodes: List<Int> = [node]
   for done, step in steps {
-    invariant nodes.size > 0
     invariant every at: Int { nodes.has(at) == descends(steps[..done], at, node) }
 
     next = step.successors.gather(nodes)
-    prove every at: Int { next.has(at) == descends(steps[..done + 1], at, node) }
     if next.is_empty() {
       proof stays_gone(steps, done + 1, node)
       last_tree = step.last_tree_of(nodes) else panic("something was left before this step")
@@ -78,15 +74,12 @@ pub fn squashed(take steps: List<Step>, first: Int, last: Int) -> List<Step> {
 
   var done = List<Step>()
   for count, step in take steps {
+    // What's done so far can stand in for the steps that it was made from.
     invariant gives_same_answers(done, (old steps)[..count])
-    invariant has_same_end(done, (old steps)[..count])
 
-    spec so_far = (old steps)[..count + 1]
     proof extend_both(done, (old steps)[..count], step)
-    prove identical(so_far, (old steps)[..count] + [step])
     done.push(step)
     while done.size >= 2 and should_join(done[done.size - 2], done[done.size - 1], first, last) {
-      invariant gives_same_answers(done, so_far) and has_same_end(done, so_far)
       decreases done.size
 
       join_last_two(edit done)

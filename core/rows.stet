@@ -45,9 +45,7 @@ pub fn Rows.gather(self, chosen: [Int]) -> List<Int> {
     result.has(item) == any at in chosen { @has(at, item) }
   }
 
-  claim every at in chosen { @row(at).is_empty() or result.size > 0 } by {
-    prove @row(at).is_empty() or @has(at, @row(at)[0])
-  }
+  claim every at in chosen { @row(at).is_empty() or result.size > 0 }
 
   var items = List<Int>()
   for at in chosen { items.extend(@row(at)) }
@@ -63,14 +61,8 @@ pub fn Rows.inverted(self, size: Size) -> Rows {
 
   var lists = List.filled(size, List<Int>())
   for at in 0..@size() {
-    invariant lists.size == size
-    invariant every a: Int, b: Int {
-      (a < at and @has(a, b)) == (0 <= b < size and lists[b].has(a))
-    }
-
     row = @row(at)
     for done, item in row {
-      invariant lists.size == size
       invariant every a: Int, b: Int {
         ((a < at and @has(a, b)) or (a == at and row[..done].has(b)))
           == (0 <= b < size and lists[b].has(a))

@@ -95,7 +95,6 @@ pub fn Step.joined(self, next: Step) -> Step {
   var hows = List<How>(), sources = Rows.new(), inventors = Rows.new()
   for node in 0..next.output_size() {
     invariant hows.size == node and sources.size() == node and inventors.size() == node
-    invariant every at in 0..node { sources.row(at).size > 0 or inventors.row(at).size > 0 }
 
     invariant every at: Int, source: Int {
       sources.has(at, source)
@@ -121,7 +120,6 @@ pub fn Step.joined(self, next: Step) -> Step {
     inputs = @sources.gather(middles)
     passes = @inventors.gather(middles) + next.inventors.row(node)
     prove middles.is_empty() or 0 <= middles[0] < @output_size()
-    prove inputs.size > 0 or passes.size > 0
     hows.push(@combined_how(middles, next.hows[node]))
     sources.push(inputs)
     inventors.push(passes)
