@@ -1,2 +1,80 @@
 # origins
 Tracks where every node came from across a series of tree rewrites, so that a late error can be blamed on the right piece of the original.
+
+Add it to a Stet project with `stet add PATH/TO/THIS/FOLDER trees/origins`.
+
+```stet
+import trees/origins { History, Tree }
+
+fn main() {
+  // This is 6 / (2 - 2). A node's value can be of any type, such as a record with a line number.
+  var tree = Tree<Text>("/", [Tree("6"), Tree("-", [Tree("2"), Tree("2")])])
+  var history = History.new(edit tree)  // This gives each node an id.
+  original = copy tree
+
+  // A pass is ordinary code. Record each one when it's done.
+  tree = tree.rewrite((take node) => if node.value == "-" { Tree.merged([node], "0") } else { node })
+  history.record("fold", edit tree)
+  tree.children.remove(0)
+  history.record("prune", edit tree)
+  history.squash()
+
+  for id in history.origin(tree.children[0].id()).originals {
+    Console.print(original.find(id)?.value else "")  // The 0 came from -, 2 and 2.
+  }
+
+  if history.fate(original.children[0].id()) is :removed_by(pass) {
+    Console.print(pass.name)  // The 6 was removed by prune.
+  }
+}
+```
+
+demo/main.stet is a longer example: a Markdown converter that blames a broken link on its lines.
+
+## Writing a pass
+A `Tree<T>` has a `value` and `children`. Edit it in place or build a new one, with values of another type if you like. Build only from the latest tree, and use a tree only with its own history.
+
+| To say that a node is | Write |
+|-|-|
+| kept | Nothing, if you just move or edit it. To rebuild it, `Tree.kept(node, value, children)` |
+| copied | `Tree.copy_of(node)`, or just use it twice |
+| merged | `Tree.merged(parts, value, children)`, which also covers whatever is still below the parts |
+| invented | `Tree.invented(value, children)` |
+| removed | Nothing. Leave it out |
+| unmarked | `Tree(value, children)`, and its origin is inferred |
+
+`rewrite(change)` replaces each node, children first. `map(convert)` converts each value, `nodes()` lists the nodes and `find(id)` looks one up. None of the package recurses, so trees can be any depth.
+
+## Asking
+| Call | What it does |
+|-|-|
+| `origin(id)` | Returns the originals that a node came from, the passes that invented it or a part of it, and whether any of that was inferred. |
+| `fate(id)` | Returns the nodes of the latest tree that a node became, or the pass that removed the last of them. |
+| `trail(id)` | Explains an origin pass by pass. |
+| `squash()`, `squash_passes(first, last)` | Save space by forgetting the trees between passes, whose ids then fail with `:squashed_away`. A tree stays if forgetting it could take more space. |
+| `size()` | Counts the numbers that are stored for the passes. |
+
+Until it's squashed, a pass takes about 50 bytes a node. On a tree of 200,000 nodes, running and recording a small pass takes about 0.13 s, and a question about one node about a microsecond.
+
+## How origins are inferred
+An input node is *missing* if the pass neither kept nor merged it. An unmarked node comes from the first of these that applies:
+1. The old root, if it's the root and the old one is missing.
+2. The missing parents of the kept or merged nodes below it, level by level. It was rebuilt around them.
+3. The children that lead to those nodes, one origin for each. It's a wrapper.
+4. The missing sibling whose place it took, if that's clear.
+5. Its parent's first origin. Under an invented parent, it's invented too.
+
+So a pass that marks nothing and keeps the tree's shape is matched node for node.
+
+## What's proved and what's tested
+These are proved, for every call that returns:
+- No final node is refused by `origin`, and each leads back to an original or to a named pass. This rests on a check in every `record`, that each node was given a source or was invented.
+- `origin` gives a final node exactly the originals and the passes that the recorded links lead to.
+- A final node's `origin` lists an original exactly when that original's `fate` lists the node.
+- Squashing doesn't change which originals a final node is traced to, or which passes invented it.
+- A `record` or a `squash_passes` that fails leaves the history as it was.
+
+The rest is only tested:
+- Against a plain model, on random passes: that marks become the right links, which pass removed a node, `is_inferred`, the other questions about trees in the middle, and that squashing never takes more space.
+- By examples: the rules of inference, trails, which nodes are refused, and the functions of `Tree`.
+- On wide, bushy and deep trees of 200,000 nodes, by test/large.stet: the three rules of SPEC.md, and that squashing saves most of the space.
