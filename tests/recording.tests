@@ -58,6 +58,46 @@ test "a node from an older tree is refused, and nothing changes" {
   expect run.origin("b") == "b"
 }
 
+type Use = keep | rebuild | copy_it | merge | merge_copy | merge_twice
+
+fn used(node: Tree<Text>, use: Use) -> Tree<Text> {
+  match use {
+    :keep => node
+    :rebuild => Tree.kept(node, "x")
+    :copy_it => Tree.copy_of(node)
+    :merge => Tree.merged([Tree.invented("y"), node], "x")
+    :merge_copy => Tree.merged([Tree.copy_of(node)], "x")
+    :merge_twice => Tree.merged([Tree<Text>.merged([node], "y")], "x")
+  }
+}
+
+test "a node from an older tree is refused however it's used, though its position fits" {
+  var run = Run.new("a(b)")
+  run.record("first", run.tree)
+  middle = run.node("b")
+  run.record("second", run.tree)
+  if each(false, true) { run.history.squash() }
+
+  stale = each(run.original.children[0], middle)
+  use = each(Use.all)
+  var output = Tree<Text>.kept(run.tree, "a", [used(stale, use)])
+  expect run.history.record("third", edit output) fails :not_in_latest_tree(id) and id == stale.id()
+
+  // Neither the history nor the tree has changed, so the pass can be mended and recorded.
+  expect run.history.pass_count() == 2 and output.id() == run.tree.id()
+  output.children = [used(run.node("b"), use)]
+  run.record("third", output)
+  expect run.history.origin(run.tree.children[0].id()).originals == [Id { tree: 0, position: 1 }]
+}
+
+test "a node from another history is refused if the latest tree has no such id" {
+  var run = Run.new("a(b)"), other = Run.new("a(b c)")
+  is_later = each(false, true)
+  if is_later { other.record("nothing", other.tree) }
+  stranger = other.node(if is_later { "b" } else { "c" })
+  expect run.record("steal", used(stranger, each(Use.all))) fails :not_in_latest_tree(_)
+}
+
 test "an id that names no node is refused" {
   var run = Run.new("a(b)")
   run.record("hoist", run.node("b"))
