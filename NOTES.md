@@ -17,7 +17,7 @@
 
 ## Other rules
 - Trees are numbered from 0 and passes from 1. Two passes may have the same name.
-- A node that's used twice is kept where it first appears in document order, and copied elsewhere.
+- A node that's used twice is kept where it first appears in document order, and copied elsewhere. Inference treats each use as kept, since the pass didn't say which is the copy.
 - An unmarked part adds nothing to a merge. A merge with no marked part is unmarked.
 - A fate follows inferred links like any others. To see whether one was a guess, ask for the origin of what it became.
 - A squashed hop's `how` is the last of kept, copied, invented, merged and inferred that happened on the way.

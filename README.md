@@ -64,6 +64,8 @@ An input node is *missing* if the pass neither kept nor merged it. An unmarked n
 4. The missing sibling whose place it took, if that's clear.
 5. Its parent's first origin. Under an invented parent, it's invented too.
 
+A merge counts as sitting where its first source did, in document order. A copy hides what's below it, and a root that no rule places comes from the old root.
+
 So a pass that marks nothing and keeps the tree's shape is matched node for node.
 
 ## What's proved and what's tested

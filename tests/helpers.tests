@@ -49,13 +49,18 @@ pub fn Run.record(edit self, name: Str, take output: Tree<Text>) {
 }
 
 // Records a pass whose output is written as for `parse`. There "=x" keeps the node x, "*x" copies
-// it and "+x" is invented, and any other node is unmarked.
+// it, "&x&y" merges x and y without their children, "+x" is invented, and any other node is
+// unmarked.
 pub fn Run.pass(edit self, name: Str, output: Str) {
   tree = parse(output).rewrite((take node) => {
     value = node.value[1..]
     match node.value[0] {
       '=' => Tree.kept(@node(value), value, node.children)
       '*' => Tree.kept(Tree.copy_of(@node(value)), node.value, node.children)
+      '&' => {
+        parts = value.split('&').map(part => Tree<Text>.kept(@node(part), part))
+        Tree.merged(parts, value, node.children)
+      }
       '+' => Tree.invented(value, node.children)
       else => node
     }

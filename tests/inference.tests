@@ -102,3 +102,34 @@ test "the children of an added node replace nothing" {
   run = after("doc(a)", "=doc(X(Z) Y)")
   expect run.origin("Z") == "doc (inferred)" and run.fate("a") == "removed by edit"
 }
+
+test "a node that was merged isn't missing" {
+  expect after("doc(p(x) q)", "=doc(&p&q X(=x))").origin("X") == "x (inferred)"
+  expect after("doc(p(a) b)", "=doc(=p(X) &a&b)").origin("X") == "p (inferred)"
+  expect after("doc(a b)", "X(&doc&a(=b) =b)").origin("X") == "doc, b (inferred)"
+}
+
+test "a node that's rebuilt around a merge comes from the merge's lost parent" {
+  expect after("doc(p(x y) q)", "=doc(X(&x&y))").origin("X") == "p (inferred)"
+}
+
+test "a merge sits where its first source did, whatever the order of its parts" {
+  merge = each("&x&y", "&y&x")
+  expect after("doc(p(x) q(y))", "=doc(X({merge}))").origin("X") == "p (inferred)"
+  expect after("doc(x y)", "=doc(X({merge}))").origin("X") == "x (inferred)"
+  expect after("doc(x a y b)", "=doc({merge} A B)").origin("A") == "a (inferred)"
+}
+
+test "an extra node comes from the first of its parent's origins" {
+  expect after("doc(a b)", "=doc(&b&a(X))").origin("X") == "a (inferred)"
+  expect after("doc(p(x) q(y))", "=doc(PQ(=y =x X))").origin("X") == "p (inferred)"
+  expect after("doc(x y)", "=doc(WRAP(=y =x X))").origin("X") == "x (inferred)"
+}
+
+test "each use of a node that's used twice says where it was" {
+  expect after("doc(a b)", "=doc(=a =b X(=a))").origin("X") == "a (inferred)"
+}
+
+test "a root that no rule places comes from the old root" {
+  expect after("doc(a)", "X(*a(=doc))").origin("X") == "doc (inferred)"
+}
