@@ -1,5 +1,7 @@
-import origins { Tree }
+import origins { History, Id, Tree }
+import random
 import ./helpers { Run }
+import ./random_passes { random_tree }
 
 fn after(input: Str, output: Str) -> Run {
   var run = Run.new(input)
@@ -132,4 +134,21 @@ test "each use of a node that's used twice says where it was" {
 
 test "a root that no rule places comes from the old root" {
   expect after("doc(a)", "X(*a(=doc))").origin("X") == "doc (inferred)"
+}
+
+// This doesn't look at the rules. Forgetting a mark must never put the blame on another node.
+test "a pass that keeps the shape is matched node for node, whichever nodes it marks" (seed: u64) {
+  var rng = random.new(seed)
+  size = 1 + rng.below(30)
+  var tree = random_tree(edit rng, [], size)
+  var history = History.new(edit tree)
+  unmarked_in_ten = 1 + rng.below(10)
+  tree = tree.rewrite((take node) => {
+    if rng.below(10) < unmarked_in_ten { Tree.new(node.value, node.children) } else { node }
+  })
+
+  history.record("rebuild", edit tree)
+  for position, node in tree.nodes() {
+    expect history.origin(node.id()).originals == [Id { tree: 0, position }]
+  }
 }

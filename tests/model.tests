@@ -2,23 +2,22 @@
 // its whole origin and nothing is ever squashed.
 
 import origins { History, Id, Origin, Pass, Tree }
-import random { Rng }
+import random
+import ./plain_inference { Recipe, infer }
+import ./random_passes { random_edit, random_tree }
 
 // What the model knows of a node. Its ancestors include itself.
 data Known { ancestors: Set<Id> = Set(), inventors: Set<Int> = Set(), is_inferred: Bool = false }
 
-// A node's value says how the pass marked it.
-data Recipe { sources: List<Int> = [], is_invented: Bool = false }
-
 data Model { trees: List<List<Known>> }
 
-fn Model.record(edit self, recipes: [Recipe], guessed: [Bool]) {
+fn Model.record(edit self, recipes: [Recipe]) {
   number = @trees.size
   var nodes = List<Known>()
   for position, recipe in recipes {
     var node = Known {
       ancestors: Set.of([Id { tree: number, position }]),
-      is_inferred: guessed[position],
+      is_inferred: recipe.how == :inferred,
     }
 
     if recipe.is_invented { node.inventors.add(number) }
@@ -64,54 +63,6 @@ fn Model.ids(self, tree: Int) -> List<Id> {
 
 fn pass(number: Int) -> Pass { Pass { number, name: "pass {number}" } }
 
-// Makes a tree of any shape, whose nodes are marked in every way if there's an input.
-fn random_tree(edit rng: Rng, input: [read Tree<Recipe>], size: Int) -> Tree<Recipe> {
-  var nodes = List<Tree<Recipe>>()
-  for _ in 0..size {
-    nodes.push(if input.is_empty() { Tree.new(Recipe {}) } else { random_node(edit rng, input) })
-  }
-
-  while nodes.size > 1 {
-    child = nodes.remove(nodes.size - 1)
-    parent = rng.below(nodes.size)
-    nodes[parent].children.push(child)
-  }
-
-  nodes.remove(0)
-}
-
-fn random_node(edit rng: Rng, input: [read Tree<Recipe>]) -> Tree<Recipe> {
-  source = rng.below(input.size)
-  kept = Tree.kept(input[source], Recipe { sources: [source] })
-  match rng.below(8) {
-    0 | 1 => Tree.new(Recipe {})
-    2 => Tree.invented(Recipe { is_invented: true })
-    3 => Tree.copy_of(kept)
-    4 | 5 => {
-      parts: List<Tree<Recipe>> = [kept, random_node(edit rng, input), random_node(edit rng, input)]
-      Tree.merged(parts, Recipe {
-        sources: parts.flat_map(part => part.value.sources),
-        is_invented: parts.any(part => part.value.is_invented),
-      })
-    }
-    else => kept
-  }
-}
-
-// The model doesn't infer, so it takes each unmarked node's sources from the pass that was just
-// recorded. It's given everything else by the recipes alone.
-fn tell_model(edit model: Model, history: History, tree: Tree<Recipe>) {
-  var recipes = tree.nodes().map(node => node.value)
-  guessed = recipes.map(recipe => recipe == Recipe {})
-  for position, edit recipe in recipes {
-    if not guessed[position] { continue }
-    sources = history.trail(Id { tree: history.pass_count(), position })[0].sources
-    recipe = Recipe { sources: sources.map(id => id.position), is_invented: sources.is_empty() }
-  }
-
-  model.record(recipes, guessed)
-}
-
 // Asks both questions of every node of every tree. Only a tree in `squashed` may be refused.
 fn compare(model: Model, history: History, squashed: Set<Int>) {
   for tree in 0..model.trees.size {
@@ -128,10 +79,11 @@ fn compare(model: Model, history: History, squashed: Set<Int>) {
   }
 }
 
-type Action = record(NodeCount) | squash | squash_passes(u8, u8)
+type Action = record(NodeCount) | record_edit | squash | squash_passes(u8, u8)
+type Actions = List<Action> where it.size <= 20
 type NodeCount = Int where 1 <= it <= 12
 
-fn play(seed: u64, actions: [Action]) {
+fn play(seed: u64, actions: [Action], compare_every: Int = 1) {
   var rng = random.new(seed)
   size = 1 + rng.below(12)
   var tree = random_tree(edit rng, [], size)
@@ -139,14 +91,20 @@ fn play(seed: u64, actions: [Action]) {
   originals =
     List.filled_by(size, position => Known { ancestors: Set.of([Id { tree: 0, position }]) })
   var model = Model { trees: [originals] }
-  for action in actions {
+  for at, action in actions {
     space = history.size()
     count = history.pass_count()
     match action {
-      :record(node_count) => {
-        tree = random_tree(edit rng, tree.nodes(), node_count)
-        history.record(pass(count + 1).name, edit tree)
-        tell_model(edit model, history, tree)
+      :record(_) | :record_edit => {
+        var output = if action is :record(node_count) {
+          random_tree(edit rng, tree.nodes(), node_count)
+        } else {
+          random_edit(edit rng, tree)
+        }
+
+        model.record(infer(tree, output))
+        history.record(pass(count + 1).name, edit output)
+        tree = output
       }
       :squash => {
         history.squash()
@@ -159,15 +117,36 @@ fn play(seed: u64, actions: [Action]) {
       }
     }
 
-    if action is not :record(_) { expect history.size() <= space }
-    compare(model, history, squashed)
+    if action is :squash | :squash_passes(_, _) { expect history.size() <= space }
+    if (at + 1) % compare_every == 0 { compare(model, history, squashed) }
   }
 }
 
-test "any passes and squashes agree with the model" (seed: u64, actions: List<Action>) {
+test "any passes and squashes agree with the model" (seed: u64, actions: Actions) {
   play(seed, actions)
 }
 
 test "ten passes that are then squashed in stages agree with the model" (seed: u64, a: u8, b: u8) {
   play(seed, List.filled(10, Action.record(12)) + [:squash_passes(a, b), :squash])
+}
+
+test "a history of many passes agrees with the model" {
+  round: List<Action> = [:record(12), :record_edit, :record_edit, :record(6), :squash_passes(7, 30)]
+  play(1, List.filled(40, round).flat_map(actions => actions) + [:squash], compare_every: 67)
+}
+
+test "each unmarked node gets the sources that the rules of inference give it" (seed: u64) {
+  var rng = random.new(seed)
+  for _ in 0..20 {
+    size = 1 + rng.below(16)
+    var input = random_tree(edit rng, [], size)
+    var history = History.new(edit input), output = random_edit(edit rng, input)
+    expected = infer(input, output)
+    history.record("edit", edit output)
+    for position, recipe in expected {
+      origin = history.origin(Id { tree: 1, position })
+      expect Set.of(origin.originals.map(id => id.position)) == Set.of(recipe.sources)
+      expect origin.invented_by.size == if recipe.is_invented { 1 } else { 0 }
+    }
+  }
 }

@@ -1,0 +1,75 @@
+// Random passes for the model. Each node's value says how the pass marked it.
+
+import origins { Tree }
+import random { Rng }
+import ./plain_inference { Recipe }
+
+// Makes a tree of any shape, whose nodes are marked in every way if there's an input.
+pub fn random_tree(edit rng: Rng, input: [read Tree<Recipe>], size: Int) -> Tree<Recipe> {
+  var nodes = List<Tree<Recipe>>()
+  for _ in 0..size {
+    nodes.push(if input.is_empty() { Tree.new(Recipe {}) } else { random_node(edit rng, input) })
+  }
+
+  while nodes.size > 1 {
+    child = nodes.remove(nodes.size - 1)
+    parent = rng.below(nodes.size)
+    nodes[parent].children.push(child)
+  }
+
+  nodes.remove(0)
+}
+
+// Changes a tree here and there, as a real pass does. A tree that's drawn afresh seldom has a node
+// that took a sibling's place.
+pub fn random_edit(edit rng: Rng, tree: Tree<Recipe>) -> Tree<Recipe> {
+  input = tree.nodes()
+  tree.map(_ => Recipe {}).rewrite((take node) => {
+    source = node.id().position
+    var children = copy node.children
+    at = rng.below(children.size + 1)
+    match rng.below(10) {
+      0 => children.insert(at, random_node(edit rng, input))
+      1 if at < children.size => _ = children.remove(at)
+      2 if at < children.size => children[at] = Tree.new(Recipe {}, [children[at]])
+      3 => rng.shuffle(edit children)
+      else => {}
+    }
+
+    var made = match rng.below(7) {
+      0..=2 => kept(input, source)
+      3..=5 => Tree.new(Recipe {})
+      else => random_node(edit rng, input)
+    }
+
+    made.children = children
+    made
+  })
+}
+
+fn random_node(edit rng: Rng, input: [read Tree<Recipe>]) -> Tree<Recipe> {
+  source = rng.below(input.size)
+  match rng.below(9) {
+    0 | 1 => Tree.new(Recipe {})
+    2 => Tree.invented(Recipe { how: :invented, is_invented: true })
+    3 => Tree.kept(Tree.copy_of(kept(input, source)), Recipe { how: :copied, sources: [source] })
+    4 | 5 =>
+      merged([kept(input, source), random_node(edit rng, input), random_node(edit rng, input)])
+    6 => merged([random_node(edit rng, input)])
+    else => kept(input, source)
+  }
+}
+
+fn kept(input: [read Tree<Recipe>], source: Int) -> Tree<Recipe> {
+  Tree.kept(input[source], Recipe { how: :kept, sources: [source] })
+}
+
+fn merged(take parts: List<Tree<Recipe>>) -> Tree<Recipe> {
+  sources = parts.flat_map(part => part.value.sources)
+  is_invented = parts.any(part => part.value.is_invented)
+  Tree.merged(parts, Recipe {
+    how: if sources.size > 0 { :merged } else if is_invented { :invented } else { :inferred },
+    sources,
+    is_invented,
+  })
+}
