@@ -1,13 +1,18 @@
 // Compares histories of random passes with a plain model, in which every node of every tree carries
 // its whole origin and nothing is ever squashed.
 
-import origins { History, Id, Origin, Pass, Tree }
+import origins { History, Hop, How, Id, Origin, Pass, Tree }
 import random
 import ./plain_inference { Recipe, infer }
 import ./random_passes { random_edit, random_tree }
 
 // What the model knows of a node. Its ancestors include itself.
-data Known { ancestors: Set<Id> = Set(), inventors: Set<Int> = Set(), is_inferred: Bool = false }
+data Known {
+  ancestors: Set<Id>,
+  how: How = :kept,
+  inventors: Set<Int> = Set(),
+  is_inferred: Bool = false,
+}
 
 data Model { trees: List<List<Known>> }
 
@@ -15,7 +20,9 @@ fn Model.record(edit self, recipes: [Recipe]) {
   number = @trees.size
   var nodes = List<Known>()
   for position, recipe in recipes {
+    is_repeat = recipe.how == :kept and recipes[..position].has(recipe)
     var node = Known {
+      how: if is_repeat { :copied } else { recipe.how },
       ancestors: Set.of([Id { tree: number, position }]),
       is_inferred: recipe.how == :inferred,
     }
@@ -37,9 +44,7 @@ fn Model.record(edit self, recipes: [Recipe]) {
 fn Model.origin(self, id: Id) -> Origin {
   known = @trees[id.tree][id.position]
   Origin {
-    originals: known.ancestors.keys()
-      .filter(other => other.tree == 0)
-      .sorted_by(other => other.position),
+    originals: @ancestors(id, 0),
     invented_by: known.inventors.keys().sorted().map(pass),
     is_inferred: known.is_inferred,
   }
@@ -53,6 +58,32 @@ fn Model.fate(self, id: Id) -> origins.Fate {
   :became(@descendants(id, @trees.size - 1))
 }
 
+// `visible` lists the trees that haven't been squashed away, in order.
+fn Model.trail(self, id: Id, visible: [Int]) -> List<Hop> {
+  var hops = List<Hop>()
+  for at in reverse 1..visible.size {
+    for node in @ancestors(id, visible[at]) { hops.push(@hop(node, visible[at - 1])) }
+  }
+
+  hops
+}
+
+fn Model.hop(self, node: Id, input: Int) -> Hop {
+  on_the_way = @trees[node.tree][node.position].ancestors.filter(other => other.tree > input)
+  hows = on_the_way.map(other => @trees[other.tree][other.position].how)
+  Hop {
+    node,
+    how: [How.inferred, :merged, :invented, :copied].first_where(how => hows.has(how)) else :kept,
+    sources: @ancestors(node, input),
+    first_pass: pass(input + 1),
+    last_pass: pass(node.tree),
+  }
+}
+
+fn Model.ancestors(self, id: Id, tree: Int) -> List<Id> {
+  @ids(tree).filter(other => @trees[id.tree][id.position].ancestors.has(other))
+}
+
 fn Model.descendants(self, id: Id, tree: Int) -> List<Id> {
   @ids(tree).filter(other => @trees[tree][other.position].ancestors.has(id))
 }
@@ -63,18 +94,23 @@ fn Model.ids(self, tree: Int) -> List<Id> {
 
 fn pass(number: Int) -> Pass { Pass { number, name: "pass {number}" } }
 
-// Asks both questions of every node of every tree. Only a tree in `squashed` may be refused.
+// Asks each question of every node of every tree. Only a tree in `squashed` may be refused.
 fn compare(model: Model, history: History, squashed: Set<Int>) {
+  var visible = List<Int>()
   for tree in 0..model.trees.size {
     for id in model.ids(tree) {
       origin = history.origin(id) catch e {
         expect e == :squashed_away(id) and squashed.has(tree)
+        expect history.fate(id) fails :squashed_away(_)
+        expect history.trail(id) fails :squashed_away(_)
         continue
       }
 
+      visible.push_unique(tree)
       expect origin == model.origin(id)
       expect origin.originals.size + origin.invented_by.size > 0
       expect history.fate(id) == model.fate(id)
+      expect history.trail(id) == model.trail(id, visible)
     }
   }
 }
@@ -105,6 +141,7 @@ fn play(seed: u64, actions: [Action], compare_every: Int = 1) {
         model.record(infer(tree, output))
         history.record(pass(count + 1).name, edit output)
         tree = output
+        expect tree.nodes().map(node => node.id()) == model.ids(count + 1)
       }
       :squash => {
         history.squash()
