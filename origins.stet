@@ -3,6 +3,8 @@
 
 pub module
 
+part proofs/recording
+
 import ./core/chains
 import ./core/ids
 import ./core/inference
@@ -44,6 +46,12 @@ pub type History { original_size: Size, pass_names: List<Text>, steps: List<Step
     @pass_names.is_empty()
   }
 
+  // The steps run from the original to the latest tree, with no pass left out or repeated.
+  claim if @steps.first() is some(step) {
+    step.first_pass == 1 and step.input_size() == @original_size
+  }
+  claim chains.is_chain(@steps)
+
 // Starts a history, and gives each of the tree's nodes its id as an original.
 pub fn History.new<T: Owned>(edit tree: Tree<T>) -> History {
   trees.assign_ids(edit tree, 0)
@@ -55,6 +63,27 @@ pub fn History.new<T: Owned>(edit tree: Tree<T>) -> History {
 // If a node comes from any other tree, this fails and changes nothing.
 pub fn History.record<T: Owned>(edit self, name: Str, edit tree: Tree<T>) fails Problem {
   claim if succeeds { @pass_names == old @pass_names + [name] } else { identical(self, old self) }
+  claim if fails { identical(tree, old tree) }
+
+  // A pass is refused for naming a node that isn't in the latest tree, and for nothing else.
+  spec marks = trees.marks(old tree)
+  claim fails == any mark in marks {
+    any source: Id { mark.names(source) and not (old self).is_final(source) }
+  }
+
+  // The tree becomes the latest one.
+  claim if succeeds {
+    every node: Id {
+      @is_final(node) == (node.tree == @pass_count() and 0 <= node.position < marks.size)
+    }
+  }
+
+  // Each node that's marked is traced as its mark says, and never by a guess of this pass.
+  claim if succeeds {
+    every position, mark in marks {
+      mark is :unmarked or @follows_mark(old self, Id { tree: @pass_count(), position }, mark)
+    }
+  }
 
   input_size = @size_after(@steps.size)
   marked = linking.read_marks(trees.marks(tree), @pass_count(), input_size)
@@ -64,6 +93,14 @@ pub fn History.record<T: Owned>(edit self, name: Str, edit tree: Tree<T>) fails 
   @steps.push(Step.of_pass(@pass_count() + 1, input_size, links))
   @pass_names.push(name)
   @latest = shape
+  prove every position, mark in marks {
+    mark is :unmarked or @follows_mark(old self, Id { tree: @pass_count(), position }, mark)
+  } by {
+    if mark is not :unmarked {
+      link_follows_mark(old self, self, position, links[position], mark)
+    }
+  }
+
   trees.assign_ids(edit tree, @pass_count())
 }
 
@@ -207,10 +244,27 @@ pub spec fn History.credits(self, node: Id, pass: Pass) -> Bool {
     and pass.name == @pass_names[pass.number - 1]
 }
 
+// Whether a node of the last pass has just the origins that the nodes which its mark names had
+// before that pass, along with the pass itself if the mark says that it invented something.
+spec fn History.follows_mark(self, before: History, node: Id, mark: trees.Mark) -> Bool {
+  (every original: Id {
+    @traces(node, original)
+      == any source: Id { mark.names(source) and before.traces(source, original) }
+  })
+    and every pass: Pass {
+      @credits(node, pass)
+        == if pass.number == @pass_count() {
+          mark.invents() and @pass_names.last() == pass.name
+        } else {
+          any source: Id { mark.names(source) and before.credits(source, pass) }
+        }
+    }
+}
+
 // Whether two histories have the same originals and final nodes, and link them in the same way.
 pub spec fn History.answers_like(self, other: History) -> Bool {
   @original_size == other.original_size
     and @pass_names == other.pass_names
-    and chains.has_same_end(@steps, other.steps)
+    and chains.has_same_ends(@steps, other.steps)
     and chains.gives_same_answers(@steps, other.steps)
 }

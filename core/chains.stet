@@ -70,11 +70,15 @@ pub fn follow_forward(steps: [Step], node: Int) -> Outcome {
 // Joins the steps on either side of each tree between the passes `first` and `last`, wherever
 // that's sure not to take more space.
 pub fn squashed(take steps: List<Step>, first: Int, last: Int) -> List<Step> {
-  claim gives_same_answers(result, old steps) and has_same_end(result, old steps)
+  proved require is_chain(steps)
+
+  claim is_chain(result) and has_same_ends(result, old steps)
+  claim gives_same_answers(result, old steps)
 
   var done = List<Step>()
   for count, step in take steps {
     // What's done so far can stand in for the steps that it was made from.
+    invariant is_chain(done) and has_same_ends(done, (old steps)[..count])
     invariant gives_same_answers(done, (old steps)[..count])
 
     proof extend_both(done, (old steps)[..count], step)
@@ -91,9 +95,11 @@ pub fn squashed(take steps: List<Step>, first: Int, last: Int) -> List<Step> {
 
 fn join_last_two(edit steps: List<Step>) {
   require steps.size >= 2
+  proved require is_chain(steps)
 
   claim steps.size == old steps.size - 1
-  claim gives_same_answers(steps, old steps) and has_same_end(steps, old steps)
+  claim is_chain(steps) and has_same_ends(steps, old steps)
+  claim gives_same_answers(steps, old steps)
 
   joined = steps[steps.size - 2].joined(steps[steps.size - 1])
   steps.truncate(steps.size - 2)
@@ -131,10 +137,20 @@ pub spec fn gives_same_answers(a: [Step], b: [Step]) -> Bool {
     }
 }
 
-// Whether two chains end at the same tree.
-pub spec fn has_same_end(a: [Step], b: [Step]) -> Bool {
+// Whether each step starts at the tree where the one before it ended.
+pub spec fn is_chain(steps: [Step]) -> Bool {
+  every at in 1..steps.size {
+    steps[at - 1].last_pass + 1 == steps[at].first_pass
+      and steps[at - 1].output_size() == steps[at].input_size()
+  }
+}
+
+// Whether two chains start at the same tree, and end at the same tree.
+pub spec fn has_same_ends(a: [Step], b: [Step]) -> Bool {
   if a.size == 0 or b.size == 0 { return a.size == b.size }
-  a[a.size - 1].last_pass == b[b.size - 1].last_pass
+  a[0].first_pass == b[0].first_pass
+    and a[0].input_size() == b[0].input_size()
+    and a[a.size - 1].last_pass == b[b.size - 1].last_pass
     and a[a.size - 1].output_size() == b[b.size - 1].output_size()
 }
 
@@ -152,4 +168,17 @@ proof fn stays_gone(steps: [Step], count: Int, original: Int) {
   claim every node: Int { not descends(steps, node, original) }
 
   if count < steps.size { stays_gone(steps[..steps.size - 1], count, original) }
+}
+
+// No node is credited to a pass that comes after the chain.
+pub proof fn inventors_have_run(steps: [Step]) {
+  require is_chain(steps)
+
+  claim every node: Int, pass: Int {
+    if is_invented_by(steps, node, pass) {
+      steps.size > 0 and pass <= steps[steps.size - 1].last_pass
+    }
+  }
+
+  if steps.size > 0 { inventors_have_run(steps[..steps.size - 1]) }
 }

@@ -18,13 +18,27 @@ type Placement {
 
 // Returns a link for each output node. Those that the pass gave are returned as they are.
 pub fn complete(before: Shape, after: Shape, take marked: List<Link?>) -> List<Link> {
+  claim result.size == old marked.size
+  claim every node, given in old marked {
+    if given is some(link) { result[node] == link } else { result[node].how == :inferred }
+  }
+
   var placements = List<Placement>()
-  for link in take marked { placements.push(Placement { link }) }
+  for done, link in take marked {
+    invariant placements.size == done
+    invariant every node in 0..done { placements[node].link == (old marked)[node] }
+
+    placements.push(Placement { link })
+  }
+
   infer_from_children(before, after, edit placements)
   infer_from_parents(before, after, edit placements)
 
   var links = List<Link>()
-  for placement in take placements {
+  spec placed = placements
+  for done, placement in take placements {
+    invariant links.size == done and every node in 0..done { placed[node].link == links[node] }
+
     links.push(take placement.link else panic("every node was given a link"))
   }
 
@@ -33,6 +47,8 @@ pub fn complete(before: Shape, after: Shape, take marked: List<Link?>) -> List<L
 
 // Goes up the output, and places each node that has something kept or merged below it.
 fn infer_from_children(before: Shape, after: Shape, edit placements: [Placement]) {
+  claim only_adds_guesses(old placements, placements)
+
   is_missing = missing_nodes(before, placements)
   for node in reverse 0..after.size() {
     children = after.children_of(node)
@@ -79,6 +95,8 @@ fn lost_parents(
 // Goes down the output. A node that's still unplaced comes from the missing node whose place it
 // took, or else from its parent's first origin.
 fn infer_from_parents(before: Shape, after: Shape, edit placements: [Placement]) {
+  claim only_adds_guesses(old placements, placements)
+
   if placements[0].link is none { placements[0].link = inferred([0]) }
   lost_children = missing_children(before, missing_nodes(before, placements))
   for parent in 0..after.size() {
@@ -105,6 +123,8 @@ fn fill_gaps(
   children: [Int],
   edit placements: [Placement],
 ) {
+  claim only_adds_guesses(old placements, placements)
+
   var gap_start = 0, lost_start = 0
   for at, child in children {
     anchor = placements[child].anchor else continue
@@ -126,6 +146,8 @@ fn fill_gaps(
 // Pairs the lost nodes with all of the gap, or else with its unplaced nodes. If neither has the
 // right size it does nothing, since the parent is a safer guess than the wrong sibling.
 fn fill_gap(lost: [Int], gap: [Int], edit placements: [Placement]) {
+  claim only_adds_guesses(old placements, placements)
+
   successors = gap.filter(node => gap.size == lost.size or placements[node].link is none)
   if successors.size != lost.size { return }
   for at, node in successors {
@@ -168,4 +190,15 @@ fn inferred(take sources: List<Int>) -> Link {
 fn inherited(source: Int?) -> Link {
   position = source else return Link { how: :inferred, sources: [], is_invented: true }
   inferred([position])
+}
+
+// Whether every link that was there is as it was, and every new one says that it's a guess.
+spec fn only_adds_guesses(earlier: [Placement], later: [Placement]) -> Bool {
+  later.size == earlier.size and every node in 0..later.size {
+    if earlier[node].link is none {
+      if later[node].link is some(link) { link.how == :inferred }
+    } else {
+      later[node].link == earlier[node].link
+    }
+  }
 }

@@ -6,6 +6,18 @@ import ./trees { Mark }
 
 // Returns a link for each node that's marked. The input is the tree with that number and size.
 pub fn read_marks(marks: [Mark], input: Int, input_size: Size) -> List<Link?> fails Problem {
+  claim fails == any mark in marks {
+    any id: Id {
+      mark.names(id) and not (id.tree == input and 0 <= id.position < input_size)
+    }
+  }
+
+  claim if succeeds {
+    result.size == marks.size and every node, mark in marks {
+      if result[node] is some(link) { says_the_same(link, mark, input) } else { mark is :unmarked }
+    }
+  }
+
   marks.map(mark => match mark {
     :unmarked => none
     :kept(id) => Link { how: :kept, sources: [position_in(input, input_size, id)] }
@@ -22,6 +34,12 @@ pub fn read_marks(marks: [Mark], input: Int, input_size: Size) -> List<Link?> fa
 // A pass can put one node in its output twice without saying so. The first in document order is
 // then the one that's kept, and the others are copies.
 pub fn mark_repeats_as_copies(edit links: [Link], input_size: Size) {
+  claim every node, link in old links {
+    links[node].sources == link.sources
+      and links[node].is_invented == link.is_invented
+      and (links[node].how == link.how or (link.how == :kept and links[node].how == :copied))
+  }
+
   var is_kept = List.filled(input_size, false)
   for edit link in links {
     if link.how != :kept { continue }
@@ -33,4 +51,14 @@ pub fn mark_repeats_as_copies(edit links: [Link], input_size: Size) {
 fn position_in(tree: Int, size: Size, id: Id) -> Int fails Problem {
   if id.tree != tree or not 0 <= id.position < size { fail :not_in_latest_tree(id) }
   id.position
+}
+
+// Whether a link says just what a mark does. The input is the tree with that number.
+pub spec fn says_the_same(link: Link, mark: Mark, input: Int) -> Bool {
+  mark is not :unmarked
+    and link.how != :inferred
+    and link.is_invented == mark.invents()
+    and every position: Int {
+      link.sources.has(position) == mark.names(Id { tree: input, position })
+    }
 }

@@ -25,6 +25,10 @@ pub type Step {
 }
   claim @hows.size == @sources.size() and @inventors.size() == @sources.size()
   claim @last_trees.size == @successors.size()
+  claim @first_pass <= @last_pass
+  claim every node: Int, pass: Int {
+    if @inventors.has(node, pass) { @first_pass <= pass <= @last_pass }
+  }
 
   // The links are the same in both directions.
   claim every node: Int, source: Int { @sources.has(node, source) == @successors.has(source, node) }
@@ -74,7 +78,7 @@ pub fn Step.last_tree_of(self, nodes: [Int]) -> Int? { nodes.map(node => @last_t
 
 // Returns one step that does the work of this one and the next.
 pub fn Step.joined(self, next: Step) -> Step {
-  require @output_size() == next.input_size()
+  require @output_size() == next.input_size() and @last_pass + 1 == next.first_pass
 
   claim result.first_pass == @first_pass and result.last_pass == next.last_pass
   claim result.input_size() == @input_size() and result.output_size() == next.output_size()

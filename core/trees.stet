@@ -6,6 +6,20 @@ import ./shapes { Shape }
 // What a pass says about where a node came from.
 pub type Mark = unmarked | kept(Id) | copied(Id) | merged(Parts) | invented
 
+// Whether the mark says that its node came from this one.
+pub spec fn Mark.names(self, source: Id) -> Bool {
+  match self {
+    :kept(id) | :copied(id) => id == source
+    :merged(parts) => parts.sources.has(source)
+    :unmarked | :invented => false
+  }
+}
+
+// Whether the mark says that the pass invented its node, or a part of it.
+pub spec fn Mark.invents(self) -> Bool {
+  self is :invented or (self is :merged(parts) and parts.has_invented_part)
+}
+
 // What went into a merge. The sources are a set, or a pass that keeps merging a node with its own
 // copy would double them each time.
 pub data Parts { sources: Set<Id> = Set(), has_invented_part: Bool = false }

@@ -1,0 +1,49 @@
+// Lemmas about what recording one more pass does to a history's answers.
+
+part of origins
+
+proof fn link_follows_mark(
+  before: History,
+  after: History,
+  position: Int,
+  link: steps.Link,
+  mark: trees.Mark,
+) {
+  require adds_one_pass(before, after), stores(after.steps[before.steps.size], position, link)
+  require linking.says_the_same(link, mark, before.pass_count())
+  require every source: Id {
+    if mark.names(source) { before.is_final(source) }
+  }
+
+  claim after.follows_mark(before, Id { tree: after.pass_count(), position }, mark)
+
+  chains.inventors_have_run(before.steps)
+  step = after.steps[before.steps.size]
+  prove every source: Int {
+    step.sources.has(position, source)
+      == mark.names(Id { tree: before.pass_count(), position: source })
+  }
+
+  prove every source: Id {
+    mark.names(source)
+      == (source.tree == before.pass_count() and step.sources.has(position, source.position))
+  }
+
+  prove every pass: Int {
+    step.inventors.has(position, pass) == (mark.invents() and pass == after.pass_count())
+  }
+}
+
+spec fn adds_one_pass(before: History, after: History) -> Bool {
+  after.steps.size == before.steps.size + 1
+    and identical(after.steps[..before.steps.size], before.steps)
+    and after.pass_count() == before.pass_count() + 1
+    and after.pass_names[..before.pass_count()] == before.pass_names
+    and after.original_size == before.original_size
+}
+
+spec fn stores(step: Step, position: Int, link: steps.Link) -> Bool {
+  0 <= position < step.output_size()
+    and step.sources.row(position) == link.sources
+    and step.inventors.row(position) == if link.is_invented { [step.last_pass] } else { [] }
+}
