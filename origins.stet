@@ -78,10 +78,10 @@ pub fn History.record<T: Owned>(edit self, name: Str, edit tree: Tree<T>) fails 
     }
   }
 
-  // Each node that's marked is traced as its mark says, and never by a guess of this pass.
+  // Each node that's marked is traced as its mark says, and each that isn't is called a guess.
   claim if succeeds {
     every position, mark in marks {
-      mark is :unmarked or @follows_mark(old self, Id { tree: @pass_count(), position }, mark)
+      @follows_mark(old self, Id { tree: @pass_count(), position }, mark)
     }
   }
 
@@ -94,11 +94,9 @@ pub fn History.record<T: Owned>(edit self, name: Str, edit tree: Tree<T>) fails 
   @pass_names.push(name)
   @latest = shape
   prove every position, mark in marks {
-    mark is :unmarked or @follows_mark(old self, Id { tree: @pass_count(), position }, mark)
+    @follows_mark(old self, Id { tree: @pass_count(), position }, mark)
   } by {
-    if mark is not :unmarked {
-      link_follows_mark(old self, self, position, links[position], mark)
-    }
+    link_follows_mark(old self, self, position, links[position], mark)
   }
 
   trees.assign_ids(edit tree, @pass_count())
@@ -110,7 +108,7 @@ pub fn History.pass_count(self) -> Size { @pass_names.size }
 // Says where a node came from. It can be a node of any tree that hasn't been squashed away.
 pub fn History.origin(self, id: Id) -> Origin fails Problem {
   claim if succeeds { result.originals.size > 0 or result.invented_by.size > 0 }
-  claim if @is_final(id) { succeeds }
+  claim if @is_final(id) { succeeds and result.is_inferred == @guesses(id) }
 
   claim if succeeds and @is_final(id) {
     every original: Id { result.originals.has(original) == @traces(id, original) }
@@ -244,13 +242,19 @@ pub spec fn History.credits(self, node: Id, pass: Pass) -> Bool {
     and pass.name == @pass_names[pass.number - 1]
 }
 
+// Whether a link on the way back from a final node was inferred.
+pub spec fn History.guesses(self, node: Id) -> Bool { chains.rests_on_guess(@steps, node.position) }
+
 // Whether a node of the last pass has just the origins that the nodes which its mark names had
-// before that pass, along with the pass itself if the mark says that it invented something.
+// before that pass, along with the pass itself if the mark says that it invented something. Of an
+// unmarked node, this only asks that its origin be called a guess.
 spec fn History.follows_mark(self, before: History, node: Id, mark: trees.Mark) -> Bool {
-  (every original: Id {
-    @traces(node, original)
-      == any source: Id { mark.names(source) and before.traces(source, original) }
-  })
+  if mark is :unmarked { return @guesses(node) }
+  @guesses(node) == (any source: Id { mark.names(source) and before.guesses(source) })
+    and (every original: Id {
+      @traces(node, original)
+        == any source: Id { mark.names(source) and before.traces(source, original) }
+    })
     and every pass: Pass {
       @credits(node, pass)
         == if pass.number == @pass_count() {

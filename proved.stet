@@ -21,9 +21,10 @@ pub fn origins_around_squash(
   claim if (old history).is_final(node) and passes is none { succeeds }
 
   claim if succeeds and (old history).is_final(node) {
-    (every original: Id {
-      result.0.originals.has(original) == result.1.originals.has(original)
-    })
+    result.0.is_inferred == result.1.is_inferred
+      and (every original: Id {
+        result.0.originals.has(original) == result.1.originals.has(original)
+      })
       and every pass: Pass {
         result.0.invented_by.has(pass) == result.1.invented_by.has(pass)
       }

@@ -15,6 +15,7 @@ pub fn follow_back(steps: [Step], node: Int) -> Roots {
     result.inventors.has(pass) == is_invented_by(steps, node, pass)
   }
 
+  claim result.is_inferred == rests_on_guess(steps, node)
   claim result.originals.size > 0 or result.inventors.size > 0
 
   var nodes: List<Int> = [node], inventors = List<Int>(), is_inferred = false
@@ -30,6 +31,9 @@ pub fn follow_back(steps: [Step], node: Int) -> Roots {
       is_invented_by(steps, node, pass)
         == (inventors.has(pass) or any at in nodes { is_invented_by(steps[..done], at, pass) })
     }
+
+    invariant rests_on_guess(steps, node)
+      == (is_inferred or any at in nodes { rests_on_guess(steps[..done], at) })
 
     if nodes.any(at => step.hows[at] == :inferred) { is_inferred = true }
     inventors = step.inventors.gather(nodes) + inventors
@@ -129,9 +133,19 @@ pub spec fn is_invented_by(steps: [Step], node: Int, pass: Int) -> Bool {
   }
 }
 
-// Whether two chains trace every node to the same originals and the same inventors.
+// Whether a link was inferred on the way to a node of the chain's last tree.
+pub spec fn rests_on_guess(steps: [Step], node: Int) -> Bool {
+  step = steps.last() else return false
+  step.is_guess(node) or any source: Int {
+    step.sources.has(node, source) and rests_on_guess(steps[..steps.size - 1], source)
+  }
+}
+
+// Whether two chains trace every node to the same originals and the same inventors, and agree on
+// which of those answers are guesses.
 pub spec fn gives_same_answers(a: [Step], b: [Step]) -> Bool {
   (every node: Int, original: Int { descends(a, node, original) == descends(b, node, original) })
+    and (every node: Int { rests_on_guess(a, node) == rests_on_guess(b, node) })
     and every node: Int, pass: Int {
       is_invented_by(a, node, pass) == is_invented_by(b, node, pass)
     }

@@ -49,7 +49,8 @@ pub fn Step.of_pass(pass: Int, input_size: Size, links: [Link]) -> Step {
   claim result.input_size() == input_size and result.output_size() == links.size
 
   claim every node in 0..links.size {
-    result.sources.row(node) == links[node].sources
+    result.hows[node] == links[node].how
+      and result.sources.row(node) == links[node].sources
       and result.inventors.row(node) == if links[node].is_invented { [pass] } else { [] }
   }
 
@@ -96,6 +97,12 @@ pub fn Step.joined(self, next: Step) -> Step {
       })
   }
 
+  claim every node: Int {
+    result.is_guess(node)
+      == (next.is_guess(node)
+        or any middle: Int { next.sources.has(node, middle) and @is_guess(middle) })
+  }
+
   var hows = List<How>(), sources = Rows.new(), inventors = Rows.new()
   for node in 0..next.output_size() {
     invariant hows.size == node and sources.size() == node and inventors.size() == node
@@ -113,6 +120,12 @@ pub fn Step.joined(self, next: Step) -> Step {
           and (next.inventors.has(at, pass) or any middle: Int {
             next.sources.has(at, middle) and @inventors.has(middle, pass)
           }))
+    }
+
+    invariant every at in 0..node {
+      (hows[at] == :inferred)
+        == (next.is_guess(at)
+          or any middle: Int { next.sources.has(at, middle) and @is_guess(middle) })
     }
 
     middles = next.sources.row(node)
@@ -146,6 +159,8 @@ pub fn Step.joined(self, next: Step) -> Step {
 }
 
 fn Step.combined_how(self, nodes: [Int], then: How) -> How {
+  claim (result == :inferred) == (then == :inferred or any node in nodes { @is_guess(node) })
+
   var how = then
   for node in nodes {
     if Int(@hows[node]) > Int(how) { how = @hows[node] }
@@ -169,4 +184,9 @@ pub fn Step.joined_size_limit(self, next: Step) -> Int {
   }
 
   size
+}
+
+// Whether there's such an output node, and a link on its way through the step was inferred.
+pub spec fn Step.is_guess(self, node: Int) -> Bool {
+  0 <= node < @hows.size and @hows[node] == :inferred
 }

@@ -10,13 +10,19 @@ proof fn link_follows_mark(
   mark: trees.Mark,
 ) {
   require adds_one_pass(before, after), stores(after.steps[before.steps.size], position, link)
-  require linking.says_the_same(link, mark, before.pass_count())
+  require if mark is :unmarked {
+    link.how == :inferred
+  } else {
+    linking.says_the_same(link, mark, before.pass_count())
+  }
+
   require every source: Id {
     if mark.names(source) { before.is_final(source) }
   }
 
   claim after.follows_mark(before, Id { tree: after.pass_count(), position }, mark)
 
+  if mark is :unmarked { return }
   chains.inventors_have_run(before.steps)
   step = after.steps[before.steps.size]
   prove every source: Int {
@@ -44,6 +50,7 @@ spec fn adds_one_pass(before: History, after: History) -> Bool {
 
 spec fn stores(step: Step, position: Int, link: steps.Link) -> Bool {
   0 <= position < step.output_size()
+    and step.hows[position] == link.how
     and step.sources.row(position) == link.sources
     and step.inventors.row(position) == if link.is_invented { [step.last_pass] } else { [] }
 }
