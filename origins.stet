@@ -85,6 +85,13 @@ pub fn History.record<T: Owned>(edit self, name: Str, edit tree: Tree<T>) fails 
     }
   }
 
+  // The pass is blamed for just the originals whose last remains it dropped, and no blame moves.
+  claim if succeeds {
+    every original: Id {
+      if @is_original(original) { @adds_blame(old self, original) }
+    }
+  }
+
   input_size = @size_after(@steps.size)
   marked = linking.read_marks(trees.marks(tree), @pass_count(), input_size)
   shape = trees.shape(tree)
@@ -97,6 +104,12 @@ pub fn History.record<T: Owned>(edit self, name: Str, edit tree: Tree<T>) fails 
     @follows_mark(old self, Id { tree: @pass_count(), position }, mark)
   } by {
     link_follows_mark(old self, self, position, links[position], mark)
+  }
+
+  prove every original: Id {
+    if @is_original(original) { @adds_blame(old self, original) }
+  } by {
+    blame_is_added(old self, self, original)
   }
 
   trees.assign_ids(edit tree, @pass_count())
@@ -138,6 +151,11 @@ pub fn History.fate(self, id: Id) -> Fate fails Problem {
     }
   }
 
+  claim if succeeds and @is_original(id) {
+    every pass: Pass { (result == :removed_by(pass)) == @removes(pass, id) }
+  }
+
+  proof if @steps.size > 0 { chains.survivors_last(@steps, id.position) }
   match chains.follow_forward(@steps[@steps_before(id)..], id.position) {
     :became(nodes) => :became(ids_in(@pass_count(), nodes))
     :removed_by(number) => :removed_by(@pass(number))
@@ -242,6 +260,19 @@ pub spec fn History.credits(self, node: Id, pass: Pass) -> Bool {
     and pass.name == @pass_names[pass.number - 1]
 }
 
+// Whether something of an original was in this pass's input, and nothing was in its output.
+pub spec fn History.removes(self, pass: Pass, original: Id) -> Bool {
+  1 <= pass.number <= @pass_count()
+    and pass.name == @pass_names[pass.number - 1]
+    and chains.lasts(@steps, original.position, pass.number - 1)
+    and not chains.lasts(@steps, original.position, pass.number)
+}
+
+// Whether some final node is traced to an original.
+pub spec fn History.has_remains(self, original: Id) -> Bool {
+  any node: Id { @traces(node, original) }
+}
+
 // Whether a link on the way back from a final node was inferred.
 pub spec fn History.guesses(self, node: Id) -> Bool { chains.rests_on_guess(@steps, node.position) }
 
@@ -263,6 +294,21 @@ spec fn History.follows_mark(self, before: History, node: Id, mark: trees.Mark) 
           any source: Id { mark.names(source) and before.credits(source, pass) }
         }
     }
+}
+
+// Whether the last pass is blamed for removing an original just if it dropped what was left of it,
+// and each earlier pass is blamed just if it was before.
+spec fn History.adds_blame(self, before: History, original: Id) -> Bool {
+  every pass: Pass {
+    @removes(pass, original)
+      == if pass.number == @pass_count() {
+        @pass_names.last() == pass.name
+          and before.has_remains(original)
+          and not @has_remains(original)
+      } else {
+        before.removes(pass, original)
+      }
+  }
 }
 
 // Whether two histories have the same originals and final nodes, and link them in the same way.

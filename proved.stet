@@ -1,7 +1,7 @@
 // The rules that take more than one call to state. This file is only here for its proofs, and the
 // package's users can't import it.
 
-import ./origins { History, Id, Origin, Pass }
+import ./origins { Fate, History, Id, Origin, Pass, Tree }
 
 // A final node is traced to an original exactly when that original is said to have become it.
 pub proof fn questions_agree(history: History, node: Id, original: Id) {
@@ -33,4 +33,47 @@ pub fn origins_around_squash(
   before = history.origin(node)
   if passes is some((first, last)) { history.squash_passes(first, last) } else { history.squash() }
   (before, history.origin(node))
+}
+
+// Returns an original's fate before and after a squash, of all the passes or of some.
+pub fn fates_around_squash(
+  edit history: History,
+  passes: (Int, Int)?,
+  original: Id,
+) -> (Fate, Fate) {
+  claim if (old history).is_original(original) and passes is none { succeeds }
+
+  claim if succeeds and (old history).is_original(original) {
+    match result.0 {
+      :removed_by(pass) => result.1 == :removed_by(pass)
+      :became(before) => result.1 is :became(after)
+        and every node: Id { before.has(node) == after.has(node) }
+    }
+  }
+
+  before = history.fate(original)
+  if passes is some((first, last)) { history.squash_passes(first, last) } else { history.squash() }
+  (before, history.fate(original))
+}
+
+// Returns an original's fate before and after a pass.
+pub fn fates_around_pass(
+  edit history: History,
+  name: Str,
+  edit tree: Tree<Int>,
+  original: Id,
+) -> (Fate, Fate) {
+  // What was removed stays removed by the same pass, and what goes now is blamed on this one.
+  claim if succeeds and (old history).is_original(original) {
+    match result.0 {
+      :removed_by(pass) => result.1 == :removed_by(pass)
+      :became(_) => if result.1 is :removed_by(pass) {
+        pass.number == history.pass_count() and pass.name == name
+      }
+    }
+  }
+
+  before = history.fate(original)
+  history.record(name, edit tree)
+  (before, history.fate(original))
 }

@@ -54,9 +54,20 @@ pub fn follow_forward(steps: [Step], node: Int) -> Outcome {
 
   claim if result is :became(nodes) { nodes.size > 0 }
 
+  // The pass that's named is the first whose output has nothing of the node.
+  claim if is_chain(steps) and result is :removed_by(pass) {
+    every tree: Int { lasts(steps, node, tree) == (tree < pass) }
+  }
+
   var nodes: List<Int> = [node]
   for done, step in steps {
     invariant every at: Int { nodes.has(at) == descends(steps[..done], at, node) }
+    invariant nodes.size > 0
+    invariant if is_chain(steps) {
+      every tree: Int {
+        lasts(steps[..done], node, tree) == (done > 0 and tree <= steps[done - 1].last_pass)
+      }
+    }
 
     next = step.successors.gather(nodes)
     if next.is_empty() {
@@ -141,11 +152,21 @@ pub spec fn rests_on_guess(steps: [Step], node: Int) -> Bool {
   }
 }
 
+// Whether something of a node of the chain's first tree got at least as far as this tree, which may
+// be one that was squashed away. It's false if there are no steps.
+pub spec fn lasts(steps: [Step], original: Int, tree: Int) -> Bool {
+  step = steps.last() else return false
+  lasts(steps[..steps.size - 1], original, tree) or any node: Int {
+    descends(steps[..steps.size - 1], node, original) and step.lasts(node, tree)
+  }
+}
+
 // Whether two chains trace every node to the same originals and the same inventors, and agree on
-// which of those answers are guesses.
+// which of those answers are guesses and on how long each original lasted.
 pub spec fn gives_same_answers(a: [Step], b: [Step]) -> Bool {
   (every node: Int, original: Int { descends(a, node, original) == descends(b, node, original) })
     and (every node: Int { rests_on_guess(a, node) == rests_on_guess(b, node) })
+    and (every original: Int, tree: Int { lasts(a, original, tree) == lasts(b, original, tree) })
     and every node: Int, pass: Int {
       is_invented_by(a, node, pass) == is_invented_by(b, node, pass)
     }
@@ -180,6 +201,9 @@ proof fn stays_gone(steps: [Step], count: Int, original: Int) {
   require every node: Int { not descends(steps[..count], node, original) }
 
   claim every node: Int { not descends(steps, node, original) }
+  claim every tree: Int {
+    lasts(steps, original, tree) == lasts(steps[..count], original, tree)
+  }
 
   if count < steps.size { stays_gone(steps[..steps.size - 1], count, original) }
 }
@@ -195,4 +219,24 @@ pub proof fn inventors_have_run(steps: [Step]) {
   }
 
   if steps.size > 0 { inventors_have_run(steps[..steps.size - 1]) }
+}
+
+// An original gets as far as the chain's last tree exactly when a node of that tree descends from
+// it.
+pub proof fn survivors_last(steps: [Step], original: Int) {
+  require is_chain(steps), steps.size > 0
+
+  spec end = steps[steps.size - 1].last_pass
+  claim every tree: Int {
+    if lasts(steps, original, tree) { tree <= end }
+  }
+
+  claim lasts(steps, original, end) == any node: Int { descends(steps, node, original) }
+  claim if lasts(steps, original, end) {
+    every tree: Int {
+      if tree <= end { lasts(steps, original, tree) }
+    }
+  }
+
+  if steps.size > 1 { survivors_last(steps[..steps.size - 1], original) }
 }

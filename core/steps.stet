@@ -33,6 +33,12 @@ pub type Step {
   // The links are the same in both directions.
   claim every node: Int, source: Int { @sources.has(node, source) == @successors.has(source, node) }
 
+  // An input node lasts at least as far as the step's input, and to its end only if it's linked.
+  claim every node, tree in @last_trees {
+    @first_pass - 1 <= tree <= @last_pass
+      and (tree == @last_pass) == any later: Int { @successors.has(node, later) }
+  }
+
   // No node comes from nowhere.
   claim every node in 0..@sources.size() {
     @sources.row(node).size > 0 or @inventors.row(node).size > 0
@@ -65,6 +71,10 @@ pub fn Step.of_pass(pass: Int, input_size: Size, links: [Link]) -> Step {
     if successors.row(node).is_empty() { pass - 1 } else { pass }
   })
 
+  prove every node in 0..input_size {
+    successors.row(node).is_empty() or successors.has(node, successors.row(node)[0])
+  }
+
   hows = links.map(link => link.how)
   Step { first_pass: pass, last_pass: pass, hows, sources, inventors, successors, last_trees }
 }
@@ -75,7 +85,16 @@ pub fn Step.output_size(self) -> Size { @sources.size() }
 
 // Returns the number of the step's last tree in which anything was left of these input nodes, or
 // none if there are no nodes.
-pub fn Step.last_tree_of(self, nodes: [Int]) -> Int? { nodes.map(node => @last_trees[node]).max() }
+pub fn Step.last_tree_of(self, nodes: [Int]) -> Int? {
+  claim (result is none) == nodes.is_empty()
+  claim if result is some(last) {
+    @first_pass - 1 <= last <= @last_pass and every tree: Int {
+      (tree <= last) == any node in nodes { @lasts(node, tree) }
+    }
+  }
+
+  nodes.map(node => @last_trees[node]).max()
+}
 
 // Returns one step that does the work of this one and the next.
 pub fn Step.joined(self, next: Step) -> Step {
@@ -101,6 +120,12 @@ pub fn Step.joined(self, next: Step) -> Step {
     result.is_guess(node)
       == (next.is_guess(node)
         or any middle: Int { next.sources.has(node, middle) and @is_guess(middle) })
+  }
+
+  claim every node: Int, tree: Int {
+    result.lasts(node, tree)
+      == (@lasts(node, tree)
+        or any middle: Int { @sources.has(middle, node) and next.lasts(middle, tree) })
   }
 
   var hows = List<How>(), sources = Rows.new(), inventors = Rows.new()
@@ -142,11 +167,27 @@ pub fn Step.joined(self, next: Step) -> Step {
     inventors.push(passes)
   }
 
-  last_trees = List.filled_by(@input_size(), node => {
-    next.last_tree_of(@successors.row(node)) else @last_trees[node]
-  })
+  last_trees = List.filled_by(@input_size(), node => @last_tree_across(next, node))
 
   successors = sources.inverted(@input_size())
+  prove every node in 0..@input_size() {
+    (last_trees[node] == next.last_pass) == any later: Int { successors.has(node, later) }
+  } by {
+    prove (last_trees[node] == next.last_pass) == any middle: Int {
+      @sources.has(middle, node) and next.lasts(middle, next.last_pass)
+    }
+
+    prove every middle: Int {
+      next.lasts(middle, next.last_pass) == any later: Int { next.sources.has(later, middle) }
+    }
+
+    prove every later: Int {
+      successors.has(node, later) == any middle: Int {
+        next.sources.has(later, middle) and @sources.has(middle, node)
+      }
+    }
+  }
+
   Step {
     first_pass: @first_pass,
     last_pass: next.last_pass,
@@ -156,6 +197,25 @@ pub fn Step.joined(self, next: Step) -> Step {
     successors,
     last_trees,
   }
+}
+
+// Returns the number of the last tree, of this step or the next, that has anything of an input
+// node.
+fn Step.last_tree_across(self, next: Step, node: Int) -> Int {
+  claim if @output_size() == next.input_size() and @last_pass + 1 == next.first_pass {
+    @first_pass - 1 <= result <= next.last_pass and every tree: Int {
+      (tree <= result)
+        == (@lasts(node, tree)
+          or any middle: Int { @sources.has(middle, node) and next.lasts(middle, tree) })
+    }
+  }
+
+  prove every middle: Int {
+    @successors.has(node, middle)
+      == (0 <= node < @input_size() and @successors.row(node).has(middle))
+  }
+
+  next.last_tree_of(@successors.row(node)) else @last_trees[node]
 }
 
 fn Step.combined_how(self, nodes: [Int], then: How) -> How {
@@ -189,4 +249,9 @@ pub fn Step.joined_size_limit(self, next: Step) -> Int {
 // Whether there's such an output node, and a link on its way through the step was inferred.
 pub spec fn Step.is_guess(self, node: Int) -> Bool {
   0 <= node < @hows.size and @hows[node] == :inferred
+}
+
+// Whether there's such an input node, and something of it got at least as far as this tree.
+pub spec fn Step.lasts(self, node: Int, tree: Int) -> Bool {
+  0 <= node < @last_trees.size and tree <= @last_trees[node]
 }

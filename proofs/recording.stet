@@ -40,6 +40,29 @@ proof fn link_follows_mark(
   }
 }
 
+proof fn blame_is_added(before: History, after: History, original: Id) {
+  require adds_one_pass(before, after), before.is_original(original)
+
+  claim after.adds_blame(before, original)
+
+  remains_descend(before, original)
+  remains_descend(after, original)
+  chains.survivors_last(after.steps, original.position)
+  if before.steps.size > 0 { chains.survivors_last(before.steps, original.position) }
+}
+
+proof fn remains_descend(history: History, original: Id) {
+  require history.is_original(original)
+
+  claim history.has_remains(original)
+    == any node: Int { chains.descends(history.steps, node, original.position) }
+
+  prove every position: Int {
+    chains.descends(history.steps, position, original.position)
+      == history.traces(Id { tree: history.pass_count(), position }, original)
+  }
+}
+
 spec fn adds_one_pass(before: History, after: History) -> Bool {
   after.steps.size == before.steps.size + 1
     and identical(after.steps[..before.steps.size], before.steps)
