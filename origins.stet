@@ -188,6 +188,7 @@ pub fn History.trail(self, id: Id) -> List<Hop> fails Problem {
 // could take more space, as when a large merge is then copied many times.
 pub fn History.squash(edit self) {
   claim @answers_like(old self)
+  claim @size() <= (old self).size()
 
   @steps = chains.squashed(@steps.take(), 1, @pass_names.size)
 }
@@ -196,6 +197,7 @@ pub fn History.squash(edit self) {
 pub fn History.squash_passes(edit self, first: Int, last: Int) fails Problem {
   claim fails == not 1 <= first <= last <= @pass_count()
   claim if succeeds { @answers_like(old self) } else { identical(self, old self) }
+  claim @size() <= (old self).size()
 
   if not 1 <= first <= last <= @pass_count() { fail :unknown_passes(first, last) }
   @steps = chains.squashed(@steps.take(), first, last)

@@ -89,16 +89,19 @@ pub fn squashed(take steps: List<Step>, first: Int, last: Int) -> List<Step> {
 
   claim is_chain(result) and has_same_ends(result, old steps)
   claim gives_same_answers(result, old steps)
+  claim space(result) <= space(old steps)
 
   var done = List<Step>()
   for count, step in take steps {
     // What's done so far can stand in for the steps that it was made from.
     invariant is_chain(done) and has_same_ends(done, (old steps)[..count])
     invariant gives_same_answers(done, (old steps)[..count])
+    invariant space(done) <= space((old steps)[..count])
 
     proof extend_both(done, (old steps)[..count], step)
     done.push(step)
     while done.size >= 2 and should_join(done[done.size - 2], done[done.size - 1], first, last) {
+      invariant space(done) <= space((old steps)[..count + 1])
       decreases done.size
 
       join_last_two(edit done)
@@ -115,6 +118,9 @@ fn join_last_two(edit steps: List<Step>) {
   claim steps.size == old steps.size - 1
   claim is_chain(steps) and has_same_ends(steps, old steps)
   claim gives_same_answers(steps, old steps)
+  claim if is_worth_joining((old steps)[steps.size - 1], (old steps)[steps.size]) {
+    space(steps) <= space(old steps)
+  }
 
   joined = steps[steps.size - 2].joined(steps[steps.size - 1])
   steps.truncate(steps.size - 2)
@@ -170,6 +176,13 @@ pub spec fn gives_same_answers(a: [Step], b: [Step]) -> Bool {
     and every node: Int, pass: Int {
       is_invented_by(a, node, pass) == is_invented_by(b, node, pass)
     }
+}
+
+// How many numbers the steps store.
+pub spec fn space(steps: [Step]) -> Int { steps.sum(step => step.size()) }
+
+spec fn is_worth_joining(earlier: Step, later: Step) -> Bool {
+  earlier.size_across(later, later.output_size()) <= earlier.size() + later.size()
 }
 
 // Whether each step starts at the tree where the one before it ended.

@@ -46,9 +46,15 @@ pub fn Rows.gather(self, chosen: [Int]) -> List<Int> {
   }
 
   claim every at in chosen { @row(at).is_empty() or result.size > 0 }
+  claim result.size <= @total_size(chosen)
 
   var items = List<Int>()
-  for at in chosen { items.extend(@row(at)) }
+  for done, at in chosen {
+    invariant items.size == @total_size(chosen[..done])
+
+    items.extend(@row(at))
+  }
+
   items.sort()
   items.dedup()
   items
@@ -88,4 +94,9 @@ pub spec fn Rows.has(self, at: Int, item: Int) -> Bool {
   opaque
 
   0 <= at < @size() and @row(at).has(item)
+}
+
+// How many items the chosen rows have, with their repeats.
+pub spec fn Rows.total_size(self, chosen: [Int]) -> Int {
+  chosen.sum(at => if 0 <= at < @size() { @row(at).size } else { 0 })
 }

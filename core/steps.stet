@@ -102,6 +102,7 @@ pub fn Step.joined(self, next: Step) -> Step {
 
   claim result.first_pass == @first_pass and result.last_pass == next.last_pass
   claim result.input_size() == @input_size() and result.output_size() == next.output_size()
+  claim result.size() <= @size_across(next, next.output_size())
 
   claim every node: Int, source: Int {
     result.sources.has(node, source) == any middle: Int {
@@ -131,6 +132,8 @@ pub fn Step.joined(self, next: Step) -> Step {
   var hows = List<How>(), sources = Rows.new(), inventors = Rows.new()
   for node in 0..next.output_size() {
     invariant hows.size == node and sources.size() == node and inventors.size() == node
+    invariant 3 * node + 2 * @input_size() + 2 * sources.item_count() + inventors.item_count()
+      <= @size_across(next, node)
 
     invariant every at: Int, source: Int {
       sources.has(at, source)
@@ -237,10 +240,23 @@ pub fn Step.size(self) -> Int {
 // Returns a limit on the size of `joined`, without building it. That can be far above the two
 // steps' own sizes: if n nodes are merged and then copied m times, n + m links become n * m.
 pub fn Step.joined_size_limit(self, next: Step) -> Int {
-  var size = 3 * next.output_size() + 2 * @input_size() + next.inventors.item_count()
-  for node in 0..@output_size() {
-    inherited = 2 * @sources.row(node).size + @inventors.row(node).size
-    size += inherited * next.successors.row(node).size
+  claim result == @size_across(next, next.output_size())
+
+  var size = 2 * @input_size()
+  for node in 0..next.output_size() {
+    invariant size == @size_across(next, node)
+
+    size += 3 + next.inventors.row(node).size
+    spec before = size
+    middles = next.sources.row(node)
+    for done, middle in middles {
+      invariant size
+        == before
+          + 2 * @sources.total_size(middles[..done])
+          + @inventors.total_size(middles[..done])
+
+      size += 2 * @sources.row(middle).size + @inventors.row(middle).size
+    }
   }
 
   size
@@ -254,4 +270,16 @@ pub spec fn Step.is_guess(self, node: Int) -> Bool {
 // Whether there's such an input node, and something of it got at least as far as this tree.
 pub spec fn Step.lasts(self, node: Int, tree: Int) -> Bool {
   0 <= node < @last_trees.size and tree <= @last_trees[node]
+}
+
+// How many numbers a joined step would store if it had only the next step's first `count` nodes,
+// and dropped no repeated links.
+pub spec fn Step.size_across(self, next: Step, count: Int) -> Int {
+  if not 0 < count <= next.output_size() { return 2 * @input_size() }
+  middles = next.sources.row(count - 1)
+  @size_across(next, count - 1)
+    + 3
+    + 2 * @sources.total_size(middles)
+    + @inventors.total_size(middles)
+    + next.inventors.row(count - 1).size
 }
