@@ -63,8 +63,22 @@ pub fn Tree.merged<T: Owned, S: Owned>(
   take value: T,
   take children: List<Tree<T>> = [],
 ) -> Tree<T> {
+  claim every id: Id {
+    result.mark.names(id) == any part in old parts { part.names_within(id) }
+  }
+
+  claim result.mark.invents() == any part in old parts { part.invents_within() }
+
   var all = Parts {}, waiting = parts
   while waiting.pop() is some(part) {
+    invariant every id: Id {
+      (any part in old parts { part.names_within(id) })
+        == (all.sources.has(id) or any part in waiting { part.names_within(id) })
+    }
+
+    invariant (any part in old parts { part.invents_within() })
+      == (all.has_invented_part or any part in waiting { part.invents_within() })
+
     waiting.append(take part.children)
     all.add(take part.mark)
   }
@@ -72,7 +86,22 @@ pub fn Tree.merged<T: Owned, S: Owned>(
   Tree { value, children, mark: all.into_mark() }
 }
 
+// Whether the mark of this node, or of any below it, names that one.
+spec fn Tree.names_within(self, id: Id) -> Bool {
+  @mark.names(id) or any child in @children { child.names_within(id) }
+}
+
+spec fn Tree.invents_within(self) -> Bool {
+  @mark.invents() or any child in @children { child.invents_within() }
+}
+
 fn Parts.add(edit self, take mark: Mark) {
+  claim every id: Id {
+    @sources.has(id) == ((old @sources).has(id) or (old mark).names(id))
+  }
+
+  claim @has_invented_part == (old @has_invented_part or (old mark).invents())
+
   match take mark {
     :unmarked => {}
     :kept(id) | :copied(id) => @sources.add(id)

@@ -33,6 +33,7 @@ pub fn random_edit(edit rng: Rng, tree: Tree<Recipe>) -> Tree<Recipe> {
       1 if at < children.size => _ = children.remove(at)
       2 if at < children.size => children[at] = Tree.new(Recipe {}, [children[at]])
       3 => rng.shuffle(edit children)
+      4 if at < children.size => children[at] = copied(children[at])
       else => {}
     }
 
@@ -49,15 +50,27 @@ pub fn random_edit(edit rng: Rng, tree: Tree<Recipe>) -> Tree<Recipe> {
 
 fn random_node(edit rng: Rng, input: [read Tree<Recipe>]) -> Tree<Recipe> {
   source = rng.below(input.size)
-  match rng.below(9) {
+  match rng.below(12) {
     0 | 1 => Tree.new(Recipe {})
     2 => Tree.invented(Recipe { how: :invented, is_invented: true })
-    3 => Tree.kept(Tree.copy_of(kept(input, source)), Recipe { how: :copied, sources: [source] })
+    3 => copied(kept(input, source))
     4 | 5 =>
       merged([kept(input, source), random_node(edit rng, input), random_node(edit rng, input)])
-    6 => merged([random_node(edit rng, input)])
+    6 => merged([random_tree(edit rng, input, 3)])
+    7 => copied(random_node(edit rng, input))
+    8 => {
+      made = random_node(edit rng, input)
+      Tree.kept(made, made.value)
+    }
     else => kept(input, source)
   }
+}
+
+// A copy of what the pass has already made in some other way is made in that way too.
+fn copied(tree: Tree<Recipe>) -> Tree<Recipe> {
+  Tree.copy_of(tree).map(recipe => {
+    Recipe { ..recipe, how: if recipe.how == :kept { :copied } else { recipe.how } }
+  })
 }
 
 fn kept(input: [read Tree<Recipe>], source: Int) -> Tree<Recipe> {
@@ -65,8 +78,9 @@ fn kept(input: [read Tree<Recipe>], source: Int) -> Tree<Recipe> {
 }
 
 fn merged(take parts: List<Tree<Recipe>>) -> Tree<Recipe> {
-  sources = parts.flat_map(part => part.value.sources)
-  is_invented = parts.any(part => part.value.is_invented)
+  recipes = parts.flat_map(part => part.nodes().map(node => node.value))
+  sources = recipes.flat_map(recipe => recipe.sources)
+  is_invented = recipes.any(recipe => recipe.is_invented)
   Tree.merged(parts, Recipe {
     how: if sources.size > 0 { :merged } else if is_invented { :invented } else { :inferred },
     sources,

@@ -42,3 +42,13 @@ test "each node is found by its id, even after it's been moved" {
   expect run.tree.find(Id { tree: 1, position: 0 }) is none
   expect run.tree.find(Id { tree: 0, position: 7 }) is none
 }
+
+test "during a pass, a copy has its source's id, and a node that's new has none" {
+  run = Run.new("a(b)")
+  b = run.node("b")
+  twin = Tree.copy_of(run.tree)
+  expect twin.children[0].id() == b.id() and twin.find(b.id())?.value == "b"
+  made = each(Tree<Text>.new("x"), Tree<Text>.invented("x"), Tree<Text>.merged([b], "x"))
+  expect made.id() fails :not_recorded
+  expect made.find(b.id()) is none
+}
