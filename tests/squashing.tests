@@ -75,3 +75,48 @@ test "a large merge that's copied many times doesn't make a squashed history lar
   expect history.origin(leaf).originals.size == 1000
   expect history.trail(leaf).map(hop => hop.node.tree) == [4, 2]
 }
+
+// Lists the trees after the original that a squash has left.
+fn visible_trees(history: History) -> List<Int> {
+  history.trail(Id { tree: history.pass_count(), position: 0 }).map(hop => hop.node.tree).reversed()
+}
+
+test "a squash forgets every tree that it's asked to, even beside an earlier squash" {
+  var run = Run.new("a(b)"), expected: List<Int> = [1, 2, 3, 4, 5]
+  for _ in expected { run.pass("nothing", "=a(=b)") }
+  for _ in 0..2 {
+    first = each(1..=5)
+    last = each(first..=5)
+    run.history.squash_passes(first, last)
+    expected.retain(tree => not first <= tree < last)
+    expect visible_trees(run.history) == expected
+  }
+}
+
+test "a tree that had to stay is forgotten once the copies that held it are removed" {
+  var tree = chain(100)
+  var history = History.new(edit tree)
+  tree = Tree.merged([tree], 0)
+  history.record("fold", edit tree)
+  tree.children = List.filled(100, Tree.copy_of(tree))
+  history.record("inline", edit tree)
+  if each(false, true) {
+    history.squash()
+    expect visible_trees(history) == [1, 2]
+  }
+
+  tree.children.clear()
+  history.record("prune", edit tree)
+  history.squash()
+  expect visible_trees(history) == [3]
+}
+
+test "a history's size is that of all its passes" {
+  var run = Run.new("a(b)")
+  expect run.history.size() == 0
+
+  // Each pass stores 3 numbers for an output node, and 2 for an input node and for a link.
+  run.pass("first", "=a(=b)")
+  run.pass("second", "=a")
+  expect run.history.size() == (6 + 4 + 4) + (3 + 4 + 2)
+}

@@ -1,0 +1,18 @@
+// The proof that a squash never grows a history takes `size` at its word, so this counts for
+// itself.
+fn Step.stored_count(self) -> Int {
+  @hows.size
+    + @last_trees.size
+    + [@sources, @inventors, @successors].sum(rows => rows.size() + rows.item_count())
+}
+
+test "a step's size counts every number that it stores" {
+  first = Step.of_pass(1, 4, [
+    Link { how: :merged, sources: [0, 1, 3], is_invented: true },
+    Link { how: :copied, sources: [1] },
+    Link { how: :invented, sources: [], is_invented: true },
+  ])
+
+  second = Step.of_pass(2, 3, [Link { how: :merged, sources: [0, 1, 2], is_invented: true }])
+  for step in [first, second, first.joined(second)] { expect step.size() == step.stored_count() }
+}
