@@ -94,8 +94,8 @@ pub fn squashed(take steps: List<Step>, first: Int, last: Int) -> List<Step> {
   var done = List<Step>()
   for count, step in take steps {
     // What's done so far can stand in for the steps that it was made from.
-    invariant is_chain(done) and has_same_ends(done, (old steps)[..count])
     invariant gives_same_answers(done, (old steps)[..count])
+    invariant is_chain(done) and has_same_ends(done, (old steps)[..count])
     invariant space(done) <= space((old steps)[..count])
 
     proof extend_both(done, (old steps)[..count], step)
@@ -127,6 +127,23 @@ fn join_last_two(edit steps: List<Step>) {
   steps.push(joined)
   spec before = (old steps)[..steps.size]
   prove identical(before[..before.size - 1], steps[..steps.size - 1])
+
+  // Taking the kinds of answer one at a time saves the prover a long search.
+  prove every node: Int, original: Int {
+    descends(steps, node, original) == descends(old steps, node, original)
+  }
+
+  prove every node: Int, pass: Int {
+    is_invented_by(steps, node, pass) == is_invented_by(old steps, node, pass)
+  }
+
+  prove every node: Int {
+    rests_on_guess(steps, node) == rests_on_guess(old steps, node)
+  }
+
+  prove every original: Int, tree: Int {
+    lasts(steps, original, tree) == lasts(old steps, original, tree)
+  }
 }
 
 fn should_join(earlier: Step, later: Step, first: Int, last: Int) -> Bool {

@@ -61,7 +61,13 @@ pub fn Step.of_pass(pass: Int, input_size: Size, links: [Link]) -> Step {
   }
 
   var sources = Rows.new(), inventors = Rows.new()
-  for link in links {
+  for done, link in links {
+    // Each link so far has its two rows. Saying so saves the prover a long search.
+    invariant sources.size() == done and inventors.size() == done and every node in 0..done {
+      sources.row(node) == links[node].sources
+        and inventors.row(node) == if links[node].is_invented { [pass] } else { [] }
+    }
+
     sources.push(link.sources)
     if link.is_invented { inventors.push([pass]) } else { inventors.push([]) }
   }
@@ -132,6 +138,8 @@ pub fn Step.joined(self, next: Step) -> Step {
   var hows = List<How>(), sources = Rows.new(), inventors = Rows.new()
   for node in 0..next.output_size() {
     invariant hows.size == node and sources.size() == node and inventors.size() == node
+
+    // Dropping repeated links can only make the step smaller than its limit.
     invariant 3 * node + 2 * @input_size() + 2 * sources.item_count() + inventors.item_count()
       <= @size_across(next, node)
 
@@ -164,7 +172,6 @@ pub fn Step.joined(self, next: Step) -> Step {
 
     inputs = @sources.gather(middles)
     passes = @inventors.gather(middles) + next.inventors.row(node)
-    prove middles.is_empty() or 0 <= middles[0] < @output_size()
     hows.push(@combined_how(middles, next.hows[node]))
     sources.push(inputs)
     inventors.push(passes)
@@ -178,16 +185,6 @@ pub fn Step.joined(self, next: Step) -> Step {
   } by {
     prove (last_trees[node] == next.last_pass) == any middle: Int {
       @sources.has(middle, node) and next.lasts(middle, next.last_pass)
-    }
-
-    prove every middle: Int {
-      next.lasts(middle, next.last_pass) == any later: Int { next.sources.has(later, middle) }
-    }
-
-    prove every later: Int {
-      successors.has(node, later) == any middle: Int {
-        next.sources.has(later, middle) and @sources.has(middle, node)
-      }
     }
   }
 
@@ -244,6 +241,7 @@ pub fn Step.joined_size_limit(self, next: Step) -> Int {
 
   var size = 2 * @input_size()
   for node in 0..next.output_size() {
+    // This is the limit for the nodes so far.
     invariant size == @size_across(next, node)
 
     size += 3 + next.inventors.row(node).size

@@ -30,11 +30,6 @@ proof fn link_follows_mark(
       == mark.names(Id { tree: before.pass_count(), position: source })
   }
 
-  prove every source: Id {
-    mark.names(source)
-      == (source.tree == before.pass_count() and step.sources.has(position, source.position))
-  }
-
   prove every pass: Int {
     step.inventors.has(position, pass) == (mark.invents() and pass == after.pass_count())
   }
@@ -46,7 +41,6 @@ proof fn blame_is_added(before: History, after: History, original: Id) {
   claim after.adds_blame(before, original)
 
   remains_descend(before, original)
-  remains_descend(after, original)
   chains.survivors_last(after.steps, original.position)
   if before.steps.size > 0 { chains.survivors_last(before.steps, original.position) }
 }
