@@ -70,13 +70,24 @@ So a pass that marks nothing and keeps the tree's shape is matched node for node
 
 ## What's proved and what's tested
 These are proved, for every call that returns:
+- `record` refuses a pass exactly when a mark names a node that isn't in the latest tree. A refusal changes neither the history nor the tree. A `squash_passes` that fails changes nothing either.
+- A marked node gets just the originals and inventors of the nodes that its mark names, and its own pass if it or a part of it was invented. No guess overrules that.
+- `Tree.merged` names just what's named by its parts and everything below them.
 - No final node is refused by `origin`, and each leads back to an original or to a named pass. This rests on a check in every `record`, that each node was given a source or was invented.
-- `origin` gives a final node exactly the originals and the passes that the recorded links lead to.
+- `origin` gives a final node exactly the originals and the passes that the recorded links lead to. It says `is_inferred` exactly when the node, or one that it came from, was left unmarked.
 - A final node's `origin` lists an original exactly when that original's `fate` lists the node.
-- Squashing doesn't change which originals a final node is traced to, or which passes invented it.
-- A `record` or a `squash_passes` that fails leaves the history as it was.
+- An original's `fate` blames the pass that dropped the last thing that came from it, and later passes never move that blame.
+- Squashing doesn't change which originals a final node is traced to, which passes invented it, whether that's a guess, or which pass removed an original. It never increases `size()`.
+
+The proofs stop here:
+- They don't rule out a panic, so only tests show that a valid pass never causes one.
+- They start from the list of a tree's marks. Walking the tree to read those, and to give each node its id, is only tested.
+- They say which items a list has, but not their order, or that none is repeated.
+- They would hold whatever sources inference chose, and if a squash saved nothing.
+- Generic code is proved for the types of value that this folder uses.
 
 The rest is only tested:
-- Against a plain model, on random passes: that marks become the right links, which pass removed a node, `is_inferred`, the other questions about trees in the middle, and that squashing never takes more space.
-- By examples: the rules of inference, trails, which nodes are refused, and the functions of `Tree`.
+- Against a plain model, on random passes and squashes: the rules of inference, which the model works out for itself, the marks that `Tree`'s calls make, new ids, and every node's whole `origin`, `fate` and `trail`, in the middle trees too.
+- On random trees: that a pass which keeps the shape is matched node for node, whichever nodes it marks.
+- By examples: each rule of inference, each way to use a stale node, which trees a squash forgets, that `size()` counts all that's stored for the passes, and the other functions of `Tree`.
 - On wide, bushy and deep trees of 200,000 nodes, by test/large.stet: the three rules of SPEC.md, and that squashing saves most of the space.
