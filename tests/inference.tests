@@ -122,6 +122,13 @@ test "a merge sits where its first source did, whatever the order of its parts" 
   expect after("doc(x a y b)", "=doc({merge} A B)").origin("A") == "a (inferred)"
 }
 
+test "in lists that were joined, a node comes from the one whose place it took" {
+  join = each("&l1&l2", "L")
+  run = after("doc(l1(a b) l2(c d))", "=doc({join}(=a =c D))")
+  expect run.origin("D") == "d (inferred)"
+  expect run.fate("d") == "D" and run.fate("b") == "removed by edit"
+}
+
 test "an extra node comes from the first of its parent's origins" {
   expect after("doc(a b)", "=doc(&b&a(X))").origin("X") == "a (inferred)"
   expect after("doc(p(x) q(y))", "=doc(PQ(=y =x X))").origin("X") == "p (inferred)"
