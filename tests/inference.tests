@@ -1,5 +1,5 @@
 import origins { History, Id, Tree }
-import random
+import random { Rng }
 import ./helpers { Run }
 import ./random_passes { random_tree }
 
@@ -158,4 +158,64 @@ test "a pass that keeps the shape is matched node for node, whichever nodes it m
   for position, node in tree.nodes() {
     expect history.origin(node.id()).originals == [Id { tree: 0, position }]
   }
+}
+
+// Nor does this. The nodes stay in order, and whatever is dropped is between marked ones, so each
+// place is clear.
+test "a pass that also joins and drops nodes is matched, whichever others it marks" (seed: u64) {
+  var rng = random.new(seed)
+  for _ in 0..10 {
+    size = 1 + rng.below(30)
+    var input = random_tree(edit rng, [], size)
+    var history = History.new(edit input)
+    var tree = input
+      .map(_ => Truth {})
+      .rewrite((take node) => { Tree.kept(node, Truth { source: node.id() }, node.children) })
+
+    tree = tree.rewrite((take node) => join_some(edit rng, node))
+    tree = tree.rewrite((take node) => forget_some(edit rng, node))
+    history.record("join", edit tree)
+    for node in tree.nodes() {
+      source = node.value.source else continue
+      expect history.origin(node.id()).originals == [source]
+    }
+  }
+}
+
+// The node that this one really came from, unless it's a merge.
+data Truth { source: Id? = none, is_marked: Bool = true }
+
+// Merges some of a node's children with the one before, and some with the node itself.
+fn join_some(edit rng: Rng, take node: Tree<Truth>) -> Tree<Truth> {
+  var parent = node
+  for child in take parent.children.take() {
+    match rng.below(5) {
+      0 => parent = joined(parent, child)
+      1 if parent.children.size > 0 => {
+        previous = parent.children.remove(parent.children.size - 1)
+        parent.children.push(joined(previous, child))
+      }
+      else => parent.children.push(child)
+    }
+  }
+
+  parent
+}
+
+fn joined(first: Tree<Truth>, second: Tree<Truth>) -> Tree<Truth> {
+  parts = [first, second].map(part => Tree.kept(part, part.value))
+  Tree.merged(parts, Truth {}, first.children + second.children)
+}
+
+// May drop a child that has no unmarked neighbor, and may rebuild the node without its mark.
+fn forget_some(edit rng: Rng, take node: Tree<Truth>) -> Tree<Truth> {
+  var children = copy node.children
+  at = rng.below(2 * children.size + 1)
+  if at < children.size
+      and [at - 1, at + 1].all(near => children.get(near)?.value.is_marked else true) {
+    children.remove(at)
+  }
+
+  if node.value.source is none or rng.below(2) == 0 { return Tree.kept(node, node.value, children) }
+  Tree.new(Truth { ..node.value, is_marked: false }, children)
 }

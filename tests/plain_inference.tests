@@ -34,8 +34,9 @@ fn Rewrite.guess(self, node: Int, earlier: [Guess]) -> Guess {
   parent = @parents[node] else return Guess { sources: [0] }
 
   // Rule 5 is the last resort, and rule 4 needs a parent that carries on an old one.
-  first = earlier[parent].sources.min() else return Guess {}
-  if not earlier[parent].is_added and @replaced(node, parent, first) is some(sibling) {
+  origins = earlier[parent].sources
+  first = origins.min() else return Guess {}
+  if not earlier[parent].is_added and @replaced(node, parent, origins) is some(sibling) {
     return Guess { sources: [sibling] }
   }
 
@@ -60,18 +61,19 @@ fn Rewrite.from_below(self, node: Int) -> Guess {
   Guess { sources: places, is_added: true }
 }
 
-// Rule 4. The nearest siblings that stayed with their parent say which stretch of the old children
-// this node is in.
-fn Rewrite.replaced(self, node: Int, parent: Int, old_parent: Int) -> Int? {
+// Rule 4. The old siblings are the children of all of the parent's origins, and the nearest that
+// stayed say which stretch of them this node is in.
+fn Rewrite.replaced(self, node: Int, parent: Int, origins: [Int]) -> Int? {
   siblings = children(@parents, parent)
-  stayed = siblings.filter(other => @place(other) is some(at) and @old_parents[at] == old_parent)
+  old_siblings = Set.of(origins.flat_map(origin => children(@old_parents, origin))).keys().sorted()
+  stayed = siblings.filter(other => @place(other) is some(at) and old_siblings.has(at))
   left = stayed.filter(other => other < node).max()
   right = stayed.filter(other => other > node).min()
   gap = between(siblings, left, right)
 
   old_left = if left is some(other) { @place(other) } else { none }
   old_right = if right is some(other) { @place(other) } else { none }
-  lost = between(children(@old_parents, old_parent), old_left, old_right)
+  lost = between(old_siblings, old_left, old_right)
     .filter(other => @is_missing(other) and not @is_rebuilt(other))
 
   for candidates in [gap, gap.filter(other => @is_unplaced(other))] {
