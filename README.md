@@ -61,7 +61,7 @@ An input node is *missing* if the pass neither kept nor merged it. An unmarked n
 1. The old root, if it's the root and the old one is missing.
 2. The missing parents of the kept or merged nodes below it, level by level. It was rebuilt around them.
 3. The children that lead to those nodes, one origin for each. It's a wrapper.
-4. The missing sibling whose place it took, if that's clear.
+4. The missing child of its parent's origins whose place it took, if that's clear. This is skipped if the parent was placed by rule 3 or 5.
 5. Its parent's first origin. Under an invented parent, it's invented too.
 
 A merge counts as sitting where its first source did, in document order. A copy hides what's below it, and a root that no rule places comes from the old root.

@@ -101,58 +101,79 @@ fn infer_from_parents(before: Shape, after: Shape, edit placements: [Placement])
   lost_children = missing_children(before, missing_nodes(before, placements))
   for parent in 0..after.size() {
     children = after.children_of(parent)
-    source = placements[parent].link?.sources.first()
-    if source is some(old_parent) and not placements[parent].is_extra {
-      fill_gaps(before, old_parent, lost_children.row(old_parent), children, edit placements)
+    if children.all(child => placements[child].link is not none) { continue }
+    sources = placements[parent].link?.sources else panic("a parent is placed before its children")
+    if not placements[parent].is_extra {
+      fill_gaps(before, lost_children, sources, children, edit placements)
     }
 
     for child in children {
       if placements[child].link is none {
-        placements[child] = Placement { link: inherited(source), is_extra: true }
+        placements[child] = Placement { link: inherited(sources.first()), is_extra: true }
       }
     }
   }
 }
 
-// The children that still have the same parent divide the others into gaps, and divide the lost
-// children in the same way. This matches each gap with what was lost there.
+// The children that were already under one of their parent's origins divide the others into gaps,
+// and divide those origins' lost children in the same way. This matches each gap with what was lost
+// there.
 fn fill_gaps(
   before: Shape,
-  old_parent: Int,
-  lost: [Int],
+  lost_children: Rows,
+  old_parents: [Int],
   children: [Int],
   edit placements: [Placement],
 ) {
   claim only_adds_guesses(old placements, placements)
 
-  var gap_start = 0, lost_start = 0
+  // Gathering a long row would be quadratic if many nodes shared that origin, and searching every
+  // short row for each gap would be if many nodes were joined. So only the short ones are gathered.
+  short =
+    lost_children.gather(old_parents.filter(at => lost_children.row(at).size <= children.size))
+  var lost = old_parents.map(at => lost_children.row(at)).filter(row => row.size > children.size)
+  lost.push(short[..])
+
+  var gap_start = 0, left = -1
   for at, child in children {
-    anchor = placements[child].anchor else continue
-    if before.parent_of(anchor) != old_parent { continue }
-
-    // If the children were reordered, the ends can cross, and then nothing was lost between them.
-    lost_end = lost.partition_point(node => node < anchor)
-    if lost_start < lost_end {
-      fill_gap(lost[lost_start..lost_end], children[gap_start..at], edit placements)
-    }
-
+    right = placements[child].anchor else continue
+    old_parent = before.parent_of(right) else continue
+    if not has_sorted(old_parents, old_parent) { continue }
+    fill_gap(lost.map(row => between(row, left, right)), children[gap_start..at], edit placements)
     gap_start = at + 1
-    lost_start = lost_end
+    left = right
   }
 
-  fill_gap(lost[lost_start..], children[gap_start..], edit placements)
+  fill_gap(
+    lost.map(row => between(row, left, before.size())),
+    children[gap_start..],
+    edit placements,
+  )
 }
 
 // Pairs the lost nodes with all of the gap, or else with its unplaced nodes. If neither has the
 // right size it does nothing, since the parent is a safer guess than the wrong sibling.
-fn fill_gap(lost: [Int], gap: [Int], edit placements: [Placement]) {
+fn fill_gap(lost_rows: [[Int]], gap: [Int], edit placements: [Placement]) {
   claim only_adds_guesses(old placements, placements)
 
-  successors = gap.filter(node => gap.size == lost.size or placements[node].link is none)
-  if successors.size != lost.size { return }
+  lost_count = lost_rows.sum(row => row.size)
+  successors = gap.filter(node => gap.size == lost_count or placements[node].link is none)
+  if successors.size != lost_count { return }
+  lost = lost_rows.flat_map(row => row).sorted()
   for at, node in successors {
     if placements[node].link is none { placements[node].link = inferred([lost[at]]) }
   }
+}
+
+// Returns the part of an ascending list that's between two nodes. If the children were reordered,
+// those can cross, and then nothing is between them.
+fn between(nodes: [Int], left: Int, right: Int) -> [Int] {
+  later = nodes[nodes.partition_point(node => node <= left)..]
+  later[..later.partition_point(node => node < right)]
+}
+
+fn has_sorted(nodes: [Int], wanted: Int) -> Bool {
+  nodes.get(nodes.partition_point(node => node < wanted)) == wanted
 }
 
 fn missing_children(before: Shape, is_missing: [Bool]) -> Rows {

@@ -129,6 +129,30 @@ test "in lists that were joined, a node comes from the one whose place it took" 
   expect run.fate("d") == "D" and run.fate("b") == "removed by edit"
 }
 
+test "the children of many joined lists are matched" {
+  count = 50_000
+  var tree = Tree.new(0, List.filled(count, Tree.new(0, [Tree.new(0), Tree.new(0)])))
+  var history = History.new(edit tree), items = List<Tree<Int>>()
+  last = tree.children[count - 1].children[1].id()
+  for edit list in tree.children { items.append([list.children.take().remove(0), Tree.new(0)]) }
+  tree = Tree.merged([tree], 0, items)
+  history.record("join", edit tree)
+  expect history.origin(tree.children[2 * count - 1].id()).originals == [last]
+}
+
+test "many nodes can share origins that each lost many children" {
+  count = 50_000
+  var tree = Tree.new(0, List.filled(2, Tree.new(0, List.filled(2 * count, Tree.new(0)))))
+  var history = History.new(edit tree)
+  last = tree.children[1].children[2 * count - 1].id()
+  tree.children = List.filled_by(count, at => {
+    Tree.new(0, tree.children.map(list => list.children[2 * at]) + [Tree.new(0)])
+  })
+
+  history.record("zip", edit tree)
+  expect history.origin(tree.children[count - 1].children[2].id()).originals == [last]
+}
+
 test "an extra node comes from the first of its parent's origins" {
   expect after("doc(a b)", "=doc(&b&a(X))").origin("X") == "a (inferred)"
   expect after("doc(p(x) q(y))", "=doc(PQ(=y =x X))").origin("X") == "p (inferred)"
