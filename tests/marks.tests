@@ -66,3 +66,14 @@ test "a long chain is folded in one pass" {
   history.record("fold", edit tree)
   expect history.origin(tree.id()).originals.size == 50_000
 }
+
+test "a long chain is folded with a value that's worked out from each node" {
+  var tree = chain(200_000)
+  var history = History.new(edit tree)
+  tree = tree.rewrite((take node) => Tree.merged([node], total(node)))
+  history.record("fold", edit tree)
+  expect tree.value == 199_999 * 100_000
+  expect history.origin(tree.id()).originals.size == 200_000
+}
+
+fn total(node: Tree<Int>) -> Int { node.value + node.children.sum(child => child.value) }
