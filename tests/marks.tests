@@ -77,3 +77,28 @@ test "a long chain is folded with a value that's worked out from each node" {
 }
 
 fn total(node: Tree<Int>) -> Int { node.value + node.children.sum(child => child.value) }
+
+type Duplicate = plainly | by_kept | by_copy_of | by_map
+
+test "a merged node is cheap to duplicate, however much went into it" {
+  count = 200_000
+  var tree = Tree.new(0, List.filled(count, Tree.new(0)))
+  var history = History.new(edit tree), all = Tree.new(0)
+  way = each(Duplicate.all)
+  for child in tree.children {
+    twin = match way {
+      :plainly => copy all
+      :by_kept => Tree.kept(all, 0)
+      :by_copy_of => Tree.copy_of(all)
+      :by_map => all.map(value => value)
+    }
+
+    // The twin is merged while the node that it came from is still in use.
+    var next = Tree.merged([twin, child], 0)
+    next.value = all.value + 1
+    all = next
+  }
+
+  history.record("join", edit all)
+  expect all.value == count and history.origin(all.id()).originals.size == count
+}
