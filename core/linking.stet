@@ -24,7 +24,7 @@ pub fn read_marks(marks: [Mark], input: Int, input_size: Size) -> List<Link?> fa
     :copied(id) => Link { how: :copied, sources: [position_in(input, input_size, id)] }
     :merged(parts) => Link {
       how: :merged,
-      sources: parts.sources.map(id => position_in(input, input_size, id)).sorted(),
+      sources: parts.sources.list().map(id => position_in(input, input_size, id)),
       is_invented: parts.has_invented_part,
     }
     :invented => Link { how: :invented, sources: [], is_invented: true }

@@ -1,5 +1,6 @@
 // The tree that passes rewrite. Nothing here recurses, so a tree may be as deep as memory allows.
 
+import ./id_sets { IdSet }
 import ./ids { Id, Problem }
 import ./shapes { Shape }
 
@@ -20,9 +21,8 @@ pub spec fn Mark.invents(self) -> Bool {
   self is :invented or (self is :merged(parts) and parts.has_invented_part)
 }
 
-// What went into a merge. The sources are a set, or a pass that keeps merging a node with its own
-// copy would double them each time.
-pub data Parts { sources: Set<Id> = Set(), has_invented_part: Bool = false }
+// What went into a merge.
+pub data Parts { sources: IdSet = IdSet.new(), has_invented_part: Bool = false }
 
 // A node and everything below it. A pass may edit the value and the children as it likes, and may
 // move the node anywhere. A node that was in the pass's input then counts as kept.
@@ -79,8 +79,8 @@ pub fn Tree.merged<T: Owned, S: Owned>(
     invariant (any part in old parts { part.invents_within() })
       == (all.has_invented_part or any part in waiting { part.invents_within() })
 
+    all.add(part.mark)
     waiting.append(take part.children)
-    all.add(take part.mark)
   }
 
   Tree { value, children, mark: all.into_mark() }
@@ -95,23 +95,20 @@ spec fn Tree.invents_within(self) -> Bool {
   @mark.invents() or any child in @children { child.invents_within() }
 }
 
-fn Parts.add(edit self, take mark: Mark) {
+fn Parts.add(edit self, mark: Mark) {
   claim every id: Id {
-    @sources.has(id) == ((old @sources).has(id) or (old mark).names(id))
+    @sources.has(id) == ((old @sources).has(id) or mark.names(id))
   }
 
-  claim @has_invented_part == (old @has_invented_part or (old mark).invents())
+  claim @has_invented_part == (old @has_invented_part or mark.invents())
 
-  match take mark {
+  match mark {
     :unmarked => {}
     :kept(id) | :copied(id) => @sources.add(id)
     :invented => @has_invented_part = true
     :merged(parts) => {
-      // Adding the smaller set to the larger keeps a long chain of merges from being quadratic.
-      var other = parts
-      if other.sources.size > @sources.size { swap(edit @sources, edit other.sources) }
-      @sources.add_all(other.sources)
-      if other.has_invented_part { @has_invented_part = true }
+      @sources.add_all(parts.sources)
+      if parts.has_invented_part { @has_invented_part = true }
     }
   }
 }
