@@ -120,3 +120,12 @@ test "a history's size is that of all its passes" {
   run.pass("second", "=a")
   expect run.history.size() == (6 + 4 + 4) + (3 + 4 + 2)
 }
+
+test "many small passes after a large one are squashed quickly" {
+  var tree = Tree.new(0, List.filled(200_000, Tree.new(0)))
+  var history = History.new(edit tree)
+  tree.children.truncate(5)
+  for _ in 0..20_000 { history.record("step", edit tree) }
+  history.squash()
+  expect visible_trees(history) == [20_000]
+}
