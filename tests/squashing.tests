@@ -129,3 +129,27 @@ test "many small passes after a large one are squashed quickly" {
   history.squash()
   expect visible_trees(history) == [20_000]
 }
+
+type Bulk = in_first_tree | in_middle_tree | in_last_tree | in_inventors
+
+test "a long history is quick to ask about and to squash, wherever its bulk is" {
+  bulk = each(Bulk.all)
+  count = 100_000
+  var tree = Tree.new(0, List.filled(if bulk == :in_first_tree { count } else { 0 }, Tree.new(0)))
+  var history = History.new(edit tree)
+  for pass in 1..=count {
+    tree.children.clear()
+    if (bulk == :in_middle_tree and pass == count / 2)
+        or (bulk == :in_last_tree and pass == count) {
+      tree.children = List.filled(count, Tree.copy_of(tree))
+    }
+
+    if bulk == :in_inventors { tree = Tree.merged([tree, Tree.invented(0)], 0) }
+    history.record("step", edit tree)
+  }
+
+  origin = history.origin(tree.id())
+  expect origin.invented_by.size == if bulk == :in_inventors { count } else { 0 }
+  history.squash()
+  expect visible_trees(history) == [count] and history.origin(tree.id()) == origin
+}
