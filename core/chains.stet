@@ -36,10 +36,11 @@ pub fn follow_back(steps: [Step], node: Int) -> Roots {
       == (is_inferred or any at in nodes { rests_on_guess(steps[..done], at) })
 
     if nodes.any(at => step.hows[at] == :inferred) { is_inferred = true }
-    inventors = step.inventors.gather(nodes) + inventors
+    inventors.extend(step.inventors.gather(nodes))
     nodes = step.sources.gather(nodes)
   }
 
+  inventors.sort()
   Roots { originals: nodes, inventors, is_inferred }
 }
 
@@ -91,6 +92,22 @@ pub fn squashed(take steps: List<Step>, first: Int, last: Int) -> List<Step> {
   claim gives_same_answers(result, old steps)
   claim space(result) <= space(old steps)
 
+  // A join works through both steps, so a large one mustn't take in many small ones one at a time.
+  // Those are joined with each other first, which leaves only a few.
+  fewer = join_in_order(steps, Scope { first, last, skips_lopsided: true })
+  join_in_order(fewer, Scope { first, last, skips_lopsided: false })
+}
+
+// Which joins to make. One is lopsided if the earlier step is over twice the size of the later.
+data Scope { first: Int, last: Int, skips_lopsided: Bool }
+
+fn join_in_order(take steps: List<Step>, scope: Scope) -> List<Step> {
+  proved require is_chain(steps)
+
+  claim is_chain(result) and has_same_ends(result, old steps)
+  claim gives_same_answers(result, old steps)
+  claim space(result) <= space(old steps)
+
   var done = List<Step>()
   for count, step in take steps {
     // What's done so far can stand in for the steps that it was made from.
@@ -100,7 +117,7 @@ pub fn squashed(take steps: List<Step>, first: Int, last: Int) -> List<Step> {
 
     proof extend_both(done, (old steps)[..count], step)
     done.push(step)
-    while done.size >= 2 and should_join(done[done.size - 2], done[done.size - 1], first, last) {
+    while done.size >= 2 and should_join(done[done.size - 2], done[done.size - 1], scope) {
       invariant space(done) <= space((old steps)[..count + 1])
       decreases done.size
 
@@ -146,8 +163,9 @@ fn join_last_two(edit steps: List<Step>) {
   }
 }
 
-fn should_join(earlier: Step, later: Step, first: Int, last: Int) -> Bool {
-  first <= earlier.last_pass < last
+fn should_join(earlier: Step, later: Step, scope: Scope) -> Bool {
+  scope.first <= earlier.last_pass < scope.last
+    and not (scope.skips_lopsided and earlier.size() > 2 * later.size())
     and earlier.joined_size_limit(later) <= earlier.size() + later.size()
 }
 
