@@ -1,5 +1,7 @@
-import origins { Id, Tree }
+import origins { History, Id, Tree }
+import random
 import ./helpers { Run, chain, parse, show }
+import ./random_passes { random_edit, random_tree }
 
 test "nodes are listed in document order" {
   expect parse("a(b(c d) e)").nodes().map(node => node.value) == ["a", "b", "c", "d", "e"]
@@ -33,6 +35,31 @@ test "map changes the values' type and keeps the shape" {
 test "a deep tree doesn't overflow the stack" {
   tree = chain(200_000).map(n => n + 1).rewrite((take node) => node)
   expect tree.nodes().last()?.value == 200_000
+}
+
+test "a deep tree can be copied" {
+  tree = chain(200_000)
+  var twin = if each(false, true) { Tree.copy_of(tree) } else { copy tree }
+  twin.value = -1
+  expect twin.nodes().last()?.value == 199_999 and tree.value == 0
+}
+
+test "in the middle of any pass, find gives a node with the id exactly if there is one" (
+  seed: u64,
+) {
+  var rng = random.new(seed)
+  size = 1 + rng.below(20)
+  var input = random_tree(edit rng, [], size)
+  _ = History.new(edit input)
+  tree = random_edit(edit rng, input)
+  for position in -1..=size {
+    id = Id { tree: 0, position }
+    if tree.find(id) is some(found) {
+      expect found.id() == id
+    } else {
+      expect not tree.nodes().any(node => (node.id() == id) catch _ { false })
+    }
+  }
 }
 
 test "each node is found by its id, even after it's been moved" {
