@@ -47,6 +47,7 @@ fn IdSet.add_run(edit self, take added: Frozen<List<Id>>) {
 
   var run = added
   while @runs.find_where(other => rank(other.value) == rank(run.value)) is some(at) {
+    // Joining two runs neither loses an id nor adds one.
     invariant every id: Id {
       (@has(id) or run.value.has(id)) == ((old self).has(id) or (old added).value.has(id))
     }

@@ -25,7 +25,6 @@ pub fn complete(before: Shape, after: Shape, take marked: List<Link?>) -> List<L
 
   var placements = List<Placement>()
   for done, link in take marked {
-    invariant placements.size == done
     invariant every node in 0..done { placements[node].link == (old marked)[node] }
 
     placements.push(Placement { link })

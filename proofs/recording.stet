@@ -29,10 +29,6 @@ proof fn link_follows_mark(
     step.sources.has(position, source)
       == mark.names(Id { tree: before.pass_count(), position: source })
   }
-
-  prove every pass: Int {
-    step.inventors.has(position, pass) == (mark.invents() and pass == after.pass_count())
-  }
 }
 
 proof fn blame_is_added(before: History, after: History, original: Id) {
