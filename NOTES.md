@@ -6,6 +6,11 @@
 - **Which pass removed an original that was copied?** The one that removed the last thing that came from it.
 - **What may a squash forget?** Only the trees between the passes that it joins. Since its purpose is to save space, it leaves two passes apart if joining them could take more.
 - **May a pass bring back a node from an older tree?** No, since the node may already have been reported as removed. `record` refuses it, so such a node has to stay in the tree until it's used, or be marked as invented.
+- **Should a node from another history be refused?** Today it isn't if this history has a node with the same numbers. So a node that's spliced in from an included file with its own history is blamed on an unrelated original, and isn't called a guess. Refusing it needs a key for each history, which is either random or given by the caller.
+- **Should a fate say when it rests on a guess?** Today it follows inferred links like any others. For `became`, the origins of those nodes say so, but for `removed_by` nothing does. If a pass marks nothing and turns `doc(comment p q)` into `doc(p q)`, it's said to have removed p and q. The alternative adds a flag or a case to `Fate`.
+- **Should an unmarked part of a merge make its origin a guess?** Today it adds nothing, and a merge with no marked part is unmarked. If a pass rebuilds a without a mark and merges that with b, the origin is just b, with `is_inferred` false, and a counts as removed. Flagging it would also flag a merge with something that's simply new.
+- **Should a node under a new wrapper be matched with the one that it replaced?** Today it isn't. If `doc(x a y)` becomes `doc(section(x A y))`, an unmarked A comes from x, or is invented if the section is, and a counts as removed. The alternative is to look through the wrapper, which risks matching a title that the pass added with a node that it dropped.
+- **Should a node that's used twice count as a copy for inference?** Today each use counts as kept, since the pass didn't say which is the copy. So if `X(x)` replaces a call and x also stays where it was, an unmarked X comes from x. With `Tree.copy_of(x)` it comes from the call. The alternative is to treat every use after the first as a copy, which is wrong when the copy comes first.
 
 ## Rules that must always hold
 1. Every node leads back to an original node, or to the named pass that invented it.
@@ -17,9 +22,6 @@
 
 ## Other rules
 - Trees are numbered from 0 and passes from 1. Two passes may have the same name.
-- A node that's used twice is kept where it first appears in document order, and copied elsewhere. Inference treats each use as kept, since the pass didn't say which is the copy.
-- An unmarked part adds nothing to a merge. A merge with no marked part is unmarked.
-- A fate follows inferred links like any others. To see whether one was a guess, ask for the origin of what it became.
+- A node that's used twice is kept where it first appears in document order, and copied elsewhere.
 - A squashed hop's `how` is the last of kept, copied, invented, merged and inferred that happened on the way.
 - `History.new` ignores a tree's earlier marks and ids.
-- An id from another history isn't noticed if this one has a node with the same numbers.

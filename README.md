@@ -32,7 +32,7 @@ fn main() {
 demo/main.stet is a longer example: a Markdown converter that blames a broken link on its lines.
 
 ## Writing a pass
-A `Tree<T>` has a `value` and `children`. Edit it in place or build a new one, with values of another type if you like. Build only from the latest tree, and use a tree only with its own history.
+A `Tree<T>` has a `value` and `children`. Edit it in place or build a new one, with values of another type if you like. Build only from the latest tree, and use a tree only with its own history: a node from another one may be mistaken for the node here that has the same id.
 
 | To say that a node is | Write |
 |-|-|
@@ -43,7 +43,9 @@ A `Tree<T>` has a `value` and `children`. Edit it in place or build a new one, w
 | removed | Nothing. Leave it out |
 | unmarked | `Tree(value, children)`, and its origin is inferred |
 
-`rewrite(change)` replaces each node, children first. `map(convert)` converts each value, `nodes()` lists the nodes and `find(id)` looks one up. None of the package recurses, so trees can be any depth.
+`rewrite(change)` replaces each node, children first. `map(convert)` converts each value, `nodes()` lists the nodes and `find(id)` looks one up. None of the package recurses, so trees can be any depth. Two things are slow on a very deep one:
+- `Tree.kept(node, value, node.children)` may copy everything below the node. Edit the node in place, or first move its children out with `children.take()`.
+- `find` walks down from the root, and may search the whole of a tree that's been edited since it was recorded. To look up many nodes of a recorded tree, call `nodes()` once, and index that by `id.position`.
 
 ## Asking
 | Call | What it does |
@@ -54,7 +56,7 @@ A `Tree<T>` has a `value` and `children`. Edit it in place or build a new one, w
 | `squash()`, `squash_passes(first, last)` | Save space by forgetting the trees between passes, whose ids then fail with `:squashed_away`. A tree stays if forgetting it could take more space. |
 | `size()` | Counts the numbers that are stored for the passes. |
 
-Until it's squashed, a pass takes about 50 bytes a node. On a tree of 200,000 nodes, running and recording a small pass takes about 0.13 s, and a question about one node about a microsecond.
+Until it's squashed, a pass takes 50 to 75 bytes a node. On a tree of 200,000 nodes, running and recording a small pass takes about 0.13 s, and a question about one node about a microsecond.
 
 ## How origins are inferred
 An input node is *missing* if the pass neither kept nor merged it. An unmarked node comes from the first of these that applies:
@@ -66,11 +68,11 @@ An input node is *missing* if the pass neither kept nor merged it. An unmarked n
 
 A merge counts as sitting where its first source did, in document order. A copy hides what's below it, and a root that no rule places comes from the old root.
 
-So a pass that marks nothing and keeps the tree's shape is matched node for node.
+So a pass that marks nothing and keeps the tree's shape is matched node for node. If it also adds or drops a child, that child's siblings and all that's below them come from the parent, and their originals count as removed. `origin` says that this is a guess, but `fate` doesn't, so mark what such a pass keeps.
 
 ## What's proved and what's tested
 These are proved, for every call that returns:
-- `record` refuses a pass exactly when a mark names a node that isn't in the latest tree. A refusal changes neither the history nor the tree. A `squash_passes` that fails changes nothing either.
+- `record` refuses a pass exactly when a mark names an id that the latest tree doesn't have. A refusal changes neither the history nor the tree. A `squash_passes` that fails changes nothing either.
 - A marked node gets just the originals and inventors of the nodes that its mark names, and its own pass if it or a part of it was invented. No guess overrules that.
 - `Tree.merged` names just what's named by its parts and everything below them.
 - No final node is refused by `origin`, and each leads back to an original or to a named pass. This rests on a check in every `record`, that each node was given a source or was invented.
@@ -83,11 +85,12 @@ The proofs stop here:
 - They don't rule out a panic, so only tests show that a valid pass never causes one.
 - They start from the list of a tree's marks. Walking the tree to read those, and to give each node its id, is only tested.
 - They say which items a list has, but not their order, or that none is repeated.
-- They would hold whatever sources inference chose, and if a squash saved nothing.
+- They would hold whatever sources inference chose, and if a squash saved nothing. So where a pass left nodes unmarked, they don't show that the right original or pass is blamed.
 - Generic code is proved for the types of value that this folder uses.
 
 The rest is only tested:
 - Against a plain model, on random passes and squashes: the rules of inference, which the model works out for itself, the marks that `Tree`'s calls make, new ids, and every node's whole `origin`, `fate` and `trail`, in the middle trees too.
-- On random trees: that a pass which keeps the shape is matched node for node, whichever nodes it marks.
+- On random trees: that a pass which keeps the shape is matched node for node, whichever nodes it marks, and so is one that also merges neighbors, or drops a node from between marked ones. Also that `find` works in the middle of a pass.
 - By examples: each rule of inference, each way to use a stale node, which trees a squash forgets, that `size()` counts all that's stored for the passes, and the other functions of `Tree`.
 - On wide, bushy and deep trees of 200,000 nodes, by test/large.stet: the three rules of SPEC.md, and that squashing saves most of the space.
+- On large inputs: that long folds, large joins and long histories don't take quadratic time.
