@@ -9,7 +9,7 @@ import trees/origins { History, Tree }
 fn main() {
   // This is 6 / (2 - 2). A node's value can be of any type, such as a record with a line number.
   var tree = Tree<Text>("/", [Tree("6"), Tree("-", [Tree("2"), Tree("2")])])
-  var history = History.new(edit tree)  // This gives each node an id.
+  var history = History.new("sum.txt", edit tree)  // This gives each node an id.
   original = copy tree
 
   // A pass is ordinary code. Record each one when it's done.

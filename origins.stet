@@ -39,7 +39,13 @@ pub data Hop { node: Id, how: How, sources: List<Id>, first_pass: Pass, last_pas
 
 // The record of a tree's rewrites. It holds none of the nodes' values. Nothing ties an id to one
 // history, so use a tree only with the history that recorded it.
-pub type History { original_size: Size, pass_names: List<Text>, steps: List<Step>, latest: Shape }
+pub type History {
+  name: Text,
+  original_size: Size,
+  pass_names: List<Text>,
+  steps: List<Step>,
+  latest: Shape,
+}
   claim if @steps.last() is some(step) {
     step.last_pass == @pass_names.size > 0
   } else {
@@ -53,10 +59,10 @@ pub type History { original_size: Size, pass_names: List<Text>, steps: List<Step
   claim chains.is_chain(@steps)
 
 // Starts a history, and gives each of the tree's nodes its id as an original.
-pub fn History.new<T: Owned>(edit tree: Tree<T>) -> History {
+pub fn History.new<T: Owned>(name: Str, edit tree: Tree<T>) -> History {
   trees.assign_ids(edit tree, 0)
   shape = trees.shape(tree)
-  History { original_size: shape.size(), pass_names: [], steps: [], latest: shape }
+  History { name, original_size: shape.size(), pass_names: [], steps: [], latest: shape }
 }
 
 // Records that the named pass made this tree from the latest one, and gives each node a new id.

@@ -103,7 +103,7 @@ fn describe_fate(history: History, page: Tree<Element>, id: Id) -> Text {
 
 fn main() {
   var document = parse(manual)
-  var history = History.new(edit document)
+  var history = History.new("manual.md", edit document)
   original = copy document
 
   strip_comments(edit document)

@@ -55,7 +55,7 @@ fn main() {
   for width in [node_count, 3, 1] {
     var tree = tree_of_width(width)
     start = Clock.monotonic()
-    var history = History.new(edit tree)
+    var history = History.new("main.md", edit tree)
     for pass in 1..=10 {
       tree = tree.rewrite((take node) => change(node, pass))
       history.record("pass {pass}", edit tree)

@@ -30,12 +30,26 @@ pub fn chain(size: Int) -> Tree<Int> {
   tree
 }
 
+// The ways in which a pass can build on a node.
+pub type Use = keep | rebuild | copy_it | merge | merge_copy | merge_twice
+
+pub fn used(node: Tree<Text>, use: Use) -> Tree<Text> {
+  match use {
+    :keep => node
+    :rebuild => Tree.kept(node, "x")
+    :copy_it => Tree.copy_of(node)
+    :merge => Tree.merged([Tree.invented("y"), node], "x")
+    :merge_copy => Tree.merged([Tree.copy_of(node)], "x")
+    :merge_twice => Tree.merged([Tree<Text>.merged([node], "y")], "x")
+  }
+}
+
 // A history with its first and latest trees, so that a test can name nodes by their values.
 pub data Run { original: Tree<Text>, tree: Tree<Text>, history: History }
 
-pub fn Run.new(text: Str) -> Run {
+pub fn Run.new(text: Str, name: Str = "main.md") -> Run {
   var tree = parse(text)
-  history = History.new(edit tree)
+  history = History.new(name, edit tree)
   Run { original: tree, tree, history }
 }
 

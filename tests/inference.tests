@@ -132,7 +132,7 @@ test "in lists that were joined, a node comes from the one whose place it took" 
 test "the children of many joined lists are matched" {
   count = 50_000
   var tree = Tree.new(0, List.filled(count, Tree.new(0, [Tree.new(0), Tree.new(0)])))
-  var history = History.new(edit tree), items = List<Tree<Int>>()
+  var history = History.new("main.md", edit tree), items = List<Tree<Int>>()
   last = tree.children[count - 1].children[1].id()
   for edit list in tree.children { items.append([list.children.take().remove(0), Tree.new(0)]) }
   tree = Tree.merged([tree], 0, items)
@@ -143,7 +143,7 @@ test "the children of many joined lists are matched" {
 test "many nodes can share origins that each lost many children" {
   count = 50_000
   var tree = Tree.new(0, List.filled(2, Tree.new(0, List.filled(2 * count, Tree.new(0)))))
-  var history = History.new(edit tree)
+  var history = History.new("main.md", edit tree)
   last = tree.children[1].children[2 * count - 1].id()
   tree.children = List.filled_by(count, at => {
     Tree.new(0, tree.children.map(list => list.children[2 * at]) + [Tree.new(0)])
@@ -172,7 +172,7 @@ test "a pass that keeps the shape is matched node for node, whichever nodes it m
   var rng = random.new(seed)
   size = 1 + rng.below(30)
   var tree = random_tree(edit rng, [], size)
-  var history = History.new(edit tree)
+  var history = History.new("main.md", edit tree)
   unmarked_in_ten = 1 + rng.below(10)
   tree = tree.rewrite((take node) => {
     if rng.below(10) < unmarked_in_ten { Tree.new(node.value, node.children) } else { node }
@@ -191,7 +191,7 @@ test "a pass that also joins and drops nodes is matched, whichever others it mar
   for _ in 0..10 {
     size = 1 + rng.below(30)
     var input = random_tree(edit rng, [], size)
-    var history = History.new(edit input)
+    var history = History.new("main.md", edit input)
     var tree = input
       .map(_ => Truth {})
       .rewrite((take node) => { Tree.kept(node, Truth { source: node.id() }, node.children) })

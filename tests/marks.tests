@@ -61,7 +61,7 @@ test "merging a node with its own copy over and over stays small" {
 
 test "a long chain is folded in one pass" {
   var tree = chain(50_000)
-  var history = History.new(edit tree)
+  var history = History.new("main.md", edit tree)
   tree = tree.rewrite((take node) => Tree.merged([node], 0))
   history.record("fold", edit tree)
   expect history.origin(tree.id()).originals.size == 50_000
@@ -69,7 +69,7 @@ test "a long chain is folded in one pass" {
 
 test "a long chain is folded with a value that's worked out from each node" {
   var tree = chain(200_000)
-  var history = History.new(edit tree)
+  var history = History.new("main.md", edit tree)
   tree = tree.rewrite((take node) => Tree.merged([node], total(node)))
   history.record("fold", edit tree)
   expect tree.value == 199_999 * 100_000
@@ -83,7 +83,7 @@ type Duplicate = plainly | by_kept | by_copy_of | by_map
 test "a merged node is cheap to duplicate, however much went into it" {
   count = 200_000
   var tree = Tree.new(0, List.filled(count, Tree.new(0)))
-  var history = History.new(edit tree), all = Tree.new(0)
+  var history = History.new("main.md", edit tree), all = Tree.new(0)
   way = each(Duplicate.all)
   for child in tree.children {
     twin = match way {

@@ -123,7 +123,7 @@ fn play(seed: u64, actions: [Action], compare_every: Int = 1) {
   var rng = random.new(seed)
   size = 1 + rng.below(12)
   var tree = random_tree(edit rng, [], size)
-  var history = History.new(edit tree), squashed = Set<Int>()
+  var history = History.new("main.md", edit tree), squashed = Set<Int>()
   originals =
     List.filled_by(size, position => Known { ancestors: Set.of([Id { tree: 0, position }]) })
   var model = Model { trees: [originals] }
@@ -177,7 +177,7 @@ test "each unmarked node gets the sources that the rules of inference give it" (
   for _ in 0..20 {
     size = 1 + rng.below(16)
     var input = random_tree(edit rng, [], size)
-    var history = History.new(edit input), output = random_edit(edit rng, input)
+    var history = History.new("main.md", edit input), output = random_edit(edit rng, input)
     expected = infer(input, output)
     history.record("edit", edit output)
     for position, recipe in expected {

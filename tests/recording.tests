@@ -1,5 +1,5 @@
 import origins { History, Id, Pass, Tree }
-import ./helpers { Run, chain, parse }
+import ./helpers { Run, Use, chain, parse, used }
 
 test "an original is its own origin" { expect Run.new("a(b c)").origin("c") == "c" }
 
@@ -15,7 +15,7 @@ test "a node that's moved or edited is kept" {
 
 test "a pass can change the type of the values" {
   var words = parse("a(bb ccc)")
-  var history = History.new(edit words)
+  var history = History.new("main.md", edit words)
   var sizes = words.map(word => word.size)
   history.record("measure", edit sizes)
   expect history.origin(sizes.children[1].id()).originals == [words.children[1].id()]
@@ -58,19 +58,6 @@ test "a node from an older tree is refused, and nothing changes" {
   expect run.origin("b") == "b"
 }
 
-type Use = keep | rebuild | copy_it | merge | merge_copy | merge_twice
-
-fn used(node: Tree<Text>, use: Use) -> Tree<Text> {
-  match use {
-    :keep => node
-    :rebuild => Tree.kept(node, "x")
-    :copy_it => Tree.copy_of(node)
-    :merge => Tree.merged([Tree.invented("y"), node], "x")
-    :merge_copy => Tree.merged([Tree.copy_of(node)], "x")
-    :merge_twice => Tree.merged([Tree<Text>.merged([node], "y")], "x")
-  }
-}
-
 test "a node from an older tree is refused however it's used, though its position fits" {
   var run = Run.new("a(b)")
   run.record("first", run.tree)
@@ -111,13 +98,13 @@ test "an id that names no node is refused" {
 test "a new history forgets a tree's earlier marks" {
   var run = Run.new("a")
   run.record("wrap", Tree.invented("x", [run.tree]))
-  history = History.new(edit run.tree)
+  history = History.new("main.md", edit run.tree)
   expect history.origin(run.tree.id()).originals == [Id { tree: 0, position: 0 }]
 }
 
 test "a deep tree is recorded" {
   var tree = chain(100_000)
-  var history = History.new(edit tree)
+  var history = History.new("main.md", edit tree)
   history.record("nothing", edit tree)
   expect history.origin(Id { tree: 1, position: 99_999 }).originals[0].position == 99_999
 }

@@ -60,7 +60,7 @@ test "passes can be recorded after a squash, even of no passes" {
 
 test "a large merge that's copied many times doesn't make a squashed history larger" {
   var tree = chain(1000)
-  var history = History.new(edit tree)
+  var history = History.new("main.md", edit tree)
   history.record("before", edit tree)
   tree = Tree.merged([tree], 0)
   history.record("fold", edit tree)
@@ -95,7 +95,7 @@ test "a squash forgets every tree that it's asked to, even beside an earlier squ
 
 test "a tree that had to stay is forgotten once the copies that held it are removed" {
   var tree = chain(100)
-  var history = History.new(edit tree)
+  var history = History.new("main.md", edit tree)
   tree = Tree.merged([tree], 0)
   history.record("fold", edit tree)
   tree.children = List.filled(100, Tree.copy_of(tree))
@@ -123,7 +123,7 @@ test "a history's size is that of all its passes" {
 
 test "many small passes after a large one are squashed quickly" {
   var tree = Tree.new(0, List.filled(200_000, Tree.new(0)))
-  var history = History.new(edit tree)
+  var history = History.new("main.md", edit tree)
   tree.children.truncate(5)
   for _ in 0..20_000 { history.record("step", edit tree) }
   history.squash()
@@ -136,7 +136,7 @@ test "a long history is quick to ask about and to squash, wherever its bulk is" 
   bulk = each(Bulk.all)
   count = 100_000
   var tree = Tree.new(0, List.filled(if bulk == :in_first_tree { count } else { 0 }, Tree.new(0)))
-  var history = History.new(edit tree)
+  var history = History.new("main.md", edit tree)
   for pass in 1..=count {
     tree.children.clear()
     if (bulk == :in_middle_tree and pass == count / 2)

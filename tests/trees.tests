@@ -50,7 +50,7 @@ test "in the middle of any pass, find gives a node with the id exactly if there 
   var rng = random.new(seed)
   size = 1 + rng.below(20)
   var input = random_tree(edit rng, [], size)
-  _ = History.new(edit input)
+  _ = History.new("main.md", edit input)
   tree = random_edit(edit rng, input)
   for position in -1..=size {
     id = Id { tree: 0, position }
