@@ -32,7 +32,7 @@ fn main() {
 demo/main.stet is a longer example: a Markdown converter that blames a broken link on its lines.
 
 ## Writing a pass
-A `Tree<T>` has a `value` and `children`. Edit it in place or build a new one, with values of another type if you like. Build only from the latest tree, and use a tree only with its own history: a node from another one may be mistaken for the node here that has the same id.
+A `Tree<T>` has a `value` and `children`. Edit it in place or build a new one, with values of another type if you like. Build only from the latest tree, since `record` refuses a node of any other.
 
 | To say that a node is | Write |
 |-|-|
@@ -47,12 +47,26 @@ A `Tree<T>` has a `value` and `children`. Edit it in place or build a new one, w
 - `Tree.kept(node, value, node.children)` may copy everything below the node. Edit the node in place, or first move its children out with `children.take()`.
 - `find` walks down from the root, and may search the whole of a tree that's been edited since it was recorded. To look up many nodes of a recorded tree, call `nodes()` once, and index that by `id.position`.
 
+## Several histories
+A history's name can be any text, such as its file's name, and is compared exactly. An id holds its `tree`, its `position` and that name as `history`. `record`, `origin`, `fate` and `trail` refuse a node of a history with another name with `:other_history`, and `find` doesn't take it for one of the tree's own.
+
+**Histories with the same name can't be told apart.** A node of one may be mistaken for the node of the other that has the same numbers, so give each its own name.
+
+To bring in another history's nodes, such as an included file's, make each of them an invented one. They then lead back to the pass that brought them in.
+
+```stet
+included = part.rewrite((take node) => Tree.invented(node.value, node.children))
+```
+
+All of a history's ids share one copy of its name, so a long one costs a node nothing. But a Map or a Set reads all of a key, so within one history key it by `id.position` or `(id.tree, id.position)`.
+
 ## Asking
 | Call | What it does |
 |-|-|
 | `origin(id)` | Returns the originals that a node came from, the passes that invented it or a part of it, and whether any of that was inferred. |
 | `fate(id)` | Returns the nodes of the latest tree that a node became, or the pass that removed the last of them. |
 | `trail(id)` | Explains an origin pass by pass. |
+| `id(tree, position)` | Makes an id from its numbers. |
 | `squash()`, `squash_passes(first, last)` | Save space by forgetting the trees between passes, whose ids then fail with `:squashed_away`. A tree stays if forgetting it could take more space. |
 | `size()` | Counts the numbers that are stored for the passes. |
 

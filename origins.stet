@@ -6,7 +6,7 @@ pub module
 part proofs/recording
 
 import ./core/chains
-import ./core/ids
+import ./core/ids { HistoryName }
 import ./core/inference
 import ./core/linking
 import ./core/shapes { Shape }
@@ -37,10 +37,9 @@ pub type Fate = became(List<Id>) | removed_by(Pass)
 // two passes are the same one unless several were squashed.
 pub data Hop { node: Id, how: How, sources: List<Id>, first_pass: Pass, last_pass: Pass }
 
-// The record of a tree's rewrites. It holds none of the nodes' values. Nothing ties an id to one
-// history, so use a tree only with the history that recorded it.
+// The record of a tree's rewrites. It holds none of the nodes' values.
 pub type History {
-  name: Text,
+  name: HistoryName,
   original_size: Size,
   pass_names: List<Text>,
   steps: List<Step>,
@@ -58,11 +57,21 @@ pub type History {
   }
   claim chains.is_chain(@steps)
 
-// Starts a history, and gives each of the tree's nodes its id as an original.
+// Starts a history, and gives each of the tree's nodes its id as an original. The name, such as a
+// file's, is all that tells this history's nodes from another's.
 pub fn History.new<T: Owned>(name: Str, edit tree: Tree<T>) -> History {
-  trees.assign_ids(edit tree, 0)
+  claim result.name.value == name
+
+  shared_name = Frozen.of(copy name)
+  trees.assign_ids(edit tree, shared_name, 0)
   shape = trees.shape(tree)
-  History { name, original_size: shape.size(), pass_names: [], steps: [], latest: shape }
+  History {
+    name: shared_name,
+    original_size: shape.size(),
+    pass_names: [],
+    steps: [],
+    latest: shape,
+  }
 }
 
 // Records that the named pass made this tree from the latest one, and gives each node a new id.
@@ -70,6 +79,7 @@ pub fn History.new<T: Owned>(name: Str, edit tree: Tree<T>) -> History {
 pub fn History.record<T: Owned>(edit self, name: Str, edit tree: Tree<T>) fails Problem {
   claim if succeeds { @pass_names == old @pass_names + [name] } else { identical(self, old self) }
   claim if fails { identical(tree, old tree) }
+  claim @name == old @name
 
   // A pass is refused for naming a node that isn't in the latest tree, and for nothing else.
   spec marks = trees.marks(old tree)
@@ -80,15 +90,14 @@ pub fn History.record<T: Owned>(edit self, name: Str, edit tree: Tree<T>) fails 
   // The tree becomes the latest one.
   claim if succeeds {
     every node: Id {
-      @is_final(node) == (node.tree == @pass_count() and 0 <= node.position < marks.size)
+      @is_final(node)
+        == (@owns(node) and node.tree == @pass_count() and 0 <= node.position < marks.size)
     }
   }
 
   // Each node that's marked is traced as its mark says, and each that isn't is called a guess.
   claim if succeeds {
-    every position, mark in marks {
-      @follows_mark(old self, Id { tree: @pass_count(), position }, mark)
-    }
+    every position, mark in marks { @follows_mark(old self, @id(@pass_count(), position), mark) }
   }
 
   // The pass is blamed for just the originals whose last remains it dropped, and no blame moves.
@@ -98,16 +107,16 @@ pub fn History.record<T: Owned>(edit self, name: Str, edit tree: Tree<T>) fails 
     }
   }
 
-  input_size = @size_after(@steps.size)
-  marked = linking.read_marks(trees.marks(tree), @pass_count(), input_size)
+  input = @next_input()
+  marked = linking.read_marks(trees.marks(tree), input)
   shape = trees.shape(tree)
   var links = inference.complete(@latest, shape, marked)
-  linking.mark_repeats_as_copies(edit links, input_size)
-  @steps.push(Step.of_pass(@pass_count() + 1, input_size, links))
+  linking.mark_repeats_as_copies(edit links, input.size)
+  @steps.push(Step.of_pass(@pass_count() + 1, input.size, links))
   @pass_names.push(name)
   @latest = shape
   prove every position, mark in marks {
-    @follows_mark(old self, Id { tree: @pass_count(), position }, mark)
+    @follows_mark(old self, @id(@pass_count(), position), mark)
   } by {
     link_follows_mark(old self, self, position, links[position], mark)
   }
@@ -118,14 +127,18 @@ pub fn History.record<T: Owned>(edit self, name: Str, edit tree: Tree<T>) fails 
     blame_is_added(old self, self, original)
   }
 
-  trees.assign_ids(edit tree, @pass_count())
+  trees.assign_ids(edit tree, @name, @pass_count())
 }
 
 // Returns how many passes have been recorded, which is also the number of the latest tree.
 pub fn History.pass_count(self) -> Size { @pass_names.size }
 
+// Returns this history's id for a position in a tree, whether or not there's such a node.
+pub fn History.id(self, tree: Int, position: Int) -> Id { Id { tree, position, history: @name } }
+
 // Says where a node came from. It can be a node of any tree that hasn't been squashed away.
 pub fn History.origin(self, id: Id) -> Origin fails Problem {
+  claim if not @owns(id) { fails :other_history(_) }
   claim if succeeds { result.originals.size > 0 or result.invented_by.size > 0 }
   claim if @is_final(id) { succeeds and result.is_inferred == @guesses(id) }
 
@@ -139,7 +152,7 @@ pub fn History.origin(self, id: Id) -> Origin fails Problem {
 
   roots = chains.follow_back(@steps[..@steps_before(id)], id.position)
   Origin {
-    originals: ids_in(0, roots.originals),
+    originals: @ids_in(0, roots.originals),
     invented_by: roots.inventors.map(number => @pass(number)),
     is_inferred: roots.is_inferred,
   }
@@ -148,6 +161,7 @@ pub fn History.origin(self, id: Id) -> Origin fails Problem {
 // Says what became of a node. It can be an original, or a node of any later tree that hasn't
 // been squashed away.
 pub fn History.fate(self, id: Id) -> Fate fails Problem {
+  claim if not @owns(id) { fails :other_history(_) }
   claim if @is_original(id) { succeeds }
   claim if succeeds and result is :became(nodes) { nodes.size > 0 }
 
@@ -163,7 +177,7 @@ pub fn History.fate(self, id: Id) -> Fate fails Problem {
 
   proof if @steps.size > 0 { chains.survivors_last(@steps, id.position) }
   match chains.follow_forward(@steps[@steps_before(id)..], id.position) {
-    :became(nodes) => :became(ids_in(@pass_count(), nodes))
+    :became(nodes) => :became(@ids_in(@pass_count(), nodes))
     :removed_by(number) => :removed_by(@pass(number))
   }
 }
@@ -171,13 +185,15 @@ pub fn History.fate(self, id: Id) -> Fate fails Problem {
 // Explains an origin, with a hop for the node and for each of its ancestors, newest first. An
 // original needs none.
 pub fn History.trail(self, id: Id) -> List<Hop> fails Problem {
+  claim if not @owns(id) { fails :other_history(_) }
+
   var hops = List<Hop>(), nodes: List<Int> = [id.position]
   for step in reverse @steps[..@steps_before(id)] {
     for position in nodes {
       hops.push(Hop {
-        node: Id { tree: step.last_pass, position },
+        node: @id(step.last_pass, position),
         how: step.hows[position],
-        sources: ids_in(step.first_pass - 1, step.sources.row(position)),
+        sources: @ids_in(step.first_pass - 1, step.sources.row(position)),
         first_pass: @pass(step.first_pass),
         last_pass: @pass(step.last_pass),
       })
@@ -213,19 +229,20 @@ pub fn History.squash_passes(edit self, first: Int, last: Int) fails Problem {
 // most eight bytes.
 pub fn History.size(self) -> Int { @steps.sum(step => step.size()) }
 
-fn ids_in(tree: Int, positions: [Int]) -> List<Id> {
+fn History.ids_in(self, tree: Int, positions: [Int]) -> List<Id> {
   claim result.size == positions.size
   claim every id: Id {
-    result.has(id) == (id.tree == tree and positions.has(id.position))
+    result.has(id) == (@owns(id) and id.tree == tree and positions.has(id.position))
   }
 
-  positions.map(position => Id { tree, position })
+  positions.map(position => @id(tree, position))
 }
 
 fn History.pass(self, number: Int) -> Pass { Pass { number, name: @pass_names[number - 1] } }
 
 // Returns how many steps lead up to a node's tree, or fails if there's no such node.
 fn History.steps_before(self, id: Id) -> Size fails Problem {
+  if id.history != @name { fail :other_history(id) }
   if not 0 <= id.tree <= @pass_count() { fail :unknown_node(id) }
   count = if id.tree == 0 {
     0
@@ -238,6 +255,10 @@ fn History.steps_before(self, id: Id) -> Size fails Problem {
   count
 }
 
+fn History.next_input(self) -> linking.Input {
+  linking.Input { history: @name, tree: @pass_count(), size: @size_after(@steps.size) }
+}
+
 // Returns the size of the tree that the first steps lead to.
 fn History.size_after(self, step_count: Int) -> Size {
   if step_count == 0 { @original_size } else { @steps[step_count - 1].output_size() }
@@ -245,18 +266,22 @@ fn History.size_after(self, step_count: Int) -> Size {
 
 // The claims above are written in terms of these definitions.
 
+pub spec fn History.owns(self, id: Id) -> Bool { id.history == @name }
+
 pub spec fn History.is_original(self, id: Id) -> Bool {
-  id.tree == 0 and 0 <= id.position < @original_size
+  @owns(id) and id.tree == 0 and 0 <= id.position < @original_size
 }
 
 // Whether the id names a node of the latest tree.
 pub spec fn History.is_final(self, id: Id) -> Bool {
-  id.tree == @pass_count() and 0 <= id.position < @size_after(@steps.size)
+  @owns(id) and id.tree == @pass_count() and 0 <= id.position < @size_after(@steps.size)
 }
 
 // Whether the recorded links lead from a final node back to an original.
 pub spec fn History.traces(self, node: Id, original: Id) -> Bool {
-  node.tree == @pass_count()
+  @owns(node)
+    and @owns(original)
+    and node.tree == @pass_count()
     and original.tree == 0
     and chains.descends(@steps, node.position, original.position)
 }
@@ -321,7 +346,8 @@ spec fn History.adds_blame(self, before: History, original: Id) -> Bool {
 
 // Whether two histories have the same originals and final nodes, and link them in the same way.
 pub spec fn History.answers_like(self, other: History) -> Bool {
-  @original_size == other.original_size
+  @name == other.name
+    and @original_size == other.original_size
     and @pass_names == other.pass_names
     and chains.has_same_ends(@steps, other.steps)
     and chains.gives_same_answers(@steps, other.steps)

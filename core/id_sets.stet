@@ -71,9 +71,16 @@ fn joined(runs: [Frozen<List<Id>>]) -> List<Id> {
   }
 
   var ids = runs.flat_map(run => run.value)
-  ids.sort_by(id => (id.tree, id.position))
+  ids.sort_with(is_before)
   ids.dedup()
   ids
+}
+
+// Names are only put in order if they differ, since that reads them.
+fn is_before(a: Id, b: Id) -> Bool {
+  if a.tree != b.tree { return a.tree < b.tree }
+  if a.position != b.position { return a.position < b.position }
+  a.history != b.history and a.history < b.history
 }
 
 pub spec fn IdSet.has(self, id: Id) -> Bool {

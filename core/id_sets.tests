@@ -6,7 +6,7 @@ test "sets and their copies agree with plain ones" (steps: List<(u8, Bool, Bool)
       sets[at].add_all(sets[1 - at])
       plain[at].add_all(plain[1 - at])
     } else {
-      sets[at].add(Id { tree: 0, position: Int(number) })
+      sets[at].add(Id { tree: 0, position: Int(number), history: Frozen.of("main.md") })
       plain[at].add(Int(number))
     }
 

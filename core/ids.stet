@@ -1,8 +1,12 @@
 // How nodes are named, and what's refused.
 
+// All of a history's ids share one copy of its name, so storing it or testing it for equality costs
+// the same however long it is. Ordering or hashing it reads it all.
+pub type HistoryName = Frozen<Text>
+
 // A node of one of a history's trees. Tree 0 is the original, and tree n is the output of pass n.
 // The position counts from 0 in document order, so it's the node's index in `Tree.nodes`.
-pub data Id { tree: Int, position: Int }
+pub data Id { tree: Int, position: Int, history: HistoryName }
 
 Id is Shown {
   fn text(self) -> Text { "node {@position} of tree {@tree}" }
@@ -10,6 +14,7 @@ Id is Shown {
 
 pub type Problem =
   | not_recorded
+  | other_history(Id)
   | unknown_node(Id)
   | not_in_latest_tree(Id)
   | squashed_away(Id)
@@ -19,6 +24,7 @@ Problem is Shown {
   fn text(self) -> Text {
     match self {
       :not_recorded => "the node has no id until its pass is recorded"
+      :other_history(id) => "{id} belongs to another history, \"{id.history}\""
       :unknown_node(id) => "the history has no {id}"
       :not_in_latest_tree(id) => "a pass can only build on the latest tree, and not on {id}"
       :squashed_away(id) => "{id} was between passes that have been squashed"

@@ -1,15 +1,16 @@
 // Turns the marks that a pass left on its output into links to its input.
 
-import ./ids { Id, Problem }
+import ./ids { HistoryName, Id, Problem }
 import ./steps { Link }
 import ./trees { Mark }
 
-// Returns a link for each node that's marked. The input is the tree with that number and size.
-pub fn read_marks(marks: [Mark], input: Int, input_size: Size) -> List<Link?> fails Problem {
+// The tree that a pass has to build on.
+pub data Input { history: HistoryName, tree: Int, size: Size }
+
+// Returns a link for each node that's marked.
+pub fn read_marks(marks: [Mark], input: Input) -> List<Link?> fails Problem {
   claim fails == any mark in marks {
-    any id: Id {
-      mark.names(id) and not (id.tree == input and 0 <= id.position < input_size)
-    }
+    any id: Id { mark.names(id) and not input.has(id) }
   }
 
   claim if succeeds {
@@ -20,11 +21,11 @@ pub fn read_marks(marks: [Mark], input: Int, input_size: Size) -> List<Link?> fa
 
   marks.map(mark => match mark {
     :unmarked => none
-    :kept(id) => Link { how: :kept, sources: [position_in(input, input_size, id)] }
-    :copied(id) => Link { how: :copied, sources: [position_in(input, input_size, id)] }
+    :kept(id) => Link { how: :kept, sources: [input.position_of(id)] }
+    :copied(id) => Link { how: :copied, sources: [input.position_of(id)] }
     :merged(parts) => Link {
       how: :merged,
-      sources: parts.sources.list().map(id => position_in(input, input_size, id)),
+      sources: parts.sources.list().map(id => input.position_of(id)),
       is_invented: parts.has_invented_part,
     }
     :invented => Link { how: :invented, sources: [], is_invented: true }
@@ -48,17 +49,23 @@ pub fn mark_repeats_as_copies(edit links: [Link], input_size: Size) {
   }
 }
 
-fn position_in(tree: Int, size: Size, id: Id) -> Int fails Problem {
-  if id.tree != tree or not 0 <= id.position < size { fail :not_in_latest_tree(id) }
+fn Input.position_of(self, id: Id) -> Int fails Problem {
+  if id.history != @history { fail :other_history(id) }
+  if id.tree != @tree or not 0 <= id.position < @size { fail :not_in_latest_tree(id) }
   id.position
 }
 
-// Whether a link says just what a mark does. The input is the tree with that number.
-pub spec fn says_the_same(link: Link, mark: Mark, input: Int) -> Bool {
+spec fn Input.has(self, id: Id) -> Bool {
+  id.history == @history and id.tree == @tree and 0 <= id.position < @size
+}
+
+// Whether a link says just what a mark does.
+pub spec fn says_the_same(link: Link, mark: Mark, input: Input) -> Bool {
   mark is not :unmarked
     and link.how != :inferred
     and link.is_invented == mark.invents()
     and every position: Int {
-      link.sources.has(position) == mark.names(Id { tree: input, position })
+      link.sources.has(position)
+        == mark.names(Id { tree: input.tree, position, history: input.history })
     }
 }

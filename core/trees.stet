@@ -1,7 +1,7 @@
 // The tree that passes rewrite. Nothing here recurses, so a tree may be as deep as memory allows.
 
 import ./id_sets { IdSet }
-import ./ids { Id, Problem }
+import ./ids { HistoryName, Id, Problem }
 import ./shapes { Shape }
 
 // What a pass says about where a node came from.
@@ -190,14 +190,14 @@ pub fn shape<T: Owned>(tree: Tree<T>) -> Shape {
   Shape.new(tree.nodes().map(node => node.children.size))
 }
 
-// Gives each node its id as a part of the tree with that number, in place of its mark.
-pub fn assign_ids<T: Owned>(edit tree: Tree<T>, number: Int) {
-  tree.mark = :kept(Id { tree: number, position: 0 })
+// Gives each node its id as a part of that history's tree with that number, in place of its mark.
+pub fn assign_ids<T: Owned>(edit tree: Tree<T>, history: HistoryName, number: Int) {
+  tree.mark = :kept(Id { tree: number, position: 0, history })
   var position = 1
   for child in take tree.children.take() {
     var pieces = take_apart(child)
     for edit piece in pieces {
-      piece.node.mark = :kept(Id { tree: number, position })
+      piece.node.mark = :kept(Id { tree: number, position, history })
       position += 1
     }
 

@@ -13,21 +13,20 @@ proof fn link_follows_mark(
   require if mark is :unmarked {
     link.how == :inferred
   } else {
-    linking.says_the_same(link, mark, before.pass_count())
+    linking.says_the_same(link, mark, before.next_input())
   }
 
   require every source: Id {
     if mark.names(source) { before.is_final(source) }
   }
 
-  claim after.follows_mark(before, Id { tree: after.pass_count(), position }, mark)
+  claim after.follows_mark(before, after.id(after.pass_count(), position), mark)
 
   if mark is :unmarked { return }
   chains.inventors_have_run(before.steps)
   step = after.steps[before.steps.size]
   prove every source: Int {
-    step.sources.has(position, source)
-      == mark.names(Id { tree: before.pass_count(), position: source })
+    step.sources.has(position, source) == mark.names(before.id(before.pass_count(), source))
   }
 }
 
@@ -49,7 +48,7 @@ proof fn remains_descend(history: History, original: Id) {
 
   prove every position: Int {
     chains.descends(history.steps, position, original.position)
-      == history.traces(Id { tree: history.pass_count(), position }, original)
+      == history.traces(history.id(history.pass_count(), position), original)
   }
 }
 
@@ -58,6 +57,7 @@ spec fn adds_one_pass(before: History, after: History) -> Bool {
     and identical(after.steps[..before.steps.size], before.steps)
     and after.pass_count() == before.pass_count() + 1
     and after.pass_names[..before.pass_count()] == before.pass_names
+    and after.name == before.name
     and after.original_size == before.original_size
 }
 

@@ -34,7 +34,7 @@ fn change(take node: Tree<Int>, pass: Int) -> Tree<Int> {
 fn links(history: History, final_size: Int) -> List<(Int, Int)> {
   var backward = List<(Int, Int)>(), forward = List<(Int, Int)>()
   for position in 0..final_size {
-    origin = history.origin(Id { tree: history.pass_count(), position })
+    origin = history.origin(history.id(history.pass_count(), position))
     if origin.originals.is_empty() and origin.invented_by.is_empty() {
       panic("a node has no origin")
     }
@@ -43,7 +43,7 @@ fn links(history: History, final_size: Int) -> List<(Int, Int)> {
   }
 
   for position in 0..node_count {
-    :became(nodes) = history.fate(Id { tree: 0, position }) else continue
+    :became(nodes) = history.fate(history.id(0, position)) else continue
     for node in nodes { forward.push((node.position, position)) }
   }
 

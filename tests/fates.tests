@@ -17,8 +17,7 @@ test "a removal names its pass, whatever runs later" {
   run.record("before", run.tree)
   run.record("prune", Tree.kept(run.tree, "a", [run.node("c")]))
   run.record("after", run.tree)
-  expect run.history.fate(Id { tree: 0, position: 1 })
-    == :removed_by(Pass { number: 2, name: "prune" })
+  expect run.history.fate(run.history.id(0, 1)) == :removed_by(Pass { number: 2, name: "prune" })
 }
 
 test "an original isn't removed until its last copy is" {

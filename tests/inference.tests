@@ -180,7 +180,7 @@ test "a pass that keeps the shape is matched node for node, whichever nodes it m
 
   history.record("rebuild", edit tree)
   for position, node in tree.nodes() {
-    expect history.origin(node.id()).originals == [Id { tree: 0, position }]
+    expect history.origin(node.id()).originals == [history.id(0, position)]
   }
 }
 

@@ -23,7 +23,7 @@ fn Model.record(edit self, recipes: [Recipe]) {
     is_repeat = recipe.how == :kept and recipes[..position].has(recipe)
     var node = Known {
       how: if is_repeat { :copied } else { recipe.how },
-      ancestors: Set.of([Id { tree: number, position }]),
+      ancestors: Set.of([id_at(number, position)]),
       is_inferred: recipe.how == :inferred,
     }
 
@@ -89,8 +89,10 @@ fn Model.descendants(self, id: Id, tree: Int) -> List<Id> {
 }
 
 fn Model.ids(self, tree: Int) -> List<Id> {
-  List.filled_by(@trees[tree].size, position => Id { tree, position })
+  List.filled_by(@trees[tree].size, position => id_at(tree, position))
 }
+
+fn id_at(tree: Int, position: Int) -> Id { Id { tree, position, history: Frozen.of("main.md") } }
 
 fn pass(number: Int) -> Pass { Pass { number, name: "pass {number}" } }
 
@@ -124,8 +126,7 @@ fn play(seed: u64, actions: [Action], compare_every: Int = 1) {
   size = 1 + rng.below(12)
   var tree = random_tree(edit rng, [], size)
   var history = History.new("main.md", edit tree), squashed = Set<Int>()
-  originals =
-    List.filled_by(size, position => Known { ancestors: Set.of([Id { tree: 0, position }]) })
+  originals = List.filled_by(size, position => Known { ancestors: Set.of([id_at(0, position)]) })
   var model = Model { trees: [originals] }
   for at, action in actions {
     space = history.size()
@@ -181,7 +182,7 @@ test "each unmarked node gets the sources that the rules of inference give it" (
     expected = infer(input, output)
     history.record("edit", edit output)
     for position, recipe in expected {
-      origin = history.origin(Id { tree: 1, position })
+      origin = history.origin(id_at(1, position))
       expect Set.of(origin.originals.map(id => id.position)) == Set.of(recipe.sources)
       expect origin.invented_by.size == if recipe.is_invented { 1 } else { 0 }
     }

@@ -5,10 +5,34 @@ import ./random_passes { random_tree }
 
 test "a node from another history is refused, though its numbers fit" {
   var main = Run.new("doc(title include)")
-  part = Run.new("doc(link)", "part.md")
-  output = Tree<Text>.kept(main.tree, "doc", [main.node("title"), part.node("link")])
-  expect main.record("include", output) fails _
+  part = Run.new(each("doc(link)", "doc(title include)"), "part.md")
+  link = part.tree.children[0]
+  title = main.node("title")
+  spliced =
+    each(link, Tree.copy_of(link), Tree.kept(link, "link"), Tree.merged([title, link], "both"))
+  expect main.record("include", Tree.kept(main.tree, "doc", [title, spliced])) fails e
+    and e == :other_history(link.id())
+    and "{e}" == "node 1 of tree 0 belongs to another history, \"part.md\""
+
   expect main.history.pass_count() == 0
+  expect main.history.origin(link.id()) fails :other_history(_)
+  expect main.history.fate(link.id()) fails :other_history(_)
+  expect main.history.trail(link.id()) fails :other_history(_)
+  expect main.tree.find(link.id()) is none
+}
+
+test "after a refusal, another history's nodes can be brought in as invented ones" {
+  var main = Run.new("doc(title include)")
+  part = Run.new("doc(link(text))", "part.md")
+  var output = copy main.tree
+  output.children[1] = part.node("link")
+  expect main.record("include", output) fails :other_history(_)
+
+  output.children[1] =
+    part.node("link").rewrite((take node) => Tree.invented(node.value, node.children))
+  main.record("include", output)
+  expect main.origin(each("link", "text")) == "invented by include"
+  expect main.fate("include") == "removed by include"
 }
 
 // Makes a history of a few passes, which may be squashed. The trees are small, so two such
@@ -58,4 +82,27 @@ test "no history records or answers for a node of one with another name" (
 test "names are compared exactly" {
   other_name = each("", "CAFÉ.md", "café.md ", "./café.md", "cafe\u{301}.md", "café.md\u{0}")
   expect_strangers(each(u64(1), 2, 3), "café.md", other_name)
+}
+
+test "a merge that's doubled over and over stays small with a stranger in it" {
+  var run = Run.new("a(b)")
+  var node = Tree<Text>.merged([run.tree, Run.new("a(b)", "part.md").tree], "x")
+  for _ in 0..100 { node = Tree.merged([Tree.copy_of(node), node], "x") }
+  expect run.record("double", node) fails :other_history(_)
+}
+
+// Copying or reading the name once for each node would take a terabyte, or many minutes.
+test "a long name costs a node nothing" {
+  // The default limit is in steps, which count the whole name even where a comparison skips it.
+  set_time_limit(30s)
+  count = 100_000
+  var tree = Tree.new(0, List.filled(count, Tree.new(0)))
+  var history = History.new("x".repeat(10_000_000), edit tree)
+  original = copy tree
+  tree.children = tree.children.map(child => Tree.merged([Tree.copy_of(child), child], 0))
+  history.record("double", edit tree)
+  for at, child in tree.children {
+    [source] = history.origin(child.id()).originals else panic("expected one original")
+    expect original.find(source)?.id() == history.id(0, 1 + at)
+  }
 }

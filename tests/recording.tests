@@ -37,7 +37,7 @@ test "an id that was saved earlier can still be asked about" {
   run.record("hoist", run.node("b"))
   saved = run.tree.id()
   run.record("replace", Tree.invented("x"))
-  expect run.history.origin(saved).originals == [Id { tree: 0, position: 1 }]
+  expect run.history.origin(saved).originals == [run.history.id(0, 1)]
 }
 
 test "a node from an older tree is refused, and nothing changes" {
@@ -45,10 +45,8 @@ test "a node from an older tree is refused, and nothing changes" {
   stale = run.node("b")
   run.record("first", run.tree)
   var output = Tree<Text>.invented("x", [run.tree, stale])
-  expect run.history.record("second", edit output) fails :not_in_latest_tree(Id {
-    tree: 0,
-    position: 1,
-  })
+  expect run.history.record("second", edit output) fails :not_in_latest_tree(id)
+    and id == stale.id()
 
   expect run.history.pass_count() == 1
   expect output.id() fails :not_recorded
@@ -74,10 +72,10 @@ test "a node from an older tree is refused however it's used, though its positio
   expect run.history.pass_count() == 2 and output.id() == run.tree.id()
   output.children = [used(run.node("b"), use)]
   run.record("third", output)
-  expect run.history.origin(run.tree.children[0].id()).originals == [Id { tree: 0, position: 1 }]
+  expect run.history.origin(run.tree.children[0].id()).originals == [run.history.id(0, 1)]
 }
 
-test "a node from another history is refused if the latest tree has no such id" {
+test "a node from a history with the same name is refused if the latest tree has no such id" {
   var run = Run.new("a(b)"), other = Run.new("a(b c)")
   is_later = each(false, true)
   if is_later { other.record("nothing", other.tree) }
@@ -89,7 +87,7 @@ test "an id that names no node is refused" {
   var run = Run.new("a(b)")
   run.record("hoist", run.node("b"))
   (tree, position) = each((0, 2), (0, -1), (1, 1), (2, 0), (-1, 0), (Int.min_value(), 0))
-  id = Id { tree, position }
+  id = run.history.id(tree, position)
   expect run.history.origin(id) fails :unknown_node(_)
   expect run.history.fate(id) fails :unknown_node(_)
   expect run.history.trail(id) fails :unknown_node(_)
@@ -98,13 +96,13 @@ test "an id that names no node is refused" {
 test "a new history forgets a tree's earlier marks" {
   var run = Run.new("a")
   run.record("wrap", Tree.invented("x", [run.tree]))
-  history = History.new("main.md", edit run.tree)
-  expect history.origin(run.tree.id()).originals == [Id { tree: 0, position: 0 }]
+  history = History.new(each("main.md", "other.md"), edit run.tree)
+  expect history.origin(run.tree.id()).originals == [history.id(0, 0)]
 }
 
 test "a deep tree is recorded" {
   var tree = chain(100_000)
   var history = History.new("main.md", edit tree)
   history.record("nothing", edit tree)
-  expect history.origin(Id { tree: 1, position: 99_999 }).originals[0].position == 99_999
+  expect history.origin(history.id(1, 99_999)).originals[0].position == 99_999
 }

@@ -29,14 +29,14 @@ test "a squashed trail has one hop" {
   run.history.squash()
   [hop] = run.history.trail(run.node("bx").id()) else panic("expected one hop")
   expect hop.first_pass.name == "copy" and hop.last_pass.name == "prune"
-  expect hop.how == :merged and hop.sources == [Id { tree: 0, position: 2 }]
+  expect hop.how == :merged and hop.sources == [run.history.id(0, 2)]
 }
 
 test "only the trees between the chosen passes are forgotten" {
   var run = four_passes()
   run.history.squash_passes(2, 3)
-  expect run.history.origin(Id { tree: 2, position: 0 }) fails :squashed_away(_)
-  expect run.history.fate(Id { tree: 2, position: 0 }) fails :squashed_away(_)
+  expect run.history.origin(run.history.id(2, 0)) fails :squashed_away(_)
+  expect run.history.fate(run.history.id(2, 0)) fails :squashed_away(_)
   expect run.history.trail(run.tree.id()).map(hop => hop.node.tree) == [4, 3, 1]
 }
 
@@ -78,7 +78,7 @@ test "a large merge that's copied many times doesn't make a squashed history lar
 
 // Lists the trees after the original that a squash has left.
 fn visible_trees(history: History) -> List<Int> {
-  history.trail(Id { tree: history.pass_count(), position: 0 }).map(hop => hop.node.tree).reversed()
+  history.trail(history.id(history.pass_count(), 0)).map(hop => hop.node.tree).reversed()
 }
 
 test "a squash forgets every tree that it's asked to, even beside an earlier squash" {

@@ -12,9 +12,9 @@ test "a hop names the node, its sources and the pass" {
   fold = Pass { number: 1, name: "fold" }
   expect run.history.trail(run.tree.id()) == [
     Hop {
-      node: Id { tree: 1, position: 0 },
+      node: run.history.id(1, 0),
       how: :merged,
-      sources: [Id { tree: 0, position: 1 }, Id { tree: 0, position: 2 }],
+      sources: [run.history.id(0, 1), run.history.id(0, 2)],
       first_pass: fold,
       last_pass: fold,
     },

@@ -50,10 +50,10 @@ test "in the middle of any pass, find gives a node with the id exactly if there 
   var rng = random.new(seed)
   size = 1 + rng.below(20)
   var input = random_tree(edit rng, [], size)
-  _ = History.new("main.md", edit input)
+  history = History.new("main.md", edit input)
   tree = random_edit(edit rng, input)
   for position in -1..=size {
-    id = Id { tree: 0, position }
+    id = history.id(0, position)
     if tree.find(id) is some(found) {
       expect found.id() == id
     } else {
@@ -66,8 +66,8 @@ test "each node is found by its id, even after it's been moved" {
   var run = Run.new("a(b(c d) e f(g))")
   if each(false, true) { run.tree.children.reverse() }
   for node in run.original.nodes() { expect run.tree.find(node.id())?.value == node.value }
-  expect run.tree.find(Id { tree: 1, position: 0 }) is none
-  expect run.tree.find(Id { tree: 0, position: 7 }) is none
+  expect run.tree.find(run.history.id(1, 0)) is none
+  expect run.tree.find(run.history.id(0, 7)) is none
 }
 
 test "during a pass, a copy has its source's id, and a node that's new has none" {
