@@ -37,3 +37,10 @@ test "an invented node has a fate too" {
   run.record("unwrap", run.node("a"))
   expect run.history.fate(wrapper) == :removed_by(Pass { number: 2, name: "unwrap" })
 }
+
+test "a removal that rests on a guess says so" {
+  var run = Run.new("doc(comment p q)")
+  run.pass("strip", "doc(p q)")
+  expect run.fate(each("comment", "p", "q")) == "removed by strip (inferred)"
+  expect run.fate("doc") == "doc, p, q (inferred)"
+}
