@@ -23,7 +23,7 @@ fn main() {
     Console.print(original.find(id)?.value else "")  // The 0 came from -, 2 and 2.
   }
 
-  if history.fate(original.children[0].id()) is :removed_by(pass) {
+  if history.fate(original.children[0].id()).outcome is :removed_by(pass) {
     Console.print(pass.name)  // The 6 was removed by prune.
   }
 }

@@ -29,9 +29,13 @@ pub data Origin {
   is_inferred: Bool,        // Some pass on the way left a node unmarked, so this answer is a guess.
 }
 
-// What became of a node: nodes of the latest tree, in document order, or else the pass that removed
-// the last thing that came from it.
-pub type Fate = became(List<Id>) | removed_by(Pass)
+// What became of a node. It's a guess if, in some pass, the node or something that came from it
+// was a source of an `inferred` hop, or was a source of nothing while the pass had such a hop.
+pub data Fate { outcome: Outcome, is_inferred: Bool }
+
+// Nodes of the latest tree, in document order, or else the pass that removed the last thing that
+// came from a node.
+pub type Outcome = became(List<Id>) | removed_by(Pass)
 
 // One link in a node's ancestry: how `node` was made, and from which nodes of the tree before. The
 // two passes are the same one unless several were squashed.
@@ -163,23 +167,25 @@ pub fn History.origin(self, id: Id) -> Origin fails Problem {
 pub fn History.fate(self, id: Id) -> Fate fails Problem {
   claim if not @owns(id) { fails :other_history(_) }
   claim if @is_original(id) { succeeds }
-  claim if succeeds and result is :became(nodes) { nodes.size > 0 }
+  claim if succeeds and result.outcome is :became(nodes) { nodes.size > 0 }
 
   claim if succeeds and @is_original(id) {
     every node: Id {
-      (result is :became(nodes) and nodes.has(node)) == @traces(node, id)
+      (result.outcome is :became(nodes) and nodes.has(node)) == @traces(node, id)
     }
   }
 
   claim if succeeds and @is_original(id) {
-    every pass: Pass { (result == :removed_by(pass)) == @removes(pass, id) }
+    every pass: Pass { (result.outcome == :removed_by(pass)) == @removes(pass, id) }
   }
 
   proof if @steps.size > 0 { chains.survivors_last(@steps, id.position) }
-  match chains.follow_forward(@steps[@steps_before(id)..], id.position) {
+  outcome: Outcome = match chains.follow_forward(@steps[@steps_before(id)..], id.position) {
     :became(nodes) => :became(@ids_in(@pass_count(), nodes))
     :removed_by(number) => :removed_by(@pass(number))
   }
+
+  Fate { outcome, is_inferred: false }
 }
 
 // Explains an origin, with a hop for the node and for each of its ancestors, newest first. An

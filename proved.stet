@@ -8,7 +8,7 @@ pub proof fn questions_agree(history: History, node: Id, original: Id) {
   require history.is_final(node), history.is_original(original)
 
   claim if history.origin(node) returns origin and history.fate(original) returns fate {
-    origin.originals.has(original) == (fate is :became(nodes) and nodes.has(node))
+    origin.originals.has(original) == (fate.outcome is :became(nodes) and nodes.has(node))
   }
 }
 
@@ -44,9 +44,9 @@ pub fn fates_around_squash(
   claim if (old history).is_original(original) and passes is none { succeeds }
 
   claim if succeeds and (old history).is_original(original) {
-    match result.0 {
-      :removed_by(pass) => result.1 == :removed_by(pass)
-      :became(before) => result.1 is :became(after)
+    match result.0.outcome {
+      :removed_by(pass) => result.1.outcome == :removed_by(pass)
+      :became(before) => result.1.outcome is :became(after)
         and every node: Id { before.has(node) == after.has(node) }
     }
   }
@@ -65,9 +65,9 @@ pub fn fates_around_pass(
 ) -> (Fate, Fate) {
   // What was removed stays removed by the same pass, and what goes now is blamed on this one.
   claim if succeeds and (old history).is_original(original) {
-    match result.0 {
-      :removed_by(pass) => result.1 == :removed_by(pass)
-      :became(_) => if result.1 is :removed_by(pass) {
+    match result.0.outcome {
+      :removed_by(pass) => result.1.outcome == :removed_by(pass)
+      :became(_) => if result.1.outcome is :removed_by(pass) {
         pass.number == history.pass_count() and pass.name == name
       }
     }

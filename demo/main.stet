@@ -92,7 +92,7 @@ fn describe_origin(history: History, original: Tree<Block>, id: Id) -> Text {
 }
 
 fn describe_fate(history: History, page: Tree<Element>, id: Id) -> Text {
-  match history.fate(id) {
+  match history.fate(id).outcome {
     :removed_by(pass) => "was removed by the pass '{pass.name}'"
     :became(ids) => {
       tags = ids.map(node => page.find(node)?.value.tag else panic("the page is the latest tree"))

@@ -43,7 +43,7 @@ fn links(history: History, final_size: Int) -> List<(Int, Int)> {
   }
 
   for position in 0..node_count {
-    :became(nodes) = history.fate(history.id(0, position)) else continue
+    :became(nodes) = history.fate(history.id(0, position)).outcome else continue
     for node in nodes { forward.push((node.position, position)) }
   }
 

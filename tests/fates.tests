@@ -1,4 +1,4 @@
-import origins { Id, Pass, Tree }
+import origins { Fate, Id, Pass, Tree }
 import ./helpers { Run }
 
 test "before any pass, an original is still itself" { expect Run.new("a(b)").fate("b") == "b" }
@@ -17,7 +17,8 @@ test "a removal names its pass, whatever runs later" {
   run.record("before", run.tree)
   run.record("prune", Tree.kept(run.tree, "a", [run.node("c")]))
   run.record("after", run.tree)
-  expect run.history.fate(run.history.id(0, 1)) == :removed_by(Pass { number: 2, name: "prune" })
+  expect run.history.fate(run.history.id(0, 1))
+    == Fate { outcome: :removed_by(Pass { number: 2, name: "prune" }), is_inferred: false }
 }
 
 test "an original isn't removed until its last copy is" {
@@ -35,7 +36,8 @@ test "an invented node has a fate too" {
   run.record("wrap", Tree.invented("x", [run.tree]))
   wrapper = run.tree.id()
   run.record("unwrap", run.node("a"))
-  expect run.history.fate(wrapper) == :removed_by(Pass { number: 2, name: "unwrap" })
+  expect run.history.fate(wrapper)
+    == Fate { outcome: :removed_by(Pass { number: 2, name: "unwrap" }), is_inferred: false }
 }
 
 test "a removal that rests on a guess says so" {
@@ -43,4 +45,48 @@ test "a removal that rests on a guess says so" {
   run.pass("strip", "doc(p q)")
   expect run.fate(each("comment", "p", "q")) == "removed by strip (inferred)"
   expect run.fate("doc") == "doc, p, q (inferred)"
+}
+
+test "a removal is certain in a pass that marks every node" {
+  var run = Run.new("doc(comment p q)")
+  run.pass("strip", each("=doc(=p =q)", "=doc(=p =q +footer)"))
+  expect run.fate("comment") == "removed by strip"
+  for name in ["doc", "p", "q"] { expect run.fate(name) == name }
+}
+
+test "an unmarked node anywhere puts a removal in doubt, but not what was kept" {
+  var run = Run.new("doc(comment p q)")
+  run.pass("strip", "=doc(=p =q footer)")
+  expect run.fate("comment") == "removed by strip (inferred)"
+  expect run.fate("doc") == "doc, footer (inferred)"
+  expect run.fate("p") == "p" and run.fate("q") == "q"
+}
+
+test "a removal is a guess if the way to it was" {
+  var run = Run.new("doc(a b)")
+  run.pass("rebuild", "=doc(A =b)")
+  rebuilt = run.node("A").id()
+  run.pass("prune", "=doc")
+  expect run.history.fate(rebuilt)
+    == Fate { outcome: :removed_by(Pass { number: 2, name: "prune" }), is_inferred: false }
+
+  if each(false, true) { run.history.squash() }
+  expect run.fate("a") == "removed by prune (inferred)" and run.fate("b") == "removed by prune"
+}
+
+test "a fate is a guess if a copy was dropped in doubt, though what's left is certain" {
+  var run = Run.new("doc(a)")
+  run.pass("twice", "=doc(=a *a)")
+  (note, expected) = each(("note", "a (inferred)"), ("+note", "a"))
+  run.pass("trim", "=doc({note} =a)")
+  if each(false, true) { run.history.squash() }
+  expect run.fate("a") == expected and run.origin("a") == "a"
+}
+
+test "being merged with an earlier guess doesn't put a fate in doubt" {
+  var run = Run.new("doc(a b)")
+  run.pass("rebuild", "=doc(A =b)")
+  run.pass("join", "=doc(&A&b)")
+  if each(false, true) { run.history.squash() }
+  expect run.fate("a") == "A&b (inferred)" and run.fate("b") == "A&b"
 }

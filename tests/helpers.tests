@@ -93,10 +93,13 @@ pub fn Run.origin(self, value: Str) -> Text {
 
 // Describes what became of the first original that has this value.
 pub fn Run.fate(self, value: Str) -> Text {
-  match @history.fate(named(@original, value).id()) {
+  fate = @history.fate(named(@original, value).id())
+  words: Text = match fate.outcome {
     :became(ids) => ids.map(id => value_at(@tree, id)).join(", ")
     :removed_by(pass) => "removed by {pass.name}"
   }
+
+  words + if fate.is_inferred { " (inferred)" } else { "" }
 }
 
 fn named(tree: Tree<Text>, value: Str) -> Tree<Text> {

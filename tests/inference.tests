@@ -16,7 +16,7 @@ test "a new root comes from the old root" {
 
 test "a node that's rebuilt around kept children comes from their lost parent" {
   run = after("doc(sum(x y) z)", "=doc(=z X(=y =x))")
-  expect run.origin("X") == "sum (inferred)" and run.fate("sum") == "X"
+  expect run.origin("X") == "sum (inferred)" and run.fate("sum") == "X (inferred)"
   expect run.origin("x") == "x"
 }
 
@@ -70,13 +70,15 @@ test "a guess is still a guess after later passes" {
 
 test "a pass that marks nothing and keeps the shape is matched node for node" {
   run = after("a(b(c d) e(f))", "A(B(C D) E(F))")
-  for name in ["a", "b", "c", "d", "e", "f"] { expect run.fate(name) == name.upper_ascii() }
+  for name in ["a", "b", "c", "d", "e", "f"] {
+    expect run.fate(name) == "{name.upper_ascii()} (inferred)"
+  }
 }
 
 test "a node comes from the one whose place it took, whatever happened to other siblings" {
   run = after("doc(gone a b c d e)", "=doc(=a B =c +extra =d E)")
   expect run.origin("B") == "b (inferred)" and run.origin("E") == "e (inferred)"
-  expect run.fate("gone") == "removed by edit"
+  expect run.fate("gone") == "removed by edit (inferred)"
 }
 
 test "a marked node can take a place, or be added beside one" {
@@ -86,7 +88,7 @@ test "a marked node can take a place, or be added beside one" {
 
 test "a node that's built around a copy comes from what it replaced" {
   run = after("doc(let(body) main(call))", "=doc(=main(X(*body)))")
-  expect run.origin("X") == "call (inferred)" and run.fate("let") == "removed by edit"
+  expect run.origin("X") == "call (inferred)" and run.fate("let") == "removed by edit (inferred)"
 }
 
 test "if it's unclear which sibling was replaced, the parent is blamed" {
@@ -102,7 +104,7 @@ test "a node that moved away isn't replaced" {
 
 test "the children of an added node replace nothing" {
   run = after("doc(a)", "=doc(X(Z) Y)")
-  expect run.origin("Z") == "doc (inferred)" and run.fate("a") == "removed by edit"
+  expect run.origin("Z") == "doc (inferred)" and run.fate("a") == "removed by edit (inferred)"
 }
 
 test "a node that was merged isn't missing" {
@@ -126,7 +128,7 @@ test "in lists that were joined, a node comes from the one whose place it took" 
   join = each("&l1&l2", "L")
   run = after("doc(l1(a b) l2(c d))", "=doc({join}(=a =c D))")
   expect run.origin("D") == "d (inferred)"
-  expect run.fate("d") == "D" and run.fate("b") == "removed by edit"
+  expect run.fate("d") == "D (inferred)" and run.fate("b") == "removed by edit (inferred)"
 }
 
 test "the children of many joined lists are matched" {

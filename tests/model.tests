@@ -1,7 +1,7 @@
 // Compares histories of random passes with a plain model, in which every node of every tree carries
 // its whole origin and nothing is ever squashed.
 
-import origins { History, Hop, How, Id, Origin, Pass, Tree }
+import origins { Fate, History, Hop, How, Id, Origin, Outcome, Pass, Tree }
 import random
 import ./plain_inference { Recipe, infer }
 import ./random_passes { random_edit, random_tree }
@@ -50,7 +50,20 @@ fn Model.origin(self, id: Id) -> Origin {
   }
 }
 
-fn Model.fate(self, id: Id) -> origins.Fate {
+fn Model.fate(self, id: Id) -> Fate {
+  var is_inferred = false
+  for tree in id.tree + 1..@trees.size {
+    for node in @descendants(id, tree - 1) {
+      made = @descendants(node, tree).map(other => @trees[tree][other.position])
+      suspects = if made.is_empty() { @trees[tree] } else { made }
+      if suspects.any(known => known.how == :inferred) { is_inferred = true }
+    }
+  }
+
+  Fate { outcome: @outcome(id), is_inferred }
+}
+
+fn Model.outcome(self, id: Id) -> Outcome {
   for tree in id.tree..@trees.size {
     if @descendants(id, tree).is_empty() { return :removed_by(pass(tree)) }
   }
