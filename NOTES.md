@@ -6,7 +6,6 @@
 - **Which pass removed an original that was copied?** The one that removed the last thing that came from it.
 - **What may a squash forget?** Only the trees between the passes that it joins. Since its purpose is to save space, it leaves two passes apart if joining them could take more.
 - **May a pass bring back a node from an older tree?** No, since the node may already have been reported as removed. `record` refuses it, so such a node has to stay in the tree until it's used, or be marked as invented.
-- **Should a fate say when it rests on a guess?** Today it follows inferred links like any others. For `became`, the origins of those nodes say so, but for `removed_by` nothing does. If a pass marks nothing and turns `doc(comment p q)` into `doc(p q)`, it's said to have removed p and q. The alternative adds a flag or a case to `Fate`.
 - **Should an unmarked part of a merge make its origin a guess?** Today it adds nothing, and a merge with no marked part is unmarked. If a pass rebuilds a without a mark and merges that with b, the origin is just b, with `is_inferred` false, and a counts as removed. Flagging it would also flag a merge with something that's simply new.
 - **Should a node under a new wrapper be matched with the one that it replaced?** Today it isn't. If `doc(x a y)` becomes `doc(section(x A y))`, an unmarked A comes from x, or is invented if the section is, and a counts as removed. The alternative is to look through the wrapper, which risks matching a title that the pass added with a node that it dropped.
 - **Should a node that's used twice count as a copy for inference?** Today each use counts as kept, since the pass didn't say which is the copy. So if `X(x)` replaces a call and x also stays where it was, an unmarked X comes from x. With `Tree.copy_of(x)` it comes from the call. The alternative is to treat every use after the first as a copy, which is wrong when the copy comes first.
@@ -16,7 +15,7 @@
 2. Forward and backward questions agree: a node is traced to an original exactly when that original is said to have become it.
 3. Squashing never changes which originals a final node is traced to.
 4. Squashing never changes which pass invented a node or removed an original, and never makes a history larger.
-5. What a pass marked is never overruled by a guess, and an origin that rests on a guess says so.
+5. What a pass marked is never overruled by a guess, and an origin or a fate that rests on a guess says so. Squashing never changes whether it does.
 6. A node of an older tree is refused in a pass's output, and a refusal changes nothing.
 7. No history records or answers for a node of a history with another name, and a refusal changes nothing.
 

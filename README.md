@@ -23,8 +23,10 @@ fn main() {
     Console.print(original.find(id)?.value else "")  // The 0 came from -, 2 and 2.
   }
 
-  if history.fate(original.children[0].id()).outcome is :removed_by(pass) {
-    Console.print(pass.name)  // The 6 was removed by prune.
+  fate = history.fate(original.children[0].id())
+  if fate.outcome is :removed_by(pass) {
+    doubt = if fate.is_inferred { "probably" } else { "certainly" }
+    Console.print("The 6 was {doubt} removed by {pass.name}.")  // Certainly, by prune.
   }
 }
 ```
@@ -64,7 +66,7 @@ All of a history's ids share one copy of its name, so a long one costs a node no
 | Call | What it does |
 |-|-|
 | `origin(id)` | Returns the originals that a node came from, the passes that invented it or a part of it, and whether any of that was inferred. |
-| `fate(id)` | Returns the nodes of the latest tree that a node became, or the pass that removed the last of them. |
+| `fate(id)` | Returns an `outcome`, which is the nodes of the latest tree that a node became or the pass that removed the last of them, and whether that was inferred. |
 | `trail(id)` | Explains an origin pass by pass. |
 | `id(tree, position)` | Makes an id from its numbers. |
 | `squash()`, `squash_passes(first, last)` | Save space by forgetting the trees between passes, whose ids then fail with `:squashed_away`. A tree stays if forgetting it could take more space. |
@@ -82,7 +84,16 @@ An input node is *missing* if the pass neither kept nor merged it. An unmarked n
 
 A merge counts as sitting where its first source did, in document order. A copy hides what's below it, and a root that no rule places comes from the old root.
 
-So a pass that marks nothing and keeps the tree's shape is matched node for node. If it also adds or drops a child, that child's siblings and all that's below them come from the parent, and their originals count as removed. `origin` says that this is a guess, but `fate` doesn't, so mark what such a pass keeps.
+So a pass that marks nothing and keeps the tree's shape is matched node for node. If it also adds or drops a child, that child's siblings and all that's below them come from the parent, and their originals count as removed. `origin` and `fate` say that this is a guess. For a better answer, mark what such a pass keeps.
+
+## Which answers are guesses
+A node's hop is `inferred` if the pass left it unmarked. An origin's `is_inferred` is true if the node, or one that it came from, has such a hop.
+
+For a fate, follow the node and all that came from it through each later pass. Its `is_inferred` is true exactly when, in some pass:
+- one of those nodes is a source of an `inferred` hop, or
+- one of them is the source of nothing, and the pass has an `inferred` hop anywhere.
+
+So a fate can be a guess though the nodes that it lists have certain origins. Squashing changes neither flag.
 
 ## What's proved and what's tested
 These are proved, for every call that returns:

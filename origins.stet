@@ -111,6 +111,13 @@ pub fn History.record<T: Owned>(edit self, name: Str, edit tree: Tree<T>) fails 
     }
   }
 
+  // A fate that was a guess stays one, and another becomes one just if this pass puts it in doubt.
+  claim if succeeds {
+    every original: Id {
+      if @is_original(original) { @adds_doubt(old self, original) }
+    }
+  }
+
   input = @next_input()
   marked = linking.read_marks(trees.marks(tree), input)
   shape = trees.shape(tree)
@@ -166,7 +173,7 @@ pub fn History.origin(self, id: Id) -> Origin fails Problem {
 // been squashed away.
 pub fn History.fate(self, id: Id) -> Fate fails Problem {
   claim if not @owns(id) { fails :other_history(_) }
-  claim if @is_original(id) { succeeds }
+  claim if @is_original(id) { succeeds and result.is_inferred == @doubts(id) }
   claim if succeeds and result.outcome is :became(nodes) { nodes.size > 0 }
 
   claim if succeeds and @is_original(id) {
@@ -180,12 +187,13 @@ pub fn History.fate(self, id: Id) -> Fate fails Problem {
   }
 
   proof if @steps.size > 0 { chains.survivors_last(@steps, id.position) }
-  outcome: Outcome = match chains.follow_forward(@steps[@steps_before(id)..], id.position) {
+  fate = chains.follow_forward(@steps[@steps_before(id)..], id.position)
+  outcome: Outcome = match fate.outcome {
     :became(nodes) => :became(@ids_in(@pass_count(), nodes))
     :removed_by(number) => :removed_by(@pass(number))
   }
 
-  Fate { outcome, is_inferred: false }
+  Fate { outcome, is_inferred: fate.is_inferred }
 }
 
 // Explains an origin, with a hop for the node and for each of its ancestors, newest first. An
@@ -315,6 +323,11 @@ pub spec fn History.has_remains(self, original: Id) -> Bool {
 // Whether a link on the way back from a final node was inferred.
 pub spec fn History.guesses(self, node: Id) -> Bool { chains.rests_on_guess(@steps, node.position) }
 
+// Whether some pass put an original's fate in doubt.
+pub spec fn History.doubts(self, original: Id) -> Bool {
+  chains.is_doubted(@steps, original.position)
+}
+
 // Whether a node of the last pass has just the origins that the nodes which its mark names had
 // before that pass, along with the pass itself if the mark says that it invented something. Of an
 // unmarked node, this only asks that its origin be called a guess.
@@ -348,6 +361,16 @@ spec fn History.adds_blame(self, before: History, original: Id) -> Bool {
         before.removes(pass, original)
       }
   }
+}
+
+// Whether an original's fate is a guess just if it was before the last pass, or that pass's hops
+// cast doubt on something that was left of it.
+spec fn History.adds_doubt(self, before: History, original: Id) -> Bool {
+  step = @steps.last() else return false
+  @doubts(original)
+    == (before.doubts(original) or any node: Id {
+      before.traces(node, original) and step.hops_cast_doubt_on(node.position)
+    })
 }
 
 // Whether two histories have the same originals and final nodes, and link them in the same way.

@@ -44,6 +44,10 @@ pub fn fates_around_squash(
   claim if (old history).is_original(original) and passes is none { succeeds }
 
   claim if succeeds and (old history).is_original(original) {
+    result.0.is_inferred == result.1.is_inferred
+  }
+
+  claim if succeeds and (old history).is_original(original) {
     match result.0.outcome {
       :removed_by(pass) => result.1.outcome == :removed_by(pass)
       :became(before) => result.1.outcome is :became(after)
@@ -71,6 +75,11 @@ pub fn fates_around_pass(
         pass.number == history.pass_count() and pass.name == name
       }
     }
+  }
+
+  // No later pass makes a guess certain.
+  claim if succeeds and (old history).is_original(original) and result.0.is_inferred {
+    result.1.is_inferred
   }
 
   before = history.fate(original)

@@ -47,40 +47,46 @@ pub fn follow_back(steps: [Step], node: Int) -> Roots {
 // What a node leads on to: nodes of the chain's last tree, or else the pass that removed it.
 pub type Outcome = became(List<Int>) | removed_by(Int)
 
+pub data Fate { outcome: Outcome, is_inferred: Bool }
+
 // Follows a node of the chain's first tree as far as it goes.
-pub fn follow_forward(steps: [Step], node: Int) -> Outcome {
+pub fn follow_forward(steps: [Step], node: Int) -> Fate {
   claim every last: Int {
-    (result is :became(nodes) and nodes.has(last)) == descends(steps, last, node)
+    (result.outcome is :became(nodes) and nodes.has(last)) == descends(steps, last, node)
   }
 
-  claim if result is :became(nodes) { nodes.size > 0 }
+  claim if result.outcome is :became(nodes) { nodes.size > 0 }
 
   // The pass that's named is the first whose output has nothing of the node.
-  claim if is_chain(steps) and result is :removed_by(pass) {
+  claim if is_chain(steps) and result.outcome is :removed_by(pass) {
     every tree: Int { lasts(steps, node, tree) == (tree < pass) }
   }
 
-  var nodes: List<Int> = [node]
+  claim result.is_inferred == is_doubted(steps, node)
+
+  var nodes: List<Int> = [node], is_inferred = false
   for done, step in steps {
     invariant every at: Int { nodes.has(at) == descends(steps[..done], at, node) }
     invariant nodes.size > 0
+    invariant is_inferred == is_doubted(steps[..done], node)
     invariant if is_chain(steps) {
       every tree: Int {
         lasts(steps[..done], node, tree) == (done > 0 and tree <= steps[done - 1].last_pass)
       }
     }
 
+    if step.doubts_any(nodes) { is_inferred = true }
     next = step.successors.gather(nodes)
     if next.is_empty() {
       proof stays_gone(steps, done + 1, node)
       last_tree = step.last_tree_of(nodes) else panic("something was left before this step")
-      return :removed_by(last_tree + 1)
+      return Fate { outcome: :removed_by(last_tree + 1), is_inferred }
     }
 
     nodes = next
   }
 
-  :became(nodes)
+  Fate { outcome: :became(nodes), is_inferred }
 }
 
 // Joins the steps on either side of each tree between the passes `first` and `last`, wherever
@@ -161,6 +167,10 @@ fn join_last_two(edit steps: List<Step>) {
   prove every original: Int, tree: Int {
     lasts(steps, original, tree) == lasts(old steps, original, tree)
   }
+
+  prove every original: Int {
+    is_doubted(steps, original) == is_doubted(old steps, original)
+  }
 }
 
 fn should_join(earlier: Step, later: Step, scope: Scope) -> Bool {
@@ -202,12 +212,22 @@ pub spec fn lasts(steps: [Step], original: Int, tree: Int) -> Bool {
   }
 }
 
+// Whether, in some step, the fate of a node of the chain's first tree or of anything that came from
+// it is a guess.
+pub spec fn is_doubted(steps: [Step], original: Int) -> Bool {
+  step = steps.last() else return false
+  is_doubted(steps[..steps.size - 1], original) or any node: Int {
+    descends(steps[..steps.size - 1], node, original) and step.doubts(node)
+  }
+}
+
 // Whether two chains trace every node to the same originals and the same inventors, and agree on
-// which of those answers are guesses and on how long each original lasted.
+// how long each original lasted, and on which origins and fates are guesses.
 pub spec fn gives_same_answers(a: [Step], b: [Step]) -> Bool {
   (every node: Int, original: Int { descends(a, node, original) == descends(b, node, original) })
     and (every node: Int { rests_on_guess(a, node) == rests_on_guess(b, node) })
     and (every original: Int, tree: Int { lasts(a, original, tree) == lasts(b, original, tree) })
+    and (every original: Int { is_doubted(a, original) == is_doubted(b, original) })
     and every node: Int, pass: Int {
       is_invented_by(a, node, pass) == is_invented_by(b, node, pass)
     }
@@ -252,6 +272,8 @@ proof fn stays_gone(steps: [Step], count: Int, original: Int) {
   claim every tree: Int {
     lasts(steps, original, tree) == lasts(steps[..count], original, tree)
   }
+
+  claim is_doubted(steps, original) == is_doubted(steps[..count], original)
 
   if count < steps.size { stays_gone(steps[..steps.size - 1], count, original) }
 }

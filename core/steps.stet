@@ -1,6 +1,7 @@
 // A step links the nodes of one tree to those of a later one, across one pass or several that were
 // squashed. Nodes are named by their positions, and passes by their numbers.
 
+import ./endings { Ending }
 import ./rows { Rows }
 
 // How a node was made. It's `inferred` if the pass left it unmarked. Across squashed passes, it's
@@ -18,13 +19,12 @@ pub type Step {
   pub readonly hows: List<How>,
   pub readonly sources: Rows,
   pub readonly inventors: Rows,
-  // For each input node, the output nodes that came from it, and the number of the step's last tree
-  // in which anything was left of it.
+  // For each input node, the output nodes that came from it, and how the step ended for it.
   pub readonly successors: Rows,
-  last_trees: List<Int>,
+  endings: List<Ending>,
 }
   claim @hows.size == @sources.size() and @inventors.size() == @sources.size()
-  claim @last_trees.size == @successors.size()
+  claim @endings.size == @successors.size()
   claim @first_pass <= @last_pass
   claim every node: Int, pass: Int {
     if @inventors.has(node, pass) { @first_pass <= pass <= @last_pass }
@@ -34,9 +34,9 @@ pub type Step {
   claim every node: Int, source: Int { @sources.has(node, source) == @successors.has(source, node) }
 
   // An input node lasts at least as far as the step's input, and to its end only if it's linked.
-  claim every node, tree in @last_trees {
-    @first_pass - 1 <= tree <= @last_pass
-      and (tree == @last_pass) == any later: Int { @successors.has(node, later) }
+  claim every node, ending in @endings {
+    @first_pass - 1 <= ending.last_tree() <= @last_pass
+      and (ending.last_tree() == @last_pass) == any later: Int { @successors.has(node, later) }
   }
 
   // No node comes from nowhere.
@@ -60,6 +60,8 @@ pub fn Step.of_pass(pass: Int, input_size: Size, links: [Link]) -> Step {
       and result.inventors.row(node) == if links[node].is_invented { [pass] } else { [] }
   }
 
+  claim every node: Int { result.doubts(node) == result.hops_cast_doubt_on(node) }
+
   var sources = Rows.new(), inventors = Rows.new()
   for done, link in links {
     // Each link so far has its two rows. Saying so saves the prover a long search.
@@ -72,17 +74,23 @@ pub fn Step.of_pass(pass: Int, input_size: Size, links: [Link]) -> Step {
     if link.is_invented { inventors.push([pass]) } else { inventors.push([]) }
   }
 
+  hows = links.map(link => link.how)
+  has_guess = hows.has(:inferred)
   successors = sources.inverted(input_size)
-  last_trees = List.filled_by(input_size, node => {
-    if successors.row(node).is_empty() { pass - 1 } else { pass }
+  endings = List.filled_by(input_size, node => {
+    if successors.row(node).is_empty() {
+      // Any node whose origin was guessed might really have come from this one.
+      Ending.new(pass - 1, is_doubtful: has_guess)
+    } else {
+      Ending.new(pass, is_doubtful: successors.row(node).any(later => hows[later] == :inferred))
+    }
   })
 
   prove every node in 0..input_size {
     successors.row(node).is_empty() or successors.has(node, successors.row(node)[0])
   }
 
-  hows = links.map(link => link.how)
-  Step { first_pass: pass, last_pass: pass, hows, sources, inventors, successors, last_trees }
+  Step { first_pass: pass, last_pass: pass, hows, sources, inventors, successors, endings }
 }
 
 pub fn Step.input_size(self) -> Size { @successors.size() }
@@ -99,7 +107,14 @@ pub fn Step.last_tree_of(self, nodes: [Int]) -> Int? {
     }
   }
 
-  nodes.map(node => @last_trees[node]).max()
+  nodes.map(node => @endings[node].last_tree()).max()
+}
+
+// Says whether the fate in this step of any of these input nodes is a guess.
+pub fn Step.doubts_any(self, nodes: [Int]) -> Bool {
+  claim result == any node in nodes { @doubts(node) }
+
+  nodes.any(node => @endings[node].is_doubtful())
 }
 
 // Returns one step that does the work of this one and the next.
@@ -133,6 +148,11 @@ pub fn Step.joined(self, next: Step) -> Step {
     result.lasts(node, tree)
       == (@lasts(node, tree)
         or any middle: Int { @sources.has(middle, node) and next.lasts(middle, tree) })
+  }
+
+  claim every node: Int {
+    result.doubts(node)
+      == (@doubts(node) or any middle: Int { @sources.has(middle, node) and next.doubts(middle) })
   }
 
   var hows = List<How>(), sources = Rows.new(), inventors = Rows.new()
@@ -177,13 +197,15 @@ pub fn Step.joined(self, next: Step) -> Step {
     inventors.push(passes)
   }
 
-  last_trees = List.filled_by(@input_size(), node => @last_tree_across(next, node))
+  endings = List.filled_by(@input_size(), node => {
+    Ending.new(@last_tree_across(next, node), @doubts_across(next, node))
+  })
 
   successors = sources.inverted(@input_size())
   prove every node in 0..@input_size() {
-    (last_trees[node] == next.last_pass) == any later: Int { successors.has(node, later) }
+    (endings[node].last_tree() == next.last_pass) == any later: Int { successors.has(node, later) }
   } by {
-    prove (last_trees[node] == next.last_pass) == any middle: Int {
+    prove (endings[node].last_tree() == next.last_pass) == any middle: Int {
       @sources.has(middle, node) and next.lasts(middle, next.last_pass)
     }
   }
@@ -195,7 +217,7 @@ pub fn Step.joined(self, next: Step) -> Step {
     sources,
     inventors,
     successors,
-    last_trees,
+    endings,
   }
 }
 
@@ -215,7 +237,16 @@ fn Step.last_tree_across(self, next: Step, node: Int) -> Int {
       == (0 <= node < @input_size() and @successors.row(node).has(middle))
   }
 
-  next.last_tree_of(@successors.row(node)) else @last_trees[node]
+  next.last_tree_of(@successors.row(node)) else @endings[node].last_tree()
+}
+
+// The joined `hows` can't say this. They lose the guesses about nodes that were later removed, and
+// spread a guess about one part of a merge to the others.
+fn Step.doubts_across(self, next: Step, node: Int) -> Bool {
+  claim result
+    == (@doubts(node) or any middle: Int { @sources.has(middle, node) and next.doubts(middle) })
+
+  @endings[node].is_doubtful() or next.doubts_any(@successors.row(node))
 }
 
 fn Step.combined_how(self, nodes: [Int], then: How) -> How {
@@ -267,7 +298,23 @@ pub spec fn Step.is_guess(self, node: Int) -> Bool {
 
 // Whether there's such an input node, and something of it got at least as far as this tree.
 pub spec fn Step.lasts(self, node: Int, tree: Int) -> Bool {
-  0 <= node < @last_trees.size and tree <= @last_trees[node]
+  0 <= node < @endings.size and tree <= @endings[node].last_tree()
+}
+
+// Whether there's such an input node, and its fate in the step is a guess.
+pub spec fn Step.doubts(self, node: Int) -> Bool {
+  0 <= node < @endings.size and @endings[node].is_doubtful()
+}
+
+// When that's so in a step of one pass: the node is a source of an inferred hop, or it's the source
+// of nothing and some hop is inferred.
+pub spec fn Step.hops_cast_doubt_on(self, node: Int) -> Bool {
+  0 <= node < @input_size()
+    and if any later: Int { @sources.has(later, node) } {
+      any later: Int { @sources.has(later, node) and @is_guess(later) }
+    } else {
+      any later: Int { @is_guess(later) }
+    }
 }
 
 // How many numbers a joined step would store if it had only the next step's first `count` nodes,

@@ -2,7 +2,7 @@
 // itself.
 fn Step.stored_count(self) -> Int {
   @hows.size
-    + @last_trees.size
+    + @endings.size
     + [@sources, @inventors, @successors].sum(rows => rows.size() + rows.item_count())
 }
 

@@ -60,7 +60,7 @@ fn add_contents(edit document: Tree<Block>) {
   document.children.insert(0, Tree.invented(Block { kind: :contents }, entries))
 }
 
-// This pass marks nothing, so all of its origins are inferred.
+// This pass marks nothing, so every origin and fate that goes through it is a guess.
 fn to_html(block: Tree<Block>, is_entry: Bool = false) -> Tree<Element> {
   tag = match block.value.kind {
     :document => "body"
@@ -88,17 +88,24 @@ fn describe_origin(history: History, original: Tree<Block>, id: Id) -> Text {
   })
 
   places.append(origin.invented_by.map(pass => "the pass '{pass.name}'"))
-  places.join(" and ")
+  places.join(" and ") + caveat(origin.is_inferred)
 }
 
 fn describe_fate(history: History, page: Tree<Element>, id: Id) -> Text {
-  match history.fate(id).outcome {
+  fate = history.fate(id)
+  words = match fate.outcome {
     :removed_by(pass) => "was removed by the pass '{pass.name}'"
     :became(ids) => {
       tags = ids.map(node => page.find(node)?.value.tag else panic("the page is the latest tree"))
       "became <{tags.join("> and <")}>"
     }
   }
+
+  words + caveat(fate.is_inferred)
+}
+
+fn caveat(is_inferred: Bool) -> Str {
+  if is_inferred { " (a guess)" } else { "" }
 }
 
 fn main() {
