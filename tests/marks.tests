@@ -31,6 +31,15 @@ test "a merge takes in what the same pass has merged, copied and invented" {
   expect run.origin("x") == "b, d, invented by fold"
 }
 
+test "a merge with an unmarked part is a guess" {
+  var run = Run.new("doc(a b)")
+  merge = Tree<Text>.merged([Tree.new("A"), run.node("b")], "x")
+  run.record("join", Tree.kept(run.tree, "doc", [merge]))
+  expect run.origin("x") == "b (inferred)"
+  expect run.history.trail(run.node("x").id()).map(hop => hop.how) == [:inferred]
+  expect run.fate("a") == "removed by join (inferred)" and run.fate("b") == "x (inferred)"
+}
+
 test "a merge of invented nodes names each pass" {
   var run = Run.new("a")
   run.record("first", Tree.invented("x"))
