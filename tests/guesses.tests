@@ -32,11 +32,17 @@ fn forget_some(edit rng: Rng, take tree: Tree<Int>, one_in: Int) -> Tree<Int> {
 
 test "forgetting marks never changes an origin or a fate without calling it a guess" (seed: u64) {
   var rng = random.new(seed)
+  for _ in 0..10 { compare_twins(edit rng) }
+}
+
+fn compare_twins(edit rng: Rng) {
   size = 1 + rng.below(30)
   var marked = random_tree(edit rng, [], size).map(_ => 0)
   var truth = History.new("main.md", edit marked)
   var careless = copy marked, history = copy truth
   for _ in 0..4 {
+    // A mark that's forgotten before the change may be that of a part of a merge.
+    if rng.below(2) == 0 { careless = forget_some(edit rng, careless, one_in: 10) }
     var twin = copy rng
     marked = marked.rewrite((take node) => change(edit twin, node))
     careless = careless.rewrite((take node) => change(edit rng, node))

@@ -117,6 +117,14 @@ test "a node that's rebuilt around a merge comes from the merge's lost parent" {
   expect after("doc(p(x y) q)", "=doc(X(&x&y))").origin("X") == "p (inferred)"
 }
 
+test "a merge with an unmarked part places its neighbors as any other merge does" {
+  var run = Run.new("doc(p(a) q(r(b)))")
+  merge = Tree<Text>.merged([run.node("a"), Tree.new("extra")], "merge")
+  around = Tree<Text>.new("X", [merge, Tree.new("R", [run.node("b")])])
+  run.record("edit", Tree.kept(run.tree, "doc", [around]))
+  expect run.origin("X") == "p (inferred)"
+}
+
 test "a merge sits where its first source did, whatever the order of its parts" {
   merge = each("&x&y", "&y&x")
   expect after("doc(p(x) q(y))", "=doc(X({merge}))").origin("X") == "p (inferred)"

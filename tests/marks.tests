@@ -28,16 +28,37 @@ test "a merge takes in what the same pass has merged, copied and invented" {
   var run = Run.new("a(b c d)")
   inner = Tree<Text>.merged([run.node("b"), Tree.invented("zero")], "inner")
   run.record("fold", Tree.merged([inner, Tree.copy_of(run.node("d")), Tree.new("extra")], "x"))
-  expect run.origin("x") == "b, d, invented by fold"
+  expect run.origin("x") == "b, d, invented by fold (inferred)"
 }
 
-test "a merge with an unmarked part is a guess" {
+test "a merge with an unmarked node anywhere in its parts is a guess" {
   var run = Run.new("doc(a b)")
-  merge = Tree<Text>.merged([Tree.new("A"), run.node("b")], "x")
+  beside: List<Tree<Text>> = [Tree.new("A"), run.node("b")]
+  below: List<Tree<Text>> = [Tree.kept(run.node("b"), "b", [Tree.new("A")])]
+  inner: List<Tree<Text>> = [Tree.merged(beside, "inner")]
+  merge = Tree<Text>.merged(each(beside, below, inner), "x")
   run.record("join", Tree.kept(run.tree, "doc", [merge]))
   expect run.origin("x") == "b (inferred)"
   expect run.history.trail(run.node("x").id()).map(hop => hop.how) == [:inferred]
   expect run.fate("a") == "removed by join (inferred)" and run.fate("b") == "x (inferred)"
+}
+
+test "a merge whose parts are all marked is certain" {
+  var run = Run.new("doc(a b)")
+  (part, expected) = each(
+    (Tree<Text>.kept(run.node("a"), "A"), "a, b"),
+    (Tree<Text>.invented("A"), "b, invented by join"),
+  )
+
+  run.record("join", Tree.kept(run.tree, "doc", [Tree.merged([part, run.node("b")], "x")]))
+  expect run.origin("x") == expected
+}
+
+test "a merge of an unmarked node and an invented one was invented, as a guess" {
+  var run = Run.new("doc(a b)")
+  merge = Tree<Text>.merged([Tree<Text>.new("A"), Tree.invented("y")], "x")
+  run.record("join", Tree.kept(run.tree, "doc", [merge, run.node("b")]))
+  expect run.origin("x") == "invented by join (inferred)"
 }
 
 test "a merge of invented nodes names each pass" {
@@ -48,9 +69,9 @@ test "a merge of invented nodes names each pass" {
   expect run.origin("z") == "invented by first, invented by second"
 }
 
-test "a merge of nothing is unmarked" {
+test "a merge with no marked part is unmarked" {
   var run = Run.new("a")
-  run.record("fold", Tree.merged(List<Tree<Text>>(), "x"))
+  run.record("fold", Tree.merged(List.filled(each(0, 2), Tree<Text>.new("y")), "x"))
   expect run.origin("x") == "a (inferred)"
 }
 

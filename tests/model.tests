@@ -21,10 +21,18 @@ fn Model.record(edit self, recipes: [Recipe]) {
   var nodes = List<Known>()
   for position, recipe in recipes {
     is_repeat = recipe.how == :kept and recipes[..position].has(recipe)
+    how: How = if recipe.has_unmarked_part {
+      :inferred
+    } else if is_repeat {
+      :copied
+    } else {
+      recipe.how
+    }
+
     var node = Known {
-      how: if is_repeat { :copied } else { recipe.how },
+      how,
       ancestors: Set.of([id_at(number, position)]),
-      is_inferred: recipe.how == :inferred,
+      is_inferred: how == :inferred,
     }
 
     if recipe.is_invented { node.inventors.add(number) }

@@ -4,7 +4,12 @@
 import origins { How, Tree }
 
 // How a pass made a node. It's `inferred`, with no sources yet, if the pass left it unmarked.
-pub data Recipe { how: How = :inferred, sources: List<Int> = [], is_invented: Bool = false }
+pub data Recipe {
+  how: How = :inferred,
+  sources: List<Int> = [],
+  is_invented: Bool = false,
+  has_unmarked_part: Bool = false,
+}
 
 // A pass's input and output, as each node's parent, and how each node of the output was marked.
 data Rewrite { old_parents: List<Int?>, parents: List<Int?>, recipes: List<Recipe> }

@@ -85,5 +85,6 @@ fn merged(take parts: List<Tree<Recipe>>) -> Tree<Recipe> {
     how: if sources.size > 0 { :merged } else if is_invented { :invented } else { :inferred },
     sources,
     is_invented,
+    has_unmarked_part: recipes.any(recipe => recipe.how == :inferred or recipe.has_unmarked_part),
   })
 }
