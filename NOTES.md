@@ -6,7 +6,6 @@
 - **Which pass removed an original that was copied?** The one that removed the last thing that came from it.
 - **What may a squash forget?** Only the trees between the passes that it joins. Since its purpose is to save space, it leaves two passes apart if joining them could take more.
 - **May a pass bring back a node from an older tree?** No, since the node may already have been reported as removed. `record` refuses it, so such a node has to stay in the tree until it's used, or be marked as invented.
-- **Should an unmarked part of a merge make its origin a guess?** Today it adds nothing, and a merge with no marked part is unmarked. If a pass rebuilds a without a mark and merges that with b, the origin is just b, with `is_inferred` false, and a counts as removed. Flagging it would also flag a merge with something that's simply new.
 - **Should a node under a new wrapper be matched with the one that it replaced?** Today it isn't. If `doc(x a y)` becomes `doc(section(x A y))`, an unmarked A comes from x, or is invented if the section is, and a counts as removed. The alternative is to look through the wrapper, which risks matching a title that the pass added with a node that it dropped.
 - **Should a node that's used twice count as a copy for inference?** Today each use counts as kept, since the pass didn't say which is the copy. So if `X(x)` replaces a call and x also stays where it was, an unmarked X comes from x. With `Tree.copy_of(x)` it comes from the call. The alternative is to treat every use after the first as a copy, which is wrong when the copy comes first.
 

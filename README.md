@@ -87,7 +87,7 @@ A merge counts as sitting where its first source did, in document order. A copy 
 So a pass that marks nothing and keeps the tree's shape is matched node for node. If it also adds or drops a child, that child's siblings and all that's below them come from the parent, and their originals count as removed. `origin` and `fate` say that this is a guess. For a better answer, mark what such a pass keeps.
 
 ## Which answers are guesses
-A node's hop is `inferred` if the pass left it unmarked. An origin's `is_inferred` is true if the node, or one that it came from, has such a hop.
+A node's hop is `inferred` if the pass left it unmarked, or if it's a merge with an unmarked node anywhere in its parts. Such a merge comes from just its marked parts, and one with no marked part is unmarked. An origin's `is_inferred` is true if the node, or one that it came from, has such a hop.
 
 For a fate, follow the node and all that came from it through each later pass. Its `is_inferred` is true exactly when, in some pass:
 - one of those nodes is a source of an `inferred` hop, or

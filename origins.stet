@@ -99,7 +99,8 @@ pub fn History.record<T: Owned>(edit self, name: Str, edit tree: Tree<T>) fails 
     }
   }
 
-  // Each node that's marked is traced as its mark says, and each that isn't is called a guess.
+  // Each node that's marked is traced as its mark says, and each that isn't, or has a part
+  // that isn't, is called a guess.
   claim if succeeds {
     every position, mark in marks { @follows_mark(old self, @id(@pass_count(), position), mark) }
   }
@@ -330,10 +331,14 @@ pub spec fn History.doubts(self, original: Id) -> Bool {
 
 // Whether a node of the last pass has just the origins that the nodes which its mark names had
 // before that pass, along with the pass itself if the mark says that it invented something. Of an
-// unmarked node, this only asks that its origin be called a guess.
+// unmarked node, this only asks that its origin be called a guess. The node's hop has to be
+// `inferred` just if it or a part of it was unmarked.
 spec fn History.follows_mark(self, before: History, node: Id, mark: trees.Mark) -> Bool {
+  step = @steps.last() else return false
+  if step.is_guess(node.position) != mark.is_guess() { return false }
   if mark is :unmarked { return @guesses(node) }
-  @guesses(node) == (any source: Id { mark.names(source) and before.guesses(source) })
+  @guesses(node)
+      == (mark.is_guess() or any source: Id { mark.names(source) and before.guesses(source) })
     and (every original: Id {
       @traces(node, original)
         == any source: Id { mark.names(source) and before.traces(source, original) }

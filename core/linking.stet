@@ -24,9 +24,10 @@ pub fn read_marks(marks: [Mark], input: Input) -> List<Link?> fails Problem {
     :kept(id) => Link { how: :kept, sources: [input.position_of(id)] }
     :copied(id) => Link { how: :copied, sources: [input.position_of(id)] }
     :merged(parts) => Link {
-      how: :merged,
+      how: if parts.sources.is_empty() { :invented } else { :merged },
       sources: parts.sources.list().map(id => input.position_of(id)),
       is_invented: parts.has_invented_part,
+      has_unmarked_part: parts.has_unmarked_part,
     }
     :invented => Link { how: :invented, sources: [], is_invented: true }
   })
@@ -38,6 +39,7 @@ pub fn mark_repeats_as_copies(edit links: [Link], input_size: Size) {
   claim every node, link in old links {
     links[node].sources == link.sources
       and links[node].is_invented == link.is_invented
+      and links[node].has_unmarked_part == link.has_unmarked_part
       and (links[node].how == link.how or (link.how == :kept and links[node].how == :copied))
   }
 
@@ -64,6 +66,7 @@ pub spec fn says_the_same(link: Link, mark: Mark, input: Input) -> Bool {
   mark is not :unmarked
     and link.how != :inferred
     and link.is_invented == mark.invents()
+    and link.has_unmarked_part == mark.is_guess()
     and every position: Int {
       link.sources.has(position)
         == mark.names(Id { tree: input.tree, position, history: input.history })

@@ -4,12 +4,24 @@
 import ./endings { Ending }
 import ./rows { Rows }
 
-// How a node was made. It's `inferred` if the pass left it unmarked. Across squashed passes, it's
-// whichever of these comes last in the list, of all that happened to the node on its way.
+// How a node was made. It's `inferred` if the pass left it, or a part of it, unmarked. Across
+// squashed passes, it's whichever of these comes last in the list, of all that happened to the node
+// on its way.
 pub type How = kept | copied | invented | merged | inferred
 
 // Where one output node of a pass came from. The sources are in ascending order.
-pub data Link { how: How, sources: List<Int>, is_invented: Bool = false }
+pub data Link {
+  how: How,
+  sources: List<Int>,
+  is_invented: Bool = false,
+  has_unmarked_part: Bool = false,
+}
+
+// A merge with an unmarked part is reported as a guess. Its own `how` stays as it was marked, since
+// inference places its neighbors by that.
+pub fn Link.reported_how(self) -> How {
+  if @has_unmarked_part { :inferred } else { @how }
+}
 
 pub type Step {
   pub readonly first_pass: Int,
@@ -55,7 +67,7 @@ pub fn Step.of_pass(pass: Int, input_size: Size, links: [Link]) -> Step {
   claim result.input_size() == input_size and result.output_size() == links.size
 
   claim every node in 0..links.size {
-    result.hows[node] == links[node].how
+    result.hows[node] == links[node].reported_how()
       and result.sources.row(node) == links[node].sources
       and result.inventors.row(node) == if links[node].is_invented { [pass] } else { [] }
   }
@@ -74,7 +86,7 @@ pub fn Step.of_pass(pass: Int, input_size: Size, links: [Link]) -> Step {
     if link.is_invented { inventors.push([pass]) } else { inventors.push([]) }
   }
 
-  hows = links.map(link => link.how)
+  hows = links.map(link => link.reported_how())
   has_guess = hows.has(:inferred)
   successors = sources.inverted(input_size)
   endings = List.filled_by(input_size, node => {

@@ -21,8 +21,17 @@ pub spec fn Mark.invents(self) -> Bool {
   self is :invented or (self is :merged(parts) and parts.has_invented_part)
 }
 
-// What went into a merge.
-pub data Parts { sources: IdSet = IdSet.new(), has_invented_part: Bool = false }
+// Whether the mark leaves its node, or a part of it, unaccounted for.
+pub spec fn Mark.is_guess(self) -> Bool {
+  self is :unmarked or (self is :merged(parts) and parts.has_unmarked_part)
+}
+
+// What went into a merge. It has no sources if all of its marked parts were invented.
+pub data Parts {
+  sources: IdSet = IdSet.new(),
+  has_invented_part: Bool = false,
+  has_unmarked_part: Bool = false,
+}
 
 // A node and everything below it. A pass may edit the value and the children as it likes, and may
 // move the node anywhere. A node that was in the pass's input then counts as kept.
@@ -56,8 +65,8 @@ pub fn Tree.copy_of<T: Owned + Copy>(source: Tree<T>) -> Tree<T> {
 }
 
 // Makes one node that stands for all of `parts`, and for everything that's still below them. So
-// take out any children that live on. The parts may be nodes that this pass has made, and the
-// unmarked ones add nothing.
+// take out any children that live on. The parts may be nodes that this pass has made. An unmarked
+// one adds no origin, and makes the merge's a guess.
 pub fn Tree.merged<T: Owned, S: Owned>(
   take parts: List<Tree<S>>,
   take value: T,
@@ -69,6 +78,12 @@ pub fn Tree.merged<T: Owned, S: Owned>(
 
   claim result.mark.invents() == any part in old parts { part.invents_within() }
 
+  // It's unmarked just if no part was marked, and otherwise a guess just if some part wasn't.
+  claim (result.mark is :unmarked)
+    == (not result.mark.invents() and every id: Id { not result.mark.names(id) })
+  claim result.mark.is_guess()
+    == (result.mark is :unmarked or any part in old parts { part.guesses_within() })
+
   var all = Parts {}, waiting = parts
   while waiting.pop() is some(part) {
     invariant every id: Id {
@@ -78,6 +93,9 @@ pub fn Tree.merged<T: Owned, S: Owned>(
 
     invariant (any part in old parts { part.invents_within() })
       == (all.has_invented_part or any part in waiting { part.invents_within() })
+
+    invariant (any part in old parts { part.guesses_within() })
+      == (all.has_unmarked_part or any part in waiting { part.guesses_within() })
 
     all.add(part.mark)
     waiting.append(take part.children)
@@ -95,27 +113,32 @@ spec fn Tree.invents_within(self) -> Bool {
   @mark.invents() or any child in @children { child.invents_within() }
 }
 
+spec fn Tree.guesses_within(self) -> Bool {
+  @mark.is_guess() or any child in @children { child.guesses_within() }
+}
+
 fn Parts.add(edit self, mark: Mark) {
   claim every id: Id {
     @sources.has(id) == ((old @sources).has(id) or mark.names(id))
   }
 
   claim @has_invented_part == (old @has_invented_part or mark.invents())
+  claim @has_unmarked_part == (old @has_unmarked_part or mark.is_guess())
 
   match mark {
-    :unmarked => {}
+    :unmarked => @has_unmarked_part = true
     :kept(id) | :copied(id) => @sources.add(id)
     :invented => @has_invented_part = true
     :merged(parts) => {
       @sources.add_all(parts.sources)
       if parts.has_invented_part { @has_invented_part = true }
+      if parts.has_unmarked_part { @has_unmarked_part = true }
     }
   }
 }
 
 fn Parts.into_mark(take self) -> Mark {
-  if not @sources.is_empty() { return :merged(self) }
-  if @has_invented_part { :invented } else { :unmarked }
+  if @sources.is_empty() and not @has_invented_part { :unmarked } else { :merged(self) }
 }
 
 // Returns the id that the node was given when its tree was recorded. During a pass, that's the id

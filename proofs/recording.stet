@@ -63,7 +63,7 @@ spec fn adds_one_pass(before: History, after: History) -> Bool {
 
 spec fn stores(step: Step, position: Int, link: steps.Link) -> Bool {
   0 <= position < step.output_size()
-    and step.hows[position] == link.how
+    and step.hows[position] == link.reported_how()
     and step.sources.row(position) == link.sources
     and step.inventors.row(position) == if link.is_invented { [step.last_pass] } else { [] }
 }
