@@ -139,6 +139,37 @@ test "in lists that were joined, a node comes from the one whose place it took" 
   expect run.fate("d") == "D (inferred)" and run.fate("b") == "removed by edit (inferred)"
 }
 
+test "the lost children of joined lists are paired in document order" {
+  run = after("doc(l1(a) l2(b k c d e))", "=doc(&l1&l2(A B =k))")
+  expect run.origin("A") == "a (inferred)" and run.origin("B") == "b (inferred)"
+  expect run.fate(each("c", "d", "e")) == "removed by edit (inferred)"
+}
+
+// A list that lost more children than the new one has is searched apart from the others, and the
+// random passes seldom make one.
+test "joined lists of any sizes are matched, however many items are cut off each end" (seed: u64) {
+  var rng = random.new(seed)
+  for _ in 0..20 { join_and_cut(edit rng) }
+}
+
+fn join_and_cut(edit rng: Rng) {
+  var tree = Tree.new(0, List.filled_by(2 + rng.below(3), _ => {
+    Tree.new(0, List.filled(2 + rng.below(8), Tree.new(0)))
+  }))
+
+  var history = History.new("main.md", edit tree)
+  items = tree.children.flat_map(list => list.children)
+  first = rng.below(items.size - 1)
+  last = first + 1 + rng.below(min(items.size - first - 1, 5))
+  rebuilt = List.filled(last - first - 1, Tree.new(0))
+  lists = tree.children.map(list => Tree.kept(list, 0))
+  tree.children = [Tree.merged(lists, 0, [items[first]].list() + rebuilt + [items[last]])]
+  history.record("join", edit tree)
+  for at, item in tree.children[0].children {
+    expect history.origin(item.id()).originals == [items[first + at].id()]
+  }
+}
+
 test "the children of many joined lists are matched" {
   count = 50_000
   var tree = Tree.new(0, List.filled(count, Tree.new(0, [Tree.new(0), Tree.new(0)])))
