@@ -139,6 +139,12 @@ pub fn History.record<T: Owned>(edit self, name: Str, edit tree: Tree<T>) fails 
     blame_is_added(old self, self, original)
   }
 
+  prove every original: Id {
+    if @is_original(original) { @adds_doubt(old self, original) }
+  } by {
+    doubt_is_added(old self, self, original)
+  }
+
   trees.assign_ids(edit tree, @name, @pass_count())
 }
 

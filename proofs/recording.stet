@@ -40,6 +40,21 @@ proof fn blame_is_added(before: History, after: History, original: Id) {
   if before.steps.size > 0 { chains.survivors_last(before.steps, original.position) }
 }
 
+proof fn doubt_is_added(before: History, after: History, original: Id) {
+  require adds_one_pass(before, after), before.is_original(original)
+  require every node: Int {
+    after.steps[before.steps.size].doubts(node)
+      == after.steps[before.steps.size].hops_cast_doubt_on(node)
+  }
+
+  claim after.adds_doubt(before, original)
+
+  prove every position: Int {
+    chains.descends(before.steps, position, original.position)
+      == before.traces(before.id(before.pass_count(), position), original)
+  }
+}
+
 proof fn remains_descend(history: History, original: Id) {
   require history.is_original(original)
 
