@@ -193,6 +193,7 @@ pub fn History.fate(self, id: Id) -> Fate fails Problem {
     every pass: Pass { (result.outcome == :removed_by(pass)) == @removes(pass, id) }
   }
 
+  // An original that has remains was removed by no pass.
   proof if @steps.size > 0 { chains.survivors_last(@steps, id.position) }
   fate = chains.follow_forward(@steps[@steps_before(id)..], id.position)
   outcome: Outcome = match fate.outcome {

@@ -67,8 +67,10 @@ pub fn follow_forward(steps: [Step], node: Int) -> Fate {
   var nodes: List<Int> = [node], is_inferred = false
   for done, step in steps {
     invariant every at: Int { nodes.has(at) == descends(steps[..done], at, node) }
-    invariant nodes.size > 0
     invariant is_inferred == is_doubted(steps[..done], node)
+
+    // The loop returns as soon as nothing is left.
+    invariant nodes.size > 0
     invariant if is_chain(steps) {
       every tree: Int {
         lasts(steps[..done], node, tree) == (done > 0 and tree <= steps[done - 1].last_pass)
@@ -164,13 +166,7 @@ fn join_last_two(edit steps: List<Step>) {
     rests_on_guess(steps, node) == rests_on_guess(old steps, node)
   }
 
-  prove every original: Int, tree: Int {
-    lasts(steps, original, tree) == lasts(old steps, original, tree)
-  }
-
-  prove every original: Int {
-    is_doubted(steps, original) == is_doubted(old steps, original)
-  }
+  proof join_keeps_fates(old steps, steps)
 }
 
 fn should_join(earlier: Step, later: Step, scope: Scope) -> Bool {
@@ -261,6 +257,34 @@ proof fn extend_both(a: [Step], b: [Step], step: Step) {
   require gives_same_answers(a, b)
 
   claim gives_same_answers(a + [step], b + [step])
+}
+
+// Proving this apart from the rest of `join_last_two` saves the prover a long search.
+proof fn join_keeps_fates(apart: [Step], joined: [Step]) {
+  require joined.size > 0, apart.size == joined.size + 1
+
+  spec at = joined.size - 1
+
+  require identical(apart[..at], joined[..at])
+  require every node: Int, tree: Int {
+    joined[at].lasts(node, tree)
+      == (apart[at].lasts(node, tree) or any middle: Int {
+        apart[at].sources.has(middle, node) and apart[at + 1].lasts(middle, tree)
+      })
+  }
+
+  require every node: Int {
+    joined[at].doubts(node)
+      == (apart[at].doubts(node) or any middle: Int {
+        apart[at].sources.has(middle, node) and apart[at + 1].doubts(middle)
+      })
+  }
+
+  claim every original: Int, tree: Int {
+    lasts(joined, original, tree) == lasts(apart, original, tree)
+  }
+
+  claim every original: Int { is_doubted(joined, original) == is_doubted(apart, original) }
 }
 
 // Once nothing is left of an original, no later step brings it back.
