@@ -86,6 +86,10 @@ A merge counts as sitting where its first source did, in document order. A copy 
 
 So a pass that marks nothing and keeps the tree's shape is matched node for node. If it also adds or drops a child, that child's siblings and all that's below them come from the parent, and their originals count as removed. `origin` and `fate` say that this is a guess. For a better answer, mark what such a pass keeps.
 
+Inference has two limits:
+- It doesn't look through a new wrapper. If `doc(x a y)` becomes `doc(section(x A y))`, an unmarked A comes from x, or is invented if the section is, and a counts as removed. Mark A as kept.
+- Each use of a node that's used twice counts as kept, since the pass didn't say which is the copy. If `X(x)` replaces a call and x also stays where it was, an unmarked X comes from x. With `Tree.copy_of(x)` it comes from the call.
+
 ## Which answers are guesses
 A node's hop is `inferred` if the pass left it unmarked, or if it's a merge with an unmarked node anywhere in its parts. Such a merge comes from just its marked parts, and one with no marked part is unmarked. An origin's `is_inferred` is true if the node, or one that it came from, has such a hop.
 
@@ -93,29 +97,32 @@ For a fate, follow the node and all that came from it through each later pass. I
 - one of those nodes is a source of an `inferred` hop, or
 - one of them is the source of nothing, and the pass has an `inferred` hop anywhere.
 
-So a fate can be a guess though the nodes that it lists have certain origins. Squashing changes neither flag.
+So a fate can be a guess though the nodes that it lists have certain origins. And it can be certain though it leaves out a copy that was rebuilt without a mark, if that copy is traced to some other node. Squashing changes neither flag.
 
 ## What's proved and what's tested
 These are proved, for every call that returns:
-- `record` refuses a pass exactly when a mark names an id that the latest tree doesn't have. A refusal changes neither the history nor the tree. A `squash_passes` that fails changes nothing either.
+- `record` refuses a pass exactly when a mark names an id that the latest tree doesn't have, which includes every id of a history with another name. A refusal changes neither the history nor the tree. A `squash_passes` that fails changes nothing either.
+- `origin`, `fate` and `trail` fail with `:other_history` for every id of a history with another name.
 - A marked node gets just the originals and inventors of the nodes that its mark names, and its own pass if it or a part of it was invented. No guess overrules that.
-- `Tree.merged` names just what's named by its parts and everything below them.
+- `Tree.merged` names just what's named by its parts and everything below them. It's unmarked exactly if none of those is marked, and otherwise its hop is `inferred` exactly if one of them is unmarked, or is such a merge.
 - No final node is refused by `origin`, and each leads back to an original or to a named pass. This rests on a check in every `record`, that each node was given a source or was invented.
-- `origin` gives a final node exactly the originals and the passes that the recorded links lead to. It says `is_inferred` exactly when the node, or one that it came from, was left unmarked.
+- `origin` gives a final node exactly the originals and the passes that the recorded links lead to. It says `is_inferred` exactly when the node, or one that it came from, was left unmarked or merged from an unmarked part.
 - A final node's `origin` lists an original exactly when that original's `fate` lists the node.
 - An original's `fate` blames the pass that dropped the last thing that came from it, and later passes never move that blame.
-- Squashing doesn't change which originals a final node is traced to, which passes invented it, whether that's a guess, or which pass removed an original. It never increases `size()`.
+- An original's `fate` says `is_inferred` exactly when the rule above holds of the recorded hops, and no later pass makes it certain again.
+- Squashing doesn't change which originals a final node is traced to, which passes invented it, which pass removed an original, or whether a final node's origin or an original's fate is a guess. It never increases `size()`.
 
 The proofs stop here:
 - They don't rule out a panic, so only tests show that a valid pass never causes one.
 - They start from the list of a tree's marks. Walking the tree to read those, and to give each node its id, is only tested.
+- They don't say which problem `record` refuses a pass with, or cover `find`, or what's answered about the nodes of the middle trees.
 - They say which items a list has, but not their order, or that none is repeated.
 - They would hold whatever sources inference chose, and if a squash saved nothing. So where a pass left nodes unmarked, they don't show that the right original or pass is blamed.
 - Generic code is proved for the types of value that this folder uses.
 
 The rest is only tested:
 - Against a plain model, on random passes and squashes: the rules of inference, which the model works out for itself, the marks that `Tree`'s calls make, new ids, and every node's whole `origin`, `fate` and `trail`, in the middle trees too.
-- On random trees: that a pass which keeps the shape is matched node for node, whichever nodes it marks, and so is one that also merges neighbors, or drops a node from between marked ones. Also that `find` works in the middle of a pass.
+- On random trees: that a pass which keeps the shape is matched node for node, whichever nodes it marks, and so is one that also merges neighbors, or drops a node from between marked ones, or joins lists and cuts off their ends. That forgetting marks, in passes that copy nothing, never changes an origin or a fate without its being called a guess. That a node of a history with another name is refused with that name, and isn't found. Also that `find` works in the middle of a pass.
 - By examples: each rule of inference, each way to use a stale node, which trees a squash forgets, that `size()` counts all that's stored for the passes, and the other functions of `Tree`.
 - On wide, bushy and deep trees of 200,000 nodes, by test/large.stet: the three rules of SPEC.md, and that squashing saves most of the space.
-- On large inputs: that long folds, large joins and long histories don't take quadratic time.
+- On large inputs: that long folds, large joins and long histories don't take quadratic time, and that a long name doesn't slow each node down.

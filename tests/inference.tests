@@ -204,6 +204,18 @@ test "each use of a node that's used twice says where it was" {
   expect after("doc(a b)", "=doc(=a =b X(=a))").origin("X") == "a (inferred)"
 }
 
+test "only a node that's marked as a copy is taken for one" {
+  expect after("doc(x call)", "=doc(=x X(=x))").origin("X") == "x (inferred)"
+  expect after("doc(x call)", "=doc(=x X(*x))").origin("X") == "call (inferred)"
+}
+
+test "a node under a new wrapper isn't matched with the one that it replaced" {
+  (wrapper, expected) = each(("section", "x"), ("+section", "invented by edit"))
+  run = after("doc(x a y)", "=doc({wrapper}(=x A =y))")
+  expect run.origin("A") == "{expected} (inferred)"
+  expect run.fate("a") == "removed by edit (inferred)"
+}
+
 test "a root that no rule places comes from the old root" {
   expect after("doc(a)", "X(*a(=doc))").origin("X") == "doc (inferred)"
 }
