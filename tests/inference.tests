@@ -1,4 +1,4 @@
-import origins { History, Id, Tree }
+import origins { History, How, Id, Tree }
 import random { Rng }
 import ./helpers { Run }
 import ./random_passes { random_tree }
@@ -123,6 +123,15 @@ test "a merge with an unmarked part places its neighbors as any other merge does
   around = Tree<Text>.new("X", [merge, Tree.new("R", [run.node("b")])])
   run.record("edit", Tree.kept(run.tree, "doc", [around]))
   expect run.origin("X") == "p (inferred)"
+}
+
+test "a merge with no source is invented, and doesn't hide the kept nodes below it" {
+  var run = Run.new("doc(p(x) q)")
+  (part, how) = each((Tree<Text>.invented("y"), How.invented), (Tree<Text>.new("y"), How.inferred))
+  merge = Tree<Text>.merged([Tree.invented("z"), part], "merge", [run.node("x")])
+  run.record("edit", Tree.kept(run.tree, "doc", [Tree.new("X", [merge])]))
+  expect run.origin("X") == "p (inferred)"
+  expect run.history.trail(run.node("merge").id()).map(hop => hop.how) == [how]
 }
 
 test "a merge sits where its first source did, whatever the order of its parts" {
