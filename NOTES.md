@@ -1,16 +1,18 @@
 # Notes
 
 ## Open questions about the spec
-None.
+- If a pass would repeat several names, which is "the first"? Here it's the name of the first history, in the order of answers, that repeats an earlier one. So including a, b, b and a is refused for b. The ticket could also mean a, whose first use comes first.
 
 ## Rules that must always hold
 1. Every node leads back to an original node, or to the named pass that invented it.
-2. Forward and backward questions agree: a node is traced to an original exactly when that original is said to have become it.
-3. Squashing never changes which originals a final node is traced to.
+2. Forward and backward questions agree: a node is traced to an original exactly when that original is said to have become it. That holds across histories too.
+3. Squashing never changes which originals a final node is traced to, in any history that's inside.
 4. Squashing never changes which pass invented a node or removed an original, and never makes a history larger.
 5. What a pass marked is never overruled by a guess, and an origin or a fate that rests on a guess says so. Squashing never changes whether it does.
-6. A node of an older tree is refused in a pass's output, since it may already have been reported as removed, and a refusal changes nothing.
-7. No history records or answers for a node of a history with another name, and a refusal changes nothing.
+6. A node of an older tree is refused in a pass's output, since it may already have been reported as removed, and a refusal changes nothing. So is an included history's node, unless the pass lists that history and the node is in its latest tree.
+7. No history records or answers for a node of a history that's neither itself nor inside it, and a refusal changes nothing.
+8. A name appears only once in a history, counting its own and all those inside it.
+9. Including a history never changes it, and nothing that's done to it afterwards changes an answer of the one that included it.
 
 ## Other rules
 - The package supplies the tree. `Tree<T>` holds the user's own values, and a pass may change their type.
@@ -24,3 +26,6 @@ None.
 - A squashed hop's `how` is the last of kept, copied, invented, merged and inferred that happened on the way.
 - `History.new` ignores a tree's earlier marks and ids.
 - If a pass has several marks that would be refused, the problem is that of the first in document order.
+- A node of a history that's inside one that a pass lists is refused as an older tree's node, and not as another history's.
+- A tree that an included history had squashed away is squashed away for the one that includes it too.
+- Asked about an included node, `origin` and `trail` say just what its own history did, until a full squash shortens the trail.
