@@ -18,8 +18,8 @@ pub type Id = ids.Id
 pub type How = steps.How
 pub type Problem = ids.Problem
 
-// Passes are numbered from 1, which tells two runs of the same pass apart.
-pub data Pass { number: Int, name: Text }
+// Each history numbers its passes from 1, which tells two runs of the same pass apart.
+pub data Pass { number: Int, name: Text, history: HistoryName }
 
 // Where a node came from. At least one of the lists has something in it, and both do for a merge
 // of an original with something invented.
@@ -260,7 +260,9 @@ fn History.ids_in(self, tree: Int, positions: [Int]) -> List<Id> {
   positions.map(position => @id(tree, position))
 }
 
-fn History.pass(self, number: Int) -> Pass { Pass { number, name: @pass_names[number - 1] } }
+fn History.pass(self, number: Int) -> Pass {
+  Pass { number, name: @pass_names[number - 1], history: @name }
+}
 
 // Returns how many steps lead up to a node's tree, or fails if there's no such node.
 fn History.steps_before(self, id: Id) -> Size fails Problem {
@@ -310,14 +312,16 @@ pub spec fn History.traces(self, node: Id, original: Id) -> Bool {
 
 // Whether they lead from a final node back to something that this pass invented.
 pub spec fn History.credits(self, node: Id, pass: Pass) -> Bool {
-  chains.is_invented_by(@steps, node.position, pass.number)
+  pass.history == @name
+    and chains.is_invented_by(@steps, node.position, pass.number)
     and 1 <= pass.number <= @pass_count()
     and pass.name == @pass_names[pass.number - 1]
 }
 
 // Whether something of an original was in this pass's input, and nothing was in its output.
 pub spec fn History.removes(self, pass: Pass, original: Id) -> Bool {
-  1 <= pass.number <= @pass_count()
+  pass.history == @name
+    and 1 <= pass.number <= @pass_count()
     and pass.name == @pass_names[pass.number - 1]
     and chains.lasts(@steps, original.position, pass.number - 1)
     and not chains.lasts(@steps, original.position, pass.number)
@@ -352,7 +356,7 @@ spec fn History.follows_mark(self, before: History, node: Id, mark: trees.Mark) 
     })
     and every pass: Pass {
       @credits(node, pass)
-        == if pass.number == @pass_count() {
+        == if pass.history == @name and pass.number == @pass_count() {
           mark.invents() and @pass_names.last() == pass.name
         } else {
           any source: Id { mark.names(source) and before.credits(source, pass) }
@@ -365,7 +369,7 @@ spec fn History.follows_mark(self, before: History, node: Id, mark: trees.Mark) 
 spec fn History.adds_blame(self, before: History, original: Id) -> Bool {
   every pass: Pass {
     @removes(pass, original)
-      == if pass.number == @pass_count() {
+      == if pass.history == @name and pass.number == @pass_count() {
         @pass_names.last() == pass.name
           and before.has_remains(original)
           and not @has_remains(original)

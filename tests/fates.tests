@@ -1,5 +1,5 @@
-import origins { Fate, Id, Pass, Tree }
-import ./helpers { Run }
+import origins { Fate, Id, Tree }
+import ./helpers { Run, pass_of }
 
 test "before any pass, an original is still itself" { expect Run.new("a(b)").fate("b") == "b" }
 
@@ -18,7 +18,7 @@ test "a removal names its pass, whatever runs later" {
   run.record("prune", Tree.kept(run.tree, "a", [run.node("c")]))
   run.record("after", run.tree)
   expect run.history.fate(run.history.id(0, 1))
-    == Fate { outcome: :removed_by(Pass { number: 2, name: "prune" }), is_inferred: false }
+    == Fate { outcome: :removed_by(pass_of("main.md", 2, "prune")), is_inferred: false }
 }
 
 test "an original isn't removed until its last copy is" {
@@ -37,7 +37,7 @@ test "an invented node has a fate too" {
   wrapper = run.tree.id()
   run.record("unwrap", run.node("a"))
   expect run.history.fate(wrapper)
-    == Fate { outcome: :removed_by(Pass { number: 2, name: "unwrap" }), is_inferred: false }
+    == Fate { outcome: :removed_by(pass_of("main.md", 2, "unwrap")), is_inferred: false }
 }
 
 test "a removal that rests on a guess says so" {
@@ -68,7 +68,7 @@ test "a removal is a guess if the way to it was" {
   rebuilt = run.node("A").id()
   run.pass("prune", "=doc")
   expect run.history.fate(rebuilt)
-    == Fate { outcome: :removed_by(Pass { number: 2, name: "prune" }), is_inferred: false }
+    == Fate { outcome: :removed_by(pass_of("main.md", 2, "prune")), is_inferred: false }
 
   if each(false, true) { run.history.squash() }
   expect run.fate("a") == "removed by prune (inferred)" and run.fate("b") == "removed by prune"

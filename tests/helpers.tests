@@ -1,4 +1,4 @@
-import origins { History, Id, Tree }
+import origins { History, Id, Pass, Tree }
 
 // Reads a tree that's written as in "add(x neg(y))".
 pub fn parse(text: Str) -> Tree<Text> {
@@ -28,6 +28,10 @@ pub fn chain(size: Int) -> Tree<Int> {
   var tree = Tree.new(size - 1)
   for n in reverse 0..size - 1 { tree = Tree.new(n, [tree]) }
   tree
+}
+
+pub fn pass_of(history: Str, number: Int, name: Str) -> Pass {
+  Pass { number, name, history: Frozen.of(copy history) }
 }
 
 // The ways in which a pass can build on a node.

@@ -115,7 +115,9 @@ fn Model.ids(self, tree: Int) -> List<Id> {
 
 fn id_at(tree: Int, position: Int) -> Id { Id { tree, position, history: Frozen.of("main.md") } }
 
-fn pass(number: Int) -> Pass { Pass { number, name: "pass {number}" } }
+fn pass(number: Int) -> Pass {
+  Pass { number, name: "pass {number}", history: Frozen.of("main.md") }
+}
 
 // Asks each question of every node of every tree. Only a tree in `squashed` may be refused.
 fn compare(model: Model, history: History, squashed: Set<Int>) {

@@ -1,5 +1,5 @@
-import origins { History, Id, Pass, Tree }
-import ./helpers { Run, Use, chain, parse, used }
+import origins { History, Id, Tree }
+import ./helpers { Run, Use, chain, parse, pass_of, used }
 
 test "an original is its own origin" { expect Run.new("a(b c)").origin("c") == "c" }
 
@@ -26,10 +26,8 @@ test "an invented node leads back to the run of the pass that invented it" {
   run.record("wrap", Tree.invented("inner", [run.tree]))
   run.record("wrap", Tree.invented("outer", [run.tree]))
   expect run.origin("inner") == "invented by wrap" and run.origin("a") == "a"
-  expect run.history.origin(run.node("inner").id()).invented_by
-    == [Pass { number: 1, name: "wrap" }]
-  expect run.history.origin(run.node("outer").id()).invented_by
-    == [Pass { number: 2, name: "wrap" }]
+  expect run.history.origin(run.node("inner").id()).invented_by == [pass_of("main.md", 1, "wrap")]
+  expect run.history.origin(run.node("outer").id()).invented_by == [pass_of("main.md", 2, "wrap")]
 }
 
 test "an id that was saved earlier can still be asked about" {

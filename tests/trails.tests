@@ -1,5 +1,5 @@
-import origins { Hop, How, Id, Pass, Tree }
-import ./helpers { Run }
+import origins { Hop, How, Id, Tree }
+import ./helpers { Run, pass_of }
 
 test "an original has no trail" {
   run = Run.new("a")
@@ -9,7 +9,7 @@ test "an original has no trail" {
 test "a hop names the node, its sources and the pass" {
   var run = Run.new("a(b c)")
   run.record("fold", Tree.merged(run.tree.children, "x"))
-  fold = Pass { number: 1, name: "fold" }
+  fold = pass_of("main.md", 1, "fold")
   expect run.history.trail(run.tree.id()) == [
     Hop {
       node: run.history.id(1, 0),
