@@ -9,17 +9,16 @@ import ./core/chains
 import ./core/ids { HistoryName }
 import ./core/inference
 import ./core/linking
+import ./core/logs { PassLog }
 import ./core/shapes { Shape }
 import ./core/steps { Step }
 import ./core/trees
 
 pub type Tree<T: Owned> = trees.Tree<T>
 pub type Id = ids.Id
+pub type Pass = ids.Pass
 pub type How = steps.How
 pub type Problem = ids.Problem
-
-// Each history numbers its passes from 1, which tells two runs of the same pass apart.
-pub data Pass { number: Int, name: Text, history: HistoryName }
 
 // Where a node came from. At least one of the lists has something in it, and both do for a merge
 // of an original with something invented.
@@ -42,48 +41,30 @@ pub type Outcome = became(List<Id>) | removed_by(Pass)
 pub data Hop { node: Id, how: How, sources: List<Id>, first_pass: Pass, last_pass: Pass }
 
 // The record of a tree's rewrites. It holds none of the nodes' values.
-pub type History {
-  name: HistoryName,
-  original_size: Size,
-  pass_names: List<Text>,
-  steps: List<Step>,
-  latest: Shape,
-}
-  claim if @steps.last() is some(step) {
-    step.last_pass == @pass_names.size > 0
-  } else {
-    @pass_names.is_empty()
-  }
-
-  // The steps run from the original to the latest tree, with no pass left out or repeated.
-  claim if @steps.first() is some(step) {
-    step.first_pass == 1 and step.input_size() == @original_size
-  }
-  claim chains.is_chain(@steps)
+pub type History { log: PassLog, latest: Shape }
 
 // Starts a history, and gives each of the tree's nodes its id as an original. The name, such as a
 // file's, is all that tells this history's nodes from another's.
 pub fn History.new<T: Owned>(name: Str, edit tree: Tree<T>) -> History {
-  claim result.name.value == name
+  claim result.log.name.value == name
 
   shared_name = Frozen.of(copy name)
   trees.assign_ids(edit tree, shared_name, 0)
   shape = trees.shape(tree)
-  History {
-    name: shared_name,
-    original_size: shape.size(),
-    pass_names: [],
-    steps: [],
-    latest: shape,
-  }
+  History { log: PassLog.new(shared_name, shape.size()), latest: shape }
 }
 
 // Records that the named pass made this tree from the latest one, and gives each node a new id.
 // If a node comes from any other tree, this fails and changes nothing.
 pub fn History.record<T: Owned>(edit self, name: Str, edit tree: Tree<T>) fails Problem {
-  claim if succeeds { @pass_names == old @pass_names + [name] } else { identical(self, old self) }
+  claim if succeeds {
+    @log.pass_names == old @log.pass_names + [name]
+  } else {
+    identical(self, old self)
+  }
+
   claim if fails { identical(tree, old tree) }
-  claim @name == old @name
+  claim @log.name == old @log.name
 
   // A pass is refused for naming a node that isn't in the latest tree, and for nothing else.
   spec marks = trees.marks(old tree)
@@ -124,8 +105,7 @@ pub fn History.record<T: Owned>(edit self, name: Str, edit tree: Tree<T>) fails 
   shape = trees.shape(tree)
   var links = inference.complete(@latest, shape, marked)
   linking.mark_repeats_as_copies(edit links, input.size)
-  @steps.push(Step.of_pass(@pass_count() + 1, input.size, links))
-  @pass_names.push(name)
+  @log.record(name, links)
   @latest = shape
   prove every position, mark in marks {
     @follows_mark(old self, @id(@pass_count(), position), mark)
@@ -145,14 +125,14 @@ pub fn History.record<T: Owned>(edit self, name: Str, edit tree: Tree<T>) fails 
     doubt_is_added(old self, self, original)
   }
 
-  trees.assign_ids(edit tree, @name, @pass_count())
+  trees.assign_ids(edit tree, @log.name, @pass_count())
 }
 
 // Returns how many passes have been recorded, which is also the number of the latest tree.
-pub fn History.pass_count(self) -> Size { @pass_names.size }
+pub fn History.pass_count(self) -> Size { @log.pass_count() }
 
 // Returns this history's id for a position in a tree, whether or not there's such a node.
-pub fn History.id(self, tree: Int, position: Int) -> Id { Id { tree, position, history: @name } }
+pub fn History.id(self, tree: Int, position: Int) -> Id { @log.id(tree, position) }
 
 // Says where a node came from. It can be a node of any tree that hasn't been squashed away.
 pub fn History.origin(self, id: Id) -> Origin fails Problem {
@@ -168,10 +148,10 @@ pub fn History.origin(self, id: Id) -> Origin fails Problem {
     every pass: Pass { result.invented_by.has(pass) == @credits(id, pass) }
   }
 
-  roots = chains.follow_back(@steps[..@steps_before(id)], id.position)
+  roots = chains.follow_back(@log.steps[..@log.steps_before(id)], id.position)
   Origin {
-    originals: @ids_in(0, roots.originals),
-    invented_by: roots.inventors.map(number => @pass(number)),
+    originals: @log.ids_in(0, roots.originals),
+    invented_by: roots.inventors.map(number => @log.pass(number)),
     is_inferred: roots.is_inferred,
   }
 }
@@ -194,11 +174,11 @@ pub fn History.fate(self, id: Id) -> Fate fails Problem {
   }
 
   // An original that has remains was removed by no pass.
-  proof if @steps.size > 0 { chains.survivors_last(@steps, id.position) }
-  fate = chains.follow_forward(@steps[@steps_before(id)..], id.position)
+  proof if @log.steps.size > 0 { chains.survivors_last(@log.steps, id.position) }
+  fate = chains.follow_forward(@log.steps[@log.steps_before(id)..], id.position)
   outcome: Outcome = match fate.outcome {
-    :became(nodes) => :became(@ids_in(@pass_count(), nodes))
-    :removed_by(number) => :removed_by(@pass(number))
+    :became(nodes) => :became(@log.ids_in(@pass_count(), nodes))
+    :removed_by(number) => :removed_by(@log.pass(number))
   }
 
   Fate { outcome, is_inferred: fate.is_inferred }
@@ -210,14 +190,14 @@ pub fn History.trail(self, id: Id) -> List<Hop> fails Problem {
   claim if not @owns(id) { fails :other_history(_) }
 
   var hops = List<Hop>(), nodes: List<Int> = [id.position]
-  for step in reverse @steps[..@steps_before(id)] {
+  for step in reverse @log.steps[..@log.steps_before(id)] {
     for position in nodes {
       hops.push(Hop {
         node: @id(step.last_pass, position),
         how: step.hows[position],
-        sources: @ids_in(step.first_pass - 1, step.sources.row(position)),
-        first_pass: @pass(step.first_pass),
-        last_pass: @pass(step.last_pass),
+        sources: @log.ids_in(step.first_pass - 1, step.sources.row(position)),
+        first_pass: @log.pass(step.first_pass),
+        last_pass: @log.pass(step.last_pass),
       })
     }
 
@@ -234,7 +214,7 @@ pub fn History.squash(edit self) {
   claim @answers_like(old self)
   claim @size() <= (old self).size()
 
-  @steps = chains.squashed(@steps.take(), 1, @pass_names.size)
+  @log.squash(1, @pass_count())
 }
 
 // Like `squash`, but only forgets the trees between the passes with these numbers.
@@ -244,61 +224,28 @@ pub fn History.squash_passes(edit self, first: Int, last: Int) fails Problem {
   claim @size() <= (old self).size()
 
   if not 1 <= first <= last <= @pass_count() { fail :unknown_passes(first, last) }
-  @steps = chains.squashed(@steps.take(), first, last)
+  @log.squash(first, last)
 }
 
 // Counts the numbers that are stored for the passes, which is what squashing saves. Each takes at
 // most eight bytes.
-pub fn History.size(self) -> Int { @steps.sum(step => step.size()) }
-
-fn History.ids_in(self, tree: Int, positions: [Int]) -> List<Id> {
-  claim result.size == positions.size
-  claim every id: Id {
-    result.has(id) == (@owns(id) and id.tree == tree and positions.has(id.position))
-  }
-
-  positions.map(position => @id(tree, position))
-}
-
-fn History.pass(self, number: Int) -> Pass {
-  Pass { number, name: @pass_names[number - 1], history: @name }
-}
-
-// Returns how many steps lead up to a node's tree, or fails if there's no such node.
-fn History.steps_before(self, id: Id) -> Size fails Problem {
-  if id.history != @name { fail :other_history(id) }
-  if not 0 <= id.tree <= @pass_count() { fail :unknown_node(id) }
-  count = if id.tree == 0 {
-    0
-  } else {
-    last = @steps.find_last_where(step => step.last_pass == id.tree) else fail :squashed_away(id)
-    last + 1
-  }
-
-  if not 0 <= id.position < @size_after(count) { fail :unknown_node(id) }
-  count
-}
+pub fn History.size(self) -> Int { @log.size() }
 
 fn History.next_input(self) -> linking.Input {
-  linking.Input { history: @name, tree: @pass_count(), size: @size_after(@steps.size) }
-}
-
-// Returns the size of the tree that the first steps lead to.
-fn History.size_after(self, step_count: Int) -> Size {
-  if step_count == 0 { @original_size } else { @steps[step_count - 1].output_size() }
+  linking.Input { history: @log.name, tree: @pass_count(), size: @log.latest_size() }
 }
 
 // The claims above are written in terms of these definitions.
 
-pub spec fn History.owns(self, id: Id) -> Bool { id.history == @name }
+pub spec fn History.owns(self, id: Id) -> Bool { id.history == @log.name }
 
 pub spec fn History.is_original(self, id: Id) -> Bool {
-  @owns(id) and id.tree == 0 and 0 <= id.position < @original_size
+  @owns(id) and id.tree == 0 and 0 <= id.position < @log.original_size
 }
 
 // Whether the id names a node of the latest tree.
 pub spec fn History.is_final(self, id: Id) -> Bool {
-  @owns(id) and id.tree == @pass_count() and 0 <= id.position < @size_after(@steps.size)
+  @owns(id) and id.tree == @pass_count() and 0 <= id.position < @log.latest_size()
 }
 
 // Whether the recorded links lead from a final node back to an original.
@@ -307,24 +254,24 @@ pub spec fn History.traces(self, node: Id, original: Id) -> Bool {
     and @owns(original)
     and node.tree == @pass_count()
     and original.tree == 0
-    and chains.descends(@steps, node.position, original.position)
+    and chains.descends(@log.steps, node.position, original.position)
 }
 
 // Whether they lead from a final node back to something that this pass invented.
 pub spec fn History.credits(self, node: Id, pass: Pass) -> Bool {
-  pass.history == @name
-    and chains.is_invented_by(@steps, node.position, pass.number)
+  pass.history == @log.name
+    and chains.is_invented_by(@log.steps, node.position, pass.number)
     and 1 <= pass.number <= @pass_count()
-    and pass.name == @pass_names[pass.number - 1]
+    and pass.name == @log.pass_names[pass.number - 1]
 }
 
 // Whether something of an original was in this pass's input, and nothing was in its output.
 pub spec fn History.removes(self, pass: Pass, original: Id) -> Bool {
-  pass.history == @name
+  pass.history == @log.name
     and 1 <= pass.number <= @pass_count()
-    and pass.name == @pass_names[pass.number - 1]
-    and chains.lasts(@steps, original.position, pass.number - 1)
-    and not chains.lasts(@steps, original.position, pass.number)
+    and pass.name == @log.pass_names[pass.number - 1]
+    and chains.lasts(@log.steps, original.position, pass.number - 1)
+    and not chains.lasts(@log.steps, original.position, pass.number)
 }
 
 // Whether some final node is traced to an original.
@@ -333,11 +280,13 @@ pub spec fn History.has_remains(self, original: Id) -> Bool {
 }
 
 // Whether a link on the way back from a final node was inferred.
-pub spec fn History.guesses(self, node: Id) -> Bool { chains.rests_on_guess(@steps, node.position) }
+pub spec fn History.guesses(self, node: Id) -> Bool {
+  chains.rests_on_guess(@log.steps, node.position)
+}
 
 // Whether some pass put an original's fate in doubt.
 pub spec fn History.doubts(self, original: Id) -> Bool {
-  chains.is_doubted(@steps, original.position)
+  chains.is_doubted(@log.steps, original.position)
 }
 
 // Whether a node of the last pass has just the origins that the nodes which its mark names had
@@ -345,7 +294,7 @@ pub spec fn History.doubts(self, original: Id) -> Bool {
 // unmarked node, this only asks that its origin be called a guess. The node's hop has to be
 // `inferred` just if it or a part of it was unmarked.
 spec fn History.follows_mark(self, before: History, node: Id, mark: trees.Mark) -> Bool {
-  step = @steps.last() else return false
+  step = @log.steps.last() else return false
   if step.is_guess(node.position) != mark.is_guess() { return false }
   if mark is :unmarked { return @guesses(node) }
   @guesses(node)
@@ -356,8 +305,8 @@ spec fn History.follows_mark(self, before: History, node: Id, mark: trees.Mark) 
     })
     and every pass: Pass {
       @credits(node, pass)
-        == if pass.history == @name and pass.number == @pass_count() {
-          mark.invents() and @pass_names.last() == pass.name
+        == if pass.history == @log.name and pass.number == @pass_count() {
+          mark.invents() and @log.pass_names.last() == pass.name
         } else {
           any source: Id { mark.names(source) and before.credits(source, pass) }
         }
@@ -369,8 +318,8 @@ spec fn History.follows_mark(self, before: History, node: Id, mark: trees.Mark) 
 spec fn History.adds_blame(self, before: History, original: Id) -> Bool {
   every pass: Pass {
     @removes(pass, original)
-      == if pass.history == @name and pass.number == @pass_count() {
-        @pass_names.last() == pass.name
+      == if pass.history == @log.name and pass.number == @pass_count() {
+        @log.pass_names.last() == pass.name
           and before.has_remains(original)
           and not @has_remains(original)
       } else {
@@ -382,7 +331,7 @@ spec fn History.adds_blame(self, before: History, original: Id) -> Bool {
 // Whether an original's fate is a guess just if it was before the last pass, or that pass's hops
 // cast doubt on something that was left of it.
 spec fn History.adds_doubt(self, before: History, original: Id) -> Bool {
-  step = @steps.last() else return false
+  step = @log.steps.last() else return false
   @doubts(original)
     == (before.doubts(original) or any node: Id {
       before.traces(node, original) and step.hops_cast_doubt_on(node.position)
@@ -391,9 +340,9 @@ spec fn History.adds_doubt(self, before: History, original: Id) -> Bool {
 
 // Whether two histories have the same originals and final nodes, and link them in the same way.
 pub spec fn History.answers_like(self, other: History) -> Bool {
-  @name == other.name
-    and @original_size == other.original_size
-    and @pass_names == other.pass_names
-    and chains.has_same_ends(@steps, other.steps)
-    and chains.gives_same_answers(@steps, other.steps)
+  @log.name == other.log.name
+    and @log.original_size == other.log.original_size
+    and @log.pass_names == other.log.pass_names
+    and chains.has_same_ends(@log.steps, other.log.steps)
+    and chains.gives_same_answers(@log.steps, other.log.steps)
 }

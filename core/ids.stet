@@ -1,4 +1,4 @@
-// How nodes are named, and what's refused.
+// How nodes and passes are named, and what's refused.
 
 // All of a history's ids share one copy of its name, so storing it or testing it for equality costs
 // the same however long it is. Ordering or hashing it reads it all.
@@ -11,6 +11,9 @@ pub data Id { tree: Int, position: Int, history: HistoryName }
 Id is Shown {
   fn text(self) -> Text { "node {@position} of tree {@tree}" }
 }
+
+// Each history numbers its passes from 1, which tells two runs of the same pass apart.
+pub data Pass { number: Int, name: Text, history: HistoryName }
 
 pub type Problem =
   | not_recorded

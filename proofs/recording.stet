@@ -9,7 +9,8 @@ proof fn link_follows_mark(
   link: steps.Link,
   mark: trees.Mark,
 ) {
-  require adds_one_pass(before, after), stores(after.steps[before.steps.size], position, link)
+  require adds_one_pass(before, after),
+    stores(after.log.steps[before.log.steps.size], position, link)
   require if mark is :unmarked {
     link.how == :inferred
   } else {
@@ -23,8 +24,8 @@ proof fn link_follows_mark(
   claim after.follows_mark(before, after.id(after.pass_count(), position), mark)
 
   if mark is :unmarked { return }
-  chains.inventors_have_run(before.steps)
-  step = after.steps[before.steps.size]
+  chains.inventors_have_run(before.log.steps)
+  step = after.log.steps[before.log.steps.size]
   prove every source: Int {
     step.sources.has(position, source) == mark.names(before.id(before.pass_count(), source))
   }
@@ -36,21 +37,21 @@ proof fn blame_is_added(before: History, after: History, original: Id) {
   claim after.adds_blame(before, original)
 
   remains_descend(before, original)
-  chains.survivors_last(after.steps, original.position)
-  if before.steps.size > 0 { chains.survivors_last(before.steps, original.position) }
+  chains.survivors_last(after.log.steps, original.position)
+  if before.log.steps.size > 0 { chains.survivors_last(before.log.steps, original.position) }
 }
 
 proof fn doubt_is_added(before: History, after: History, original: Id) {
   require adds_one_pass(before, after), before.is_original(original)
   require every node: Int {
-    after.steps[before.steps.size].doubts(node)
-      == after.steps[before.steps.size].hops_cast_doubt_on(node)
+    after.log.steps[before.log.steps.size].doubts(node)
+      == after.log.steps[before.log.steps.size].hops_cast_doubt_on(node)
   }
 
   claim after.adds_doubt(before, original)
 
   prove every position: Int {
-    chains.descends(before.steps, position, original.position)
+    chains.descends(before.log.steps, position, original.position)
       == before.traces(before.id(before.pass_count(), position), original)
   }
 }
@@ -59,21 +60,21 @@ proof fn remains_descend(history: History, original: Id) {
   require history.is_original(original)
 
   claim history.has_remains(original)
-    == any node: Int { chains.descends(history.steps, node, original.position) }
+    == any node: Int { chains.descends(history.log.steps, node, original.position) }
 
   prove every position: Int {
-    chains.descends(history.steps, position, original.position)
+    chains.descends(history.log.steps, position, original.position)
       == history.traces(history.id(history.pass_count(), position), original)
   }
 }
 
 spec fn adds_one_pass(before: History, after: History) -> Bool {
-  after.steps.size == before.steps.size + 1
-    and identical(after.steps[..before.steps.size], before.steps)
+  after.log.steps.size == before.log.steps.size + 1
+    and identical(after.log.steps[..before.log.steps.size], before.log.steps)
     and after.pass_count() == before.pass_count() + 1
-    and after.pass_names[..before.pass_count()] == before.pass_names
-    and after.name == before.name
-    and after.original_size == before.original_size
+    and after.log.pass_names[..before.pass_count()] == before.log.pass_names
+    and after.log.name == before.log.name
+    and after.log.original_size == before.log.original_size
 }
 
 spec fn stores(step: Step, position: Int, link: steps.Link) -> Bool {
