@@ -148,9 +148,9 @@ pub fn History.origin(self, id: Id) -> Origin fails Problem {
     every pass: Pass { result.invented_by.has(pass) == @credits(id, pass) }
   }
 
-  roots = chains.follow_back(@log.steps[..@log.steps_before(id)], id.position)
+  roots = chains.follow_back(@log.steps[..@log.steps_before(id)], [id.position])
   Origin {
-    originals: @log.ids_in(0, roots.originals),
+    originals: @log.ids_in(0, roots.entries),
     invented_by: roots.inventors.map(number => @log.pass(number)),
     is_inferred: roots.is_inferred,
   }
@@ -175,7 +175,7 @@ pub fn History.fate(self, id: Id) -> Fate fails Problem {
 
   // An original that has remains was removed by no pass.
   proof if @log.steps.size > 0 { chains.survivors_last(@log.steps, id.position) }
-  fate = chains.follow_forward(@log.steps[@log.steps_before(id)..], id.position)
+  fate = chains.follow_forward(@log.steps[@log.steps_before(id)..], [id.position])
   outcome: Outcome = match fate.outcome {
     :became(nodes) => :became(@log.ids_in(@pass_count(), nodes))
     :removed_by(number) => :removed_by(@log.pass(number))

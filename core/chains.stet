@@ -1,86 +1,122 @@
-// Follows nodes through a chain of steps, in which each one's output is the next one's input.
+// Follows nodes through a chain of steps. Each one's input is the output of the one before it, and
+// then any nodes that it includes.
+//
+// So the chain's *entries* are its first tree, and then all that's included, in order. They're
+// numbered as if the included nodes had waited behind the first tree from the start.
 
 import ./steps { Step }
 
-// What a node leads back to: nodes of the chain's first tree, and passes.
-pub data Roots { originals: List<Int>, inventors: List<Int>, is_inferred: Bool }
+// What some nodes lead back to: entries and passes, both in ascending order.
+pub data Roots { entries: List<Int>, inventors: List<Int>, is_inferred: Bool }
 
-// Follows a node of the chain's last tree all the way back.
-pub fn follow_back(steps: [Step], node: Int) -> Roots {
-  claim every original: Int {
-    result.originals.has(original) == descends(steps, node, original)
+// Follows nodes of the chain's last tree all the way back.
+pub fn follow_back(steps: [Step], last: [Int]) -> Roots {
+  claim every entry: Int {
+    result.entries.has(entry) == any node in last { descends(steps, node, entry) }
   }
 
   claim every pass: Int {
-    result.inventors.has(pass) == is_invented_by(steps, node, pass)
+    result.inventors.has(pass) == any node in last { is_invented_by(steps, node, pass) }
   }
 
-  claim result.is_inferred == rests_on_guess(steps, node)
-  claim result.originals.size > 0 or result.inventors.size > 0
+  claim result.is_inferred == any node in last { rests_on_guess(steps, node) }
+  claim last.is_empty() or result.entries.size > 0 or result.inventors.size > 0
 
-  var nodes: List<Int> = [node], inventors = List<Int>(), is_inferred = false
+  var nodes = copy last, included = List<Int>(), inventors = List<Int>(), is_inferred = false
+  var offset = entry_offset(steps)
   for done, step in reverse steps {
-    // The trail can only run out at something that was invented.
-    invariant nodes.size > 0 or inventors.size > 0
+    // The trail can only run out at something that was invented or included.
+    invariant last.is_empty() or nodes.size > 0 or inventors.size > 0 or included.size > 0
+    invariant offset == shrinkage(steps[..done])
 
-    invariant every original: Int {
-      descends(steps, node, original) == any at in nodes { descends(steps[..done], at, original) }
+    invariant every entry: Int {
+      (any node in last { descends(steps, node, entry) })
+        == (included.has(entry) or any at in nodes { descends(steps[..done], at, entry) })
     }
 
     invariant every pass: Int {
-      is_invented_by(steps, node, pass)
+      (any node in last { is_invented_by(steps, node, pass) })
         == (inventors.has(pass) or any at in nodes { is_invented_by(steps[..done], at, pass) })
     }
 
-    invariant rests_on_guess(steps, node)
+    invariant (any node in last { rests_on_guess(steps, node) })
       == (is_inferred or any at in nodes { rests_on_guess(steps[..done], at) })
+
+    // These came in after this step, so no earlier one needs to look at them.
+    if nodes.any(at => at >= step.output_size()) {
+      included.extend(nodes.filter(at => at >= step.output_size()).map(at => at + offset))
+      nodes.retain(at => at < step.output_size())
+    }
 
     if nodes.any(at => step.hows[at] == :inferred) { is_inferred = true }
     inventors.extend(step.inventors.gather(nodes))
     nodes = step.sources.gather(nodes)
+    offset -= step.shrinkage()
   }
 
+  included.sort()
+  nodes.append(included)
   inventors.sort()
-  Roots { originals: nodes, inventors, is_inferred }
+  Roots { entries: nodes, inventors, is_inferred }
 }
 
-// What a node leads on to: nodes of the chain's last tree, or else the pass that removed it.
+// Returns what to add to the position of a node that's waiting after these steps, to get its number
+// as an entry.
+pub fn entry_offset(steps: [Step]) -> Int {
+  claim result == shrinkage(steps)
+
+  steps.sum(step => step.shrinkage())
+}
+
+// What some entries lead on to: nodes of the chain's last tree, or else the pass that removed the
+// last of them.
 pub type Outcome = became(List<Int>) | removed_by(Int)
 
 pub data Fate { outcome: Outcome, is_inferred: Bool }
 
-// Follows a node of the chain's first tree as far as it goes.
-pub fn follow_forward(steps: [Step], node: Int) -> Fate {
+// Follows entries as far as they go. They have to be from one tree.
+pub fn follow_forward(steps: [Step], entries: [Int]) -> Fate {
+  require entries.size > 0
+
   claim every last: Int {
-    (result.outcome is :became(nodes) and nodes.has(last)) == descends(steps, last, node)
+    (result.outcome is :became(nodes) and nodes.has(last))
+      == any entry in entries { descends(steps, last, entry) }
   }
 
   claim if result.outcome is :became(nodes) { nodes.size > 0 }
 
-  // The pass that's named is the first whose output has nothing of the node.
+  // The pass that's named is the first whose output has nothing of them.
   claim if is_chain(steps) and result.outcome is :removed_by(pass) {
-    every tree: Int { lasts(steps, node, tree) == (tree < pass) }
+    every tree: Int {
+      (any entry in entries { lasts(steps, entry, tree) }) == (tree < pass)
+    }
   }
 
-  claim result.is_inferred == is_doubted(steps, node)
+  claim result.is_inferred == any entry in entries { is_doubted(steps, entry) }
 
-  var nodes: List<Int> = [node], is_inferred = false
-  for done, step in steps {
-    invariant every at: Int { nodes.has(at) == descends(steps[..done], at, node) }
-    invariant is_inferred == is_doubted(steps[..done], node)
+  start = steps_waited(steps, entries.min() else panic("there are entries"))
+  offset = entry_offset(steps[..start])
+  var nodes = entries.map(entry => entry - offset), is_inferred = false
+  for done in start..steps.size {
+    invariant every at: Int {
+      nodes.has(at) == any entry in entries { descends(steps[..done], at, entry) }
+    }
+
+    invariant is_inferred == any entry in entries { is_doubted(steps[..done], entry) }
 
     // The loop returns as soon as nothing is left.
     invariant nodes.size > 0
     invariant if is_chain(steps) {
       every tree: Int {
-        lasts(steps[..done], node, tree) == (done > 0 and tree <= steps[done - 1].last_pass)
+        (any entry in entries { lasts(steps[..done], entry, tree) })
+          == (done > 0 and tree <= steps[done - 1].last_pass)
       }
     }
 
+    step = steps[done]
     if step.doubts_any(nodes) { is_inferred = true }
     next = step.successors.gather(nodes)
     if next.is_empty() {
-      proof stays_gone(steps, done + 1, node)
       last_tree = step.last_tree_of(nodes) else panic("something was left before this step")
       return Fate { outcome: :removed_by(last_tree + 1), is_inferred }
     }
@@ -89,6 +125,17 @@ pub fn follow_forward(steps: [Step], node: Int) -> Fate {
   }
 
   Fate { outcome: :became(nodes), is_inferred }
+}
+
+// Returns how many steps come before the one that takes an entry in.
+fn steps_waited(steps: [Step], entry: Int) -> Size {
+  var position = entry
+  for done, step in steps {
+    if position < step.input_size() { return done }
+    position -= step.shrinkage()
+  }
+
+  steps.size
 }
 
 // Joins the steps on either side of each tree between the passes `first` and `last`, wherever
@@ -172,14 +219,18 @@ fn join_last_two(edit steps: List<Step>) {
 fn should_join(earlier: Step, later: Step, scope: Scope) -> Bool {
   scope.first <= earlier.last_pass < scope.last
     and not (scope.skips_lopsided and earlier.size() > 2 * later.size())
-    and earlier.joined_size_limit(later) <= earlier.size() + later.size()
+    and is_worth_joining(earlier, later)
+}
+
+fn is_worth_joining(earlier: Step, later: Step) -> Bool {
+  earlier.joined_size_limit(later) <= earlier.size() + later.size()
 }
 
 // Whether a path of links leads from a node of the chain's last tree to a node of its first.
 pub spec fn descends(steps: [Step], node: Int, original: Int) -> Bool {
   step = steps.last() else return node == original
   any source: Int {
-    step.sources.has(node, source) and descends(steps[..steps.size - 1], source, original)
+    step.links(node, source) and descends(steps[..steps.size - 1], source, original)
   }
 }
 
@@ -187,7 +238,7 @@ pub spec fn descends(steps: [Step], node: Int, original: Int) -> Bool {
 pub spec fn is_invented_by(steps: [Step], node: Int, pass: Int) -> Bool {
   step = steps.last() else return false
   step.inventors.has(node, pass) or any source: Int {
-    step.sources.has(node, source) and is_invented_by(steps[..steps.size - 1], source, pass)
+    step.links(node, source) and is_invented_by(steps[..steps.size - 1], source, pass)
   }
 }
 
@@ -195,7 +246,7 @@ pub spec fn is_invented_by(steps: [Step], node: Int, pass: Int) -> Bool {
 pub spec fn rests_on_guess(steps: [Step], node: Int) -> Bool {
   step = steps.last() else return false
   step.is_guess(node) or any source: Int {
-    step.sources.has(node, source) and rests_on_guess(steps[..steps.size - 1], source)
+    step.links(node, source) and rests_on_guess(steps[..steps.size - 1], source)
   }
 }
 
@@ -232,23 +283,25 @@ pub spec fn gives_same_answers(a: [Step], b: [Step]) -> Bool {
 // How many numbers the steps store.
 pub spec fn space(steps: [Step]) -> Int { steps.sum(step => step.size()) }
 
-spec fn is_worth_joining(earlier: Step, later: Step) -> Bool {
-  earlier.size_across(later, later.output_size()) <= earlier.size() + later.size()
+pub spec fn shrinkage(steps: [Step]) -> Int {
+  steps.sum(step => step.input_size() - step.output_size())
 }
 
 // Whether each step starts at the tree where the one before it ended.
 pub spec fn is_chain(steps: [Step]) -> Bool {
   every at in 1..steps.size {
     steps[at - 1].last_pass + 1 == steps[at].first_pass
-      and steps[at - 1].output_size() == steps[at].input_size()
+      and steps[at - 1].output_size() <= steps[at].input_size()
   }
 }
 
-// Whether two chains start at the same tree, and end at the same tree.
+// Whether two chains have the same entries, and end at the same tree. The first may take its
+// entries in sooner.
 pub spec fn has_same_ends(a: [Step], b: [Step]) -> Bool {
   if a.size == 0 or b.size == 0 { return a.size == b.size }
   a[0].first_pass == b[0].first_pass
-    and a[0].input_size() == b[0].input_size()
+    and a[0].input_size() >= b[0].input_size()
+    and shrinkage(a) == shrinkage(b)
     and a[a.size - 1].last_pass == b[b.size - 1].last_pass
     and a[a.size - 1].output_size() == b[b.size - 1].output_size()
 }
@@ -269,14 +322,14 @@ proof fn join_keeps_fates(apart: [Step], joined: [Step]) {
   require every node: Int, tree: Int {
     joined[at].lasts(node, tree)
       == (apart[at].lasts(node, tree) or any middle: Int {
-        apart[at].sources.has(middle, node) and apart[at + 1].lasts(middle, tree)
+        apart[at].links(middle, node) and apart[at + 1].lasts(middle, tree)
       })
   }
 
   require every node: Int {
     joined[at].doubts(node)
       == (apart[at].doubts(node) or any middle: Int {
-        apart[at].sources.has(middle, node) and apart[at + 1].doubts(middle)
+        apart[at].links(middle, node) and apart[at + 1].doubts(middle)
       })
   }
 

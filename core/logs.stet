@@ -18,7 +18,7 @@ pub type PassLog {
 
   // The steps run from the original to the latest tree, with no pass left out or repeated.
   claim if @steps.first() is some(step) {
-    step.first_pass == 1 and step.input_size() == @original_size
+    step.first_pass == 1 and step.input_size() >= @original_size
   }
   claim chains.is_chain(@steps)
 

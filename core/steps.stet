@@ -1,5 +1,8 @@
 // A step links the nodes of one tree to those of a later one, across one pass or several that were
 // squashed. Nodes are named by their positions, and passes by their numbers.
+//
+// The positions past the end of a tree are those of nodes that are *waiting* for a later pass to
+// include them. A step leaves those as they are, so they follow its output in the same order.
 
 import ./endings { Ending }
 import ./rows { Rows }
@@ -109,13 +112,16 @@ pub fn Step.input_size(self) -> Size { @successors.size() }
 
 pub fn Step.output_size(self) -> Size { @sources.size() }
 
+// Returns how much lower a waiting node's position is after the step than before it.
+pub fn Step.shrinkage(self) -> Int { @input_size() - @output_size() }
+
 // Returns the number of the step's last tree in which anything was left of these input nodes, or
 // none if there are no nodes.
 pub fn Step.last_tree_of(self, nodes: [Int]) -> Int? {
   claim (result is none) == nodes.is_empty()
   claim if result is some(last) {
     @first_pass - 1 <= last <= @last_pass and every tree: Int {
-      (tree <= last) == any node in nodes { @lasts(node, tree) }
+      (tree <= last) == any node in nodes { @carries(node, tree) }
     }
   }
 
@@ -129,8 +135,54 @@ pub fn Step.doubts_any(self, nodes: [Int]) -> Bool {
   nodes.any(node => @endings[node].is_doubtful())
 }
 
-// Returns one step that does the work of this one and the next.
+// Returns one step that does the work of this one and the next, and includes what either does.
 pub fn Step.joined(self, next: Step) -> Step {
+  require @output_size() <= next.input_size() and @last_pass + 1 == next.first_pass
+
+  claim result.first_pass == @first_pass and result.last_pass == next.last_pass
+  claim result.input_size() == next.input_size() + @shrinkage()
+  claim result.output_size() == next.output_size()
+  claim result.size() <= @joined_size_limit(next)
+  claim result.does_both(self, next)
+
+  if @output_size() == next.input_size() { return @joined_directly(next) }
+  @widened(next.input_size()).joined_directly(next)
+}
+
+// Returns a step that says the same as this one, but has that many output nodes, since it takes in
+// the first waiting nodes and keeps them.
+fn Step.widened(self, output_size: Size) -> Step {
+  require output_size >= @output_size()
+
+  claim result.first_pass == @first_pass and result.last_pass == @last_pass
+  claim result.output_size() == output_size and result.shrinkage() == @shrinkage()
+  claim every node: Int, source: Int { result.links(node, source) == @links(node, source) }
+  claim every node: Int, pass: Int {
+    result.inventors.has(node, pass) == @inventors.has(node, pass)
+  }
+
+  claim every node: Int, tree: Int { result.lasts(node, tree) == @lasts(node, tree) }
+  claim every node: Int {
+    result.is_guess(node) == @is_guess(node) and result.doubts(node) == @doubts(node)
+  }
+
+  var wide = copy self
+  for _ in @output_size()..output_size { wide.keep_one_more() }
+  wide
+}
+
+fn Step.keep_one_more(edit self) {
+  source = @input_size()
+  node = @output_size()
+  @hows.push(:kept)
+  @sources.push([source])
+  @inventors.push([])
+  @successors.push([node])
+  @endings.push(Ending.new(@last_pass, is_doubtful: false))
+}
+
+// Joins this step with one that includes nothing.
+fn Step.joined_directly(self, next: Step) -> Step {
   require @output_size() == next.input_size() and @last_pass + 1 == next.first_pass
 
   claim result.first_pass == @first_pass and result.last_pass == next.last_pass
@@ -157,9 +209,9 @@ pub fn Step.joined(self, next: Step) -> Step {
   }
 
   claim every node: Int, tree: Int {
-    result.lasts(node, tree)
-      == (@lasts(node, tree)
-        or any middle: Int { @sources.has(middle, node) and next.lasts(middle, tree) })
+    result.carries(node, tree)
+      == (@carries(node, tree)
+        or any middle: Int { @sources.has(middle, node) and next.carries(middle, tree) })
   }
 
   claim every node: Int {
@@ -218,7 +270,7 @@ pub fn Step.joined(self, next: Step) -> Step {
     (endings[node].last_tree() == next.last_pass) == any later: Int { successors.has(node, later) }
   } by {
     prove (endings[node].last_tree() == next.last_pass) == any middle: Int {
-      @sources.has(middle, node) and next.lasts(middle, next.last_pass)
+      @sources.has(middle, node) and next.carries(middle, next.last_pass)
     }
   }
 
@@ -239,8 +291,8 @@ fn Step.last_tree_across(self, next: Step, node: Int) -> Int {
   claim if @output_size() == next.input_size() and @last_pass + 1 == next.first_pass {
     @first_pass - 1 <= result <= next.last_pass and every tree: Int {
       (tree <= result)
-        == (@lasts(node, tree)
-          or any middle: Int { @sources.has(middle, node) and next.lasts(middle, tree) })
+        == (@carries(node, tree)
+          or any middle: Int { @sources.has(middle, node) and next.carries(middle, tree) })
     }
   }
 
@@ -280,6 +332,11 @@ pub fn Step.size(self) -> Int {
 // Returns a limit on the size of `joined`, without building it. That can be far above the two
 // steps' own sizes: if n nodes are merged and then copied m times, n + m links become n * m.
 pub fn Step.joined_size_limit(self, next: Step) -> Int {
+  if @output_size() == next.input_size() { return @direct_size_limit(next) }
+  @widened(next.input_size()).direct_size_limit(next)
+}
+
+fn Step.direct_size_limit(self, next: Step) -> Int {
   claim result == @size_across(next, next.output_size())
 
   var size = 2 * @input_size()
@@ -309,8 +366,48 @@ pub spec fn Step.is_guess(self, node: Int) -> Bool {
 }
 
 // Whether there's such an input node, and something of it got at least as far as this tree.
-pub spec fn Step.lasts(self, node: Int, tree: Int) -> Bool {
+pub spec fn Step.carries(self, node: Int, tree: Int) -> Bool {
   0 <= node < @endings.size and tree <= @endings[node].last_tree()
+}
+
+// The same, for a node that may be waiting.
+pub spec fn Step.lasts(self, node: Int, tree: Int) -> Bool {
+  @carries(node, tree) or (node >= @input_size() and tree <= @last_pass)
+}
+
+// Whether a node after the step came from one before it, or is the same waiting node.
+pub spec fn Step.links(self, node: Int, source: Int) -> Bool {
+  @sources.has(node, source)
+    or (node >= @output_size() and source == node + @input_size() - @output_size())
+}
+
+// Whether this step says just what those two do, one after the other.
+pub spec fn Step.does_both(self, first: Step, next: Step) -> Bool {
+  (every node: Int, source: Int {
+    @links(node, source)
+      == any middle: Int { next.links(node, middle) and first.links(middle, source) }
+  })
+    and (every node: Int, pass: Int {
+      @inventors.has(node, pass)
+        == (next.inventors.has(node, pass) or any middle: Int {
+          next.links(node, middle) and first.inventors.has(middle, pass)
+        })
+    })
+    and (every node: Int {
+      @is_guess(node)
+        == (next.is_guess(node)
+          or any middle: Int { next.links(node, middle) and first.is_guess(middle) })
+    })
+    and (every node: Int, tree: Int {
+      @lasts(node, tree)
+        == (first.lasts(node, tree)
+          or any middle: Int { first.links(middle, node) and next.lasts(middle, tree) })
+    })
+    and every node: Int {
+      @doubts(node)
+        == (first.doubts(node)
+          or any middle: Int { first.links(middle, node) and next.doubts(middle) })
+    }
 }
 
 // Whether there's such an input node, and its fate in the step is a guess.

@@ -13,6 +13,7 @@ test "a step's size counts every number that it stores" {
     Link { how: :invented, sources: [], is_invented: true },
   ])
 
-  second = Step.of_pass(2, 3, [Link { how: :merged, sources: [0, 1, 2], is_invented: true }])
+  second =
+    Step.of_pass(2, each(3, 5), [Link { how: :merged, sources: [0, 1, 2], is_invented: true }])
   for step in [first, second, first.joined(second)] { expect step.size() == step.stored_count() }
 }
