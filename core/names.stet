@@ -1,0 +1,59 @@
+// A list of histories' names, in which one is found quickly however many or long they are.
+
+import ./ids { HistoryName }
+
+// Hashing a name reads all of it, but comparing it with a copy that's shared doesn't. So the first
+// name is never hashed, and a long one is first looked for by its ends.
+pub type Names {
+  pub readonly list: List<HistoryName>,
+  later: Map<HistoryName, Int> = Map(),
+  long_by_ends: Map<Text, Int> = Map(),
+}
+  claim @list.size > 0
+  claim every name, at in @later { 0 < at < @list.size and @list[at] == name }
+  claim every at in 1..@list.size { @list[at] != @list[0] and @later.get(@list[at]) == at }
+
+const end_size = 128
+
+pub fn Names.new(take first: HistoryName) -> Names {
+  claim result.list == [old first]
+
+  Names { list: [first] }
+}
+
+pub fn Names.push(edit self, name: HistoryName) {
+  require not @has(name)
+
+  claim @list == old @list + [name]
+
+  @later[name] = @list.size
+  if is_long(name.value) { @long_by_ends[ends(name.value)] = @list.size }
+  @list.push(name)
+}
+
+pub fn Names.has(self, name: HistoryName) -> Bool {
+  claim result == @list.has(name)
+
+  @find(name) is not none
+}
+
+pub fn Names.find(self, name: HistoryName) -> Int? {
+  claim every at: Int {
+    (result == at) == (0 <= at < @list.size and @list[at] == name)
+  }
+
+  claim (result is none) == not @list.has(name)
+
+  if not @long_by_ends.is_empty() and is_long(name.value) {
+    if @long_by_ends.get(ends(name.value)) is some(at) and @list[at] == name { return at }
+  }
+
+  if name == @list[0] { return 0 }
+  @later.get(name)
+}
+
+fn is_long(name: Str) -> Bool { name.size > 2 * end_size }
+
+fn ends(name: Str) -> Text {
+  "{name.size} {name.first_bytes(end_size)}{name.last_bytes(end_size)}"
+}
