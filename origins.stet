@@ -6,10 +6,10 @@ pub module
 part proofs/recording
 
 import ./core/chains
-import ./core/ids { HistoryName }
+import ./core/families { Family }
+import ./core/ids
 import ./core/inference
 import ./core/linking
-import ./core/logs { PassLog }
 import ./core/shapes { Shape }
 import ./core/steps { Step }
 import ./core/trees
@@ -23,8 +23,8 @@ pub type Problem = ids.Problem
 // Where a node came from. At least one of the lists has something in it, and both do for a merge
 // of an original with something invented.
 pub data Origin {
-  originals: List<Id>,      // These are in document order.
-  invented_by: List<Pass>,  // These are in the order that they ran.
+  originals: List<Id>,      // These are by history, and then in document order.
+  invented_by: List<Pass>,  // These are by history, and then in the order that they ran.
   is_inferred: Bool,        // Some pass on the way left a node unmarked, so this answer is a guess.
 }
 
@@ -40,31 +40,34 @@ pub type Outcome = became(List<Id>) | removed_by(Pass)
 // two passes are the same one unless several were squashed.
 pub data Hop { node: Id, how: How, sources: List<Id>, first_pass: Pass, last_pass: Pass }
 
-// The record of a tree's rewrites. It holds none of the nodes' values.
-pub type History { log: PassLog, latest: Shape }
+// The record of a tree's rewrites, and of the histories that they included. It holds none of the
+// nodes' values.
+pub type History { family: Family, latest: Shape }
 
 // Starts a history, and gives each of the tree's nodes its id as an original. The name, such as a
 // file's, is all that tells this history's nodes from another's.
 pub fn History.new<T: Owned>(name: Str, edit tree: Tree<T>) -> History {
-  claim result.log.name.value == name
+  claim result.family.own.name.value == name
 
   shared_name = Frozen.of(copy name)
   trees.assign_ids(edit tree, shared_name, 0)
   shape = trees.shape(tree)
-  History { log: PassLog.new(shared_name, shape.size()), latest: shape }
+  History { family: Family.new(shared_name, shape.size()), latest: shape }
 }
 
 // Records that the named pass made this tree from the latest one, and gives each node a new id.
-// If a node comes from any other tree, this fails and changes nothing.
-pub fn History.record<T: Owned>(edit self, name: Str, edit tree: Tree<T>) fails Problem {
+// The pass may also build on the latest trees of the histories that it includes. If a node comes
+// from any other tree, or a history's name would be repeated, this fails and changes nothing.
+pub fn History.record<T: Owned>(edit self, name: Str, edit tree: Tree<T>, includes: [History] = [])
+    fails Problem {
   claim if succeeds {
-    @log.pass_names == old @log.pass_names + [name]
+    @family.own.pass_names == old @family.own.pass_names + [name]
   } else {
     identical(self, old self)
   }
 
   claim if fails { identical(tree, old tree) }
-  claim @log.name == old @log.name
+  claim @family.own.name == old @family.own.name
 
   // A pass is refused for naming a node that isn't in the latest tree, and for nothing else.
   spec marks = trees.marks(old tree)
@@ -100,12 +103,25 @@ pub fn History.record<T: Owned>(edit self, name: Str, edit tree: Tree<T>) fails 
     }
   }
 
-  input = @next_input()
-  marked = linking.read_marks(trees.marks(tree), input)
+  var others = List<read Family>()
+  for other in includes { others.push(other.family) }
+  if @family.repeated_name(others) is some(repeated) { fail :repeated_name(repeated) }
+
+  input = @next_input(includes)
+  marked = linking.read_marks(trees.marks(tree), input) catch :other_history(id) {
+    // A history that's inside has only older trees, unless the pass lists it.
+    if @family.names.has(id.history) or others.any(other => other.names.has(id.history)) {
+      fail :not_in_latest_tree(id)
+    }
+
+    fail :other_history(id)
+  }
+
   shape = trees.shape(tree)
+  for other in includes { @latest.append(other.latest) }
   var links = inference.complete(@latest, shape, marked)
   linking.mark_repeats_as_copies(edit links, input.size)
-  @log.record(name, links)
+  @family.record(name, links, others)
   @latest = shape
   prove every position, mark in marks {
     @follows_mark(old self, @id(@pass_count(), position), mark)
@@ -125,14 +141,14 @@ pub fn History.record<T: Owned>(edit self, name: Str, edit tree: Tree<T>) fails 
     doubt_is_added(old self, self, original)
   }
 
-  trees.assign_ids(edit tree, @log.name, @pass_count())
+  trees.assign_ids(edit tree, @family.own.name, @pass_count())
 }
 
 // Returns how many passes have been recorded, which is also the number of the latest tree.
-pub fn History.pass_count(self) -> Size { @log.pass_count() }
+pub fn History.pass_count(self) -> Size { @family.own.pass_count() }
 
 // Returns this history's id for a position in a tree, whether or not there's such a node.
-pub fn History.id(self, tree: Int, position: Int) -> Id { @log.id(tree, position) }
+pub fn History.id(self, tree: Int, position: Int) -> Id { @family.own.id(tree, position) }
 
 // Says where a node came from. It can be a node of any tree that hasn't been squashed away.
 pub fn History.origin(self, id: Id) -> Origin fails Problem {
@@ -148,12 +164,18 @@ pub fn History.origin(self, id: Id) -> Origin fails Problem {
     every pass: Pass { result.invented_by.has(pass) == @credits(id, pass) }
   }
 
-  roots = chains.follow_back(@log.steps[..@log.steps_before(id)], [id.position])
-  Origin {
-    originals: @log.ids_in(0, roots.entries),
-    invented_by: roots.inventors.map(number => @log.pass(number)),
-    is_inferred: roots.is_inferred,
+  var origin = Origin { originals: [], invented_by: [], is_inferred: false }
+  for visit in @family.follow_back(@family.locate(id)) {
+    log = @family.log(visit.nodes.member)
+    for entry in visit.roots.entries {
+      if entry < log.original_size { origin.originals.push(log.id(0, entry)) }
+    }
+
+    for number in visit.roots.inventors { origin.invented_by.push(log.pass(number)) }
+    if visit.roots.is_inferred { origin.is_inferred = true }
   }
+
+  origin
 }
 
 // Says what became of a node. It can be an original, or a node of any later tree that hasn't
@@ -173,12 +195,10 @@ pub fn History.fate(self, id: Id) -> Fate fails Problem {
     every pass: Pass { (result.outcome == :removed_by(pass)) == @removes(pass, id) }
   }
 
-  // An original that has remains was removed by no pass.
-  proof if @log.steps.size > 0 { chains.survivors_last(@log.steps, id.position) }
-  fate = chains.follow_forward(@log.steps[@log.steps_before(id)..], [id.position])
+  fate = @family.follow_forward(@family.locate(id))
   outcome: Outcome = match fate.outcome {
-    :became(nodes) => :became(@log.ids_in(@pass_count(), nodes))
-    :removed_by(number) => :removed_by(@log.pass(number))
+    :became(nodes) => :became(@family.own.ids_in(@pass_count(), nodes))
+    :removed_by(pass) => :removed_by(pass)
   }
 
   Fate { outcome, is_inferred: fate.is_inferred }
@@ -189,15 +209,16 @@ pub fn History.fate(self, id: Id) -> Fate fails Problem {
 pub fn History.trail(self, id: Id) -> List<Hop> fails Problem {
   claim if not @owns(id) { fails :other_history(_) }
 
+  if id.history != @family.own.name { fail :other_history(id) }
   var hops = List<Hop>(), nodes: List<Int> = [id.position]
-  for step in reverse @log.steps[..@log.steps_before(id)] {
+  for step in reverse @family.own.steps[..@family.own.steps_before(id)] {
     for position in nodes {
       hops.push(Hop {
         node: @id(step.last_pass, position),
         how: step.hows[position],
-        sources: @log.ids_in(step.first_pass - 1, step.sources.row(position)),
-        first_pass: @log.pass(step.first_pass),
-        last_pass: @log.pass(step.last_pass),
+        sources: @family.own.ids_in(step.first_pass - 1, step.sources.row(position)),
+        first_pass: @family.own.pass(step.first_pass),
+        last_pass: @family.own.pass(step.last_pass),
       })
     }
 
@@ -214,7 +235,7 @@ pub fn History.squash(edit self) {
   claim @answers_like(old self)
   claim @size() <= (old self).size()
 
-  @log.squash(1, @pass_count())
+  @family.squash_own(1, @pass_count())
 }
 
 // Like `squash`, but only forgets the trees between the passes with these numbers.
@@ -224,28 +245,33 @@ pub fn History.squash_passes(edit self, first: Int, last: Int) fails Problem {
   claim @size() <= (old self).size()
 
   if not 1 <= first <= last <= @pass_count() { fail :unknown_passes(first, last) }
-  @log.squash(first, last)
+  @family.squash_own(first, last)
 }
 
 // Counts the numbers that are stored for the passes, which is what squashing saves. Each takes at
 // most eight bytes.
-pub fn History.size(self) -> Int { @log.size() }
+pub fn History.size(self) -> Int { @family.own.size() }
 
-fn History.next_input(self) -> linking.Input {
-  linking.Input { history: @log.name, tree: @pass_count(), size: @log.latest_size() }
+fn History.next_input(self, includes: [History]) -> linking.Input {
+  var input = linking.Input.new(@family.own.name, @pass_count(), @family.own.latest_size())
+  for other in includes {
+    input.add(other.family.own.name, other.pass_count(), other.family.own.latest_size())
+  }
+
+  input
 }
 
 // The claims above are written in terms of these definitions.
 
-pub spec fn History.owns(self, id: Id) -> Bool { id.history == @log.name }
+pub spec fn History.owns(self, id: Id) -> Bool { id.history == @family.own.name }
 
 pub spec fn History.is_original(self, id: Id) -> Bool {
-  @owns(id) and id.tree == 0 and 0 <= id.position < @log.original_size
+  @owns(id) and id.tree == 0 and 0 <= id.position < @family.own.original_size
 }
 
 // Whether the id names a node of the latest tree.
 pub spec fn History.is_final(self, id: Id) -> Bool {
-  @owns(id) and id.tree == @pass_count() and 0 <= id.position < @log.latest_size()
+  @owns(id) and id.tree == @pass_count() and 0 <= id.position < @family.own.latest_size()
 }
 
 // Whether the recorded links lead from a final node back to an original.
@@ -254,24 +280,24 @@ pub spec fn History.traces(self, node: Id, original: Id) -> Bool {
     and @owns(original)
     and node.tree == @pass_count()
     and original.tree == 0
-    and chains.descends(@log.steps, node.position, original.position)
+    and chains.descends(@family.own.steps, node.position, original.position)
 }
 
 // Whether they lead from a final node back to something that this pass invented.
 pub spec fn History.credits(self, node: Id, pass: Pass) -> Bool {
-  pass.history == @log.name
-    and chains.is_invented_by(@log.steps, node.position, pass.number)
+  pass.history == @family.own.name
+    and chains.is_invented_by(@family.own.steps, node.position, pass.number)
     and 1 <= pass.number <= @pass_count()
-    and pass.name == @log.pass_names[pass.number - 1]
+    and pass.name == @family.own.pass_names[pass.number - 1]
 }
 
 // Whether something of an original was in this pass's input, and nothing was in its output.
 pub spec fn History.removes(self, pass: Pass, original: Id) -> Bool {
-  pass.history == @log.name
+  pass.history == @family.own.name
     and 1 <= pass.number <= @pass_count()
-    and pass.name == @log.pass_names[pass.number - 1]
-    and chains.lasts(@log.steps, original.position, pass.number - 1)
-    and not chains.lasts(@log.steps, original.position, pass.number)
+    and pass.name == @family.own.pass_names[pass.number - 1]
+    and chains.lasts(@family.own.steps, original.position, pass.number - 1)
+    and not chains.lasts(@family.own.steps, original.position, pass.number)
 }
 
 // Whether some final node is traced to an original.
@@ -281,12 +307,12 @@ pub spec fn History.has_remains(self, original: Id) -> Bool {
 
 // Whether a link on the way back from a final node was inferred.
 pub spec fn History.guesses(self, node: Id) -> Bool {
-  chains.rests_on_guess(@log.steps, node.position)
+  chains.rests_on_guess(@family.own.steps, node.position)
 }
 
 // Whether some pass put an original's fate in doubt.
 pub spec fn History.doubts(self, original: Id) -> Bool {
-  chains.is_doubted(@log.steps, original.position)
+  chains.is_doubted(@family.own.steps, original.position)
 }
 
 // Whether a node of the last pass has just the origins that the nodes which its mark names had
@@ -294,7 +320,7 @@ pub spec fn History.doubts(self, original: Id) -> Bool {
 // unmarked node, this only asks that its origin be called a guess. The node's hop has to be
 // `inferred` just if it or a part of it was unmarked.
 spec fn History.follows_mark(self, before: History, node: Id, mark: trees.Mark) -> Bool {
-  step = @log.steps.last() else return false
+  step = @family.own.steps.last() else return false
   if step.is_guess(node.position) != mark.is_guess() { return false }
   if mark is :unmarked { return @guesses(node) }
   @guesses(node)
@@ -305,8 +331,8 @@ spec fn History.follows_mark(self, before: History, node: Id, mark: trees.Mark) 
     })
     and every pass: Pass {
       @credits(node, pass)
-        == if pass.history == @log.name and pass.number == @pass_count() {
-          mark.invents() and @log.pass_names.last() == pass.name
+        == if pass.history == @family.own.name and pass.number == @pass_count() {
+          mark.invents() and @family.own.pass_names.last() == pass.name
         } else {
           any source: Id { mark.names(source) and before.credits(source, pass) }
         }
@@ -318,8 +344,8 @@ spec fn History.follows_mark(self, before: History, node: Id, mark: trees.Mark) 
 spec fn History.adds_blame(self, before: History, original: Id) -> Bool {
   every pass: Pass {
     @removes(pass, original)
-      == if pass.history == @log.name and pass.number == @pass_count() {
-        @log.pass_names.last() == pass.name
+      == if pass.history == @family.own.name and pass.number == @pass_count() {
+        @family.own.pass_names.last() == pass.name
           and before.has_remains(original)
           and not @has_remains(original)
       } else {
@@ -331,7 +357,7 @@ spec fn History.adds_blame(self, before: History, original: Id) -> Bool {
 // Whether an original's fate is a guess just if it was before the last pass, or that pass's hops
 // cast doubt on something that was left of it.
 spec fn History.adds_doubt(self, before: History, original: Id) -> Bool {
-  step = @log.steps.last() else return false
+  step = @family.own.steps.last() else return false
   @doubts(original)
     == (before.doubts(original) or any node: Id {
       before.traces(node, original) and step.hops_cast_doubt_on(node.position)
@@ -340,9 +366,9 @@ spec fn History.adds_doubt(self, before: History, original: Id) -> Bool {
 
 // Whether two histories have the same originals and final nodes, and link them in the same way.
 pub spec fn History.answers_like(self, other: History) -> Bool {
-  @log.name == other.log.name
-    and @log.original_size == other.log.original_size
-    and @log.pass_names == other.log.pass_names
-    and chains.has_same_ends(@log.steps, other.log.steps)
-    and chains.gives_same_answers(@log.steps, other.log.steps)
+  @family.own.name == other.family.own.name
+    and @family.own.original_size == other.family.own.original_size
+    and @family.own.pass_names == other.family.own.pass_names
+    and chains.has_same_ends(@family.own.steps, other.family.own.steps)
+    and chains.gives_same_answers(@family.own.steps, other.family.own.steps)
 }

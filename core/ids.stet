@@ -22,6 +22,7 @@ pub type Problem =
   | not_in_latest_tree(Id)
   | squashed_away(Id)
   | unknown_passes(first: Int, last: Int)
+  | repeated_name(HistoryName)
 
 Problem is Shown {
   fn text(self) -> Text {
@@ -32,6 +33,7 @@ Problem is Shown {
       :not_in_latest_tree(id) => "a pass can only build on the latest tree, and not on {id}"
       :squashed_away(id) => "{id} was between passes that have been squashed"
       :unknown_passes(first, last) => "the history has no passes {first} to {last}"
+      :repeated_name(name) => "the pass would include a second history called \"{name}\""
     }
   }
 }

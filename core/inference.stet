@@ -1,5 +1,6 @@
 // Infers the origins of the nodes that a pass left unmarked, from where they sit among the others.
-// README.md has the rules. "Before" is the pass's input and "after" its output.
+// README.md has the rules. "Before" is the pass's input, which is the old tree and then any that it
+// includes, and "after" is its output.
 
 import ./rows { Rows }
 import ./shapes { Shape }

@@ -1,11 +1,25 @@
 // Turns the marks that a pass left on its output into links to its input.
 
 import ./ids { HistoryName, Id, Problem }
+import ./names { Names }
 import ./steps { Link }
 import ./trees { Mark }
 
-// The tree that a pass has to build on.
-pub data Input { history: HistoryName, tree: Int, size: Size }
+// The trees that a pass may build on, end to end: its own history's, and then those that it
+// includes.
+pub type Input { names: Names, trees: List<InputTree>, pub readonly size: Size }
+
+data InputTree { number: Int, start: Size, size: Size }
+
+pub fn Input.new(history: HistoryName, number: Int, size: Size) -> Input {
+  Input { names: Names.new(history), trees: [InputTree { number, start: 0, size }], size }
+}
+
+pub fn Input.add(edit self, history: HistoryName, number: Int, size: Size) {
+  @names.push(history)
+  @trees.push(InputTree { number, start: @size, size })
+  @size += size
+}
 
 // Returns a link for each node that's marked.
 pub fn read_marks(marks: [Mark], input: Input) -> List<Link?> fails Problem {
@@ -25,7 +39,7 @@ pub fn read_marks(marks: [Mark], input: Input) -> List<Link?> fails Problem {
     :copied(id) => Link { how: :copied, sources: [input.position_of(id)] }
     :merged(parts) => Link {
       how: if parts.sources.is_empty() { :invented } else { :merged },
-      sources: parts.sources.list().map(id => input.position_of(id)),
+      sources: parts.sources.list().map(id => input.position_of(id)).sorted(),
       is_invented: parts.has_invented_part,
       has_unmarked_part: parts.has_unmarked_part,
     }
@@ -52,13 +66,23 @@ pub fn mark_repeats_as_copies(edit links: [Link], input_size: Size) {
 }
 
 fn Input.position_of(self, id: Id) -> Int fails Problem {
-  if id.history != @history { fail :other_history(id) }
-  if id.tree != @tree or not 0 <= id.position < @size { fail :not_in_latest_tree(id) }
-  id.position
+  tree = @trees[@names.find(id.history) else fail :other_history(id)]
+  if id.tree != tree.number or not 0 <= id.position < tree.size { fail :not_in_latest_tree(id) }
+  tree.start + id.position
 }
 
 spec fn Input.has(self, id: Id) -> Bool {
-  id.history == @history and id.tree == @tree and 0 <= id.position < @size
+  any position: Int { @has_at(id, position) }
+}
+
+// Whether a node is in the input, at that position.
+pub spec fn Input.has_at(self, id: Id, position: Int) -> Bool {
+  any at, tree in @trees {
+    @names.list.get(at) == id.history
+      and id.tree == tree.number
+      and 0 <= id.position < tree.size
+      and position == tree.start + id.position
+  }
 }
 
 // Whether a link says just what a mark does.
@@ -68,7 +92,6 @@ pub spec fn says_the_same(link: Link, mark: Mark, input: Input) -> Bool {
     and link.is_invented == mark.invents()
     and link.has_unmarked_part == mark.is_guess()
     and every position: Int {
-      link.sources.has(position)
-        == mark.names(Id { tree: input.tree, position, history: input.history })
+      link.sources.has(position) == any id: Id { mark.names(id) and input.has_at(id, position) }
     }
 }

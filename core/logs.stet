@@ -9,6 +9,10 @@ pub type PassLog {
   pub readonly original_size: Size,
   pub readonly pass_names: List<Text>,
   pub readonly steps: List<Step>,
+  // Its originals and all the nodes that its passes included, as chains.stet numbers them.
+  pub readonly entry_count: Int,
+  // How far after this one, in any family that it's in, each history that its passes included is.
+  pub readonly children: List<Int>,
 }
   claim if @steps.last() is some(step) {
     step.last_pass == @pass_names.size > 0
@@ -23,13 +27,23 @@ pub type PassLog {
   claim chains.is_chain(@steps)
 
 pub fn PassLog.new(take name: HistoryName, original_size: Size) -> PassLog {
-  PassLog { name, original_size, pass_names: [], steps: [] }
+  PassLog {
+    name,
+    original_size,
+    pass_names: [],
+    steps: [],
+    entry_count: original_size,
+    children: [],
+  }
 }
 
-pub fn PassLog.record(edit self, name: Str, links: [Link]) {
-  @steps.push(Step.of_pass(@pass_count() + 1, @latest_size(), links))
+pub fn PassLog.record(edit self, name: Str, included_size: Size, links: [Link]) {
+  @steps.push(Step.of_pass(@pass_count() + 1, @latest_size() + included_size, links))
   @pass_names.push(name)
+  @entry_count += included_size
 }
+
+pub fn PassLog.add_child(edit self, distance: Int) { @children.push(distance) }
 
 pub fn PassLog.squash(edit self, first: Int, last: Int) {
   @steps = chains.squashed(@steps.take(), first, last)
@@ -54,9 +68,8 @@ pub fn PassLog.pass(self, number: Int) -> Pass {
   Pass { number, name: @pass_names[number - 1], history: @name }
 }
 
-// Returns how many steps lead up to a node's tree, or fails if there's no such node.
+// Returns how many steps lead up to the tree of one of its ids, or fails if there's no such node.
 pub fn PassLog.steps_before(self, id: Id) -> Size fails Problem {
-  if id.history != @name { fail :other_history(id) }
   if not 0 <= id.tree <= @pass_count() { fail :unknown_node(id) }
   count = if id.tree == 0 {
     0

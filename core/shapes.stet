@@ -18,6 +18,15 @@ pub fn Shape.new(child_counts: [Size]) -> Shape {
   Shape { parents, children: by_node.inverted(child_counts.size) }
 }
 
+// Adds another tree after this one. Its root has no parent.
+pub fn Shape.append(edit self, other: Shape) {
+  start = @size()
+  for node, parent in other.parents {
+    @parents.push(parent.map(position => start + position))
+    @children.push(other.children_of(node).map(child => start + child))
+  }
+}
+
 pub fn Shape.size(self) -> Size { @parents.size }
 
 pub fn Shape.parent_of(self, node: Int) -> Int? { @parents[node] }

@@ -49,7 +49,12 @@ pub fn used(node: Tree<Text>, use: Use) -> Tree<Text> {
 }
 
 // A history with its first and latest trees, so that a test can name nodes by their values.
-pub data Run { original: Tree<Text>, tree: Tree<Text>, history: History }
+pub data Run {
+  original: Tree<Text>,
+  tree: Tree<Text>,
+  history: History,
+  included_originals: List<Tree<Text>> = [],
+}
 
 pub fn Run.new(text: Str, name: Str = "main.md") -> Run {
   var tree = parse(text)
@@ -58,25 +63,29 @@ pub fn Run.new(text: Str, name: Str = "main.md") -> Run {
 }
 
 // Returns the first node of the latest tree that has this value, with its children.
-pub fn Run.node(self, value: Str) -> Tree<Text> { named(@tree, value) }
+pub fn Run.node(self, value: Str) -> Tree<Text> { named([@tree], value) }
 
-pub fn Run.record(edit self, name: Str, take output: Tree<Text>) {
+pub fn Run.record(edit self, name: Str, take output: Tree<Text>, includes: [Run] = []) {
   var tree = output
-  @history.record(name, edit tree)
+  @history.record(name, edit tree, includes.map(run => run.history))
   @tree = tree
+  for run in includes { @included_originals.append(run.originals()) }
 }
+
+fn Run.originals(self) -> List<Tree<Text>> { [@original] + @included_originals }
 
 // Records a pass whose output is written as for `parse`. There "=x" keeps the node x, "*x" copies
 // it, "&x&y" merges x and y without their children, "+x" is invented, and any other node is
 // unmarked.
-pub fn Run.pass(edit self, name: Str, output: Str) {
+pub fn Run.pass(edit self, name: Str, output: Str, includes: [Run] = []) {
+  input = [@tree] + includes.map(run => run.tree)
   tree = parse(output).rewrite((take node) => {
     value = node.value[1..]
     match node.value[0] {
-      '=' => Tree.kept(@node(value), value, node.children)
-      '*' => Tree.kept(Tree.copy_of(@node(value)), node.value, node.children)
+      '=' => Tree.kept(named(input, value), value, node.children)
+      '*' => Tree.kept(Tree.copy_of(named(input, value)), node.value, node.children)
       '&' => {
-        parts = value.split('&').map(part => Tree<Text>.kept(@node(part), part))
+        parts = value.split('&').map(part => Tree<Text>.kept(named(input, part), part))
         Tree.merged(parts, value, node.children)
       }
       '+' => Tree.invented(value, node.children)
@@ -84,32 +93,34 @@ pub fn Run.pass(edit self, name: Str, output: Str) {
     }
   })
 
-  @record(name, tree)
+  @record(name, tree, includes)
 }
 
 // Describes the origin of the first node of the latest tree that has this value.
 pub fn Run.origin(self, value: Str) -> Text {
   origin = @history.origin(@node(value).id())
-  var words = origin.originals.map(id => value_at(@original, id))
+  var words = origin.originals.map(id => value_at(@originals(), id))
   words.append(origin.invented_by.map(pass => "invented by {pass.name}"))
   words.join(", ") + if origin.is_inferred { " (inferred)" } else { "" }
 }
 
 // Describes what became of the first original that has this value.
 pub fn Run.fate(self, value: Str) -> Text {
-  fate = @history.fate(named(@original, value).id())
+  fate = @history.fate(named(@originals(), value).id())
   words: Text = match fate.outcome {
-    :became(ids) => ids.map(id => value_at(@tree, id)).join(", ")
+    :became(ids) => ids.map(id => value_at([@tree], id)).join(", ")
     :removed_by(pass) => "removed by {pass.name}"
   }
 
   words + if fate.is_inferred { " (inferred)" } else { "" }
 }
 
-fn named(tree: Tree<Text>, value: Str) -> Tree<Text> {
-  nodes = tree.nodes()
+fn named(trees: [Tree<Text>], value: Str) -> Tree<Text> {
+  nodes = trees.flat_map(tree => tree.nodes())
   at = nodes.find_where(node => node.value == value) else panic("no node is called {value}")
   nodes[at]
 }
 
-fn value_at(tree: Tree<Text>, id: Id) -> Text { tree.find(id)?.value else panic("there's no {id}") }
+fn value_at(trees: [Tree<Text>], id: Id) -> Text {
+  trees.filter_map(tree => tree.find(id)?.value).first() else panic("there's no {id}")
+}
