@@ -1,5 +1,5 @@
-import origins { Fate, History, Id, Tree }
-import ./helpers { Run, Use, pass_of, show, used }
+import origins { Fate, History, Problem, Tree }
+import ./helpers { Run, Use, pass_of, used }
 
 fn stripped_part() -> Run {
   var part = Run.new("body(note text link)", "part.md")
@@ -77,4 +77,95 @@ test "an unmarked root comes from its own history's old root" {
   main.pass("expand", "R(=p)", [Run.new("body(p)", "part.md")])
   expect main.origin("R") == "doc (inferred)"
     and main.fate("body") == "removed by expand (inferred)"
+}
+
+// The part after the main file has included it, and another file that then includes it too.
+fn cut_and_included_again(edit part: Run) -> Run {
+  part.pass("cut", "=body(=text)")
+  part.history.squash()
+  var other = Run.new("page", "other.md")
+  other.pass("expand", "=page(=text)", [part])
+  other
+}
+
+test "what's done to a history after it was included changes no answer" {
+  var part = stripped_part()
+  main = expanded(part)
+  ids = (part.original.nodes() + part.tree.nodes() + main.tree.nodes()).map(node => node.id())
+  before = ids.map(id => (main.history.origin(id), main.history.fate(id)))
+  other = cut_and_included_again(edit part)
+  expect ids.map(id => (main.history.origin(id), main.history.fate(id))) == before
+
+  expect main.history.origin(part.tree.id()) fails :unknown_node(_)
+  expect main.history.fate(part.tree.id()) fails :unknown_node(_)
+  expect part.history.origin(main.tree.id()) fails :other_history(_)
+  expect part.history.fate(main.original.id()) fails :other_history(_)
+  expect other.history.fate(part.history.id(0, 3)) == removed_by("part.md", 2, "cut")
+}
+
+// Returns why a pass that uses this node is refused, and checks that the refusal changed nothing.
+fn refusal(edit main: Run, take node: Tree<Text>, includes: [History]) -> Problem {
+  before = (main.history.pass_count(), main.history.size(), main.fate("title"))
+  var output = Tree<Text>.invented("x", [main.tree, node])
+  main.history.record("expand", edit output, includes) catch e {
+    expect (main.history.pass_count(), main.history.size(), main.fate("title")) == before
+    expect output.id() fails :not_recorded
+    expect output.children[0].id() == main.tree.id()
+    return e
+  }
+
+  panic("the pass was recorded")
+}
+
+fn repeated(name: Str) -> Problem { :repeated_name(Frozen.of(copy name)) }
+
+test "a refused pass includes nothing, and can be mended" {
+  part = stripped_part()
+  link = part.node("link")
+  note = part.original.children[0]
+  var main = Run.new("doc(title slot)")
+  use = each(Use.all)
+  expect refusal(edit main, used(link, use), []) == :other_history(link.id())
+  expect refusal(edit main, used(note, use), [part.history]) == :not_in_latest_tree(note.id())
+  expect refusal(edit main, link, [part.history, part.history]) == repeated("part.md")
+  expect refusal(edit main, link, [part.history, Run.new("doc").history]) == repeated("main.md")
+  expect refusal(edit main, link, [main.history]) == repeated("main.md")
+  expect main.history.origin(link.id()) fails :other_history(_)
+  expect part.history.pass_count() == 1 and part.fate("link") == "link"
+
+  main.pass("expand", "=doc(=title =link)", [part])
+  expect main.origin("link") == "link"
+}
+
+test "a history can't be included again, even inside another" {
+  var part = stripped_part()
+  var main = expanded(part)
+  again = each(part.history, cut_and_included_again(edit part).history)
+
+  // The node would be refused too, but names are looked at first.
+  problem = refusal(edit main, main.original, [again])
+  expect problem == repeated("part.md")
+  expect "{problem}" == "the pass would include a second history called \"part.md\""
+}
+
+test "of several repeated names, the refusal has the first that repeats an earlier one" {
+  a = Run.new("a", "a.md")
+  b = Run.new("b", "b.md")
+  var main = Run.new("doc(title)"), both = Run.new("both", "both.md")
+  both.pass("expand", "=both", [b, a])
+  expect refusal(edit main, a.tree, [a.history, b.history, both.history]) == repeated("b.md")
+}
+
+test "an included history's nodes are older ones, except in the pass that lists it" {
+  part = stripped_part()
+  text = part.node("text")
+  var main = expanded(part), book = Run.new("book(title)", "book.md")
+  expect refusal(edit main, used(text, each(Use.all)), []) == :not_in_latest_tree(text.id())
+  expect refusal(edit book, text, [main.history]) == :not_in_latest_tree(text.id())
+}
+
+test "a node of a history that isn't included is refused in a pass that includes another" {
+  stranger = Run.new("body", "other.md").tree
+  var main = Run.new("doc(title)")
+  expect refusal(edit main, stranger, [stripped_part().history]) == :other_history(stranger.id())
 }
