@@ -36,8 +36,8 @@ pub data Fate { outcome: Outcome, is_inferred: Bool }
 // came from a node.
 pub type Outcome = became(List<Id>) | removed_by(Pass)
 
-// One link in a node's ancestry: how `node` was made, and from which nodes of the tree before. The
-// two passes are the same one unless several were squashed.
+// One link in a node's ancestry: how `node` was made, and from which nodes of the tree before
+// or of those that were included. The two passes are the same one unless several were squashed.
 pub data Hop { node: Id, how: How, sources: List<Id>, first_pass: Pass, last_pass: Pass }
 
 // The record of a tree's rewrites, and of the histories that they included. It holds none of the
@@ -204,28 +204,42 @@ pub fn History.fate(self, id: Id) -> Fate fails Problem {
   Fate { outcome, is_inferred: fate.is_inferred }
 }
 
-// Explains an origin, with a hop for the node and for each of its ancestors, newest first. An
-// original needs none.
+// Explains an origin, with a hop for the node and for each of its ancestors, by history and then
+// newest first. An original needs none.
 pub fn History.trail(self, id: Id) -> List<Hop> fails Problem {
   claim if not @owns(id) { fails :other_history(_) }
 
-  if id.history != @family.own.name { fail :other_history(id) }
-  var hops = List<Hop>(), nodes: List<Int> = [id.position]
-  for step in reverse @family.own.steps[..@family.own.steps_before(id)] {
+  var hops = List<Hop>()
+  for visit in @family.follow_back(@family.locate(id)) { @add_hops(edit hops, visit.nodes) }
+  hops
+}
+
+// Adds the hops that lead to these nodes in their own history's passes.
+fn History.add_hops(self, edit hops: List<Hop>, last: families.Nodes) {
+  log = @family.log(last.member)
+  var nodes = copy last.positions, offset = chains.entry_offset(log.steps[..last.step_count])
+  for before, step in reverse log.steps[..last.step_count] {
+    offset -= step.shrinkage()
+    own_size = log.size_after(before)
     for position in nodes {
+      sources = step.sources.row(position).map(source => if source < own_size {
+        log.id(step.first_pass - 1, source)
+      } else {
+        @family.included_id(last.member, source + offset)
+      })
+
       hops.push(Hop {
-        node: @id(step.last_pass, position),
+        node: log.id(step.last_pass, position),
         how: step.hows[position],
-        sources: @family.own.ids_in(step.first_pass - 1, step.sources.row(position)),
-        first_pass: @family.own.pass(step.first_pass),
-        last_pass: @family.own.pass(step.last_pass),
+        sources,
+        first_pass: log.pass(step.first_pass),
+        last_pass: log.pass(step.last_pass),
       })
     }
 
     nodes = step.sources.gather(nodes)
+    nodes.retain(source => source < own_size)
   }
-
-  hops
 }
 
 // Saves space by forgetting the trees between the original and the latest one. No origin or fate of

@@ -106,6 +106,12 @@ fn Family.included_among(self, member: Int, entries: [Int]) -> List<Nodes> {
   groups
 }
 
+// Returns the id that an included entry has in its own history.
+pub fn Family.included_id(self, member: Int, entry: Int) -> Id {
+  (child, position) = @included_node(member, entry)
+  @log(child).id(@log(child).pass_count(), position)
+}
+
 // Returns the member that an included entry is from, and its position in that one's latest tree.
 fn Family.included_node(self, member: Int, entry: Int) -> (Int, Int) {
   children = @log(member).children

@@ -1,4 +1,4 @@
-import origins { Fate, History, Problem, Tree }
+import origins { Fate, History, Id, Problem, Tree }
 import ./helpers { Run, Use, pass_of, used }
 
 fn stripped_part() -> Run {
@@ -30,7 +30,22 @@ test "an included node is traced to its own file, and what's left out was remove
   expect part.history.pass_count() == 1 and part.fate("body") == "body"
 }
 
-test "origins are listed by history, each followed by those inside it" {
+// Describes each hop of a node's trail.
+fn hops(history: History, id: Id) -> List<Text> {
+  history.trail(id).map(hop => {
+    passes = "{hop.first_pass.history} {hop.first_pass.number}-{hop.last_pass.number}"
+    sources = hop.sources.map(source => "{source.history} {source.tree}.{source.position}")
+    "{passes} {hop.how} from {sources.join(", ")}"
+  })
+}
+
+test "a trail goes on back through the included history" {
+  main = expanded(stripped_part())
+  expect hops(main.history, main.node("link").id())
+    == ["main.md 1-1 kept from part.md 1.2", "part.md 1-1 kept from part.md 0.3"]
+}
+
+test "origins and hops are listed by history, each followed by those inside it" {
   var inner = Run.new("i(x)", "inner.md"), one = Run.new("o(y)", "one.md")
   inner.pass("number", "=i(=x +n)")
   one.pass("expand", "=o(=y =x =n)", [inner])
@@ -49,6 +64,15 @@ test "origins are listed by history, each followed by those inside it" {
   expect main.origin("all") == "w, y, x, z, invented by join, invented by number"
   expect main.history.origin(main.node("all").id()).invented_by
     == [pass_of("main.md", 1, "join"), pass_of("inner.md", 1, "number")]
+  expect hops(main.history, main.node("all").id()) == [
+    "main.md 1-1 merged from main.md 0.1, one.md 1.1, one.md 1.2, one.md 1.3, two.md 0.1",
+    "one.md 1-1 kept from one.md 0.1",
+    "one.md 1-1 kept from inner.md 1.1",
+    "one.md 1-1 kept from inner.md 1.2",
+    "inner.md 1-1 kept from inner.md 0.1",
+    "inner.md 1-1 invented from ",
+  ]
+
   expect main.fate("x") == "all"
   expect main.history.fate(inner.original.id()) == removed_by("one.md", 1, "expand")
   expect main.fate(each("o", "t")) == "removed by join"
@@ -92,9 +116,10 @@ test "what's done to a history after it was included changes no answer" {
   var part = stripped_part()
   main = expanded(part)
   ids = (part.original.nodes() + part.tree.nodes() + main.tree.nodes()).map(node => node.id())
-  before = ids.map(id => (main.history.origin(id), main.history.fate(id)))
+  before = ids.map(id => (main.history.origin(id), main.history.fate(id), main.history.trail(id)))
   other = cut_and_included_again(edit part)
-  expect ids.map(id => (main.history.origin(id), main.history.fate(id))) == before
+  expect ids.map(id => (main.history.origin(id), main.history.fate(id), main.history.trail(id)))
+    == before
 
   expect main.history.origin(part.tree.id()) fails :unknown_node(_)
   expect main.history.fate(part.tree.id()) fails :unknown_node(_)
