@@ -242,17 +242,18 @@ fn History.add_hops(self, edit hops: List<Hop>, last: families.Nodes) {
   }
 }
 
-// Saves space by forgetting the trees between the original and the latest one. No origin or fate of
-// the nodes that are left changes, but their trails get shorter. A tree stays if forgetting it
-// could take more space, as when a large merge is then copied many times.
+// Saves space by forgetting the trees between the original and the latest one, here and in what's
+// kept of each included history. No origin or fate of the nodes that are left changes, but their
+// trails get shorter. A tree stays if forgetting it could take more space, as when a large merge is
+// then copied many times.
 pub fn History.squash(edit self) {
   claim @answers_like(old self)
   claim @size() <= (old self).size()
 
-  @family.squash_own(1, @pass_count())
+  @family.squash()
 }
 
-// Like `squash`, but only forgets the trees between the passes with these numbers.
+// Like `squash`, but only forgets the trees between its own passes with these numbers.
 pub fn History.squash_passes(edit self, first: Int, last: Int) fails Problem {
   claim fails == not 1 <= first <= last <= @pass_count()
   claim if succeeds { @answers_like(old self) } else { identical(self, old self) }
@@ -262,9 +263,9 @@ pub fn History.squash_passes(edit self, first: Int, last: Int) fails Problem {
   @family.squash_own(first, last)
 }
 
-// Counts the numbers that are stored for the passes, which is what squashing saves. Each takes at
-// most eight bytes.
-pub fn History.size(self) -> Int { @family.own.size() }
+// Counts the numbers that are stored for the passes, including those of the histories inside, which
+// is what squashing saves. Each takes at most eight bytes.
+pub fn History.size(self) -> Int { @family.size() }
 
 fn History.next_input(self, includes: [History]) -> linking.Input {
   var input = linking.Input.new(@family.own.name, @pass_count(), @family.own.latest_size())

@@ -60,6 +60,20 @@ fn Family.include(edit self, other: Family, start: Int) {
 
 pub fn Family.squash_own(edit self, first: Int, last: Int) { @own.squash(first, last) }
 
+pub fn Family.squash(edit self) {
+  @own.squash(1, @own.pass_count())
+  for edit included in @included {
+    // Editing a log that's shared copies it, so one with nothing to join is left alone.
+    if included.log.steps.size > 1 {
+      included.log.edit_value(log => log.squash(1, log.pass_count()))
+    }
+  }
+}
+
+pub fn Family.size(self) -> Int {
+  @own.size() + @included.sum(included => included.log.value.size())
+}
+
 // Nodes of one tree of a member, which is the tree that its first steps lead to.
 pub data Nodes { member: Int, step_count: Size, positions: List<Int> }
 

@@ -194,3 +194,53 @@ test "a node of a history that isn't included is refused in a pass that includes
   var main = Run.new("doc(title)")
   expect refusal(edit main, stranger, [stripped_part().history]) == :other_history(stranger.id())
 }
+
+// Returns a main file that kept and copied the part's link, and then dropped the one that it kept.
+fn linked_twice(edit part: Run) -> Run {
+  for _ in 0..2 { part.pass("nothing", "=body(=link)") }
+  var main = Run.new("doc(slot slot)")
+  main.record("tidy", main.tree)
+  main.pass("expand", "=doc(=link =link)", [part])
+  expect main.fate("link") == "link, link"
+  expect main.tree.children.map(link => main.history.trail(link.id())[0].how) == [:kept, :copied]
+  main.record("prune", Tree.kept(main.tree, "doc", [main.tree.children[1]]))
+  main
+}
+
+test "a full squash joins passes across an include, and those of the included history" {
+  var part = Run.new("body(link)", "part.md")
+  var main = linked_twice(edit part)
+  size = main.history.size()
+  main.history.squash()
+  expect main.fate("link") == "link"
+  expect main.history.fate(part.original.id()) == removed_by("main.md", 2, "expand")
+  expect hops(main.history, main.node("link").id())
+    == ["main.md 1-3 copied from part.md 2.1", "part.md 1-2 kept from part.md 0.1"]
+
+  for id in [main.history.id(1, 0), main.history.id(2, 0), part.history.id(1, 0)] {
+    expect main.history.origin(id) fails :squashed_away(_)
+  }
+
+  expect main.history.size() < size
+  expect main.history.origin(part.tree.id()).originals == [part.original.id()]
+  expect part.history.origin(part.history.id(1, 0)).originals == [part.original.id()]
+}
+
+test "a squash of a range leaves the included history's passes alone" {
+  var part = Run.new("body(link)", "part.md")
+  var main = linked_twice(edit part)
+  main.history.squash_passes(1, 3)
+  expect main.history.trail(main.node("link").id()).size == 3
+  expect main.history.origin(part.history.id(1, 0)).originals == [part.original.id()]
+}
+
+test "a history's size counts those inside it" {
+  part = stripped_part()
+  main = expanded(part)
+  var book = Run.new("book", "book.md")
+  book.pass("expand", "=book", [main])
+
+  // Each pass stores 3 numbers for an output node, and 2 for an input node and for a link.
+  expect main.history.size() == part.history.size() + (9 + 12 + 6)
+  expect book.history.size() == main.history.size() + (3 + 8 + 2)
+}
