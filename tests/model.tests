@@ -1,8 +1,9 @@
 // Compares histories of random passes with a plain model, in which every node of every tree carries
 // its whole origin and nothing is ever squashed.
 
-import origins { Fate, History, Hop, How, Id, Origin, Outcome, Pass, Tree }
-import random
+import origins { Fate, History, Hop, How, Id, Origin, Pass, Problem, Tree }
+import random { Rng }
+import ./helpers { pass_of }
 import ./plain_inference { Recipe, infer }
 import ./random_passes { random_edit, random_tree }
 
@@ -10,14 +11,23 @@ import ./random_passes { random_edit, random_tree }
 data Known {
   ancestors: Set<Id>,
   how: How = :kept,
-  inventors: Set<Int> = Set(),
+  inventors: Set<Pass> = Set(),
   is_inferred: Bool = false,
 }
 
-data Model { trees: List<List<Known>> }
+// `squashed` has the trees that a squash was asked to forget, and `includes` a copy of each model
+// that a pass included, with the pass's number.
+data Model {
+  name: Text,
+  trees: List<List<Known>>,
+  squashed: Set<Int> = Set(),
+  includes: List<(Int, Model)> = [],
+}
 
-fn Model.record(edit self, recipes: [Recipe]) {
+fn Model.record(edit self, recipes: [Recipe], others: [Model]) {
   number = @trees.size
+  input = @trees[number - 1] + others.flat_map(other => other.trees[other.latest()])
+  for other in others { @includes.push((number, other)) }
   var nodes = List<Known>()
   for position, recipe in recipes {
     is_repeat = recipe.how == :kept and recipes[..position].has(recipe)
@@ -31,13 +41,13 @@ fn Model.record(edit self, recipes: [Recipe]) {
 
     var node = Known {
       how,
-      ancestors: Set.of([id_at(number, position)]),
+      ancestors: Set.of([@id(number, position)]),
       is_inferred: how == :inferred,
     }
 
-    if recipe.is_invented { node.inventors.add(number) }
+    if recipe.is_invented { node.inventors.add(@pass(number)) }
     for source in recipe.sources {
-      known = @trees[number - 1][source]
+      known = input[source]
       node.ancestors.add_all(known.ancestors)
       node.inventors.add_all(known.inventors)
       if known.is_inferred { node.is_inferred = true }
@@ -49,94 +59,152 @@ fn Model.record(edit self, recipes: [Recipe]) {
   @trees.push(nodes)
 }
 
+fn Model.squash(edit self) {
+  for number in 1..@latest() { @squashed.add(number) }
+  for edit include in @includes { include.1.squash() }
+}
+
+// Lists this model and those inside it, in the order of the answers.
+fn Model.family(self) -> List<read Model> {
+  var all: List<read Model> = [self]
+  for include in @includes { all.append(include.1.family()) }
+  all
+}
+
 fn Model.origin(self, id: Id) -> Origin {
-  known = @trees[id.tree][id.position]
+  known = @known(id)
+  passes = @family().flat_map(model => List.filled_by(model.latest(), at => model.pass(at + 1)))
   Origin {
-    originals: @ancestors(id, 0),
-    invented_by: known.inventors.keys().sorted().map(pass),
+    originals: @family()
+      .flat_map(model => model.ids(0))
+      .filter(other => known.ancestors.has(other)),
+    invented_by: passes.filter(pass => known.inventors.has(pass)),
     is_inferred: known.is_inferred,
   }
 }
 
+// Lists the passes that a node's fate goes through, each with the nodes that it made.
+fn Model.passes_after(self, id: Id) -> List<(Pass, List<Id>)> {
+  var passes = List<(Pass, List<Id>)>(), first = id.tree + 1
+  if id.history.value != @name {
+    include = @includes.first_where(include => include.1.has_name(id.history.value))
+      else panic("the node is from some model inside")
+    passes = include.1.passes_after(id)
+    first = include.0
+  }
+
+  for number in first..@trees.size { passes.push((@pass(number), @ids(number))) }
+  passes
+}
+
 fn Model.fate(self, id: Id) -> Fate {
-  var is_inferred = false
-  for tree in id.tree + 1..@trees.size {
-    for node in @descendants(id, tree - 1) {
-      made = @descendants(node, tree).map(other => @trees[tree][other.position])
-      suspects = if made.is_empty() { @trees[tree] } else { made }
-      if suspects.any(known => known.how == :inferred) { is_inferred = true }
+  var remains: List<Id> = [id], is_inferred = false
+  for (pass, output) in @passes_after(id) {
+    for node in remains {
+      made = @descendants(node, output)
+      suspects = if made.is_empty() { output } else { made }
+      if suspects.any(other => @known(other).how == :inferred) { is_inferred = true }
     }
+
+    remains = @descendants(id, output)
+    if remains.is_empty() { return Fate { outcome: :removed_by(pass), is_inferred } }
   }
 
-  Fate { outcome: @outcome(id), is_inferred }
+  Fate { outcome: :became(remains), is_inferred }
 }
 
-fn Model.outcome(self, id: Id) -> Outcome {
-  for tree in id.tree..@trees.size {
-    if @descendants(id, tree).is_empty() { return :removed_by(pass(tree)) }
-  }
-
-  :became(@descendants(id, @trees.size - 1))
-}
-
-// `visible` lists the trees that haven't been squashed away, in order.
-fn Model.trail(self, id: Id, visible: [Int]) -> List<Hop> {
+// `visible` lists, for each name, the trees that haven't been squashed away, in order.
+fn Model.trail(self, id: Id, visible: Map<Text, List<Int>>) -> List<Hop> {
   var hops = List<Hop>()
-  for at in reverse 1..visible.size {
-    for node in @ancestors(id, visible[at]) { hops.push(@hop(node, visible[at - 1])) }
+  for model in @family() {
+    trees = visible[model.name]
+    for at in reverse 1..trees.size {
+      for node in @ancestors(id, model.ids(trees[at])) { hops.push(model.hop(node, trees[at - 1])) }
+    }
   }
 
   hops
 }
 
 fn Model.hop(self, node: Id, input: Int) -> Hop {
-  on_the_way = @trees[node.tree][node.position].ancestors.filter(other => other.tree > input)
-  hows = on_the_way.map(other => @trees[other.tree][other.position].how)
+  on_the_way =
+    @known(node).ancestors.filter(other => other.history == node.history and other.tree > input)
+  hows = on_the_way.map(other => @known(other).how)
+  var inputs = @ids(input)
+  for (number, other) in @includes {
+    if number > input { inputs.append(other.ids(other.latest())) }
+  }
+
   Hop {
     node,
     how: [How.inferred, :merged, :invented, :copied].first_where(how => hows.has(how)) else :kept,
-    sources: @ancestors(node, input),
-    first_pass: pass(input + 1),
-    last_pass: pass(node.tree),
+    sources: @ancestors(node, inputs),
+    first_pass: @pass(input + 1),
+    last_pass: @pass(node.tree),
   }
 }
 
-fn Model.ancestors(self, id: Id, tree: Int) -> List<Id> {
-  @ids(tree).filter(other => @trees[id.tree][id.position].ancestors.has(other))
+fn Model.ancestors(self, id: Id, among: [Id]) -> List<Id> {
+  known = @known(id)
+  among.filter(other => known.ancestors.has(other))
 }
 
-fn Model.descendants(self, id: Id, tree: Int) -> List<Id> {
-  @ids(tree).filter(other => @trees[tree][other.position].ancestors.has(id))
+fn Model.descendants(self, id: Id, among: [Id]) -> List<Id> {
+  among.filter(other => @known(other).ancestors.has(id))
 }
+
+fn Model.known(self, id: Id) -> read Known {
+  if id.history.value == @name { return @trees[id.tree][id.position] }
+  at = @includes.find_where(include => include.1.has_name(id.history.value))
+    else panic("the node is from some model inside")
+  @includes[at].1.known(id)
+}
+
+fn Model.has_name(self, name: Str) -> Bool {
+  @name == name or @includes.any(include => include.1.has_name(name))
+}
+
+fn Model.latest(self) -> Int { @trees.size - 1 }
 
 fn Model.ids(self, tree: Int) -> List<Id> {
-  List.filled_by(@trees[tree].size, position => id_at(tree, position))
+  name = Frozen.of(copy @name)
+  List.filled_by(@trees[tree].size, position => Id { tree, position, history: name })
 }
 
-fn id_at(tree: Int, position: Int) -> Id { Id { tree, position, history: Frozen.of("main.md") } }
-
-fn pass(number: Int) -> Pass {
-  Pass { number, name: "pass {number}", history: Frozen.of("main.md") }
+fn Model.id(self, tree: Int, position: Int) -> Id {
+  Id { tree, position, history: Frozen.of(copy @name) }
 }
+
+fn Model.pass(self, number: Int) -> Pass { pass_of(@name, number, "pass {number}") }
 
 // Asks each question of every node of every tree. Only a tree in `squashed` may be refused.
-fn compare(model: Model, history: History, squashed: Set<Int>) {
-  var visible = List<Int>()
-  for tree in 0..model.trees.size {
-    for id in model.ids(tree) {
-      origin = history.origin(id) catch e {
-        expect e == :squashed_away(id) and squashed.has(tree)
-        expect history.fate(id) fails :squashed_away(_)
-        expect history.trail(id) fails :squashed_away(_)
-        continue
-      }
+fn compare(model: Model, history: History) {
+  var visible = Map<Text, List<Int>>(), nodes = List<Id>()
+  for member in model.family() {
+    for tree in 0..member.trees.size {
+      for id in member.ids(tree) {
+        _ = history.origin(id) catch e {
+          expect e == :squashed_away(id) and member.squashed.has(tree)
+          expect history.fate(id) fails :squashed_away(_)
+          expect history.trail(id) fails :squashed_away(_)
+          continue
+        }
 
-      visible.push_unique(tree)
-      expect origin == model.origin(id)
-      expect origin.originals.size + origin.invented_by.size > 0
-      expect history.fate(id) == model.fate(id)
-      expect history.trail(id) == model.trail(id, visible)
+        visible.get_or_insert(member.name, []).push_unique(tree)
+        nodes.push(id)
+      }
     }
+
+    expect history.origin(member.id(member.trees.size, 0)) fails :unknown_node(_)
+    expect history.fate(member.id(0, member.trees[0].size)) fails :unknown_node(_)
+  }
+
+  for id in nodes {
+    origin = history.origin(id)
+    expect origin == model.origin(id)
+    expect origin.originals.size + origin.invented_by.size > 0
+    expect history.fate(id) == model.fate(id)
+    expect history.trail(id) == model.trail(id, visible)
   }
 }
 
@@ -144,42 +212,56 @@ type Action = record(NodeCount) | record_edit | squash | squash_passes(u8, u8)
 type Actions = List<Action> where it.size <= 20
 type NodeCount = Int where 1 <= it <= 12
 
+// A history with its latest tree and its model.
+data File { tree: Tree<Recipe>, history: History, model: Model }
+
+fn File.new(edit rng: Rng, name: Str, size: Int) -> File {
+  var tree = random_tree(edit rng, [], size), model = Model { name, trees: [] }
+  history = History.new(name, edit tree)
+  model.trees.push(List.filled_by(size, at => Known { ancestors: Set.of([model.id(0, at)]) }))
+  File { tree, history, model }
+}
+
+// If the action is a pass, it includes the others.
+fn File.act(edit self, edit rng: Rng, action: Action, others: [File] = []) {
+  space = @history.size()
+  count = @history.pass_count()
+  match action {
+    :record(_) | :record_edit => {
+      input = [@tree] + others.map(other => other.tree)
+      var output = if action is :record(node_count) {
+        random_tree(edit rng, input.flat_map(tree => tree.nodes()), node_count)
+      } else {
+        random_edit(edit rng, input)
+      }
+
+      recipes = infer(input, output)
+      @history.record(@model.pass(count + 1).name, edit output, others.map(other => other.history))
+      @model.record(recipes, others.map(other => other.model))
+      @tree = output
+      expect @tree.nodes().map(node => node.id()) == @model.ids(count + 1)
+    }
+    :squash => {
+      @history.squash()
+      @model.squash()
+    }
+    :squash_passes(a, b) => if count > 0 {
+      ends = [1 + Int(a) % count, 1 + Int(b) % count].sorted()
+      @history.squash_passes(ends[0], ends[1])
+      for number in ends[0]..ends[1] { @model.squashed.add(number) }
+    }
+  }
+
+  if action is :squash | :squash_passes(_, _) { expect @history.size() <= space }
+}
+
 fn play(seed: u64, actions: [Action], compare_every: Int = 1) {
   var rng = random.new(seed)
   size = 1 + rng.below(12)
-  var tree = random_tree(edit rng, [], size)
-  var history = History.new("main.md", edit tree), squashed = Set<Int>()
-  originals = List.filled_by(size, position => Known { ancestors: Set.of([id_at(0, position)]) })
-  var model = Model { trees: [originals] }
+  var file = File.new(edit rng, "main.md", size)
   for at, action in actions {
-    space = history.size()
-    count = history.pass_count()
-    match action {
-      :record(_) | :record_edit => {
-        var output = if action is :record(node_count) {
-          random_tree(edit rng, tree.nodes(), node_count)
-        } else {
-          random_edit(edit rng, tree)
-        }
-
-        model.record(infer(tree, output))
-        history.record(pass(count + 1).name, edit output)
-        tree = output
-        expect tree.nodes().map(node => node.id()) == model.ids(count + 1)
-      }
-      :squash => {
-        history.squash()
-        for number in 1..count { squashed.add(number) }
-      }
-      :squash_passes(a, b) => if count > 0 {
-        ends = [1 + Int(a) % count, 1 + Int(b) % count].sorted()
-        history.squash_passes(ends[0], ends[1])
-        for number in ends[0]..ends[1] { squashed.add(number) }
-      }
-    }
-
-    if action is :squash | :squash_passes(_, _) { expect history.size() <= space }
-    if (at + 1) % compare_every == 0 { compare(model, history, squashed) }
+    file.act(edit rng, action)
+    if (at + 1) % compare_every == 0 { compare(file.model, file.history) }
   }
 }
 
@@ -198,16 +280,60 @@ test "a history of many passes agrees with the model" {
 
 test "each unmarked node gets the sources that the rules of inference give it" (seed: u64) {
   var rng = random.new(seed)
-  for _ in 0..20 {
-    size = 1 + rng.below(16)
-    var input = random_tree(edit rng, [], size)
-    var history = History.new("main.md", edit input), output = random_edit(edit rng, input)
+  for round in 0..40 {
+    var files = List<File>()
+    for number in 0..(if round < 20 { 1 } else { 2 + rng.below(2) }) {
+      size = 1 + rng.below(16)
+      files.push(File.new(edit rng, "{number}.md", size))
+    }
+
+    input = files.map(file => file.tree)
+    ids = files.flat_map(file => file.model.ids(0))
+    var history = copy files[0].history, output = random_edit(edit rng, input)
     expected = infer(input, output)
-    history.record("edit", edit output)
+    history.record("edit", edit output, files[1..].map(file => file.history))
     for position, recipe in expected {
-      origin = history.origin(id_at(1, position))
-      expect Set.of(origin.originals.map(id => id.position)) == Set.of(recipe.sources)
+      origin = history.origin(history.id(1, position))
+      expect Set.of(origin.originals) == Set.of(recipe.sources.map(source => ids[source]))
       expect origin.invented_by.size == if recipe.is_invented { 1 } else { 0 }
     }
   }
+}
+
+fn random_action(edit rng: Rng) -> Action {
+  match rng.below(8) {
+    0 => :squash
+    1 | 2 => :squash_passes(u8(rng.below(256)), u8(rng.below(256)))
+    3 => :record_edit
+    else => :record(1 + rng.below(6))
+  }
+}
+
+// Any file may include any others, and goes on being rewritten and squashed after it's included.
+test "files that include each other agree with the model" (seed: u64) {
+  set_time_limit(120s)
+  var rng = random.new(seed), files = List<File>()
+  for number in 0..6 {
+    size = 1 + rng.below(4)
+    files.push(File.new(edit rng, "{number}.md", size))
+  }
+
+  for _ in 0..24 {
+    // The first files are the busiest, so that they get passes on both sides of an include.
+    at = min(rng.below(files.size), rng.below(files.size))
+    var others = List<File>()
+    for _ in 0..rng.below(3) { others.push(files[rng.below(files.size)]) }
+    names = ([files[at]] + others).flat_map(file => file.model.family().map(model => model.name))
+    if List.filled_by(names.size, n => n).first_where(n => names[..n].has(names[n])) is some(n) {
+      expect files[at].act(edit rng, :record_edit, others) fails Problem.repeated_name(name)
+        and name.value == names[n]
+      others.clear()
+    }
+
+    action = random_action(edit rng)
+    files[at].act(edit rng, action, others)
+    if rng.below(4) == 0 { compare(files[at].model, files[at].history) }
+  }
+
+  for file in files { compare(file.model, file.history) }
 }

@@ -17,10 +17,11 @@ data Rewrite { old_parents: List<Int?>, parents: List<Int?>, recipes: List<Recip
 // An added node stands beside or around its sources, so nothing below it replaces their children.
 data Guess { sources: List<Int> = [], is_added: Bool = false }
 
-// Returns the output's recipes, with the sources that each unmarked node should be given.
-pub fn infer(input: Tree<Recipe>, output: Tree<Recipe>) -> List<Recipe> {
+// Returns the output's recipes, with the sources that each unmarked node should be given. The
+// input is the old tree, and then those that the pass includes.
+pub fn infer(input: [Tree<Recipe>], output: Tree<Recipe>) -> List<Recipe> {
   var recipes = output.nodes().map(node => node.value)
-  rewrite = Rewrite { old_parents: parents(input), parents: parents(output), recipes }
+  rewrite = Rewrite { old_parents: parents(input), parents: parents([output]), recipes }
   var guesses = List<Guess>()
   for node, edit recipe in recipes {
     guesses.push(rewrite.guess(node, guesses))
@@ -122,11 +123,12 @@ fn children(parents: [Int?], parent: Int) -> List<Int> {
   List.filled_by(parents.size, node => node).filter(node => parents[node] == parent)
 }
 
-fn parents(tree: Tree<Recipe>) -> List<Int?> {
-  var found: List<Int?> = [none]
-  for child in tree.children {
-    start = found.size
-    for parent in parents(child) { found.push(parent.map(at => start + at) else 0) }
+fn parents(trees: [Tree<Recipe>]) -> List<Int?> {
+  var found = List<Int?>()
+  for tree in trees {
+    root = found.size
+    found.push(none)
+    for parent in parents(tree.children) { found.push(parent.map(at => root + 1 + at) else root) }
   }
 
   found

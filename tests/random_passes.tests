@@ -20,12 +20,38 @@ pub fn random_tree(edit rng: Rng, input: [read Tree<Recipe>], size: Int) -> Tree
   nodes.remove(0)
 }
 
-// Changes a tree here and there, as a real pass does. A tree that's drawn afresh seldom has a node
-// that took a sibling's place.
-pub fn random_edit(edit rng: Rng, tree: Tree<Recipe>) -> Tree<Recipe> {
-  input = tree.nodes()
+// Changes the trees here and there, as a real pass does, and puts the others somewhere in the
+// first. A tree that's drawn afresh seldom has a node that took a sibling's place.
+pub fn random_edit(edit rng: Rng, trees: [Tree<Recipe>]) -> Tree<Recipe> {
+  input = trees.flat_map(tree => tree.nodes())
+  var output = edited(edit rng, trees[0], input, 0), start = trees[0].nodes().size
+  for tree in trees[1..] {
+    graft(edit rng, edit output, edited(edit rng, tree, input, start))
+    start += tree.nodes().size
+  }
+
+  output
+}
+
+fn graft(edit rng: Rng, edit tree: Tree<Recipe>, take branch: Tree<Recipe>) {
+  at = rng.below(tree.children.size + 1)
+  match rng.below(4) {
+    0 if at < tree.children.size => graft(edit rng, edit tree.children[at], branch)
+    1 if at < tree.children.size => tree.children[at] = branch
+    2 => tree.children.append(take branch.children)
+    else => tree.children.insert(at, branch)
+  }
+}
+
+// The tree's nodes are those of the input from `start` on.
+fn edited(
+  edit rng: Rng,
+  tree: Tree<Recipe>,
+  input: [read Tree<Recipe>],
+  start: Int,
+) -> Tree<Recipe> {
   tree.map(_ => Recipe {}).rewrite((take node) => {
-    source = node.id().position
+    source = start + node.id().position
     var children = copy node.children
     at = rng.below(children.size + 1)
     match rng.below(10) {

@@ -51,7 +51,7 @@ test "in the middle of any pass, find gives a node with the id exactly if there 
   size = 1 + rng.below(20)
   var input = random_tree(edit rng, [], size)
   history = History.new("main.md", edit input)
-  tree = random_edit(edit rng, input)
+  tree = random_edit(edit rng, [input])
   for position in -1..=size {
     id = history.id(0, position)
     if tree.find(id) is some(found) {
