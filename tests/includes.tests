@@ -244,3 +244,21 @@ test "a history's size counts those inside it" {
   expect main.history.size() == part.history.size() + (9 + 12 + 6)
   expect book.history.size() == main.history.size() + (3 + 8 + 2)
 }
+
+test "many passes that each include a file are quick to record and to squash" {
+  count = 20_000
+  var tree = Tree.new(0)
+  var history = History.new("main.md", edit tree), originals = List<Id>()
+  for number in 1..=count {
+    var link = Tree.new(number)
+    part = History.new("{number}.md", edit link)
+    originals.push(link.id())
+    tree = Tree.merged([tree, link], 0)
+    history.record("expand", edit tree, [part])
+  }
+
+  expect history.origin(tree.id()).originals[1..] == originals
+  history.squash()
+  expect history.origin(tree.id()).originals[1..] == originals
+  expect history.trail(tree.id()).size == 1
+}

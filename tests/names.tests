@@ -1,4 +1,4 @@
-import origins { History, Tree }
+import origins { History, Id, Tree }
 import random { Rng }
 import ./helpers { Run, Use, show, used }
 import ./random_passes { random_tree }
@@ -104,5 +104,26 @@ test "a long name costs a node nothing" {
   for at, child in tree.children {
     [source] = history.origin(child.id()).originals else panic("expected one original")
     expect original.find(source)?.id() == history.id(0, 1 + at)
+  }
+}
+
+// The names have the same size and differ only near the end, so even telling them apart is slow.
+test "long names cost an included node nothing" {
+  set_time_limit(30s)
+  count = 50_000
+  long = "x".repeat(10_000_000)
+  var tree = Tree.new(0, List.filled(count, Tree.new(0))), parts = List<History>()
+  var history = History.new("{long}0.md", edit tree), originals = List<Id>()
+  for number in 1..=2 {
+    var part = Tree.new(0, List.filled(count, Tree.new(0)))
+    parts.push(History.new("{long}{number}.md", edit part))
+    tree.children.append(take part.children)
+  }
+
+  for child in tree.children { originals.push(child.id()) }
+  history.record("expand", edit tree, parts)
+  for at, child in tree.children {
+    expect history.origin(child.id()).originals == [originals[at]]
+    expect history.fate(originals[at]).outcome == :became([child.id()])
   }
 }
