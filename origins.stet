@@ -6,7 +6,7 @@ pub module
 part proofs/recording
 
 import ./core/chains
-import ./core/families { Family }
+import ./core/families { Family, Nodes }
 import ./core/ids
 import ./core/inference
 import ./core/linking
@@ -166,7 +166,7 @@ pub fn History.origin(self, id: Id) -> Origin fails Problem {
 
   var origin = Origin { originals: [], invented_by: [], is_inferred: false }
   for visit in @family.follow_back(@family.locate(id)) {
-    log = @family.log(visit.nodes.member)
+    log = @family.log(visit.member)
     for entry in visit.roots.entries {
       if entry < log.original_size { origin.originals.push(log.id(0, entry)) }
     }
@@ -209,15 +209,20 @@ pub fn History.fate(self, id: Id) -> Fate fails Problem {
 pub fn History.trail(self, id: Id) -> List<Hop> fails Problem {
   claim if not @owns(id) { fails :other_history(_) }
 
-  var hops = List<Hop>()
-  for visit in @family.follow_back(@family.locate(id)) { @add_hops(edit hops, visit.nodes) }
-  hops
+  var hops = List<Hop>(), waiting = List<Nodes>(), nodes = @family.locate(id)
+  loop {
+    member = nodes.member
+    @family.add_included(edit waiting, member, @add_hops(edit hops, nodes))
+    nodes = waiting.pop() else return hops
+  }
 }
 
-// Adds the hops that lead to these nodes in their own history's passes.
-fn History.add_hops(self, edit hops: List<Hop>, last: families.Nodes) {
+// Adds the hops that lead to these nodes in their own history's passes, and returns the included
+// entries that those come from.
+fn History.add_hops(self, edit hops: List<Hop>, take last: Nodes) -> List<Int> {
   log = @family.log(last.member)
-  var nodes = copy last.positions, offset = chains.entry_offset(log.steps[..last.step_count])
+  var nodes = take last.positions, included = List<Int>()
+  var offset = chains.entry_offset(log.steps[..last.step_count])
   for before, step in reverse log.steps[..last.step_count] {
     offset -= step.shrinkage()
     own_size = log.size_after(before)
@@ -238,8 +243,14 @@ fn History.add_hops(self, edit hops: List<Hop>, last: families.Nodes) {
     }
 
     nodes = step.sources.gather(nodes)
-    nodes.retain(source => source < own_size)
+    while nodes.last() is some(source) and source >= own_size {
+      included.push(source + offset)
+      nodes.pop()
+    }
   }
+
+  included.reverse()
+  included
 }
 
 // Saves space by forgetting the trees between the original and the latest one, here and in what's

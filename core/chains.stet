@@ -10,36 +10,36 @@ import ./steps { Step }
 pub data Roots { entries: List<Int>, inventors: List<Int>, is_inferred: Bool }
 
 // Follows nodes of the chain's last tree all the way back.
-pub fn follow_back(steps: [Step], last: [Int]) -> Roots {
+pub fn follow_back(steps: [Step], take last: List<Int>) -> Roots {
   claim every entry: Int {
-    result.entries.has(entry) == any node in last { descends(steps, node, entry) }
+    result.entries.has(entry) == any node in old last { descends(steps, node, entry) }
   }
 
   claim every pass: Int {
-    result.inventors.has(pass) == any node in last { is_invented_by(steps, node, pass) }
+    result.inventors.has(pass) == any node in old last { is_invented_by(steps, node, pass) }
   }
 
-  claim result.is_inferred == any node in last { rests_on_guess(steps, node) }
-  claim last.is_empty() or result.entries.size > 0 or result.inventors.size > 0
+  claim result.is_inferred == any node in old last { rests_on_guess(steps, node) }
+  claim (old last).is_empty() or result.entries.size > 0 or result.inventors.size > 0
 
-  var nodes = copy last, included = List<Int>(), inventors = List<Int>(), is_inferred = false
+  var nodes = last, included = List<Int>(), inventors = List<Int>(), is_inferred = false
   var offset = entry_offset(steps)
   for done, step in reverse steps {
     // The trail can only run out at something that was invented or included.
-    invariant last.is_empty() or nodes.size > 0 or inventors.size > 0 or included.size > 0
+    invariant (old last).is_empty() or nodes.size > 0 or inventors.size > 0 or included.size > 0
     invariant offset == shrinkage(steps[..done])
 
     invariant every entry: Int {
-      (any node in last { descends(steps, node, entry) })
+      (any node in old last { descends(steps, node, entry) })
         == (included.has(entry) or any at in nodes { descends(steps[..done], at, entry) })
     }
 
     invariant every pass: Int {
-      (any node in last { is_invented_by(steps, node, pass) })
+      (any node in old last { is_invented_by(steps, node, pass) })
         == (inventors.has(pass) or any at in nodes { is_invented_by(steps[..done], at, pass) })
     }
 
-    invariant (any node in last { rests_on_guess(steps, node) })
+    invariant (any node in old last { rests_on_guess(steps, node) })
       == (is_inferred or any at in nodes { rests_on_guess(steps[..done], at) })
 
     // These came in after this step, so no earlier one needs to look at them.

@@ -84,24 +84,23 @@ pub fn Family.locate(self, id: Id) -> Nodes fails Problem {
 }
 
 // The part of an ancestry that's in one member.
-pub data Visit { nodes: Nodes, roots: Roots }
+pub data Visit { member: Int, roots: Roots }
 
 // Follows nodes all the way back, and returns a visit for each member that they lead to, in order.
 pub fn Family.follow_back(self, take first: Nodes) -> List<Visit> {
-  var visits = List<Visit>(), waiting: List<Nodes> = [first]
-  while waiting.pop() is some(nodes) {
-    roots = chains.follow_back(@log(nodes.member).steps[..nodes.step_count], nodes.positions)
-    var inner = @included_among(nodes.member, roots.entries)
-    inner.reverse()
-    waiting.append(inner)
-    visits.push(Visit { nodes, roots })
+  var visits = List<Visit>(), waiting = List<Nodes>(), nodes = first
+  loop {
+    member = nodes.member
+    roots = chains.follow_back(@log(member).steps[..nodes.step_count], take nodes.positions)
+    @add_included(edit waiting, member, roots.entries)
+    visits.push(Visit { member, roots })
+    nodes = waiting.pop() else return visits
   }
-
-  visits
 }
 
-// Takes a member's entries in ascending order, and groups those that it included by their history.
-fn Family.included_among(self, member: Int, entries: [Int]) -> List<Nodes> {
+// Takes a member's entries in ascending order, and adds those that it included to a stack. There's
+// one item for each history, and the one that was included first is on top.
+pub fn Family.add_included(self, edit waiting: List<Nodes>, member: Int, entries: [Int]) {
   var groups = List<Nodes>()
   for entry in entries {
     if entry < @log(member).original_size { continue }
@@ -117,7 +116,8 @@ fn Family.included_among(self, member: Int, entries: [Int]) -> List<Nodes> {
     }
   }
 
-  groups
+  groups.reverse()
+  waiting.append(groups)
 }
 
 // Returns the id that an included entry has in its own history.

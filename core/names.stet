@@ -22,7 +22,7 @@ pub fn Names.new(take first: HistoryName) -> Names {
 }
 
 pub fn Names.push(edit self, name: HistoryName) {
-  require not @has(name)
+  proved require not @list.has(name)
 
   claim @list == old @list + [name]
 
