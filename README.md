@@ -34,7 +34,7 @@ fn main() {
 demo/main.stet is a longer example: a Markdown converter that blames a broken link on its lines.
 
 ## Writing a pass
-A `Tree<T>` has a `value` and `children`. Edit it in place or build a new one, with values of another type if you like. Build only from the latest tree, since `record` refuses a node of any other.
+A `Tree<T>` has a `value` and `children`. Edit it in place or build a new one, with values of another type if you like. Build only from the latest tree, and those of the histories that the pass includes, since `record` refuses a node of any other.
 
 | To say that a node is | Write |
 |-|-|
@@ -50,17 +50,58 @@ A `Tree<T>` has a `value` and `children`. Edit it in place or build a new one, w
 - `find` walks down from the root, and may search the whole of a tree that's been edited since it was recorded. To look up many nodes of a recorded tree, call `nodes()` once, and index that by `id.position`.
 
 ## Several histories
-A history's name can be any text, such as its file's name, and is compared exactly. An id holds its `tree`, its `position` and that name as `history`. `record`, `origin`, `fate` and `trail` refuse a node of a history with another name with `:other_history`, and `find` doesn't take it for one of the tree's own.
+A history's name can be any text, such as its file's name, and is compared exactly. An id holds its `tree`, its `position` and that name as `history`, and a pass holds its `number`, its `name` and its `history`. Unless a history with another name has been included, `record`, `origin`, `fate` and `trail` refuse its nodes with `:other_history`. `find` doesn't take one for the tree's own.
 
 **Histories with the same name can't be told apart.** A node of one may be mistaken for the node of the other that has the same numbers, so give each its own name.
 
-To bring in another history's nodes, such as an included file's, make each of them an invented one. They then lead back to the pass that brought them in.
+All of a history's ids share one copy of its name, so a long one costs a node nothing, unless it's used beside another of the same size that differs only in the middle. But a Map or a Set reads all of a key, so within one history key it by `id.position` or `(id.tree, id.position)`.
+
+## Including other files
+Give each file its own history, and list them when you record the pass that includes them. That pass may keep, copy and merge the nodes of their latest trees, and it removed whatever it leaves out.
 
 ```stet
-included = part.rewrite((take node) => Tree.invented(node.value, node.children))
+import trees/origins { History, Tree }
+
+data Line { text: Text, number: Int }
+
+fn parse(source: Str) -> Tree<Line> {
+  var file = Tree(Line { text: "", number: 0 })
+  for index, text in source.lines() { file.children.push(Tree(Line { text, number: index + 1 })) }
+  file
+}
+
+fn main() {
+  var book = parse("# Book\n@include part.md"), part = parse("% A draft\nSee [nowhere].")
+  var history = History.new("book.md", edit book), part_history = History.new("part.md", edit part)
+  files = Map<Text, Tree<Line>>.of_pairs([("book.md", book), ("part.md", part)])
+
+  part.children.retain(line => not line.value.text.starts_with("%"))
+  part_history.record("strip", edit part)
+
+  // The pass uses the part's nodes like its own, and lists the part's history.
+  book.children.pop()
+  book.children.append(take part.children)
+  history.record("expand", edit book, includes: [part_history])
+
+  for node in book.nodes() {
+    if not node.value.text.contains("[nowhere]") { continue }
+    for id in history.origin(node.id()).originals {
+      line = files[id.history.value].find(id) else panic("the history began with this tree")
+      Console.print("{id.history}:{line.value.number}: broken link")  // part.md:2: broken link
+    }
+  }
+}
 ```
 
-All of a history's ids share one copy of its name, so a long one costs a node nothing. But a Map or a Set reads all of a key, so within one history key it by `id.position` or `(id.tree, id.position)`.
+The including history then answers for every history inside it, at any depth, as each stood when it was included. An included history is unchanged, and can still be asked, rewritten, squashed or included elsewhere. The nodes of its later trees are `:unknown_node` to the one that included it.
+- An origin and a trail go on back through the included history's passes. A fate goes through those, then the pass that included it and each later one.
+- Originals, inventors, hops and a hop's sources are listed by history. The one that's asked comes first, and the others follow in the order that they were included, each followed at once by those inside it.
+- Only the pass that lists a history may use its nodes, and only those of its latest tree. Any other node of a history that's inside is refused with `:not_in_latest_tree`.
+- A name appears only once in a history, counting its own and all those inside it. A pass that would repeat one is refused with `:repeated_name`, before its marks are looked at.
+
+**To include a file twice,** use its nodes twice in one pass, or start a second history for it under another name, such as "part.md (2)". That goes for a file that two chapters both include, too.
+
+Including a history copies its own passes, and shares those of the histories inside it, for about a hundred bytes each. A book of 5,000 chapters of 100 nodes is recorded, squashed and asked about every node in about a second.
 
 ## Asking
 | Call | What it does |
@@ -68,9 +109,9 @@ All of a history's ids share one copy of its name, so a long one costs a node no
 | `origin(id)` | Returns the originals that a node came from, the passes that invented it or a part of it, and whether any of that was inferred. |
 | `fate(id)` | Returns an `outcome`, which is the nodes of the latest tree that a node became or the pass that removed the last of them, and whether that was inferred. |
 | `trail(id)` | Explains an origin pass by pass. |
-| `id(tree, position)` | Makes an id from its numbers. |
-| `squash()`, `squash_passes(first, last)` | Save space by forgetting the trees between passes, whose ids then fail with `:squashed_away`. A tree stays if forgetting it could take more space. |
-| `size()` | Counts the numbers that are stored for the passes. |
+| `id(tree, position)` | Makes an id of the history's own from its numbers. |
+| `squash()`, `squash_passes(first, last)` | Save space by forgetting the trees between passes, whose ids then fail with `:squashed_away`. A tree stays if forgetting it could take more space. `squash()` does the same to what's kept of each included history, whose first and latest trees stay. `squash_passes` touches only the history's own passes. |
+| `size()` | Counts the numbers that are stored for the passes, including those of the histories inside. |
 
 Until it's squashed, a pass takes 50 to 75 bytes a node. On a tree of 200,000 nodes, running and recording a small pass takes about 0.13 s, and a question about one node about a microsecond.
 
@@ -81,6 +122,8 @@ An input node is *missing* if the pass neither kept nor merged it. An unmarked n
 3. The children that lead to those nodes, one origin for each. It's a wrapper.
 4. The missing child of its parent's origins whose place it took, if that's clear. This is skipped if the parent was placed by rule 3 or 5.
 5. Its parent's first origin. Under an invented parent, it's invented too.
+
+The trees that a pass includes are more of its input, and follow its own tree in the order given. Their roots have no parent, and none of them is the old root.
 
 A merge counts as sitting where its first source did, in document order. A copy hides what's below it, and a root that no rule places comes from the old root.
 
@@ -93,7 +136,7 @@ Inference has two limits:
 ## Which answers are guesses
 A node's hop is `inferred` if the pass left it unmarked, or if it's a merge with an unmarked node anywhere in its parts. Such a merge comes from just its marked parts, and one with no marked part is unmarked. An origin's `is_inferred` is true if the node, or one that it came from, has such a hop.
 
-For a fate, follow the node and all that came from it through each later pass. Its `is_inferred` is true exactly when, in some pass:
+For a fate, follow the node and all that came from it through each later pass. For an included node, those are its own history's, and then the pass that included it and each one after that. Its `is_inferred` is true exactly when, in some pass:
 - one of those nodes is a source of an `inferred` hop, or
 - one of them is the source of nothing, and the pass has an `inferred` hop anywhere.
 
