@@ -3,7 +3,7 @@
 
 pub module
 
-part proofs/recording
+part proofs/asking, proofs/recording
 
 import ./core/chains
 import ./core/families { Family, Nodes }
@@ -11,7 +11,7 @@ import ./core/ids
 import ./core/inference
 import ./core/linking
 import ./core/shapes { Shape }
-import ./core/steps { Step }
+import ./core/steps
 import ./core/trees
 
 pub type Tree<T: Owned> = trees.Tree<T>
@@ -69,10 +69,19 @@ pub fn History.record<T: Owned>(edit self, name: Str, edit tree: Tree<T>, includ
   claim if fails { identical(tree, old tree) }
   claim @family.own.name == old @family.own.name
 
-  // A pass is refused for naming a node that isn't in the latest tree, and for nothing else.
+  // A pass is refused for repeating a name, or for naming a node that isn't in one of the latest
+  // trees, and for nothing else.
   spec marks = trees.marks(old tree)
-  claim fails == any mark in marks {
-    any source: Id { mark.names(source) and not (old self).is_final(source) }
+  claim if (old self).would_repeat_a_name(includes) {
+    fails :repeated_name(_)
+  } else {
+    fails == any mark in marks {
+      any source: Id {
+        mark.names(source)
+          and not (old self).is_final(source)
+          and not any other in includes { other.is_final(source) }
+      }
+    }
   }
 
   // The tree becomes the latest one.
@@ -83,31 +92,35 @@ pub fn History.record<T: Owned>(edit self, name: Str, edit tree: Tree<T>, includ
     }
   }
 
-  // Each node that's marked is traced as its mark says, and each that isn't, or has a part
+  // It gains the included histories' names, originals and passes, and no others but this pass.
+  claim if succeeds { @has_just(old self, includes) }
+
+  // The pass goes on from each history that it builds on, in the same way.
+  claim if succeeds {
+    @goes_on_from(old self, marks) and every other in includes { @goes_on_from(other, marks) }
+  }
+
+  // It's credited with what it marked as invented, and each node that isn't marked, or has a part
   // that isn't, is called a guess.
   claim if succeeds {
-    every position, mark in marks { @follows_mark(old self, @id(@pass_count(), position), mark) }
-  }
-
-  // The pass is blamed for just the originals whose last remains it dropped, and no blame moves.
-  claim if succeeds {
-    every original: Id {
-      if @is_original(original) { @adds_blame(old self, original) }
-    }
-  }
-
-  // A fate that was a guess stays one, and another becomes one just if this pass puts it in doubt.
-  claim if succeeds {
-    every original: Id {
-      if @is_original(original) { @adds_doubt(old self, original) }
+    every position, mark in marks {
+      @reports_mark(old self, includes, @id(@pass_count(), position), mark)
     }
   }
 
   var others = List<read Family>()
-  for other in includes { others.push(other.family) }
+  for done, other in includes {
+    invariant others.size == done
+      and every at in 0..done { identical(others[at], includes[at].family) }
+
+    others.push(other.family)
+  }
+
+  proof repeats_are_found(self, includes, others)
   if @family.repeated_name(others) is some(repeated) { fail :repeated_name(repeated) }
 
-  input = @next_input(includes)
+  input = @family.next_input(others)
+  proof input_is_latest_trees(self, includes, others, input)
   marked = linking.read_marks(trees.marks(tree), input) catch :other_history(id) {
     // A history that's inside has only older trees, unless the pass lists it.
     if @family.names.has(id.history) or others.any(other => other.names.has(id.history)) {
@@ -123,24 +136,7 @@ pub fn History.record<T: Owned>(edit self, name: Str, edit tree: Tree<T>, includ
   linking.mark_repeats_as_copies(edit links, input.size)
   @family.record(name, links, others)
   @latest = shape
-  prove every position, mark in marks {
-    @follows_mark(old self, @id(@pass_count(), position), mark)
-  } by {
-    link_follows_mark(old self, self, position, links[position], mark)
-  }
-
-  prove every original: Id {
-    if @is_original(original) { @adds_blame(old self, original) }
-  } by {
-    blame_is_added(old self, self, original)
-  }
-
-  prove every original: Id {
-    if @is_original(original) { @adds_doubt(old self, original) }
-  } by {
-    doubt_is_added(old self, self, original)
-  }
-
+  proof pass_is_recorded(old self, self, includes, others, input, marks, links)
   trees.assign_ids(edit tree, @family.own.name, @pass_count())
 }
 
@@ -152,7 +148,7 @@ pub fn History.id(self, tree: Int, position: Int) -> Id { @family.own.id(tree, p
 
 // Says where a node came from. It can be a node of any tree that hasn't been squashed away.
 pub fn History.origin(self, id: Id) -> Origin fails Problem {
-  claim if not @owns(id) { fails :other_history(_) }
+  claim if not @knows(id.history) { fails :other_history(_) }
   claim if succeeds { result.originals.size > 0 or result.invented_by.size > 0 }
   claim if @is_final(id) { succeeds and result.is_inferred == @guesses(id) }
 
@@ -165,23 +161,28 @@ pub fn History.origin(self, id: Id) -> Origin fails Problem {
   }
 
   var origin = Origin { originals: [], invented_by: [], is_inferred: false }
-  for visit in @family.follow_back(@family.locate(id)) {
-    log = @family.log(visit.member)
-    for entry in visit.roots.entries {
-      if entry < log.original_size { origin.originals.push(log.id(0, entry)) }
+  visits = @family.follow_back(@family.locate(id))
+  for done, visit in visits {
+    invariant @lists(origin, visits[..done])
+    invariant if done > 0 and visits[done - 1].roots.inventors.size > 0 {
+      origin.invented_by.size > 0
     }
 
-    for number in visit.roots.inventors { origin.invented_by.push(log.pass(number)) }
+    log = @family.log(visit.member)
+    log.add_originals(edit origin.originals, visit.roots.entries)
+    log.add_passes(edit origin.invented_by, visit.roots.inventors)
     if visit.roots.is_inferred { origin.is_inferred = true }
   }
 
+  proof if @is_final(id) { origin_is_listed(self, id, origin, visits) }
+  proof origin_is_not_empty(self, origin, visits)
   origin
 }
 
 // Says what became of a node. It can be an original, or a node of any later tree that hasn't
 // been squashed away.
 pub fn History.fate(self, id: Id) -> Fate fails Problem {
-  claim if not @owns(id) { fails :other_history(_) }
+  claim if not @knows(id.history) { fails :other_history(_) }
   claim if @is_original(id) { succeeds and result.is_inferred == @doubts(id) }
   claim if succeeds and result.outcome is :became(nodes) { nodes.size > 0 }
 
@@ -195,7 +196,10 @@ pub fn History.fate(self, id: Id) -> Fate fails Problem {
     every pass: Pass { (result.outcome == :removed_by(pass)) == @removes(pass, id) }
   }
 
-  fate = @family.follow_forward(@family.locate(id))
+  first = @family.locate(id)
+  spec member = first.member
+  fate = @family.follow_forward(first)
+  proof if @is_original(id) { original_is_in_one_member(self, id, member) }
   outcome: Outcome = match fate.outcome {
     :became(nodes) => :became(@family.own.ids_in(@pass_count(), nodes))
     :removed_by(pass) => :removed_by(pass)
@@ -207,7 +211,7 @@ pub fn History.fate(self, id: Id) -> Fate fails Problem {
 // Explains an origin, with a hop for the node and for each of its ancestors, by history and then
 // newest first. An original needs none.
 pub fn History.trail(self, id: Id) -> List<Hop> fails Problem {
-  claim if not @owns(id) { fails :other_history(_) }
+  claim if not @knows(id.history) { fails :other_history(_) }
 
   var hops = List<Hop>(), waiting = List<Nodes>(), nodes = @family.locate(id)
   loop {
@@ -262,6 +266,7 @@ pub fn History.squash(edit self) {
   claim @size() <= (old self).size()
 
   @family.squash()
+  proof like_logs_answer_alike(self, old self)
 }
 
 // Like `squash`, but only forgets the trees between its own passes with these numbers.
@@ -272,27 +277,28 @@ pub fn History.squash_passes(edit self, first: Int, last: Int) fails Problem {
 
   if not 1 <= first <= last <= @pass_count() { fail :unknown_passes(first, last) }
   @family.squash_own(first, last)
+  proof like_logs_answer_alike(self, old self)
 }
 
 // Counts the numbers that are stored for the passes, including those of the histories inside, which
 // is what squashing saves. Each takes at most eight bytes.
 pub fn History.size(self) -> Int { @family.size() }
 
-fn History.next_input(self, includes: [History]) -> linking.Input {
-  var input = linking.Input.new(@family.own.name, @pass_count(), @family.own.latest_size())
-  for other in includes {
-    input.add(other.family.own.name, other.pass_count(), other.family.own.latest_size())
-  }
-
-  input
-}
-
 // The claims above are written in terms of these definitions.
 
 pub spec fn History.owns(self, id: Id) -> Bool { id.history == @family.own.name }
 
+// Whether this is the name of the history, or of one that's inside it.
+pub spec fn History.knows(self, name: ids.HistoryName) -> Bool { @family.names.list.has(name) }
+
+// Whether the id names an original of the history, or of one that's inside it.
 pub spec fn History.is_original(self, id: Id) -> Bool {
-  @owns(id) and id.tree == 0 and 0 <= id.position < @family.own.original_size
+  any member in 0..=@family.included.size { @family.log(member).has_original(id) }
+}
+
+// Whether the history, or one that's inside it, ran this pass.
+pub spec fn History.has_pass(self, pass: Pass) -> Bool {
+  any member in 0..=@family.included.size { @family.log(member).has_pass(pass) }
 }
 
 // Whether the id names a node of the latest tree.
@@ -302,28 +308,27 @@ pub spec fn History.is_final(self, id: Id) -> Bool {
 
 // Whether the recorded links lead from a final node back to an original.
 pub spec fn History.traces(self, node: Id, original: Id) -> Bool {
-  @owns(node)
-    and @owns(original)
-    and node.tree == @pass_count()
-    and original.tree == 0
-    and chains.descends(@family.own.steps, node.position, original.position)
+  @is_final(node) and any member in 0..=@family.included.size {
+    @family.log(member).has_original(original)
+      and @family.leads(node.position, member, original.position)
+  }
 }
 
 // Whether they lead from a final node back to something that this pass invented.
 pub spec fn History.credits(self, node: Id, pass: Pass) -> Bool {
-  pass.history == @family.own.name
-    and chains.is_invented_by(@family.own.steps, node.position, pass.number)
-    and 1 <= pass.number <= @pass_count()
-    and pass.name == @family.own.pass_names[pass.number - 1]
+  @is_final(node) and any member in 0..=@family.included.size {
+    @family.log(member).has_pass(pass) and @family.credits(node.position, member, pass.number)
+  }
 }
 
 // Whether something of an original was in this pass's input, and nothing was in its output.
 pub spec fn History.removes(self, pass: Pass, original: Id) -> Bool {
-  pass.history == @family.own.name
-    and 1 <= pass.number <= @pass_count()
-    and pass.name == @family.own.pass_names[pass.number - 1]
-    and chains.lasts(@family.own.steps, original.position, pass.number - 1)
-    and not chains.lasts(@family.own.steps, original.position, pass.number)
+  any member in 0..=@family.included.size {
+    @family.log(member).has_original(original) and any outer in 0..=@family.included.size {
+      @family.log(outer).has_pass(pass)
+        and @family.drops(member, [original.position], outer, pass.number)
+    }
+  }
 }
 
 // Whether some final node is traced to an original.
@@ -333,47 +338,109 @@ pub spec fn History.has_remains(self, original: Id) -> Bool {
 
 // Whether a link on the way back from a final node was inferred.
 pub spec fn History.guesses(self, node: Id) -> Bool {
-  chains.rests_on_guess(@family.own.steps, node.position)
+  @is_final(node)
+    and any member in 0..=@family.included.size { @family.guesses(node.position, member) }
 }
 
 // Whether some pass put an original's fate in doubt.
 pub spec fn History.doubts(self, original: Id) -> Bool {
-  chains.is_doubted(@family.own.steps, original.position)
+  any member in 0..=@family.included.size {
+    @family.log(member).has_original(original) and @family.doubts(member, original.position)
+  }
 }
 
-// Whether a node of the last pass has just the origins that the nodes which its mark names had
-// before that pass, along with the pass itself if the mark says that it invented something. Of an
-// unmarked node, this only asks that its origin be called a guess. The node's hop has to be
-// `inferred` just if it or a part of it was unmarked.
+spec fn History.would_repeat_a_name(self, includes: [History]) -> Bool {
+  any at, other in includes {
+    any name: ids.HistoryName {
+      other.knows(name) and (@knows(name) or any before in 0..at { includes[before].knows(name) })
+    }
+  }
+}
+
+spec fn History.is_last_pass(self, pass: Pass) -> Bool {
+  @family.own.has_pass(pass) and pass.number == @pass_count()
+}
+
+spec fn History.has_just(self, before: History, includes: [History]) -> Bool {
+  (every name: ids.HistoryName {
+    @knows(name) == (before.knows(name) or any other in includes { other.knows(name) })
+  })
+    and (every id: Id {
+      @is_original(id)
+        == (before.is_original(id) or any other in includes { other.is_original(id) })
+    })
+    and every pass: Pass {
+      @has_pass(pass)
+        == (@is_last_pass(pass)
+          or before.has_pass(pass)
+          or any other in includes { other.has_pass(pass) })
+    }
+}
+
+// Whether the answers about the originals and passes of a history that the last pass built on are
+// those that it gave, and then what the pass did.
+spec fn History.goes_on_from(self, before: History, marks: [trees.Mark]) -> Bool {
+  (every position, mark in marks {
+    mark is :unmarked or @follows_mark(before, @id(@pass_count(), position), mark)
+  })
+    and every original: Id {
+      if before.is_original(original) {
+        @adds_blame(before, original) and @adds_doubt(before, original)
+      }
+    }
+}
+
+// Whether a node of the last pass has just those of a history's originals and inventors that the
+// nodes which its mark names had there.
 spec fn History.follows_mark(self, before: History, node: Id, mark: trees.Mark) -> Bool {
+  (every original: Id {
+    if before.is_original(original) {
+      @traces(node, original)
+        == any source: Id { mark.names(source) and before.traces(source, original) }
+    }
+  })
+    and every pass: Pass {
+      if before.has_pass(pass) {
+        @credits(node, pass)
+          == any source: Id { mark.names(source) and before.credits(source, pass) }
+      }
+    }
+}
+
+// Whether the last pass is credited with a node just if its mark says that it invented something,
+// and the node's origin is a guess just if its mark or a source's origin is. Of an unmarked node,
+// this only asks that its origin be called a guess. The node's hop has to be `inferred` just if it
+// or a part of it was unmarked.
+spec fn History.reports_mark(
+  self,
+  before: History,
+  includes: [History],
+  node: Id,
+  mark: trees.Mark,
+) -> Bool {
   step = @family.own.steps.last() else return false
   if step.is_guess(node.position) != mark.is_guess() { return false }
   if mark is :unmarked { return @guesses(node) }
   @guesses(node)
-      == (mark.is_guess() or any source: Id { mark.names(source) and before.guesses(source) })
-    and (every original: Id {
-      @traces(node, original)
-        == any source: Id { mark.names(source) and before.traces(source, original) }
-    })
+      == (mark.is_guess()
+        or before.guesses_a_source(mark)
+        or any other in includes { other.guesses_a_source(mark) })
     and every pass: Pass {
-      @credits(node, pass)
-        == if pass.history == @family.own.name and pass.number == @pass_count() {
-          mark.invents() and @family.own.pass_names.last() == pass.name
-        } else {
-          any source: Id { mark.names(source) and before.credits(source, pass) }
-        }
+      if @is_last_pass(pass) { @credits(node, pass) == mark.invents() }
     }
 }
 
+spec fn History.guesses_a_source(self, mark: trees.Mark) -> Bool {
+  any source: Id { mark.names(source) and @guesses(source) }
+}
+
 // Whether the last pass is blamed for removing an original just if it dropped what was left of it,
-// and each earlier pass is blamed just if it was before.
+// and each other pass is blamed just if it was before.
 spec fn History.adds_blame(self, before: History, original: Id) -> Bool {
   every pass: Pass {
     @removes(pass, original)
-      == if pass.history == @family.own.name and pass.number == @pass_count() {
-        @family.own.pass_names.last() == pass.name
-          and before.has_remains(original)
-          and not @has_remains(original)
+      == if @is_last_pass(pass) {
+        before.has_remains(original) and not @has_remains(original)
       } else {
         before.removes(pass, original)
       }
@@ -384,17 +451,29 @@ spec fn History.adds_blame(self, before: History, original: Id) -> Bool {
 // cast doubt on something that was left of it.
 spec fn History.adds_doubt(self, before: History, original: Id) -> Bool {
   step = @family.own.steps.last() else return false
-  @doubts(original)
-    == (before.doubts(original) or any node: Id {
-      before.traces(node, original) and step.hops_cast_doubt_on(node.position)
-    })
+  any base in 0..=@family.included.size {
+    any start in 0..=step.input_size() {
+      @family.continues(before.family, base, start)
+        and @doubts(original)
+          == (before.doubts(original) or any node: Id {
+            before.traces(node, original) and step.hops_cast_doubt_on(start + node.position)
+          })
+    }
+  }
 }
 
 // Whether two histories have the same originals and final nodes, and link them in the same way.
 pub spec fn History.answers_like(self, other: History) -> Bool {
-  @family.own.name == other.family.own.name
-    and @family.own.original_size == other.family.own.original_size
-    and @family.own.pass_names == other.family.own.pass_names
-    and chains.has_same_ends(@family.own.steps, other.family.own.steps)
-    and chains.gives_same_answers(@family.own.steps, other.family.own.steps)
+  @family.has_logs_like(other.family)
+    and (every id: Id {
+      @is_original(id) == other.is_original(id) and @is_final(id) == other.is_final(id)
+    })
+    and (every node: Id, original: Id { @traces(node, original) == other.traces(node, original) })
+    and (every node: Id, pass: Pass { @credits(node, pass) == other.credits(node, pass) })
+    and (every pass: Pass, original: Id {
+      @removes(pass, original) == other.removes(pass, original)
+    })
+    and every id: Id {
+      @guesses(id) == other.guesses(id) and @doubts(id) == other.doubts(id)
+    }
 }

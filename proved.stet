@@ -3,7 +3,8 @@
 
 import ./origins { Fate, History, Id, Origin, Pass, Tree }
 
-// A final node is traced to an original exactly when that original is said to have become it.
+// A final node is traced to an original exactly when that original is said to have become it. Here
+// and below, the original may be that of any history inside.
 pub proof fn questions_agree(history: History, node: Id, original: Id) {
   require history.is_final(node), history.is_original(original)
 

@@ -42,22 +42,48 @@ pub fn follow_back(steps: [Step], take last: List<Int>) -> Roots {
     invariant (any node in old last { rests_on_guess(steps, node) })
       == (is_inferred or any at in nodes { rests_on_guess(steps[..done], at) })
 
-    // These came in after this step, so no earlier one needs to look at them.
-    if nodes.any(at => at >= step.output_size()) {
-      included.extend(nodes.filter(at => at >= step.output_size()).map(at => at + offset))
-      nodes.retain(at => at < step.output_size())
-    }
-
+    spec after = nodes
+    set_aside_waiting(edit nodes, edit included, step.output_size(), offset)
     if nodes.any(at => step.hows[at] == :inferred) { is_inferred = true }
     inventors.extend(step.inventors.gather(nodes))
     nodes = step.sources.gather(nodes)
     offset -= step.shrinkage()
+    proof step_back(steps[..done], steps[..done + 1], after, nodes)
   }
 
   included.sort()
   nodes.append(included)
   inventors.sort()
   Roots { entries: nodes, inventors, is_inferred }
+}
+
+// The nodes past the end of a tree came in later, so no earlier step needs to look at them.
+fn set_aside_waiting(edit nodes: List<Int>, edit entries: List<Int>, tree_size: Size, offset: Int) {
+  claim every node: Int {
+    nodes.has(node) == ((old nodes).has(node) and node < tree_size)
+  }
+
+  claim every entry: Int {
+    entries.has(entry)
+      == ((old entries).has(entry)
+        or any node in old nodes { node >= tree_size and entry == node + offset })
+  }
+
+  claim nodes.size + entries.size == old nodes.size + old entries.size
+
+  for done, node in nodes {
+    invariant every entry: Int {
+      entries.has(entry)
+        == ((old entries).has(entry)
+          or any at in nodes[..done] { at >= tree_size and entry == at + offset })
+    }
+
+    invariant entries.size + nodes[..done].count(at => at < tree_size) == old entries.size + done
+
+    if node >= tree_size { entries.push(node + offset) }
+  }
+
+  nodes.retain(node => node < tree_size)
 }
 
 // Returns what to add to the position of a node that's waiting after these steps, to get its number
@@ -77,6 +103,7 @@ pub data Fate { outcome: Outcome, is_inferred: Bool }
 // Follows entries as far as they go. They have to be from one tree.
 pub fn follow_forward(steps: [Step], entries: [Int]) -> Fate {
   require entries.size > 0
+  proved require is_chain(steps)
 
   claim every last: Int {
     (result.outcome is :became(nodes) and nodes.has(last))
@@ -86,7 +113,7 @@ pub fn follow_forward(steps: [Step], entries: [Int]) -> Fate {
   claim if result.outcome is :became(nodes) { nodes.size > 0 }
 
   // The pass that's named is the first whose output has nothing of them.
-  claim if is_chain(steps) and result.outcome is :removed_by(pass) {
+  claim if result.outcome is :removed_by(pass) {
     every tree: Int {
       (any entry in entries { lasts(steps, entry, tree) }) == (tree < pass)
     }
@@ -95,6 +122,10 @@ pub fn follow_forward(steps: [Step], entries: [Int]) -> Fate {
   claim result.is_inferred == any entry in entries { is_doubted(steps, entry) }
 
   start = steps_waited(steps, entries.min() else panic("there are entries"))
+  prove every entry in entries { is_untouched(steps[..start], entry) } by {
+    waiting_changes_nothing(steps[..start], entry)
+  }
+
   offset = entry_offset(steps[..start])
   var nodes = entries.map(entry => entry - offset), is_inferred = false
   for done in start..steps.size {
@@ -106,17 +137,32 @@ pub fn follow_forward(steps: [Step], entries: [Int]) -> Fate {
 
     // The loop returns as soon as nothing is left.
     invariant nodes.size > 0
-    invariant if is_chain(steps) {
-      every tree: Int {
-        (any entry in entries { lasts(steps[..done], entry, tree) })
-          == (done > 0 and tree <= steps[done - 1].last_pass)
-      }
+    invariant every tree: Int {
+      (any entry in entries { lasts(steps[..done], entry, tree) })
+        == (done > start and tree <= steps[done - 1].last_pass)
     }
 
+    invariant done == start or every entry in entries { not is_waiting(steps[..done], entry) }
+
     step = steps[done]
+    proof step_forward(steps[..done], steps[..done + 1], entries, nodes)
     if step.doubts_any(nodes) { is_inferred = true }
     next = step.successors.gather(nodes)
+    prove shrinkage(steps[..done + 1]) == shrinkage(steps[..done]) + step.shrinkage()
+    prove if done == start {
+      every entry in entries { nodes.has(entry - offset) }
+    }
+
+    prove every entry in entries { not is_waiting(steps[..done + 1], entry) }
+    prove every at: Int {
+      next.has(at) == any entry in entries { descends(steps[..done + 1], at, entry) }
+    }
+
     if next.is_empty() {
+      prove every entry in entries { ends_within(steps, done + 1, entry) } by {
+        stays_gone(steps, done + 1, entry)
+      }
+
       last_tree = step.last_tree_of(nodes) else panic("something was left before this step")
       return Fate { outcome: :removed_by(last_tree + 1), is_inferred }
     }
@@ -129,8 +175,12 @@ pub fn follow_forward(steps: [Step], entries: [Int]) -> Fate {
 
 // Returns how many steps come before the one that takes an entry in.
 fn steps_waited(steps: [Step], entry: Int) -> Size {
+  claim result <= steps.size and is_waiting(steps[..result], entry)
+
   var position = entry
   for done, step in steps {
+    invariant position == entry - shrinkage(steps[..done]) and is_waiting(steps[..done], entry)
+
     if position < step.input_size() { return done }
     position -= step.shrinkage()
   }
@@ -190,8 +240,8 @@ fn join_last_two(edit steps: List<Step>) {
   claim steps.size == old steps.size - 1
   claim is_chain(steps) and has_same_ends(steps, old steps)
   claim gives_same_answers(steps, old steps)
-  claim if is_worth_joining((old steps)[steps.size - 1], (old steps)[steps.size]) {
-    space(steps) <= space(old steps)
+  claim if is_worth_joining((old steps)[steps.size - 1], (old steps)[steps.size]) returns is_worth {
+    not is_worth or space(steps) <= space(old steps)
   }
 
   joined = steps[steps.size - 2].joined(steps[steps.size - 1])
@@ -200,19 +250,14 @@ fn join_last_two(edit steps: List<Step>) {
   spec before = (old steps)[..steps.size]
   prove identical(before[..before.size - 1], steps[..steps.size - 1])
 
+  proof follows_links(before, (old steps)[steps.size].input_size())
+
   // Taking the kinds of answer one at a time saves the prover a long search.
   prove every node: Int, original: Int {
     descends(steps, node, original) == descends(old steps, node, original)
   }
 
-  prove every node: Int, pass: Int {
-    is_invented_by(steps, node, pass) == is_invented_by(old steps, node, pass)
-  }
-
-  prove every node: Int {
-    rests_on_guess(steps, node) == rests_on_guess(old steps, node)
-  }
-
+  proof join_keeps_origins(old steps, steps)
   proof join_keeps_fates(old steps, steps)
 }
 
@@ -226,11 +271,13 @@ fn is_worth_joining(earlier: Step, later: Step) -> Bool {
   earlier.joined_size_limit(later) <= earlier.size() + later.size()
 }
 
-// Whether a path of links leads from a node of the chain's last tree to a node of its first.
+// Whether a path of links leads from a node of the chain's last tree to an entry, or the node is
+// that entry and is still waiting.
 pub spec fn descends(steps: [Step], node: Int, original: Int) -> Bool {
   step = steps.last() else return node == original
+  if node >= step.output_size() { return original == node + shrinkage(steps) }
   any source: Int {
-    step.links(node, source) and descends(steps[..steps.size - 1], source, original)
+    step.sources.has(node, source) and descends(steps[..steps.size - 1], source, original)
   }
 }
 
@@ -238,7 +285,7 @@ pub spec fn descends(steps: [Step], node: Int, original: Int) -> Bool {
 pub spec fn is_invented_by(steps: [Step], node: Int, pass: Int) -> Bool {
   step = steps.last() else return false
   step.inventors.has(node, pass) or any source: Int {
-    step.links(node, source) and is_invented_by(steps[..steps.size - 1], source, pass)
+    step.sources.has(node, source) and is_invented_by(steps[..steps.size - 1], source, pass)
   }
 }
 
@@ -246,7 +293,7 @@ pub spec fn is_invented_by(steps: [Step], node: Int, pass: Int) -> Bool {
 pub spec fn rests_on_guess(steps: [Step], node: Int) -> Bool {
   step = steps.last() else return false
   step.is_guess(node) or any source: Int {
-    step.links(node, source) and rests_on_guess(steps[..steps.size - 1], source)
+    step.sources.has(node, source) and rests_on_guess(steps[..steps.size - 1], source)
   }
 }
 
@@ -307,14 +354,134 @@ pub spec fn has_same_ends(a: [Step], b: [Step]) -> Bool {
 }
 
 proof fn extend_both(a: [Step], b: [Step], step: Step) {
-  require gives_same_answers(a, b)
+  require gives_same_answers(a, b), shrinkage(a) == shrinkage(b)
 
   claim gives_same_answers(a + [step], b + [step])
 }
 
+// What some nodes lead back to, in terms of their sources in the last step.
+proof fn step_back(before: [Step], steps: [Step], nodes: [Int], sources: [Int]) {
+  require steps.size > 0, identical(before, steps[..steps.size - 1])
+
+  spec step = steps[steps.size - 1]
+
+  require every source: Int {
+    sources.has(source) == any node in nodes { step.sources.has(node, source) }
+  }
+
+  claim shrinkage(steps) == shrinkage(before) + step.input_size() - step.output_size()
+  claim every entry: Int {
+    (any node in nodes { descends(steps, node, entry) })
+      == ((any node in nodes {
+        node >= step.output_size() and entry == node + shrinkage(steps)
+      }) or any source in sources { descends(before, source, entry) })
+  }
+
+  claim every pass: Int {
+    (any node in nodes { is_invented_by(steps, node, pass) })
+      == ((any node in nodes { step.inventors.has(node, pass) })
+        or any source in sources { is_invented_by(before, source, pass) })
+  }
+
+  claim (any node in nodes { rests_on_guess(steps, node) })
+    == ((any node in nodes { step.is_guess(node) })
+      or any source in sources { rests_on_guess(before, source) })
+}
+
+// How far some entries get, in terms of what's left of them before the last step.
+proof fn step_forward(before: [Step], steps: [Step], entries: [Int], nodes: [Int]) {
+  require steps.size > 0, identical(before, steps[..steps.size - 1])
+  require every at: Int {
+    nodes.has(at) == any entry in entries { descends(before, at, entry) }
+  }
+
+  spec step = steps[steps.size - 1]
+  claim if every entry in entries { not is_waiting(steps, entry) } {
+    every at: Int {
+      (any entry in entries { descends(steps, at, entry) })
+        == any node in nodes { step.successors.has(node, at) }
+    }
+  }
+
+  claim every tree: Int {
+    (any entry in entries { lasts(steps, entry, tree) })
+      == ((any entry in entries { lasts(before, entry, tree) })
+        or any node in nodes { step.lasts(node, tree) })
+  }
+
+  claim (any entry in entries { is_doubted(steps, entry) })
+    == ((any entry in entries { is_doubted(before, entry) })
+      or any node in nodes { step.doubts(node) })
+}
+
+// A node that's waiting has no past.
+pub proof fn waiting_has_no_past(steps: [Step]) {
+  claim every node: Int, pass: Int {
+    if is_invented_by(steps, node, pass) {
+      steps.size > 0 and node < steps[steps.size - 1].output_size()
+    }
+  }
+
+  claim every node: Int {
+    if rests_on_guess(steps, node) {
+      steps.size > 0 and node < steps[steps.size - 1].output_size()
+    }
+  }
+}
+
+proof fn join_keeps_origins(apart: [Step], joined: [Step]) {
+  require joined.size > 0, apart.size == joined.size + 1, is_chain(apart)
+
+  spec at = joined.size - 1
+
+  require identical(apart[..at], joined[..at]), joined[at].does_both(apart[at], apart[at + 1])
+
+  claim every node: Int, pass: Int {
+    is_invented_by(joined, node, pass) == is_invented_by(apart, node, pass)
+  }
+
+  claim every node: Int { rests_on_guess(joined, node) == rests_on_guess(apart, node) }
+
+  waiting_has_no_past(apart[..at])
+  spec first = apart[..apart.size - 1]
+  prove identical(first[..first.size - 1], apart[..at])
+  prove every middle: Int, pass: Int {
+    is_invented_by(first, middle, pass)
+      == (apart[at].inventors.has(middle, pass) or any source: Int {
+        apart[at].links(middle, source) and is_invented_by(apart[..at], source, pass)
+      })
+  }
+
+  prove every middle: Int {
+    rests_on_guess(first, middle)
+      == (apart[at].is_guess(middle) or any source: Int {
+        apart[at].links(middle, source) and rests_on_guess(apart[..at], source)
+      })
+  }
+}
+
+// The nodes that are still waiting come from themselves, as if the last step had kept them.
+proof fn follows_links(steps: [Step], count: Size) {
+  require is_chain(steps), steps.size > 0
+
+  spec step = steps[steps.size - 1]
+  spec before = steps[..steps.size - 1]
+  claim every node: Int, original: Int {
+    if node < count {
+      descends(steps, node, original) == any source: Int {
+        step.links(node, source) and descends(before, source, original)
+      }
+    }
+  }
+
+  prove every node in step.output_size()..count {
+    step.links(node, node + step.input_size() - step.output_size())
+  }
+}
+
 // Proving this apart from the rest of `join_last_two` saves the prover a long search.
 proof fn join_keeps_fates(apart: [Step], joined: [Step]) {
-  require joined.size > 0, apart.size == joined.size + 1
+  require joined.size > 0, apart.size == joined.size + 1, is_chain(apart)
 
   spec at = joined.size - 1
 
@@ -338,19 +505,48 @@ proof fn join_keeps_fates(apart: [Step], joined: [Step]) {
   }
 
   claim every original: Int { is_doubted(joined, original) == is_doubted(apart, original) }
+
+  follows_links(apart[..at + 1], apart[at + 1].input_size())
+}
+
+// Whether nothing is left of an entry, and the first steps say all that there is to say of it.
+spec fn ends_within(steps: [Step], count: Int, original: Int) -> Bool {
+  0 <= count <= steps.size
+    and (every node: Int { not descends(steps, node, original) })
+    and (every tree: Int {
+      lasts(steps, original, tree) == lasts(steps[..count], original, tree)
+    })
+    and is_doubted(steps, original) == is_doubted(steps[..count], original)
+}
+
+// Whether none of the steps has taken an entry in.
+pub spec fn is_waiting(steps: [Step], entry: Int) -> Bool {
+  step = steps.last() else return true
+  entry >= step.output_size() + shrinkage(steps)
+}
+
+pub spec fn is_untouched(steps: [Step], entry: Int) -> Bool {
+  (every node: Int {
+    descends(steps, node, entry) == (node == entry - shrinkage(steps))
+  })
+    and (every tree: Int { not lasts(steps, entry, tree) })
+    and not is_doubted(steps, entry)
+}
+
+pub proof fn waiting_changes_nothing(steps: [Step], entry: Int) {
+  require is_chain(steps), is_waiting(steps, entry)
+
+  claim is_untouched(steps, entry)
+
+  if steps.size > 0 { waiting_changes_nothing(steps[..steps.size - 1], entry) }
 }
 
 // Once nothing is left of an original, no later step brings it back.
 proof fn stays_gone(steps: [Step], count: Int, original: Int) {
-  require 0 <= count <= steps.size
+  require is_chain(steps), 0 <= count <= steps.size, not is_waiting(steps[..count], original)
   require every node: Int { not descends(steps[..count], node, original) }
 
-  claim every node: Int { not descends(steps, node, original) }
-  claim every tree: Int {
-    lasts(steps, original, tree) == lasts(steps[..count], original, tree)
-  }
-
-  claim is_doubted(steps, original) == is_doubted(steps[..count], original)
+  claim ends_within(steps, count, original) and not is_waiting(steps, original)
 
   if count < steps.size { stays_gone(steps[..steps.size - 1], count, original) }
 }
@@ -371,7 +567,7 @@ pub proof fn inventors_have_run(steps: [Step]) {
 // An original gets as far as the chain's last tree exactly when a node of that tree descends from
 // it.
 pub proof fn survivors_last(steps: [Step], original: Int) {
-  require is_chain(steps), steps.size > 0
+  require is_chain(steps), not is_waiting(steps, original)
 
   spec end = steps[steps.size - 1].last_pass
   claim every tree: Int {
@@ -385,5 +581,23 @@ pub proof fn survivors_last(steps: [Step], original: Int) {
     }
   }
 
-  if steps.size > 1 { survivors_last(steps[..steps.size - 1], original) }
+  spec before = steps[..steps.size - 1]
+  if is_waiting(before, original) {
+    waiting_changes_nothing(before, original)
+  } else {
+    survivors_last(before, original)
+  }
+}
+
+// Links lead from nodes to entries and back, and never to a position that there isn't.
+pub proof fn stays_in_range(steps: [Step]) {
+  require is_chain(steps)
+
+  claim every node: Int, entry: Int {
+    if descends(steps, node, entry) { (node >= 0) == (entry >= 0) }
+  }
+
+  claim steps.size == 0 or steps[steps.size - 1].output_size() + shrinkage(steps) >= 0
+
+  if steps.size > 0 { stays_in_range(steps[..steps.size - 1]) }
 }

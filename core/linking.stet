@@ -7,15 +7,26 @@ import ./trees { Mark }
 
 // The trees that a pass may build on, end to end: its own history's, and then those that it
 // includes.
-pub type Input { names: Names, trees: List<InputTree>, pub readonly size: Size }
+pub type Input {
+  pub readonly names: Names,
+  pub readonly trees: List<InputTree>,
+  pub readonly size: Size,
+}
+  claim @trees.size == @names.list.size
+  claim every at, tree in @trees {
+    tree.start + tree.size <= @size
+      and every before in 0..at { @trees[before].start + @trees[before].size <= tree.start }
+  }
 
-data InputTree { number: Int, start: Size, size: Size }
+pub data InputTree { number: Int, start: Size, size: Size }
 
 pub fn Input.new(history: HistoryName, number: Int, size: Size) -> Input {
   Input { names: Names.new(history), trees: [InputTree { number, start: 0, size }], size }
 }
 
 pub fn Input.add(edit self, history: HistoryName, number: Int, size: Size) {
+  proved require not @names.list.has(history)
+
   @names.push(history)
   @trees.push(InputTree { number, start: @size, size })
   @size += size
@@ -39,7 +50,7 @@ pub fn read_marks(marks: [Mark], input: Input) -> List<Link?> fails Problem {
     :copied(id) => Link { how: :copied, sources: [input.position_of(id)] }
     :merged(parts) => Link {
       how: if parts.sources.is_empty() { :invented } else { :merged },
-      sources: parts.sources.list().map(id => input.position_of(id)).sorted(),
+      sources: input.positions_of(parts.sources.list()),
       is_invented: parts.has_invented_part,
       has_unmarked_part: parts.has_unmarked_part,
     }
@@ -65,24 +76,47 @@ pub fn mark_repeats_as_copies(edit links: [Link], input_size: Size) {
   }
 }
 
+// Returns the nodes' positions in ascending order.
+fn Input.positions_of(self, nodes: [Id]) -> List<Int> fails Problem {
+  claim fails == any id in nodes { not @has(id) }
+  claim if succeeds {
+    every position: Int {
+      result.has(position) == any id in nodes { @has_at(id, position) }
+    }
+  }
+
+  var positions = nodes.map(id => @position_of(id))
+  positions.sort()
+  positions
+}
+
 fn Input.position_of(self, id: Id) -> Int fails Problem {
+  claim fails == not @has(id)
+  claim if succeeds {
+    every position: Int { @has_at(id, position) == (position == result) }
+  }
+
   tree = @trees[@names.find(id.history) else fail :other_history(id)]
   if id.tree != tree.number or not 0 <= id.position < tree.size { fail :not_in_latest_tree(id) }
   tree.start + id.position
 }
 
-spec fn Input.has(self, id: Id) -> Bool {
-  any position: Int { @has_at(id, position) }
+pub spec fn Input.has(self, id: Id) -> Bool {
+  any at in 0..@trees.size { @tree_has(at, id) }
 }
 
 // Whether a node is in the input, at that position.
 pub spec fn Input.has_at(self, id: Id, position: Int) -> Bool {
-  any at, tree in @trees {
-    @names.list.get(at) == id.history
-      and id.tree == tree.number
-      and 0 <= id.position < tree.size
-      and position == tree.start + id.position
+  any at in 0..@trees.size {
+    @tree_has(at, id) and position == @trees[at].start + id.position
   }
+}
+
+pub spec fn Input.tree_has(self, at: Int, id: Id) -> Bool {
+  0 <= at < @trees.size
+    and id.history == @names.list[at]
+    and id.tree == @trees[at].number
+    and 0 <= id.position < @trees[at].size
 }
 
 // Whether a link says just what a mark does.

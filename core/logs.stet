@@ -25,6 +25,9 @@ pub type PassLog {
     step.first_pass == 1 and step.input_size() >= @original_size
   }
   claim chains.is_chain(@steps)
+  claim @entry_count >= @original_size
+  claim @entry_count
+    == (@steps.last()?.output_size() else @original_size) + chains.shrinkage(@steps)
 
 pub fn PassLog.new(take name: HistoryName, original_size: Size) -> PassLog {
   PassLog {
@@ -38,6 +41,9 @@ pub fn PassLog.new(take name: HistoryName, original_size: Size) -> PassLog {
 }
 
 pub fn PassLog.record(edit self, name: Str, included_size: Size, links: [Link]) {
+  claim @adds_pass(old self, name, links) and @entry_count == old @entry_count + included_size
+  claim @steps.last()?.input_size() == (old self).latest_size() + included_size
+
   @steps.push(Step.of_pass(@pass_count() + 1, @latest_size() + included_size, links))
   @pass_names.push(name)
   @entry_count += included_size
@@ -46,6 +52,9 @@ pub fn PassLog.record(edit self, name: Str, included_size: Size, links: [Link]) 
 pub fn PassLog.add_child(edit self, distance: Int) { @children.push(distance) }
 
 pub fn PassLog.squash(edit self, first: Int, last: Int) {
+  claim @answers_like(old self)
+  claim chains.space(@steps) <= chains.space(old @steps)
+
   @steps = chains.squashed(@steps.take(), first, last)
 }
 
@@ -65,7 +74,41 @@ pub fn PassLog.ids_in(self, tree: Int, positions: [Int]) -> List<Id> {
 }
 
 pub fn PassLog.pass(self, number: Int) -> Pass {
+  claim @has_pass(result) and result.number == number
+
   Pass { number, name: @pass_names[number - 1], history: @name }
+}
+
+// Adds the ids of those of the entries that are originals.
+pub fn PassLog.add_originals(self, edit originals: List<Id>, entries: [Int]) {
+  claim every id: Id {
+    originals.has(id) == ((old originals).has(id) or @has_original_among(id, entries))
+  }
+
+  for done, entry in entries {
+    invariant every id: Id {
+      originals.has(id) == ((old originals).has(id) or @has_original_among(id, entries[..done]))
+    }
+
+    if entry < @original_size { originals.push(@id(0, entry)) }
+  }
+}
+
+pub fn PassLog.add_passes(self, edit passes: List<Pass>, numbers: [Int]) {
+  claim numbers.is_empty() or passes.size > 0
+  claim every pass: Pass {
+    passes.has(pass) == ((old passes).has(pass) or (@has_pass(pass) and numbers.has(pass.number)))
+  }
+
+  for done, number in numbers {
+    invariant passes.size >= done
+    invariant every pass: Pass {
+      passes.has(pass)
+        == ((old passes).has(pass) or (@has_pass(pass) and numbers[..done].has(pass.number)))
+    }
+
+    passes.push(@pass(number))
+  }
 }
 
 // Returns how many steps lead up to the tree of one of its ids, or fails if there's no such node.
@@ -88,3 +131,54 @@ pub fn PassLog.size_after(self, step_count: Int) -> Size {
 }
 
 pub fn PassLog.latest_size(self) -> Size { @size_after(@steps.size) }
+
+pub spec fn PassLog.has_original(self, id: Id) -> Bool {
+  id.history == @name and id.tree == 0 and 0 <= id.position < @original_size
+}
+
+pub spec fn PassLog.has_original_among(self, id: Id, entries: [Int]) -> Bool {
+  id.history == @name and id.tree == 0 and id.position < @original_size and entries.has(id.position)
+}
+
+pub spec fn PassLog.has_pass(self, pass: Pass) -> Bool {
+  pass.history == @name
+    and 1 <= pass.number <= @pass_names.size
+    and pass.name == @pass_names[pass.number - 1]
+}
+
+// Whether this log is that one with one more pass, which has these links.
+pub spec fn PassLog.adds_pass(self, before: PassLog, name: Str, links: [Link]) -> Bool {
+  step = @steps.last() else return false
+  @follows(before)
+    and @pass_names == before.pass_names + [name]
+    and step.output_size() == links.size
+    and every position, link in links { step.stores(position, link) }
+}
+
+pub spec fn PassLog.follows(self, before: PassLog) -> Bool {
+  @name == before.name
+    and @original_size == before.original_size
+    and @pass_names.size == before.pass_names.size + 1
+    and @pass_names[..before.pass_names.size] == before.pass_names
+    and @steps.size == before.steps.size + 1
+    and identical(@steps[..before.steps.size], before.steps)
+    and @steps[before.steps.size].is_one_pass()
+}
+
+pub spec fn PassLog.has_same_passes(self, other: PassLog) -> Bool {
+  @name == other.name
+    and @original_size == other.original_size
+    and @entry_count == other.entry_count
+    and @pass_names == other.pass_names
+    and identical(@steps, other.steps)
+}
+
+// Whether two logs have the same entries and latest nodes, and link them in the same way.
+pub spec fn PassLog.answers_like(self, other: PassLog) -> Bool {
+  @name == other.name
+    and @original_size == other.original_size
+    and @entry_count == other.entry_count
+    and @pass_names == other.pass_names
+    and chains.has_same_ends(@steps, other.steps)
+    and chains.gives_same_answers(@steps, other.steps)
+}

@@ -12,6 +12,9 @@ pub type Names {
   claim @list.size > 0
   claim every name, at in @later { 0 < at < @list.size and @list[at] == name }
   claim every at in 1..@list.size { @list[at] != @list[0] and @later.get(@list[at]) == at }
+  claim every a in 0..@list.size {
+    every b in 0..a { @list[a] != @list[b] }
+  }
 
 const end_size = 128
 
@@ -29,6 +32,18 @@ pub fn Names.push(edit self, name: HistoryName) {
   @later[name] = @list.size
   if is_long(name.value) { @long_by_ends[ends(name.value)] = @list.size }
   @list.push(name)
+}
+
+pub fn Names.append(edit self, other: Names) {
+  proved require every name in other.list { not @list.has(name) }
+
+  claim @list == old @list + other.list
+
+  for done, name in other.list {
+    invariant @list == old @list + other.list[..done]
+
+    @push(name)
+  }
 }
 
 pub fn Names.has(self, name: HistoryName) -> Bool {

@@ -93,6 +93,8 @@ pub fn Rows.inverted(self, size: Size) -> Rows {
 pub spec fn Rows.has(self, at: Int, item: Int) -> Bool {
   opaque
 
+  claim if result { 0 <= at < @size() }
+
   0 <= at < @size() and @row(at).has(item)
 }
 

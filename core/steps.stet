@@ -121,7 +121,7 @@ pub fn Step.last_tree_of(self, nodes: [Int]) -> Int? {
   claim (result is none) == nodes.is_empty()
   claim if result is some(last) {
     @first_pass - 1 <= last <= @last_pass and every tree: Int {
-      (tree <= last) == any node in nodes { @carries(node, tree) }
+      (tree <= last) == any node in nodes { @lasts(node, tree) }
     }
   }
 
@@ -142,11 +142,16 @@ pub fn Step.joined(self, next: Step) -> Step {
   claim result.first_pass == @first_pass and result.last_pass == next.last_pass
   claim result.input_size() == next.input_size() + @shrinkage()
   claim result.output_size() == next.output_size()
-  claim result.size() <= @joined_size_limit(next)
+  claim if @joined_size_limit(next) returns limit { result.size() <= limit }
   claim result.does_both(self, next)
 
   if @output_size() == next.input_size() { return @joined_directly(next) }
-  @widened(next.input_size()).joined_directly(next)
+  wide = @widened(next.input_size())
+  prove every node in @input_size()..wide.input_size() {
+    wide.sources.has(node - @shrinkage(), node)
+  }
+
+  wide.joined_directly(next)
 }
 
 // Returns a step that says the same as this one, but has that many output nodes, since it takes in
@@ -156,12 +161,20 @@ fn Step.widened(self, output_size: Size) -> Step {
 
   claim result.first_pass == @first_pass and result.last_pass == @last_pass
   claim result.output_size() == output_size and result.shrinkage() == @shrinkage()
-  claim every node: Int, source: Int { result.links(node, source) == @links(node, source) }
+  claim every node: Int, source: Int {
+    result.sources.has(node, source) == (node < output_size and @links(node, source))
+  }
+
   claim every node: Int, pass: Int {
     result.inventors.has(node, pass) == @inventors.has(node, pass)
   }
 
-  claim every node: Int, tree: Int { result.lasts(node, tree) == @lasts(node, tree) }
+  claim every node: Int, tree: Int {
+    result.lasts(node, tree)
+      == (@lasts(node, tree)
+        or (@input_size() <= node < result.input_size() and tree <= @last_pass))
+  }
+
   claim every node: Int {
     result.is_guess(node) == @is_guess(node) and result.doubts(node) == @doubts(node)
   }
@@ -209,9 +222,9 @@ fn Step.joined_directly(self, next: Step) -> Step {
   }
 
   claim every node: Int, tree: Int {
-    result.carries(node, tree)
-      == (@carries(node, tree)
-        or any middle: Int { @sources.has(middle, node) and next.carries(middle, tree) })
+    result.lasts(node, tree)
+      == (@lasts(node, tree)
+        or any middle: Int { @sources.has(middle, node) and next.lasts(middle, tree) })
   }
 
   claim every node: Int {
@@ -270,7 +283,7 @@ fn Step.joined_directly(self, next: Step) -> Step {
     (endings[node].last_tree() == next.last_pass) == any later: Int { successors.has(node, later) }
   } by {
     prove (endings[node].last_tree() == next.last_pass) == any middle: Int {
-      @sources.has(middle, node) and next.carries(middle, next.last_pass)
+      @sources.has(middle, node) and next.lasts(middle, next.last_pass)
     }
   }
 
@@ -291,8 +304,8 @@ fn Step.last_tree_across(self, next: Step, node: Int) -> Int {
   claim if @output_size() == next.input_size() and @last_pass + 1 == next.first_pass {
     @first_pass - 1 <= result <= next.last_pass and every tree: Int {
       (tree <= result)
-        == (@carries(node, tree)
-          or any middle: Int { @sources.has(middle, node) and next.carries(middle, tree) })
+        == (@lasts(node, tree)
+          or any middle: Int { @sources.has(middle, node) and next.lasts(middle, tree) })
     }
   }
 
@@ -366,13 +379,8 @@ pub spec fn Step.is_guess(self, node: Int) -> Bool {
 }
 
 // Whether there's such an input node, and something of it got at least as far as this tree.
-pub spec fn Step.carries(self, node: Int, tree: Int) -> Bool {
-  0 <= node < @endings.size and tree <= @endings[node].last_tree()
-}
-
-// The same, for a node that may be waiting.
 pub spec fn Step.lasts(self, node: Int, tree: Int) -> Bool {
-  @carries(node, tree) or (node >= @input_size() and tree <= @last_pass)
+  0 <= node < @endings.size and tree <= @endings[node].last_tree()
 }
 
 // Whether a node after the step came from one before it, or is the same waiting node.
@@ -384,19 +392,20 @@ pub spec fn Step.links(self, node: Int, source: Int) -> Bool {
 // Whether this step says just what those two do, one after the other.
 pub spec fn Step.does_both(self, first: Step, next: Step) -> Bool {
   (every node: Int, source: Int {
-    @links(node, source)
-      == any middle: Int { next.links(node, middle) and first.links(middle, source) }
+    @sources.has(node, source) == any middle: Int {
+      next.sources.has(node, middle) and first.links(middle, source)
+    }
   })
     and (every node: Int, pass: Int {
       @inventors.has(node, pass)
         == (next.inventors.has(node, pass) or any middle: Int {
-          next.links(node, middle) and first.inventors.has(middle, pass)
+          next.sources.has(node, middle) and first.inventors.has(middle, pass)
         })
     })
     and (every node: Int {
       @is_guess(node)
         == (next.is_guess(node)
-          or any middle: Int { next.links(node, middle) and first.is_guess(middle) })
+          or any middle: Int { next.sources.has(node, middle) and first.is_guess(middle) })
     })
     and (every node: Int, tree: Int {
       @lasts(node, tree)
@@ -424,6 +433,18 @@ pub spec fn Step.hops_cast_doubt_on(self, node: Int) -> Bool {
     } else {
       any later: Int { @is_guess(later) }
     }
+}
+
+pub spec fn Step.is_one_pass(self) -> Bool {
+  @first_pass == @last_pass and every node: Int { @doubts(node) == @hops_cast_doubt_on(node) }
+}
+
+// Whether a step of one pass has this link for an output node.
+pub spec fn Step.stores(self, node: Int, link: Link) -> Bool {
+  0 <= node < @output_size()
+    and @hows[node] == link.reported_how()
+    and @sources.row(node) == link.sources
+    and @inventors.row(node) == if link.is_invented { [@last_pass] } else { [] }
 }
 
 // How many numbers a joined step would store if it had only the next step's first `count` nodes,
