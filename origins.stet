@@ -357,7 +357,7 @@ spec fn History.would_repeat_a_name(self, includes: [History]) -> Bool {
   }
 }
 
-spec fn History.is_last_pass(self, pass: Pass) -> Bool {
+pub spec fn History.is_last_pass(self, pass: Pass) -> Bool {
   @family.own.has_pass(pass) and pass.number == @pass_count()
 }
 
@@ -383,6 +383,7 @@ spec fn History.goes_on_from(self, before: History, marks: [trees.Mark]) -> Bool
   (every position, mark in marks {
     mark is :unmarked or @follows_mark(before, @id(@pass_count(), position), mark)
   })
+    and (every pass: Pass { not (before.has_pass(pass) and @is_last_pass(pass)) })
     and every original: Id {
       if before.is_original(original) {
         @adds_blame(before, original) and @adds_doubt(before, original)

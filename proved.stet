@@ -66,24 +66,64 @@ pub fn fates_around_pass(
   edit history: History,
   name: Str,
   edit tree: Tree<Int>,
+  includes: [History],
   original: Id,
 ) -> (Fate, Fate) {
-  // What was removed stays removed by the same pass, and what goes now is blamed on this one.
   claim if succeeds and (old history).is_original(original) {
-    match result.0.outcome {
-      :removed_by(pass) => result.1.outcome == :removed_by(pass)
-      :became(_) => if result.1.outcome is :removed_by(pass) {
-        pass.number == history.pass_count() and pass.name == name
-      }
-    }
-  }
-
-  // No later pass makes a guess certain.
-  claim if succeeds and (old history).is_original(original) and result.0.is_inferred {
-    result.1.is_inferred
+    moves_no_blame(result.0, result.1, history, name)
   }
 
   before = history.fate(original)
-  history.record(name, edit tree)
+  history.record(name, edit tree, includes)
   (before, history.fate(original))
+}
+
+// Returns an original's fate in its own history, and then in one that has just included that.
+pub fn fates_around_include(
+  edit history: History,
+  name: Str,
+  edit tree: Tree<Int>,
+  includes: [History],
+  at: Int,
+  original: Id,
+) -> (Fate, Fate) {
+  require 0 <= at < includes.size
+
+  claim if succeeds and includes[at].is_original(original) {
+    moves_no_blame(result.0, result.1, history, name)
+  }
+
+  before = includes[at].fate(original)
+  history.record(name, edit tree, includes)
+
+  // Taking the parts one at a time saves the prover a long search.
+  spec other = includes[at]
+  prove if other.is_original(original) {
+    history.is_original(original)
+      and (not other.doubts(original) or history.doubts(original))
+      and (every pass: Pass {
+        if other.removes(pass, original) { history.removes(pass, original) }
+      })
+      and (every pass: Pass {
+        if history.removes(pass, original) {
+          other.removes(pass, original) or history.is_last_pass(pass)
+        }
+      })
+      and every pass: Pass {
+        if history.is_last_pass(pass) { pass.name == name }
+      }
+  }
+
+  (before, history.fate(original))
+}
+
+// What was removed stays removed by the same pass, what goes now is blamed on the history's last
+// one, and no guess has become certain.
+spec fn moves_no_blame(before: Fate, after: Fate, history: History, name: Str) -> Bool {
+  (not before.is_inferred or after.is_inferred) and match before.outcome {
+    :removed_by(pass) => after.outcome == :removed_by(pass)
+    :became(_) => if after.outcome is :removed_by(pass) {
+      history.is_last_pass(pass) and pass.name == name
+    }
+  }
 }

@@ -587,6 +587,12 @@ pub proof fn survivors_last(steps: [Step], original: Int) {
   } else {
     survivors_last(before, original)
   }
+
+  // Naming what the last step does saves the prover a long search.
+  spec step = steps[steps.size - 1]
+  prove every node: Int {
+    step.lasts(node, end) == any later: Int { step.sources.has(later, node) }
+  }
 }
 
 // Links lead from nodes to entries and back, and never to a position that there isn't.

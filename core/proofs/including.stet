@@ -229,6 +229,32 @@ proof fn inner_entry_goes_on(
     and same.start == inner.start
     and identical(same.log, inner.log)
   prove every at: Int { same.carries(entry, at) == inner.carries(entry, at) }
+
+  // Unfolding each side once saves the prover a long search.
+  prove every node: Int {
+    after.leads(node, base + member, entry) == (any at: Int {
+      inner.carries(entry, at) and after.leads(node, base + inner.parent, inner.start + at)
+    })
+      and other.leads(node, member, entry) == any at: Int {
+        inner.carries(entry, at) and other.leads(node, inner.parent, inner.start + at)
+      }
+  }
+
+  // So does this.
+  prove every outer in 0..=after.included.size {
+    every tree: Int {
+      if outer < base + member {
+        after.lasts(base + member, entry, outer, tree) == (any at: Int {
+          inner.carries(entry, at)
+            and after.lasts(base + inner.parent, inner.start + at, outer, tree)
+        })
+          and other.lasts(member, entry, outer - base, tree) == any at: Int {
+            inner.carries(entry, at)
+              and other.lasts(inner.parent, inner.start + at, outer - base, tree)
+          }
+      }
+    }
+  }
 }
 
 // Whether the last pass is blamed for an entry just if it dropped what was left of it, and each
