@@ -54,7 +54,7 @@ A history's name can be any text, such as its file's name, and is compared exact
 
 **Histories with the same name can't be told apart.** A node of one may be mistaken for the node of the other that has the same numbers, so give each its own name.
 
-All of a history's ids share one copy of its name, so a long one costs a node nothing, unless it's used beside another of the same size that differs only in the middle. But a Map or a Set reads all of a key, so within one history key it by `id.position` or `(id.tree, id.position)`.
+All of a history's ids share one copy of its name, so a long one costs a node nothing. The exceptions are two long names in one history that differ only in the middle, and a merge of nodes whose histories' names share a long start. But a Map or a Set reads all of a key, so within one history key it by `id.position` or `(id.tree, id.position)`.
 
 ## Including other files
 Give each file its own history, and list them when you record the pass that includes them. That pass may keep, copy and merge the nodes of their latest trees, and it removed whatever it leaves out.
@@ -143,29 +143,31 @@ For a fate, follow the node and all that came from it through each later pass. F
 So a fate can be a guess though the nodes that it lists have certain origins. And it can be certain though it leaves out a copy that was rebuilt without a mark, if that copy is traced to some other node. Squashing changes neither flag.
 
 ## What's proved and what's tested
-These are proved, for every call that returns:
-- `record` refuses a pass exactly when a mark names an id that the latest tree doesn't have, which includes every id of a history with another name. A refusal changes neither the history nor the tree. A `squash_passes` that fails changes nothing either.
-- `origin`, `fate` and `trail` fail with `:other_history` for every id of a history with another name.
-- A marked node gets just the originals and inventors of the nodes that its mark names, and its own pass if it or a part of it was invented. No guess overrules that.
+These are proved, for every call that returns. The originals and passes may be those of any history inside the one that's asked, at any depth.
+- `record` refuses a pass with `:repeated_name` if it would repeat a name. Otherwise it refuses exactly when a mark names an id that's in neither the latest tree nor that of a history that the pass lists. A refusal changes neither the history nor the tree. A `squash_passes` that fails changes nothing either.
+- No name appears twice in a history. A pass adds just itself, and the names, originals and passes of the histories that it includes.
+- `origin`, `fate` and `trail` fail with `:other_history` for every id of a history that's neither the one asked nor inside it.
+- A marked node gets just the originals and inventors of the nodes that its mark names, and its own pass if it or a part of it was invented. For an included node, those are the ones that its own history gave it. No guess overrules that.
 - `Tree.merged` names just what's named by its parts and everything below them. It's unmarked exactly if none of those is marked, and otherwise its hop is `inferred` exactly if one of them is unmarked, or is such a merge.
-- No final node is refused by `origin`, and each leads back to an original or to a named pass. This rests on a check in every `record`, that each node was given a source or was invented.
+- No final node is refused by `origin`, and each leads back to an original or to a named pass. This rests on a check in every `record`, that each node was given a source or was invented, and one in every `origin`, that the history found for an included node does hold it.
 - `origin` gives a final node exactly the originals and the passes that the recorded links lead to. It says `is_inferred` exactly when the node, or one that it came from, was left unmarked or merged from an unmarked part.
 - A final node's `origin` lists an original exactly when that original's `fate` lists the node.
-- An original's `fate` blames the pass that dropped the last thing that came from it, and later passes never move that blame.
-- An original's `fate` says `is_inferred` exactly when the rule above holds of the recorded hops, and no later pass makes it certain again.
+- An original's `fate` blames the pass that dropped the last thing that came from it, and later passes never move that blame. Nor does including its history.
+- An original's `fate` says `is_inferred` exactly when the rule above holds of the recorded hops, and neither a later pass nor including its history makes it certain again.
 - Squashing doesn't change which originals a final node is traced to, which passes invented it, which pass removed an original, or whether a final node's origin or an original's fate is a guess. It never increases `size()`.
 
 The proofs stop here:
 - They don't rule out a panic, so only tests show that a valid pass never causes one.
 - They start from the list of a tree's marks. Walking the tree to read those, and to give each node its id, is only tested.
-- They don't say which problem `record` refuses a pass with, or cover `find`, or what's answered about the nodes of the middle trees.
+- They don't say which problem `record` refuses a mark with, or which name a refusal has. They don't cover `find`, a trail's hops, or what's answered about the nodes of the middle trees. An included history's latest tree is one of those.
 - They say which items a list has, but not their order, or that none is repeated.
 - They would hold whatever sources inference chose, and if a squash saved nothing. So where a pass left nodes unmarked, they don't show that the right original or pass is blamed.
 - Generic code is proved for the types of value that this folder uses.
 
 The rest is only tested:
-- Against a plain model, on random passes and squashes: the rules of inference, which the model works out for itself, the marks that `Tree`'s calls make, new ids, and every node's whole `origin`, `fate` and `trail`, in the middle trees too.
+- Against a plain model, on random passes and squashes: the rules of inference, which the model works out for itself, the marks that `Tree`'s calls make, new ids, and every node's whole `origin`, `fate` and `trail`, in the middle trees too. The same goes for files that include each other and are then rewritten and squashed, which checks the order of the answers, which repeated name is refused, and that neither history changes the other's answers.
 - On random trees: that a pass which keeps the shape is matched node for node, whichever nodes it marks, and so is one that also merges neighbors, or drops a node from between marked ones, or joins lists and cuts off their ends. That forgetting marks, in passes that copy nothing, never changes an origin or a fate without its being called a guess. That a node of a history with another name is refused with that name, and isn't found. Also that `find` works in the middle of a pass.
-- By examples: each rule of inference, each way to use a stale node, which trees a squash forgets, that `size()` counts all that's stored for the passes, and the other functions of `Tree`.
+- By examples: each rule of inference, each way to use a stale node or an included one, which trees a squash forgets, that `size()` counts all that's stored for the passes, and the other functions of `Tree`.
 - On wide, bushy and deep trees of 200,000 nodes, by test/large.stet: the three rules of SPEC.md, and that squashing saves most of the space.
-- On large inputs: that long folds, large joins and long histories don't take quadratic time, and that a long name doesn't slow each node down.
+- On a book of 5,000 chapters, and 1,000 files inside each other, by test/book.stet: that nodes are traced both ways, in under ten seconds.
+- On large inputs: that long folds, large joins, long histories and many passes that include don't take quadratic time, and that a long name doesn't slow each node down.
