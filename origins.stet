@@ -116,7 +116,6 @@ pub fn History.record<T: Owned>(edit self, name: Str, edit tree: Tree<T>, includ
     others.push(other.family)
   }
 
-  proof repeats_are_found(self, includes, others)
   if @family.repeated_name(others) is some(repeated) { fail :repeated_name(repeated) }
 
   input = @family.next_input(others)

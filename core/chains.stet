@@ -71,15 +71,7 @@ fn set_aside_waiting(edit nodes: List<Int>, edit entries: List<Int>, tree_size: 
 
   claim nodes.size + entries.size == old nodes.size + old entries.size
 
-  for done, node in nodes {
-    invariant every entry: Int {
-      entries.has(entry)
-        == ((old entries).has(entry)
-          or any at in nodes[..done] { at >= tree_size and entry == at + offset })
-    }
-
-    invariant entries.size + nodes[..done].count(at => at < tree_size) == old entries.size + done
-
+  for node in nodes {
     if node >= tree_size { entries.push(node + offset) }
   }
 
@@ -129,10 +121,6 @@ pub fn follow_forward(steps: [Step], entries: [Int]) -> Fate {
   offset = entry_offset(steps[..start])
   var nodes = entries.map(entry => entry - offset), is_inferred = false
   for done in start..steps.size {
-    invariant every at: Int {
-      nodes.has(at) == any entry in entries { descends(steps[..done], at, entry) }
-    }
-
     invariant is_inferred == any entry in entries { is_doubted(steps[..done], entry) }
 
     // The loop returns as soon as nothing is left.
@@ -154,9 +142,6 @@ pub fn follow_forward(steps: [Step], entries: [Int]) -> Fate {
     }
 
     prove every entry in entries { not is_waiting(steps[..done + 1], entry) }
-    prove every at: Int {
-      next.has(at) == any entry in entries { descends(steps[..done + 1], at, entry) }
-    }
 
     if next.is_empty() {
       prove every entry in entries { ends_within(steps, done + 1, entry) } by {
@@ -444,7 +429,6 @@ proof fn join_keeps_origins(apart: [Step], joined: [Step]) {
 
   waiting_has_no_past(apart[..at])
   spec first = apart[..apart.size - 1]
-  prove identical(first[..first.size - 1], apart[..at])
   prove every middle: Int, pass: Int {
     is_invented_by(first, middle, pass)
       == (apart[at].inventors.has(middle, pass) or any source: Int {

@@ -88,8 +88,6 @@ pub fn Family.next_input(self, others: [read Family]) -> Input {
   for done, other in others {
     invariant @has_input(input, others[..done])
 
-    prove other.names.list.has(other.own.name)
-    prove every at in 0..done { others[at].names.list.has(input.names.list[at + 1]) }
     input.add(other.own.name, other.own.pass_count(), other.own.latest_size())
   }
 
@@ -232,9 +230,7 @@ pub fn Family.follow_back(self, take first: Nodes) -> List<Visit> {
     }
 
     proof if is_final and waiting.is_empty() { all_is_visited(self, node, visits) }
-    spec all = waiting
     nodes = waiting.pop() else return visits
-    prove identical(all, waiting + [nodes])
   }
 }
 
@@ -258,9 +254,6 @@ pub fn Family.add_included(self, edit waiting: List<Nodes>, member: Int, entries
   var groups = List<Nodes>()
   for done, entry in entries {
     invariant every nodes in groups { @is_latest(nodes) }
-    invariant if groups.is_empty() {
-      every other in entries[..done] { other < @log(member).original_size }
-    }
 
     invariant every child: Int, at: Int {
       is_among(groups, child, at)
@@ -295,8 +288,6 @@ fn Family.add_node(self, edit groups: List<Nodes>, member: Int, position: Int) {
   } else {
     groups.push(Nodes { member, step_count: @log(member).steps.size, positions: [position] })
   }
-
-  prove groups[groups.size - 1].positions.has(position)
 }
 
 // Returns the id that an included entry has in its own history.

@@ -85,11 +85,7 @@ pub fn PassLog.add_originals(self, edit originals: List<Id>, entries: [Int]) {
     originals.has(id) == ((old originals).has(id) or @has_original_among(id, entries))
   }
 
-  for done, entry in entries {
-    invariant every id: Id {
-      originals.has(id) == ((old originals).has(id) or @has_original_among(id, entries[..done]))
-    }
-
+  for entry in entries {
     if entry < @original_size { originals.push(@id(0, entry)) }
   }
 }
@@ -100,15 +96,7 @@ pub fn PassLog.add_passes(self, edit passes: List<Pass>, numbers: [Int]) {
     passes.has(pass) == ((old passes).has(pass) or (@has_pass(pass) and numbers.has(pass.number)))
   }
 
-  for done, number in numbers {
-    invariant passes.size >= done
-    invariant every pass: Pass {
-      passes.has(pass)
-        == ((old passes).has(pass) or (@has_pass(pass) and numbers[..done].has(pass.number)))
-    }
-
-    passes.push(@pass(number))
-  }
+  for number in numbers { passes.push(@pass(number)) }
 }
 
 // Returns how many steps lead up to the tree of one of its ids, or fails if there's no such node.

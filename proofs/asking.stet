@@ -37,16 +37,6 @@ proof fn origin_is_listed(history: History, node: Id, origin: Origin, visits: [f
   } by {
     families.entries_are_natural(history.family, node.position, visit.member)
   }
-
-  prove every visit in visits {
-    every pass in visit.roots.inventors {
-      history.family.credits(node.position, visit.member, pass)
-    }
-  }
-
-  prove every visit in visits {
-    if visit.roots.is_inferred { history.family.guesses(node.position, visit.member) }
-  }
 }
 
 proof fn origin_is_not_empty(history: History, origin: Origin, visits: [families.Visit]) {
@@ -86,8 +76,6 @@ proof fn original_is_in_one_member(history: History, original: Id, member: Int) 
   require history.family.log(member).name == original.history
 
   claim history.is_entry_of(original, member)
-
-  families.names_differ(history.family)
 }
 
 proof fn like_logs_answer_alike(a: History, b: History) {

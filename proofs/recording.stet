@@ -7,16 +7,6 @@ spec fn are_families_of(others: [read Family], includes: [History]) -> Bool {
     and every at in 0..others.size { identical(others[at], includes[at].family) }
 }
 
-proof fn repeats_are_found(history: History, includes: [History], others: [read Family]) {
-  require are_families_of(others, includes)
-
-  claim history.would_repeat_a_name(includes) == not history.family.is_apart_from(others)
-
-  prove every at in 0..others.size {
-    every name: ids.HistoryName { includes[at].knows(name) == others[at].names.list.has(name) }
-  }
-}
-
 proof fn input_is_latest_trees(
   history: History,
   includes: [History],
@@ -27,15 +17,6 @@ proof fn input_is_latest_trees(
 
   claim every id: Id {
     input.has(id) == (history.is_final(id) or any other in includes { other.is_final(id) })
-  }
-
-  prove every id: Id { input.tree_has(0, id) == history.is_final(id) }
-  prove every at in 0..includes.size {
-    every id: Id { input.tree_has(at + 1, id) == includes[at].is_final(id) }
-  }
-
-  prove every at in 1..input.trees.size {
-    every id: Id { input.tree_has(at, id) == includes[at - 1].is_final(id) }
   }
 }
 
@@ -72,36 +53,6 @@ spec fn History.is_made_as_marked(
   }
 }
 
-proof fn link_says_what_mark_does(
-  after: History,
-  before: History,
-  input: linking.Input,
-  at: Int,
-  start: Int,
-  position: Int,
-  link: steps.Link,
-  mark: trees.Mark,
-) {
-  require after.family.own.steps.size > 0, before.family.is_in_input(input, at, start)
-
-  spec step = after.family.own.steps[after.family.own.steps.size - 1]
-
-  require step.stores(position, link), linking.says_the_same(link, mark, input)
-
-  claim after.is_made_as_marked(before, start, position, mark)
-
-  prove every source in 0..before.family.own.latest_size() {
-    step.sources.has(position, start + source) == mark.names(before.id(before.pass_count(), source))
-  } by {
-    prove input.has_at(before.id(before.pass_count(), source), start + source)
-    prove every id: Id {
-      if input.has_at(id, start + source) { id == before.id(before.pass_count(), source) }
-    }
-
-    prove step.sources.has(position, start + source) == link.sources.has(start + source)
-  }
-}
-
 // Whether a history's members are the first's from `base` on, with the same originals and passes,
 // apart from the last pass.
 spec fn History.has_members_of(self, before: History, base: Int) -> Bool {
@@ -122,13 +73,6 @@ proof fn members_are_kept(after: History, before: History, base: Int, start: Int
   require after.family.continues(before.family, base, start)
 
   claim after.has_members_of(before, base)
-
-  families.names_differ(after.family)
-  prove every member in 0..=before.family.included.size {
-    after.family.has_member_like(before.family, base, member)
-  } by {
-    families.members_go_on(after.family, before.family, base, start, member)
-  }
 }
 
 // Whether the originals and passes that have one of a history's names are just its own, apart from
@@ -149,11 +93,6 @@ proof fn all_is_kept(after: History, before: History, base: Int) {
   claim after.has_all_of(before)
 
   families.names_differ(after.family)
-  families.names_differ(before.family)
-  prove every name: ids.HistoryName {
-    before.knows(name)
-      == any member in 0..=before.family.included.size { before.family.log(member).name == name }
-  }
 }
 
 proof fn original_goes_on(
@@ -314,16 +253,6 @@ proof fn inventors_are_inherited(
   families.origin_goes_on(after.family, before.family, base, start, member, position)
   families.names_differ(after.family)
   families.names_differ(before.family)
-  prove every pass: Pass {
-    if before.family.log(member).has_pass(pass) {
-      after.credits(node, pass) == after.family.credits(position, base + member, pass.number)
-        and every source: Id {
-          before.credits(source, pass)
-            == (before.is_final(source)
-              and before.family.credits(source.position, member, pass.number))
-        }
-    }
-  }
 }
 
 // Whether the last pass built on a history as the marks say, which put its members from `base` on.
@@ -360,7 +289,6 @@ proof fn history_goes_on(
         and after.inherits_guesses(before, base, position, mark)
     }
   } by {
-    link_says_what_mark_does(after, before, input, at, start, position, links[position], mark)
     mark_is_followed(after, before, base, start, position, mark)
   }
 
@@ -402,10 +330,6 @@ proof fn members_go_by_name(after: History, before: History, base: Int, marks: [
   claim after.takes_over(before, base == 0, marks)
 
   families.names_differ(after.family)
-  families.names_differ(before.family)
-  prove every member in 0..=after.family.included.size {
-    before.knows(after.family.log(member).name) == before.family.has_member(member - base)
-  }
 }
 
 proof fn mark_is_reported(
@@ -493,12 +417,7 @@ proof fn pass_is_recorded(
       if after.family.continues(others[at], base, start) { after.takes_over(other, false, marks) }
     } by {
       history_goes_on(after, other, base, start, input, at + 1, marks, links)
-      members_go_by_name(after, other, base, marks)
     }
-  }
-
-  prove every name: ids.HistoryName {
-    after.knows(name) == (before.knows(name) or any other in includes { other.knows(name) })
   }
 
   prove after.has_just(before, includes) by { nothing_else_is_added(after, before, includes) }
@@ -516,13 +435,4 @@ proof fn nothing_else_is_added(after: History, before: History, includes: [Histo
   }
 
   claim after.has_just(before, includes)
-
-  families.names_differ(after.family)
-  prove every id: Id {
-    if after.is_original(id) { after.knows(id.history) }
-  }
-
-  prove every pass: Pass {
-    if after.has_pass(pass) { after.knows(pass.history) }
-  }
 }

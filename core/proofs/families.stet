@@ -98,18 +98,10 @@ proof fn visit_gets_further(
       == (is_among(waited, member, at) or (member == nodes.member and nodes.positions.has(at)))
   }
 
-  prove every at in nodes.positions { is_among(waited + [nodes], nodes.member, at) }
-
   visit_is_sound(family, node, nodes, visit)
   prove every member: Int, at: Int {
     family.is_covered(visits + [visit], member, at)
       == (family.is_covered(visits, member, at) or family.covers(visit, member, at))
-  }
-
-  prove every child: Int, at: Int {
-    family.is_found(visits + [visit], child, at)
-      == (family.is_found(visits, child, at)
-        or any entry in visit.roots.entries { family.is_entry(visit.member, entry, child, at) })
   }
 }
 
@@ -129,17 +121,6 @@ proof fn member_is_visited(family: Family, node: Int, visits: [Visit], member: I
 
   if member > 0 {
     member_is_visited(family, node, visits, family.included[member - 1].parent)
-    prove every at: Int {
-      if family.reaches(node, member, at) { family.is_found(visits, member, at) }
-    }
-  }
-
-  prove every entry: Int {
-    if family.leads(node, member, entry) {
-      any at: Int {
-        family.reaches(node, member, at) and chains.descends(family.log(member).steps, at, entry)
-      }
-    }
   }
 }
 
@@ -227,7 +208,6 @@ proof fn gets_through(family: Family, member: Int, entries: [Int], nodes: [Int])
   chains.stays_in_range(log.steps)
   if log.steps.size > 0
       and entries.first_where(entry => chains.descends(log.steps, nodes[0], entry)) is some(entry) {
-    chains.survivors_last(log.steps, entry)
     prove every pass: Int {
       if pass <= log.pass_names.size { family.lasts(member, entry, member, pass) }
     }

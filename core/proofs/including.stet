@@ -94,15 +94,7 @@ proof fn survivors_last(family: Family, member: Int, entry: Int) {
   claim family.survives_or_not(member, entry)
 
   if member == 0 {
-    chains.stays_in_range(family.own.steps)
     if family.own.steps.size > 0 { chains.survivors_last(family.own.steps, entry) }
-    prove every node: Int {
-      family.leads(node, 0, entry) == chains.descends(family.own.steps, node, entry)
-    }
-
-    prove every tree: Int {
-      family.lasts(0, entry, 0, tree) == chains.lasts(family.own.steps, entry, tree)
-    }
 
     return
   }
@@ -148,7 +140,6 @@ proof fn last_pass_takes_in(family: Family, entry: Int, position: Size) {
   claim family.takes_in(entry, position)
 
   chains.waiting_changes_nothing(before, entry)
-  prove chains.descends(before, position, entry)
 }
 
 proof fn included_entry_goes_on(after: Family, other: Family, base: Int, start: Int, entry: Int) {
@@ -156,7 +147,6 @@ proof fn included_entry_goes_on(after: Family, other: Family, base: Int, start: 
 
   claim after.goes_on_from(other, base, start, 0, entry)
 
-  survivors_last(other, 0, entry)
   spec inner = after.included[base - 1]
   prove every at: Int { inner.carries(entry, at) == other.leads(at, 0, entry) }
   prove every at: Int {
@@ -387,7 +377,6 @@ pub proof fn origin_goes_on(
     if 0 <= at < inner.log.value.latest_size() {
       if member == 0 {
         last_pass_takes_in(after, inner.start + at, start + at)
-        prove other.reaches(at, 0, at)
       } else {
         entry_goes_on(
           after,
@@ -411,13 +400,5 @@ proof fn own_origin_goes_on(after: Family, before: Family, node: Int) {
   prove after.reaches(node, 0, node)
   prove every source: Int, pass: Int {
     before.credits(source, 0, pass) == chains.is_invented_by(before.own.steps, source, pass)
-  } by {
-    prove before.reaches(source, 0, source)
-  }
-
-  prove every source: Int {
-    before.guesses(source, 0) == chains.rests_on_guess(before.own.steps, source)
-  } by {
-    prove before.reaches(source, 0, source)
   }
 }
