@@ -336,7 +336,6 @@ pub fn Family.follow_forward(self, take first: Nodes) -> Fate {
         and @goes_on_as(from.member, from.positions, member, entries, is_inferred)
     }
 
-    spec was_inferred = is_inferred
     fate = chains.follow_forward(@log(member).steps[skipped..], entries)
     if fate.is_inferred { is_inferred = true }
     match fate.outcome {
