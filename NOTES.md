@@ -1,7 +1,7 @@
 # Notes
 
 ## Open questions about the spec
-- If a pass would repeat several names, which is "the first"? Here it's the name of the first history, in the order of answers, that repeats an earlier one. So including a, b, b and a is refused for b. The ticket could also mean a, whose first use comes first.
+- Is a pass idle if it keeps the shape but leaves a node unmarked? Inference matches that node with the one in its place, so the ticket's three conditions can be read to hold. But the match is a guess, and a history that's exactly as it was couldn't say so, as rule 5 requires. So here such a pass is recorded, and one is left out only if every node is marked as kept.
 
 ## Rules that must always hold
 1. Every node leads back to an original node, or to the named pass that invented it.
@@ -13,6 +13,7 @@
 7. No history records or answers for a node of a history that's neither itself nor inside it, and a refusal changes nothing.
 8. A name appears only once in a history, counting its own and all those inside it.
 9. Including a history never changes it, and nothing that's done to it afterwards changes an answer of the one that included it.
+10. A pass is left out only if the caller asks and it's idle, and it then leaves the history exactly as it was. It takes no number, and each node has the id of the one that was in its place.
 
 ## Other rules
 - The package supplies the tree. `Tree<T>` holds the user's own values, and a pass may change their type.
@@ -26,6 +27,7 @@
 - A squashed hop's `how` is the last of kept, copied, invented, merged and inferred that happened on the way.
 - `History.new` ignores a tree's earlier marks and ids.
 - If a pass has several marks that would be refused, the problem is that of the first in document order.
+- If a pass would repeat several names, the problem has the name of the first history, in the order of answers, that repeats an earlier one. So including a, b, b and a is refused for b.
 - A node of a history that's inside one that a pass lists is refused as an older tree's node, and not as another history's.
 - A tree that an included history had squashed away is squashed away for the one that includes it too.
 - Asked about an included node, `origin` and `trail` say just what its own history did, until a full squash shortens the trail.
