@@ -49,6 +49,34 @@ A `Tree<T>` has a `value` and `children`. Edit it in place or build a new one, w
 - `Tree.kept(node, value, node.children)` may copy everything below the node. Edit the node in place, or first move its children out with `children.take()`.
 - `find` walks down from the root, and may search the whole of a tree that's been edited since it was recorded. To look up many nodes of a recorded tree, call `nodes()` once, and index that by `id.position`.
 
+## Leaving out idle passes
+A pass that finds nothing to do, or only edits values, still takes space and adds a hop to every trail. To leave such a pass out, call `record_unless_idle` in place of `record`. It takes the same arguments, and returns `:left_out` or `:recorded`.
+
+```stet
+import trees/origins { History, Tree }
+
+fn main() {
+  var tree = Tree<Text>("doc", [Tree("a -- b"), Tree("")])
+  var history = History.new("main.md", edit tree)
+
+  tree = tree.map(text => text.replace("--", "–"))
+  Console.print("{history.record_unless_idle("smarten", edit tree)}")  // left_out
+  tree.children.retain(node => not node.value.is_empty())
+  Console.print("{history.record_unless_idle("prune", edit tree)}")  // recorded, as pass 1
+}
+```
+
+A pass is idle if all of these are true:
+- Its output has the same shape as the latest tree.
+- Each node is the one that was in its place, kept. None is copied, merged, invented or unmarked.
+- It lists no history to include.
+
+Values don't count, and neither does a change of their type. Any other pass is recorded, or refused, just as by `record`.
+
+A pass that's left out takes no number and no space, and appears in no answer. The latest tree keeps its number, so each node keeps its id, along with its new value. A copy of the tree from before that pass has the same ids, and so can still be built on.
+
+**A pass that leaves a node unmarked is recorded,** even if it keeps the shape. That node's origin is a guess, and the history needs the pass in order to say so. To have such a pass left out, rebuild its nodes with `Tree.kept` or `map`.
+
 ## Several histories
 A history's name can be any text, such as its file's name, and is compared exactly. An id holds its `tree`, its `position` and that name as `history`, and a pass holds its `number`, its `name` and its `history`. Unless a history with another name has been included, `record`, `origin`, `fate` and `trail` refuse its nodes with `:other_history`. `find` doesn't take one for the tree's own.
 

@@ -40,6 +40,9 @@ pub type Outcome = became(List<Id>) | removed_by(Pass)
 // or of those that were included. The two passes are the same one unless several were squashed.
 pub data Hop { node: Id, how: How, sources: List<Id>, first_pass: Pass, last_pass: Pass }
 
+// What `record_unless_idle` did with a pass.
+pub type Recording = recorded | left_out
+
 // The record of a tree's rewrites, and of the histories that they included. It holds none of the
 // nodes' values.
 pub type History { family: Family, latest: Shape }
@@ -137,6 +140,32 @@ pub fn History.record<T: Owned>(edit self, name: Str, edit tree: Tree<T>, includ
   @latest = shape
   proof pass_is_recorded(old self, self, includes, others, input, marks, links)
   trees.assign_ids(edit tree, @family.own.name, @pass_count())
+}
+
+// Like `record`, but leaves the pass out if it's idle: it includes nothing, and its output has the
+// latest tree's shape, with each node kept in its place. Its values may differ. The history and the
+// tree then stay as they are, so the next pass builds on the same ids.
+pub fn History.record_unless_idle<T: Owned>(
+  edit self,
+  name: Str,
+  edit tree: Tree<T>,
+  includes: [History] = [],
+) -> Recording fails Problem {
+  if includes.is_empty() and @is_kept_in_place(tree) { return :left_out }
+  @record(name, edit tree, includes)
+  :recorded
+}
+
+// This goes by the marks, and not by what inference would make of them. An unmarked node's origin
+// is a guess even if the shape is the same, and only a recorded pass can say so.
+fn History.is_kept_in_place<T: Owned>(self, tree: Tree<T>) -> Bool {
+  marks = trees.marks(tree)
+  if marks.size != @family.own.latest_size() { return false }
+  for position, mark in marks {
+    if not (mark is :kept(id) and id == @id(@pass_count(), position)) { return false }
+  }
+
+  trees.shape(tree) == @latest
 }
 
 // Returns how many passes have been recorded, which is also the number of the latest tree.

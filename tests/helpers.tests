@@ -1,4 +1,4 @@
-import origins { History, Id, Pass, Tree }
+import origins { History, Id, Pass, Recording, Tree }
 
 // Reads a tree that's written as in "add(x neg(y))".
 pub fn parse(text: Str) -> Tree<Text> {
@@ -72,14 +72,31 @@ pub fn Run.record(edit self, name: Str, take output: Tree<Text>, includes: [Run]
   for run in includes { @included_originals.append(run.originals()) }
 }
 
+pub fn Run.record_unless_idle(
+  edit self,
+  name: Str,
+  take output: Tree<Text>,
+  includes: [Run] = [],
+) -> Recording {
+  var tree = output
+  recording = @history.record_unless_idle(name, edit tree, includes.map(run => run.history))
+  @tree = tree
+  for run in includes { @included_originals.append(run.originals()) }
+  recording
+}
+
 fn Run.originals(self) -> List<Tree<Text>> { [@original] + @included_originals }
 
-// Records a pass whose output is written as for `parse`. There "=x" keeps the node x, "*x" copies
+pub fn Run.pass(edit self, name: Str, output: Str, includes: [Run] = []) {
+  @record(name, @output(output, includes), includes)
+}
+
+// Builds a pass's output, which is written as for `parse`. There "=x" keeps the node x, "*x" copies
 // it, "&x&y" merges x and y without their children, "+x" is invented, and any other node is
 // unmarked.
-pub fn Run.pass(edit self, name: Str, output: Str, includes: [Run] = []) {
+pub fn Run.output(self, text: Str, includes: [Run] = []) -> Tree<Text> {
   input = [@tree] + includes.map(run => run.tree)
-  tree = parse(output).rewrite((take node) => {
+  parse(text).rewrite((take node) => {
     value = node.value[1..]
     match node.value[0] {
       '=' => Tree.kept(named(input, value), value, node.children)
@@ -92,8 +109,6 @@ pub fn Run.pass(edit self, name: Str, output: Str, includes: [Run] = []) {
       else => node
     }
   })
-
-  @record(name, tree, includes)
 }
 
 // Describes the origin of the first node of the latest tree that has this value.
