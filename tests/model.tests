@@ -5,7 +5,7 @@ import origins { Fate, History, Hop, How, Id, Origin, Pass, Problem, Tree }
 import random { Rng }
 import ./helpers { pass_of }
 import ./plain_inference { Recipe, infer }
-import ./random_passes { random_edit, random_tree }
+import ./random_passes { nearly_idle_edit, random_edit, random_tree }
 
 // What the model knows of a node. Its ancestors include itself.
 data Known {
@@ -208,7 +208,26 @@ fn compare(model: Model, history: History) {
   }
 }
 
-type Action = record(NodeCount) | record_edit | squash | squash_passes(u8, u8)
+// Whether a tree has the shape of one whose nodes start at a position, and keeps each in its place.
+fn is_idle(before: Tree<Recipe>, after: Tree<Recipe>, position: Int = 0) -> Bool {
+  if after.value.how != :kept or after.value.sources != [position] { return false }
+  if after.children.size != before.children.size { return false }
+  var next = position + 1
+  for at, child in before.children {
+    if not is_idle(child, after.children[at], next) { return false }
+    next += child.nodes().size
+  }
+
+  true
+}
+
+type Action =
+  | record(NodeCount)
+  | record_edit
+  | record_little(may_leave_out: Bool)
+  | squash
+  | squash_passes(u8, u8)
+
 type Actions = List<Action> where it.size <= 20
 type NodeCount = Int where 1 <= it <= 12
 
@@ -226,21 +245,13 @@ fn File.new(edit rng: Rng, name: Str, size: Int) -> File {
 fn File.act(edit self, edit rng: Rng, action: Action, others: [File] = []) {
   space = @history.size()
   count = @history.pass_count()
+  input = [@tree] + others.map(other => other.tree)
   match action {
-    :record(_) | :record_edit => {
-      input = [@tree] + others.map(other => other.tree)
-      var output = if action is :record(node_count) {
-        random_tree(edit rng, input.flat_map(tree => tree.nodes()), node_count)
-      } else {
-        random_edit(edit rng, input)
-      }
-
-      recipes = infer(input, output)
-      @history.record(@model.pass(count + 1).name, edit output, others.map(other => other.history))
-      @model.record(recipes, others.map(other => other.model))
-      @tree = output
-      expect @tree.nodes().map(node => node.id()) == @model.ids(count + 1)
-    }
+    :record(node_count) =>
+      @record(random_tree(edit rng, input.flat_map(tree => tree.nodes()), node_count), others)
+    :record_edit => @record(random_edit(edit rng, input), others)
+    :record_little(may_leave_out) =>
+      @record(nearly_idle_edit(edit rng, input), others, may_leave_out)
     :squash => {
       @history.squash()
       @model.squash()
@@ -253,6 +264,30 @@ fn File.act(edit self, edit rng: Rng, action: Action, others: [File] = []) {
   }
 
   if action is :squash | :squash_passes(_, _) { expect @history.size() <= space }
+}
+
+fn File.record(edit self, take output: Tree<Recipe>, others: [File], may_leave_out: Bool = false) {
+  var tree = output
+  space = @history.size()
+  name = @model.pass(@model.latest() + 1).name
+  includes = others.map(other => other.history)
+  recipes = infer([@tree] + others.map(other => other.tree), tree)
+  is_left_out = may_leave_out and others.is_empty() and is_idle(@tree, tree)
+  if may_leave_out {
+    expect (@history.record_unless_idle(name, edit tree, includes) == :left_out) == is_left_out
+  } else {
+    @history.record(name, edit tree, includes)
+  }
+
+  if is_left_out {
+    expect @history.size() == space
+  } else {
+    @model.record(recipes, others.map(other => other.model))
+  }
+
+  @tree = tree
+  expect @history.pass_count() == @model.latest()
+  expect @tree.nodes().map(node => node.id()) == @model.ids(@model.latest())
 }
 
 fn play(seed: u64, actions: [Action], compare_every: Int = 1) {
@@ -271,6 +306,11 @@ test "any passes and squashes agree with the model" (seed: u64, actions: Actions
 
 test "ten passes that are then squashed in stages agree with the model" (seed: u64, a: u8, b: u8) {
   play(seed, List.filled(10, Action.record(12)) + [:squash_passes(a, b), :squash])
+}
+
+test "passes that are idle, or nearly, agree with the model" (seed: u64) {
+  round = List.filled(5, Action.record_little(true))
+  play(seed, round + [:record(12)] + round + [:squash] + round)
 }
 
 test "a history of many passes agrees with the model" {
@@ -301,10 +341,11 @@ test "each unmarked node gets the sources that the rules of inference give it" (
 }
 
 fn random_action(edit rng: Rng) -> Action {
-  match rng.below(8) {
+  match rng.below(10) {
     0 => :squash
     1 | 2 => :squash_passes(u8(rng.below(256)), u8(rng.below(256)))
     3 => :record_edit
+    4 | 5 => :record_little(true)
     else => :record(1 + rng.below(6))
   }
 }

@@ -33,6 +33,34 @@ pub fn random_edit(edit rng: Rng, trees: [Tree<Recipe>]) -> Tree<Recipe> {
   output
 }
 
+// Keeps every node of the first tree in its place, and half of the time then changes one thing.
+pub fn nearly_idle_edit(edit rng: Rng, trees: [Tree<Recipe>]) -> Tree<Recipe> {
+  input = trees.flat_map(tree => tree.nodes())
+  target = rng.below(2 * trees[0].nodes().size)
+  trees[0].map(_ => Recipe {}).rewrite((take node) => {
+    source = node.id().position
+    var made = kept(input, source), children = copy node.children
+    if source == target {
+      match rng.below(8) {
+        0 => made = Tree.new(Recipe {})
+        1 => made = copied(made)
+        2 => made = merged([made])
+        3 => rng.shuffle(edit children)
+        4 => _ = children.pop()
+        // This changes the shape, and leaves each node's position as it was.
+        5 | 6 if children.size > 1 => {
+          last = children.remove(children.size - 1)
+          children[children.size - 1].children.push(last)
+        }
+        else => made = random_node(edit rng, input)
+      }
+    }
+
+    made.children = children
+    made
+  })
+}
+
 fn graft(edit rng: Rng, edit tree: Tree<Recipe>, take branch: Tree<Recipe>) {
   at = rng.below(tree.children.size + 1)
   match rng.below(4) {
