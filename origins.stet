@@ -151,6 +151,12 @@ pub fn History.record_unless_idle<T: Owned>(
   edit tree: Tree<T>,
   includes: [History] = [],
 ) -> Recording fails Problem {
+  claim (succeeds and result == :left_out)
+    == (includes.is_empty()
+      and (old self).keeps_in_place(trees.marks(old tree))
+      and trees.shape(old tree) == old @latest)
+  claim if fails or result == :left_out { identical(self, old self) and identical(tree, old tree) }
+
   if includes.is_empty() and @is_kept_in_place(tree) { return :left_out }
   @record(name, edit tree, includes)
   :recorded
@@ -374,6 +380,13 @@ pub spec fn History.guesses(self, node: Id) -> Bool {
 pub spec fn History.doubts(self, original: Id) -> Bool {
   any member in 0..=@family.included.size {
     @family.log(member).has_original(original) and @family.doubts(member, original.position)
+  }
+}
+
+// Whether there's a mark for each final node, which keeps it at the position that it has.
+spec fn History.keeps_in_place(self, marks: [trees.Mark]) -> Bool {
+  marks.size == @family.own.latest_size() and every position, mark in marks {
+    mark is :kept(id) and @is_final(id) and id.position == position
   }
 }
 

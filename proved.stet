@@ -1,7 +1,7 @@
 // The rules that take more than one call to state. This file is only here for its proofs, and the
 // package's users can't import it.
 
-import ./origins { Fate, History, Id, Origin, Pass, Tree }
+import ./origins { Fate, History, Id, Origin, Pass, Problem, Tree }
 
 // A final node is traced to an original exactly when that original is said to have become it. Here
 // and below, the original may be that of any history inside.
@@ -115,6 +115,30 @@ pub fn fates_around_include(
   }
 
   (before, history.fate(original))
+}
+
+// Returns whether a pass that isn't left out ends just as it does if the caller doesn't ask, and
+// one that's left out wouldn't have been refused.
+pub fn asking_changes_nothing_else(
+  history: History,
+  name: Str,
+  tree: Tree<Int>,
+  includes: [History],
+) -> ProofOnly<Bool> {
+  claim result
+
+  var asked = copy history, asked_tree = copy tree, plain = copy history, plain_tree = copy tree
+  var problem: Problem? = none
+  plain.record(name, edit plain_tree, includes) catch e { problem = e }
+  recording = asked.record_unless_idle(name, edit asked_tree, includes) catch e {
+    return proof_only(problem == e)
+  }
+
+  proof_only(
+    problem is none
+      and (recording == :left_out
+        or (identical(asked, plain) and identical(asked_tree, plain_tree)))
+  )
 }
 
 // What was removed stays removed by the same pass, what goes now is blamed on the history's last
