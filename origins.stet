@@ -3,7 +3,7 @@
 
 pub module
 
-part proofs/asking, proofs/recording
+part proofs/asking, proofs/idle, proofs/recording
 
 import ./core/chains
 import ./core/families { Family, Nodes }

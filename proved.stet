@@ -1,6 +1,7 @@
 // The rules that take more than one call to state. This file is only here for its proofs, and the
 // package's users can't import it.
 
+import ./core/trees
 import ./origins { Fate, History, Id, Origin, Pass, Problem, Tree }
 
 // A final node is traced to an original exactly when that original is said to have become it. Here
@@ -139,6 +140,61 @@ pub fn asking_changes_nothing_else(
       and (recording == :left_out
         or (identical(asked, plain) and identical(asked_tree, plain_tree)))
   )
+}
+
+// If a pass is left out, returns the origin of the final node at a position, and then the one that
+// it would have had if the pass had been recorded.
+pub fn origins_without_pass(
+  edit history: History,
+  name: Str,
+  edit tree: Tree<Int>,
+  position: Int,
+) -> (Origin, Origin)? {
+  claim if succeeds
+      and result is some((left_out, recorded))
+      and history.is_final(history.id(history.pass_count(), position)) {
+    is_same_origin(left_out, recorded)
+  }
+
+  var plain = copy history, plain_tree = copy tree
+  if history.record_unless_idle(name, edit tree) == :recorded { return none }
+  plain.record(name, edit plain_tree)
+  node = history.id(history.pass_count(), position)
+  later = plain.id(plain.pass_count(), position)
+  proof if history.is_final(node) {
+    origins.idle_pass_keeps_origin(history, plain, trees.marks(tree), node, later)
+  }
+
+  (history.origin(node), plain.origin(later))
+}
+
+// The same for an original's fate.
+pub fn fates_without_pass(
+  edit history: History,
+  name: Str,
+  edit tree: Tree<Int>,
+  original: Id,
+) -> (Fate, Fate)? {
+  claim if succeeds and result is some((left_out, recorded)) and history.is_original(original) {
+    left_out.is_inferred == recorded.is_inferred and every pass: Pass {
+      (left_out.outcome == :removed_by(pass)) == (recorded.outcome == :removed_by(pass))
+    }
+  }
+
+  var plain = copy history, plain_tree = copy tree
+  if history.record_unless_idle(name, edit tree) == :recorded { return none }
+  plain.record(name, edit plain_tree)
+  proof if history.is_original(original) {
+    origins.idle_pass_keeps_fate(history, plain, trees.marks(tree), original)
+  }
+
+  (history.fate(original), plain.fate(original))
+}
+
+spec fn is_same_origin(a: Origin, b: Origin) -> Bool {
+  a.is_inferred == b.is_inferred
+    and (every original: Id { a.originals.has(original) == b.originals.has(original) })
+    and every pass: Pass { a.invented_by.has(pass) == b.invented_by.has(pass) }
 }
 
 // What was removed stays removed by the same pass, what goes now is blamed on the history's last
