@@ -183,19 +183,22 @@ These are proved, for every call that returns. The originals and passes may be t
 - An original's `fate` blames the pass that dropped the last thing that came from it, and later passes never move that blame. Nor does including its history.
 - An original's `fate` says `is_inferred` exactly when the rule above holds of the recorded hops, and neither a later pass nor including its history makes it certain again.
 - Squashing doesn't change which originals a final node is traced to, which passes invented it, which pass removed an original, or whether a final node's origin or an original's fate is a guess. It never increases `size()`.
+- `record_unless_idle` leaves a pass out exactly when it lists no history, its shape equals the one that the history stored, and its marks keep every node of the latest tree at its position. That changes neither the history nor the tree, and `record` wouldn't have refused the pass. Any other pass gets the same problem as from `record`, with nothing changed, or leaves the same history and tree.
+- Leaving a pass out, instead of recording it, doesn't change which originals a final node is traced to, which passes invented it, which pass removed an original, or whether that origin or that fate is a guess.
 
 The proofs stop here:
 - They don't rule out a panic, so only tests show that a valid pass never causes one.
-- They start from the list of a tree's marks. Walking the tree to read those, and to give each node its id, is only tested.
+- They start from the list of a tree's marks. Walking the tree to read those and its shape, and to give each node its id, is only tested. So is that the shape which a history stores is its latest tree's.
 - They don't say which problem `record` refuses a mark with, or which name a refusal has. They don't cover `find`, a trail's hops, or what's answered about the nodes of the middle trees. An included history's latest tree is one of those.
 - They say which items a list has, but not their order, or that none is repeated.
 - They would hold whatever sources inference chose, and if a squash saved nothing. So where a pass left nodes unmarked, they don't show that the right original or pass is blamed.
 - Generic code is proved for the types of value that this folder uses.
 
 The rest is only tested:
-- Against a plain model, on random passes and squashes: the rules of inference, which the model works out for itself, the marks that `Tree`'s calls make, new ids, and every node's whole `origin`, `fate` and `trail`, in the middle trees too. The same goes for files that include each other and are then rewritten and squashed, which checks the order of the answers, which repeated name is refused, and that neither history changes the other's answers.
+- Against a plain model, on random passes and squashes: the rules of inference, which the model works out for itself, the marks that `Tree`'s calls make, which passes are left out, new ids, and every node's whole `origin`, `fate` and `trail`, in the middle trees too. The same goes for files that include each other and are then rewritten and squashed, which checks the order of the answers, which repeated name is refused, and that neither history changes the other's answers.
 - On random trees: that a pass which keeps the shape is matched node for node, whichever nodes it marks, and so is one that also merges neighbors, or drops a node from between marked ones, or joins lists and cuts off their ends. That forgetting marks, in passes that copy nothing, never changes an origin or a fate without its being called a guess. That a node of a history with another name is refused with that name, and isn't found. Also that `find` works in the middle of a pass.
 - By examples: each rule of inference, each way to use a stale node or an included one, which trees a squash forgets, that `size()` counts all that's stored for the passes, and the other functions of `Tree`.
 - On wide, bushy and deep trees of 200,000 nodes, by test/large.stet: the three rules of SPEC.md, and that squashing saves most of the space.
 - On a book of 5,000 chapters, and 1,000 files inside each other, by test/book.stet: that nodes are traced both ways, in under ten seconds.
+- On 300 passes over 10,000 children, of which three aren't idle, by test/idle.stet: that the history's size and answers are those of one that was given just the three, in under ten seconds.
 - On large inputs: that long folds, large joins, long histories and many passes that include don't take quadratic time, and that a long name doesn't slow each node down.
