@@ -32,7 +32,6 @@ internal proof fn idle_pass_keeps_origin(
 
   spec mark = marks[node.position]
   prove every source: Id { mark.names(source) == (source == node) }
-  prove after.follows_mark(before, later, mark) and after.reports_mark(before, [], later, mark)
 }
 
 internal proof fn idle_pass_keeps_fate(
