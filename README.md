@@ -171,28 +171,37 @@ For a fate, follow the node and all that came from it through each later pass. F
 So a fate can be a guess though the nodes that it lists have certain origins. And it can be certain though it leaves out a copy that was rebuilt without a mark, if that copy is traced to some other node. Squashing changes neither flag.
 
 ## What's proved and what's tested
-These are proved, for every call that returns. The originals and passes may be those of any history inside the one that's asked, at any depth.
-- `record` refuses a pass with `:repeated_name` if it would repeat a name. Otherwise it refuses exactly when a mark names an id that's in neither the latest tree nor that of a history that the pass lists. A refusal changes neither the history nor the tree. A `squash_passes` that fails changes nothing either.
+These are proved, for every call that returns. A *final node* is one of the latest tree. The originals and passes may be those of any history inside the one that's asked, at any depth.
+
+Recording a pass:
+- `record` refuses a pass with `:repeated_name` if it would repeat a name. Otherwise it refuses exactly when the pass uses an id that's in neither the latest tree nor that of a history that it lists. A refusal changes neither the history nor the tree.
 - No name appears twice in a history. A pass adds just itself, and the names, originals and passes of the histories that it includes.
-- `origin`, `fate` and `trail` fail with `:other_history` for every id of a history that's neither the one asked nor inside it.
-- A marked node gets just the originals and inventors of the nodes that its mark names, and its own pass if it or a part of it was invented. For an included node, those are the ones that its own history gave it. No guess overrules that.
-- `Tree.merged` names just what's named by its parts and everything below them. It's unmarked exactly if none of those is marked, and otherwise its hop is `inferred` exactly if one of them is unmarked, or is such a merge.
-- No final node is refused by `origin`, and each leads back to an original or to a named pass. This rests on a check in every `record`, that each node was given a source or was invented, and one in every `origin`, that the history found for an included node does hold it.
-- `origin` gives a final node exactly the originals and the passes that the recorded links lead to. It says `is_inferred` exactly when the node, or one that it came from, was left unmarked or merged from an unmarked part.
+- A marked node gets just the originals and inventors of the nodes that it was made from, and its own pass if it or a part of it was invented. For an included node, those are the ones that its own history gave it. No guess overrules that.
+- `Tree.merged` comes from just its marked parts, and the marked nodes below them. If nothing there is marked, the merge is unmarked. Otherwise the merge itself is a guess exactly when something that went into it is unmarked, even by way of another merge in the same pass.
+
+Asking:
+- `origin`, `fate` and `trail` fail with `:other_history` unless the id has the name of the history that's asked, or of one inside it.
+- `origin` answers for every final node, and leads back to an original or to a named pass. This rests on checks in every `record` and `origin`, which would panic if a node had no source.
+- `origin` gives a final node exactly the originals and inventors that the recorded passes lead back to. It says `is_inferred` exactly when the node, or one that it came from, was left unmarked or merged from an unmarked part.
 - A final node's `origin` lists an original exactly when that original's `fate` lists the node.
-- An original's `fate` blames the pass that dropped the last thing that came from it, and later passes never move that blame. Nor does including its history.
-- An original's `fate` says `is_inferred` exactly when the rule above holds of the recorded hops, and neither a later pass nor including its history makes it certain again.
-- Squashing doesn't change which originals a final node is traced to, which passes invented it, which pass removed an original, or whether a final node's origin or an original's fate is a guess. It never increases `size()`.
-- `record_unless_idle` leaves a pass out exactly when it lists no history, its shape equals the one that the history stored, and its marks keep every node of the latest tree at its position. That changes neither the history nor the tree, and `record` wouldn't have refused the pass. Any other pass gets the same problem as from `record`, with nothing changed, or leaves the same history and tree.
-- Leaving a pass out, instead of recording it, doesn't change which originals a final node is traced to, which passes invented it, which pass removed an original, or whether that origin or that fate is a guess.
+- An original's `fate` blames the pass that dropped the last thing that came from it. Neither a later pass nor including its history moves that blame.
+- An original's `fate` says `is_inferred` exactly as "Which answers are guesses" describes. Neither a later pass nor including its history makes it certain again.
+
+Squashing, and leaving passes out:
+- Squashing doesn't change which originals a final node is traced to, which passes invented it, which pass removed an original, or whether that origin or that fate is a guess. Nor does leaving a pass out instead of recording it.
+- Squashing never increases `size()`, and a `squash_passes` that fails changes nothing.
+- `record_unless_idle` leaves a pass out exactly when it includes nothing, keeps the shape, and has every node marked as kept in its place. That changes neither the history nor the tree.
+- It records or refuses any other pass just as `record` does, and never leaves out one that `record` would refuse.
 
 The proofs stop here:
 - They don't rule out a panic, so only tests show that a valid pass never causes one.
-- They start from the list of a tree's marks. Walking the tree to read those and its shape, and to give each node its id, is only tested. So is that the shape which a history stores is its latest tree's.
-- They don't say which problem `record` refuses a mark with, or which name a refusal has. They don't cover `find`, a trail's hops, or what's answered about the nodes of the middle trees. An included history's latest tree is one of those.
+- They go by ids and names. So they don't stop a pass from using a node of another history with the same name, or a copy of the tree from before a pass that was left out.
+- They take a tree's marks and shape as given. Making the marks, except by `Tree.merged`, is only tested. So are reading the marks and the shape, remembering the latest tree's shape, and giving each node its id.
+- They would hold whatever sources inference chose. So where a pass left nodes unmarked, they don't show that the right original or pass is blamed.
+- They compare the answers straight after a squash or a pass that's left out. That later passes are still inferred in the same way is only tested, and so is that a squash saves any space.
+- They don't say which problem `record` refuses a node with, or which name a refusal has. They don't cover `find`, a trail's hops, or what's answered about the trees between the original and the latest. An included history's latest tree is one of those.
 - They say which items a list has, but not their order, or that none is repeated.
-- They would hold whatever sources inference chose, and if a squash saved nothing. So where a pass left nodes unmarked, they don't show that the right original or pass is blamed.
-- Generic code is proved for the types of value that this folder uses.
+- They're checked for the types of value that this folder uses, such as `Tree<Int>`, and not for every type.
 
 The rest is only tested:
 - Against a plain model, on random passes and squashes: the rules of inference, which the model works out for itself, the marks that `Tree`'s calls make, which passes are left out, new ids, and every node's whole `origin`, `fate` and `trail`, in the middle trees too. The same goes for files that include each other and are then rewritten and squashed, which checks the order of the answers, which repeated name is refused, and that neither history changes the other's answers.
