@@ -79,3 +79,21 @@ test "during a pass, a copy has its source's id, and a node that's new has none"
   expect made.id() fails :not_recorded
   expect made.find(b.id()) is none
 }
+
+test "looking a node up gives the node itself, wherever its copy is" {
+  run = Run.new("doc(title intro heading)")
+  heading = run.node("heading")
+  var entry = Tree.copy_of(heading), tree = copy run.tree
+  entry.value = "entry"
+  tree.children.insert(each(0..=3), Tree.invented("contents", [entry]))
+  expect tree.find(heading.id())?.value == "heading"
+
+  tree.children.retain(node => node.value != "heading")
+  expect tree.find(heading.id())?.value == "entry"
+}
+
+test "looking a node up gives the node itself, even below its copy" {
+  heading = Run.new("doc(title intro heading)").node("heading")
+  tree = Tree<Text>.kept(Tree.copy_of(heading), "entry", [heading])
+  expect tree.find(heading.id())?.value == "heading"
+}
