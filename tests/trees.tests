@@ -1,6 +1,7 @@
 import origins { History, Id, Tree }
 import random
 import ./helpers { Run, chain, parse, show }
+import ./plain_inference { Recipe }
 import ./random_passes { random_edit, random_tree }
 
 test "nodes are listed in document order" {
@@ -96,4 +97,32 @@ test "looking a node up gives the node itself, even below its copy" {
   heading = Run.new("doc(title intro heading)").node("heading")
   tree = Tree<Text>.kept(Tree.copy_of(heading), "entry", [heading])
   expect tree.find(heading.id())?.value == "heading"
+}
+
+// A node's recipe says how it was made, so this doesn't ask the package which nodes are copies.
+test "find gives a node that keeps the id, or else the first copy, or else none" (seed: u64) {
+  var rng = random.new(seed)
+  for _ in 0..20 {
+    size = 1 + rng.below(8)
+    var input = random_tree(edit rng, [], size)
+    history = History.new("main.md", edit input)
+    output = if rng.below(2) == 0 {
+      random_edit(edit rng, [input])
+    } else {
+      random_tree(edit rng, input.nodes(), 12)
+    }
+
+    recipes = output.nodes().map(node => node.value)
+    var count = 0
+    numbered = output.map(_ => replace(edit count, count + 1))
+    for source in 0..size {
+      found = numbered.find(history.id(0, source))?.value
+      kept = Recipe { how: :kept, sources: [source] }
+      if recipes.has(kept) {
+        expect found is some(at) and recipes[at] == kept
+      } else {
+        expect found == recipes.find(Recipe { ..kept, how: :copied })
+      }
+    }
+  }
 }
