@@ -14,6 +14,7 @@
 8. A name appears only once in a history, counting its own and all those inside it.
 9. Including a history never changes it, and nothing that's done to it afterwards changes an answer of the one that included it.
 10. A pass is left out only if the caller asks and it's idle, and it then leaves the history exactly as it was. It takes no number, and each node has the id of the one that was in its place.
+11. A lookup never gives a copy while the tree holds the node itself.
 
 ## Other rules
 - The package supplies the tree. `Tree<T>` holds the user's own values, and a pass may change their type.

@@ -45,7 +45,7 @@ A `Tree<T>` has a `value` and `children`. Edit it in place or build a new one, w
 | removed | Nothing. Leave it out |
 | unmarked | `Tree(value, children)`, and its origin is inferred |
 
-`rewrite(change)` replaces each node, children first. `map(convert)` converts each value, `nodes()` lists the nodes and `find(id)` looks one up. None of the package recurses, so trees can be any depth. Two things are slow on a very deep one:
+`rewrite(change)` replaces each node, children first. `map(convert)` converts each value, `nodes()` lists the nodes and `find(id)` looks one up. In the middle of a pass, that gives a node that keeps the id, wherever it sits, or if there's none, the first copy in document order. None of the package recurses, so trees can be any depth. Two things are slow on a very deep one:
 - `Tree.kept(node, value, node.children)` may copy everything below the node. Edit the node in place, or first move its children out with `children.take()`.
 - `find` walks down from the root, and may search the whole of a tree that's been edited since it was recorded. To look up many nodes of a recorded tree, call `nodes()` once, and index that by `id.position`.
 
@@ -205,7 +205,7 @@ The proofs stop here:
 
 The rest is only tested:
 - Against a plain model, on random passes and squashes: the rules of inference, which the model works out for itself, the marks that `Tree`'s calls make, which passes are left out, new ids, and every node's whole `origin`, `fate` and `trail`, in the middle trees too. The same goes for files that include each other and are then rewritten and squashed, which checks the order of the answers, which repeated name is refused, and that neither history changes the other's answers.
-- On random trees: that a pass which keeps the shape is matched node for node, whichever nodes it marks, and so is one that also merges neighbors, or drops a node from between marked ones, or joins lists and cuts off their ends. That forgetting marks, in passes that copy nothing, never changes an origin or a fate without its being called a guess. That a node of a history with another name is refused with that name, and isn't found. Also that `find` works in the middle of a pass.
+- On random trees: that a pass which keeps the shape is matched node for node, whichever nodes it marks, and so is one that also merges neighbors, or drops a node from between marked ones, or joins lists and cuts off their ends. That forgetting marks, in passes that copy nothing, never changes an origin or a fate without its being called a guess. That a node of a history with another name is refused with that name, and isn't found. Also that in the middle of a pass `find` gives a node that keeps the id, or else its first copy.
 - By examples: each rule of inference, each way to use a stale node or an included one, which trees a squash forgets, that `size()` counts all that's stored for the passes, and the other functions of `Tree`.
 - On wide, bushy and deep trees of 200,000 nodes, by test/large.stet: the three rules of SPEC.md, and that squashing saves most of the space.
 - On a book of 5,000 chapters, and 1,000 files inside each other, by test/book.stet: that nodes are traced both ways, in under ten seconds.

@@ -150,11 +150,11 @@ pub fn Tree.id(self) -> Id fails Problem {
   }
 }
 
-// Returns a node that has this id, if there is one.
+// Returns a node that keeps this id, or else the first copy of that node in document order.
 pub fn Tree.find(self, id: Id) -> read Tree<T>? {
   // Until a pass edits the tree, its ids are in document order, and lead straight to the node.
   var node: read Tree<T> = self
-  while not node.has_id(id) {
+  while not node.keeps(id) {
     past = node.children.partition_point(child => {
       child.mark is :kept(other) and other.position <= id.position
     })
@@ -167,16 +167,16 @@ pub fn Tree.find(self, id: Id) -> read Tree<T>? {
 }
 
 fn Tree.search(self, id: Id) -> read Tree<T>? {
+  var first_copy: read Tree<T>? = none
   for node in @nodes() {
-    if node.has_id(id) { return node }
+    if node.keeps(id) { return node }
+    if node.mark is :copied(copied) and first_copy is none and copied == id { first_copy = node }
   }
 
-  none
+  first_copy
 }
 
-fn Tree.has_id(self, id: Id) -> Bool {
-  (@mark is :kept(kept) and kept == id) or (@mark is :copied(copied) and copied == id)
-}
+fn Tree.keeps(self, id: Id) -> Bool { @mark is :kept(kept) and kept == id }
 
 // Lists the nodes in document order, in which a node comes before its children.
 pub fn Tree.nodes(self) -> List<read Tree<T>> {
