@@ -1,0 +1,25 @@
+import origins { Tree }
+import ./helpers { Run }
+
+test "an id says which history it's from, alone and in a message" {
+  var main = Run.new("doc(a)"), part = Run.new("doc(p)", "part.md")
+  main.pass("expand", "=doc(=a =p)", [part])
+  part.pass("nothing", "=doc(=p)")
+  expect "{main.original.children[0].id()}" == `node 1 of tree 0 in "main.md"`
+  expect "{part.original.children[0].id()}" == `node 1 of tree 0 in "part.md"`
+
+  p = part.node("p")
+  expect main.history.origin(p.id()) fails e
+    and "{e}" == `the history has no node 1 of tree 1 in "part.md"`
+  expect main.record("steal", Tree.kept(main.tree, "doc", [p])) fails e
+    and "{e}"
+      == `a pass can only build on the latest tree, and not on node 1 of tree 1 in "part.md"`
+}
+
+test "the message for a squashed node says which history it's from" {
+  var run = Run.new("doc(a)")
+  for _ in 0..2 { run.pass("nothing", "=doc(=a)") }
+  run.history.squash()
+  expect run.history.origin(run.history.id(1, 1)) fails e
+    and "{e}" == `node 1 of tree 1 in "main.md" was between passes that have been squashed`
+}
