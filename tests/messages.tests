@@ -1,4 +1,4 @@
-import origins { Tree }
+import origins { Id, Problem, Tree }
 import ./helpers { Run }
 
 test "an id says which history it's from, alone and in a message" {
@@ -22,4 +22,29 @@ test "the message for a squashed node says which history it's from" {
   run.history.squash()
   expect run.history.origin(run.history.id(1, 1)) fails e
     and "{e}" == `node 1 of tree 1 in "main.md" was between passes that have been squashed`
+}
+
+// Returns every way in which an id is put into words.
+fn wordings(id: Id) -> List<Text> {
+  problems: List<Problem> = [
+    :other_history(id),
+    :unknown_node(id),
+    :not_in_latest_tree(id),
+    :squashed_away(id),
+  ]
+  problems.map(problem => "{problem}") + ["{id}"]
+}
+
+test "no two nodes are put into the same words" (tree: Int, position: Int, name: Text, more: Text) {
+  id = Id { tree, position, history: Frozen.of(copy name) }
+  other = each(
+    Id { ..id, tree: tree ^ 1 },
+    Id { ..id, position: position ^ 1 },
+    Id { ..id, history: Frozen.of(name + more) },
+  )
+
+  for words in wordings(id) {
+    expect wordings(other).has(words) == (other == id)
+    expect words.contains("\"{name}\"")
+  }
 }
