@@ -78,7 +78,7 @@ A pass that's left out takes no number and no space, and appears in no answer. T
 **A pass that leaves a node unmarked is recorded,** even if it keeps the shape. That node's origin is a guess, and the history needs the pass in order to say so. To have such a pass left out, rebuild its nodes with `Tree.kept` or `map`.
 
 ## Several histories
-A history's name can be any text, such as its file's name, and is compared exactly. An id holds its `tree`, its `position` and that name as `history`, and a pass holds its `number`, its `name` and its `history`. Unless a history with another name has been included, `record`, `origin`, `fate` and `trail` refuse its nodes with `:other_history`. `find` doesn't take one for the tree's own.
+A history's name can be any text, such as its file's name, and is compared exactly. An id holds its `tree`, its `position` and that name as `history`, and a pass holds its `number`, its `name` and its `history`. An id prints as `node 1 of tree 0 in "part.md"`, and every problem about a node names its history. Unless a history with another name has been included, `record`, `origin`, `fate` and `trail` refuse its nodes with `:other_history`. `find` doesn't take one for the tree's own.
 
 **Histories with the same name can't be told apart.** A node of one may be mistaken for the node of the other that has the same numbers, so give each its own name.
 
@@ -205,7 +205,7 @@ The proofs stop here:
 
 The rest is only tested:
 - Against a plain model, on random passes and squashes: the rules of inference, which the model works out for itself, the marks that `Tree`'s calls make, which passes are left out, new ids, and every node's whole `origin`, `fate` and `trail`, in the middle trees too. The same goes for files that include each other and are then rewritten and squashed, which checks the order of the answers, which repeated name is refused, and that neither history changes the other's answers.
-- On random trees: that a pass which keeps the shape is matched node for node, whichever nodes it marks, and so is one that also merges neighbors, or drops a node from between marked ones, or joins lists and cuts off their ends. That forgetting marks, in passes that copy nothing, never changes an origin or a fate without its being called a guess. That a node of a history with another name is refused with that name, and isn't found. Also that in the middle of a pass `find` gives a node that keeps the id, or else its first copy.
+- On random trees: that a pass which keeps the shape is matched node for node, whichever nodes it marks, and so is one that also merges neighbors, or drops a node from between marked ones, or joins lists and cuts off their ends. That forgetting marks, in passes that copy nothing, never changes an origin or a fate without its being called a guess. That a node of a history with another name is refused with that name, and isn't found. That no two nodes print alike. Also that in the middle of a pass `find` gives a node that keeps the id, or else its first copy.
 - By examples: each rule of inference, each way to use a stale node or an included one, which trees a squash forgets, that `size()` counts all that's stored for the passes, and the other functions of `Tree`.
 - On wide, bushy and deep trees of 200,000 nodes, by test/large.stet: the three rules of SPEC.md, and that squashing saves most of the space.
 - On a book of 5,000 chapters, and 1,000 files inside each other, by test/book.stet: that nodes are traced both ways, in under ten seconds.

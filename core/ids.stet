@@ -9,8 +9,10 @@ pub type HistoryName = Frozen<Text>
 pub data Id { tree: Int, position: Int, history: HistoryName }
 
 Id is Shown {
-  fn text(self) -> Text { "node {@position} of tree {@tree}" }
+  fn text(self) -> Text { "{@numbers()} in \"{@history}\"" }
 }
+
+fn Id.numbers(self) -> Text { "node {@position} of tree {@tree}" }
 
 // Each history numbers its passes from 1, which tells two runs of the same pass apart.
 pub data Pass { number: Int, name: Text, history: HistoryName }
@@ -28,7 +30,7 @@ Problem is Shown {
   fn text(self) -> Text {
     match self {
       :not_recorded => "the node has no id until its pass is recorded"
-      :other_history(id) => "{id} belongs to another history, \"{id.history}\""
+      :other_history(id) => "{id.numbers()} belongs to another history, \"{id.history}\""
       :unknown_node(id) => "the history has no {id}"
       :not_in_latest_tree(id) => "a pass can only build on the latest tree, and not on {id}"
       :squashed_away(id) => "{id} was between passes that have been squashed"
