@@ -80,7 +80,7 @@ A pass that's left out takes no number and no space, and appears in no answer. T
 ## Several histories
 A history's name can be any text, such as its file's name, and is compared exactly. An id holds its `tree`, its `position` and that name as `history`, and a pass holds its `number`, its `name` and its `history`. An id prints as `node 1 of tree 0 in "part.md"`, and every problem about a node names its history. Unless a history with another name has been included, `record`, `origin`, `fate` and `trail` refuse its nodes with `:other_history`. `find` doesn't take one for the tree's own.
 
-**Histories with the same name can't be told apart.** A node of one may be mistaken for the node of the other that has the same numbers, so give each its own name.
+**Histories with the same name can't be told apart.** A node of one may be mistaken for the node of the other that has the same numbers, so give each its own name. That goes for a copy of a history too, which shares its name: see "One parse with several outputs".
 
 All of a history's ids share one copy of its name, so a long one costs a node nothing. The exceptions are two long names in one history that differ only in the middle, and a merge of nodes whose histories' names share a long start. But a Map or a Set reads all of a key, so within one history key it by `id.position` or `(id.tree, id.position)`.
 
@@ -130,6 +130,42 @@ The including history then answers for every history inside it, at any depth, as
 **To include a file twice,** use its nodes twice in one pass, or start a second history for it under another name, such as "part.md (2)". That goes for a file that two chapters both include, too.
 
 Including a history copies its own passes, and shares those of the histories inside it, for about a hundred bytes each. A book of 5,000 chapters of 100 nodes is recorded, squashed and asked about every node in about a second.
+
+## One parse with several outputs
+**Don't copy a history for each output.** A copy shares its name, and can't be renamed. If one output drops a from `doc(a b c)` and another drops c, the second takes the first's b for its own first child, and says for certain that it came from a.
+
+Have each output start a history under its own name, on a tree of one node, and include the shared history in its first pass. Then each refuses the other's nodes.
+
+```stet
+import trees/origins { History, Tree }
+
+data Output { tree: Tree<Text>, history: History }
+
+// Each output starts a history under its own name, and its first pass includes the shared one.
+fn convert(name: Str, source: Tree<Text>, shared: History, dropped: Str) -> Output {
+  var tree = Tree<Text>("")
+  var history = History.new(name, edit tree)
+  tree = copy source
+  tree.children.retain(node => node.value != dropped)
+  history.record("select", edit tree, includes: [shared])
+  Output { tree, history }
+}
+
+fn main() {
+  var source = Tree<Text>("doc", [Tree("a"), Tree("b"), Tree("c")])
+  shared = History.new("main.md", edit source)
+  html = convert("html", source, shared, dropped: "a")
+  pdf = convert("pdf", source, shared, dropped: "c")
+
+  b = html.tree.children[0].id()
+  Console.print("{html.history.origin(b).originals[0]}")  // node 2 of tree 0 in "main.md"
+  _ = pdf.history.origin(b) catch e {
+    Console.print("{e}")  // node 1 of tree 1 belongs to another history, "html"
+  }
+}
+```
+
+Keep the root's mark in that first pass, since an unmarked root is inferred to come from the one node that the output started on.
 
 ## Asking
 | Call | What it does |

@@ -262,3 +262,19 @@ test "many passes that each include a file are quick to record and to squash" {
   expect history.origin(tree.id()).originals[1..] == originals
   expect history.trail(tree.id()).size == 1
 }
+
+test "two outputs that include one parse each answer for themselves" {
+  main = Run.new("doc(a b c)")
+  var html = Run.new("start", "html"), pdf = Run.new("start", "pdf")
+  html.pass("select", "=doc(=b =c)", [main])
+  pdf.pass("select", "=doc(=a =b)", [main])
+  for output in [html, pdf] {
+    expect output.history.origin(output.node("b").id()).originals == [main.node("b").id()]
+  }
+
+  a = main.node("a").id()
+  expect html.history.fate(a) == removed_by("html", 1, "select")
+  expect pdf.history.fate(a).outcome == :became([pdf.tree.children[0].id()])
+  expect pdf.history.origin(html.node("b").id()) fails e
+    and "{e}" == `node 1 of tree 1 belongs to another history, "html"`
+}
