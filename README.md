@@ -45,9 +45,10 @@ A `Tree<T>` has a `value` and `children`. Edit it in place or build a new one, w
 | removed | Nothing. Leave it out |
 | unmarked | `Tree(value, children)`, and its origin is inferred |
 
-`rewrite(change)` replaces each node, children first. `map(convert)` converts each value, `nodes()` lists the nodes and `find(id)` looks one up. In the middle of a pass, that gives a node that keeps the id, wherever it sits, or if there's none, the first copy in document order. None of the package recurses, so trees can be any depth. Two things are slow on a very deep one:
-- `Tree.kept(node, value, node.children)` may copy everything below the node. Edit the node in place, or first move its children out with `children.take()`.
-- `find` walks down from the root, and may search the whole of a tree that's been edited since it was recorded. To look up many nodes of a recorded tree, call `nodes()` once, and index that by `id.position`.
+`rewrite(change)` replaces each node, children first. `map(convert)` converts each value, `nodes()` lists the nodes and `find(id)` looks one up. In the middle of a pass, that gives a node that keeps the id, wherever it sits, or if there's none, the first copy in document order. None of the package recurses, so trees can be any depth. These can be slow:
+- `Tree.kept(node, value, node.children)` may copy everything below the node, which adds up on a very deep tree. Edit the node in place, or first move its children out with `children.take()`.
+- `find` walks down from the root, which is a long way in a very deep tree, and may search the whole of one that's been edited since it was recorded. To look up many nodes of a recorded tree, call `nodes()` once, and index that by `id.position`.
+- `find` searches the whole tree for an id that isn't there, even if the tree is flat and unedited. So don't try one file after another. Pick the file by `id.history`, as the example in "Including other files" does.
 
 ## Leaving out idle passes
 A pass that finds nothing to do, or only edits values, still takes space and adds a hop to every trail. To leave such a pass out, call `record_unless_idle` in place of `record`. It takes the same arguments, and returns `:left_out` or `:recorded`.
