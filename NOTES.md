@@ -1,7 +1,7 @@
 # Notes
 
 ## Open questions about the spec
-- Is a pass idle if it keeps the shape but leaves a node unmarked? Inference matches that node with the one in its place, so the ticket's three conditions can be read to hold. But the match is a guess, and a history that's exactly as it was couldn't say so, as rule 5 requires. So here such a pass is recorded, and one is left out only if every node is marked as kept.
+None.
 
 ## Rules that must always hold
 1. Every node leads back to an original node, or to the named pass that invented it.
@@ -13,7 +13,7 @@
 7. No history records or answers for a node of a history that's neither itself nor inside it, and a refusal changes nothing.
 8. A name appears only once in a history, counting its own and all those inside it.
 9. Including a history never changes it, and nothing that's done to it afterwards changes an answer of the one that included it.
-10. A pass is left out only if the caller asks and it's idle, and it then leaves the history exactly as it was. It takes no number, and each node has the id of the one that was in its place.
+10. A pass is left out only if the caller asks and it's idle. One that leaves a node unmarked isn't idle, even if it keeps the shape. A pass that's left out leaves the history exactly as it was. It takes no number, and each node has the id of the one that was in its place.
 11. A lookup never gives a copy while the tree holds the node itself.
 
 ## Other rules
