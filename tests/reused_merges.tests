@@ -1,4 +1,5 @@
-import origins { Tree }
+import origins { History, Tree }
+import random
 import ./helpers { Run }
 
 test "each use of a merge comes from its parts, and a larger merge from more" {
@@ -15,4 +16,48 @@ test "each use of a merge comes from its parts, and a larger merge from more" {
   run.record("highlight", Tree.kept(run.tree, "code", uses))
   expect run.origin(each("token", "twin", "itself")) == "a, b" and run.origin("larger") == "a, b, c"
   expect run.fate("a") == "token, twin, itself, larger" and run.fate("c") == "larger"
+}
+
+// The ways to use a merge that leave it with the same parts.
+type Reuse = plainly | by_kept | by_copy_of | by_map | merged_alone | merged_with_new | merged_twice
+
+fn reused(merge: Tree<Int>, way: Reuse) -> Tree<Int> {
+  match way {
+    :plainly => merge
+    :by_kept => Tree.kept(merge, 0)
+    :by_copy_of => Tree.copy_of(merge)
+    :by_map => merge.map(value => value)
+    :merged_alone => Tree.merged([merge], 0)
+    :merged_with_new => Tree.merged([Tree.invented(0), merge, Tree.new(0)], 0)
+    :merged_twice => Tree.merged([merge, Tree.copy_of(merge)], 0)
+  }
+}
+
+fn flat(child_count: Int) -> Tree<Int> { Tree.new(0, List.filled(child_count, Tree.new(0))) }
+
+// The merges may overlap, and their parts may be from files whose nodes have the same numbers.
+test "merges take space for their parts plus their uses, however they're used" (seed: u64) {
+  var rng = random.new(seed), files = List.filled_by(1 + rng.below(3), _ => flat(100))
+  var histories = List<History>()
+  for at, edit file in files { histories.push(History.new("{at}.md", edit file)) }
+
+  var merges = List<Tree<Int>>(), part_count = 0
+  for _ in 0..=rng.below(4) {
+    parts = files[rng.below(files.size)].children[rng.below(3)..]
+    part_count += parts.size
+    merges.push(Tree.merged(copy parts, 0))
+  }
+
+  var nodes = List<Tree<Int>>()
+  for _ in 0..300 {
+    var node = reused(merges[rng.below(merges.size)], Reuse.all[rng.below(Reuse.all.size)])
+    if rng.below(4) == 0 { node.children.push(nodes.pop() else Tree.new(0)) }
+    nodes.push(node)
+  }
+
+  var history = histories.remove(0), tree = Tree.kept(files[0], 0, nodes)
+  history.record("split", edit tree, histories)
+
+  // A pass stores 2 numbers for an input node or a link, and under 10 for an output node.
+  expect history.size() <= 2 * 101 * files.size + 2 * part_count + 10 * tree.nodes().size
 }
