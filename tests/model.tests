@@ -5,7 +5,7 @@ import origins { Fate, History, Hop, How, Id, Origin, Pass, Problem, Tree }
 import random { Rng }
 import ./helpers { pass_of }
 import ./plain_inference { Recipe, infer }
-import ./random_passes { nearly_idle_edit, random_edit, random_tree }
+import ./random_passes { nearly_idle_edit, random_edit, random_tree, reusing_edit }
 
 // What the model knows of a node. Its ancestors include itself.
 data Known {
@@ -224,6 +224,7 @@ fn is_idle(before: Tree<Recipe>, after: Tree<Recipe>, position: Int = 0) -> Bool
 type Action =
   | record(NodeCount)
   | record_edit
+  | record_reuse
   | record_little(may_leave_out: Bool)
   | squash
   | squash_passes(u8, u8)
@@ -250,6 +251,7 @@ fn File.act(edit self, edit rng: Rng, action: Action, others: [File] = []) {
     :record(node_count) =>
       @record(random_tree(edit rng, input.flat_map(tree => tree.nodes()), node_count), others)
     :record_edit => @record(random_edit(edit rng, input), others)
+    :record_reuse => @record(reusing_edit(edit rng, input), others)
     :record_little(may_leave_out) =>
       @record(nearly_idle_edit(edit rng, input), others, may_leave_out)
     :squash => {
@@ -313,6 +315,11 @@ test "passes that are idle, or nearly, agree with the model" (seed: u64) {
   play(seed, round + [:record(12)] + round + [:squash] + round)
 }
 
+test "passes that use a merge many times agree with the model" (seed: u64, a: u8, b: u8) {
+  round: List<Action> = [:record(12), :record_reuse, :record_reuse, :record_little(false)]
+  play(seed, round + [:squash_passes(a, b), :record(2), :squash])
+}
+
 test "a history of many passes agrees with the model" {
   round: List<Action> = [:record(12), :record_edit, :record_edit, :record(6), :squash_passes(7, 30)]
   play(1, List.filled(40, round).flat_map(actions => actions) + [:squash], compare_every: 67)
@@ -320,16 +327,22 @@ test "a history of many passes agrees with the model" {
 
 test "each unmarked node gets the sources that the rules of inference give it" (seed: u64) {
   var rng = random.new(seed)
-  for round in 0..40 {
+  for round in 0..60 {
     var files = List<File>()
-    for number in 0..(if round < 20 { 1 } else { 2 + rng.below(2) }) {
+    for number in 0..(if round % 2 == 0 { 1 } else { 2 + rng.below(2) }) {
       size = 1 + rng.below(16)
       files.push(File.new(edit rng, "{number}.md", size))
     }
 
     input = files.map(file => file.tree)
     ids = files.flat_map(file => file.model.ids(0))
-    var history = copy files[0].history, output = random_edit(edit rng, input)
+    var history = copy files[0].history
+    var output = if round < 40 {
+      random_edit(edit rng, input)
+    } else {
+      reusing_edit(edit rng, input)
+    }
+
     expected = infer(input, output)
     history.record("edit", edit output, files[1..].map(file => file.history))
     for position, recipe in expected {
@@ -341,11 +354,12 @@ test "each unmarked node gets the sources that the rules of inference give it" (
 }
 
 fn random_action(edit rng: Rng) -> Action {
-  match rng.below(10) {
+  match rng.below(11) {
     0 => :squash
     1 | 2 => :squash_passes(u8(rng.below(256)), u8(rng.below(256)))
     3 => :record_edit
     4 | 5 => :record_little(true)
+    6 => :record_reuse
     else => :record(1 + rng.below(6))
   }
 }

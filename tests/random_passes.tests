@@ -33,6 +33,36 @@ pub fn random_edit(edit rng: Rng, trees: [Tree<Recipe>]) -> Tree<Recipe> {
   output
 }
 
+// Edits the trees, and then puts a few merges in the place of many nodes, whose children stay.
+pub fn reusing_edit(edit rng: Rng, trees: [Tree<Recipe>]) -> Tree<Recipe> {
+  input = trees.flat_map(tree => tree.nodes())
+  var merges = List<Tree<Recipe>>()
+  for _ in 0..=rng.below(2) {
+    var parts = List<Tree<Recipe>>()
+    for _ in 0..2 + rng.below(5) { parts.push(kept(input, rng.below(input.size))) }
+    merges.push(merged(parts))
+  }
+
+  var output = random_edit(edit rng, trees)
+  for _ in 0..rng.below(6) {
+    graft(edit rng, edit output, random_tree(edit rng, [], 2))
+  }
+
+  output.rewrite((take node) => {
+    if rng.below(2) == 0 { return node }
+    merge = merges[rng.below(merges.size)]
+    var made = match rng.below(5) {
+      0 => copied(merge)
+      1 => merged([merge, merge])
+      2 => merged([merge, random_node(edit rng, input)])
+      else => merge
+    }
+
+    made.children = copy node.children
+    made
+  })
+}
+
 // Keeps every node of the first tree in its place, and half of the time then changes one thing.
 pub fn nearly_idle_edit(edit rng: Rng, trees: [Tree<Recipe>]) -> Tree<Recipe> {
   input = trees.flat_map(tree => tree.nodes())
