@@ -135,7 +135,7 @@ pub fn follow_forward(steps: [Step], entries: [Int]) -> Fate {
     step = steps[done]
     proof step_forward(steps[..done], steps[..done + 1], entries, nodes)
     if step.doubts_any(nodes) { is_inferred = true }
-    next = step.successors.gather(nodes)
+    next = step.sources.successors(nodes)
     prove shrinkage(steps[..done + 1]) == shrinkage(steps[..done]) + step.shrinkage()
     prove if done == start {
       every entry in entries { nodes.has(entry - offset) }
@@ -384,7 +384,7 @@ proof fn step_forward(before: [Step], steps: [Step], entries: [Int], nodes: [Int
   claim if every entry in entries { not is_waiting(steps, entry) } {
     every at: Int {
       (any entry in entries { descends(steps, at, entry) })
-        == any node in nodes { step.successors.has(node, at) }
+        == any node in nodes { step.sources.has(at, node) }
     }
   }
 

@@ -204,12 +204,12 @@ fn anchors(placements: [Placement], nodes: [Int]) -> List<Int> {
 fn inferred(take sources: List<Int>) -> Link {
   var ordered = sources.sorted()
   ordered.dedup()
-  Link { how: :inferred, sources: ordered }
+  Link { how: :inferred, sources: Frozen.of(ordered) }
 }
 
 // A parent with no source was invented, and so is what's inside it.
 fn inherited(source: Int?) -> Link {
-  position = source else return Link { how: :inferred, sources: [], is_invented: true }
+  position = source else return Link { how: :inferred, sources: Frozen.of([]), is_invented: true }
   inferred([position])
 }
 

@@ -46,15 +46,15 @@ pub fn read_marks(marks: [Mark], input: Input) -> List<Link?> fails Problem {
 
   marks.map(mark => match mark {
     :unmarked => none
-    :kept(id) => Link { how: :kept, sources: [input.position_of(id)] }
-    :copied(id) => Link { how: :copied, sources: [input.position_of(id)] }
+    :kept(id) => Link { how: :kept, sources: Frozen.of([input.position_of(id)]) }
+    :copied(id) => Link { how: :copied, sources: Frozen.of([input.position_of(id)]) }
     :merged(parts) => Link {
       how: if parts.sources.is_empty() { :invented } else { :merged },
-      sources: input.positions_of(parts.sources.list()),
+      sources: Frozen.of(input.positions_of(parts.sources.list())),
       is_invented: parts.has_invented_part,
       has_unmarked_part: parts.has_unmarked_part,
     }
-    :invented => Link { how: :invented, sources: [], is_invented: true }
+    :invented => Link { how: :invented, sources: Frozen.of([]), is_invented: true }
   })
 }
 

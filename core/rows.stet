@@ -60,21 +60,22 @@ pub fn Rows.gather(self, chosen: [Int]) -> List<Int> {
   items
 }
 
-// Returns `size` rows, in which row n lists the positions of the rows here that have n.
-pub fn Rows.inverted(self, size: Size) -> Rows {
-  claim result.size() == size
-  claim every at: Int, item: Int { result.has(item, at) == @has(at, item) }
+// Returns `size` rows, in which row n lists the positions of the rows here that have n. Both here
+// and there, the first `lead` rows count as having negative positions, and come on top of `size`.
+pub fn Rows.inverted(self, size: Size, lead: Size = 0) -> Rows {
+  claim result.size() == lead + size
+  claim every at: Int, item: Int { result.has(item + lead, at) == @has(at + lead, item) }
 
-  var lists = List.filled(size, List<Int>())
+  var lists = List.filled(lead + size, List<Int>())
   for at in 0..@size() {
     row = @row(at)
     for done, item in row {
       invariant every a: Int, b: Int {
         ((a < at and @has(a, b)) or (a == at and row[..done].has(b)))
-          == (0 <= b < size and lists[b].has(a))
+          == (0 <= b + lead < lists.size and lists[b + lead].has(a - lead))
       }
 
-      lists[item].push(at)
+      lists[item + lead].push(at - lead)
     }
   }
 

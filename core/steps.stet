@@ -6,6 +6,7 @@
 
 import ./endings { Ending }
 import ./rows { Rows }
+import ./sources { Sources }
 
 // How a node was made. It's `inferred` if the pass left it, or a part of it, unmarked. Across
 // squashed passes, it's whichever of these comes last in the list, of all that happened to the node
@@ -15,7 +16,10 @@ pub type How = kept | copied | invented | merged | inferred
 // Where one output node of a pass came from. The sources are in ascending order.
 pub data Link {
   how: How,
-  sources: List<Int>,
+  sources: Frozen<List<Int>>,
+  // If the node is a merge that's been used before, this is the output node that first used it. The
+  // two share one list of sources.
+  first_use: Int? = none,
   is_invented: Bool = false,
   has_unmarked_part: Bool = false,
 }
@@ -32,85 +36,73 @@ pub type Step {
   // For each output node, how it was made, the input nodes that it came from, and the passes that
   // invented it or a part of it.
   pub readonly hows: List<How>,
-  pub readonly sources: Rows,
+  pub readonly sources: Sources,
   pub readonly inventors: Rows,
-  // For each input node, the output nodes that came from it, and how the step ended for it.
-  pub readonly successors: Rows,
+  // For each input node, how the step ended for it.
   endings: List<Ending>,
 }
-  claim @hows.size == @sources.size() and @inventors.size() == @sources.size()
-  claim @endings.size == @successors.size()
+  claim @hows.size == @sources.output_size() and @inventors.size() == @sources.output_size()
+  claim @endings.size == @sources.input_size()
   claim @first_pass <= @last_pass
   claim every node: Int, pass: Int {
     if @inventors.has(node, pass) { @first_pass <= pass <= @last_pass }
   }
 
-  // The links are the same in both directions.
-  claim every node: Int, source: Int { @sources.has(node, source) == @successors.has(source, node) }
-
   // An input node lasts at least as far as the step's input, and to its end only if it's linked.
   claim every node, ending in @endings {
     @first_pass - 1 <= ending.last_tree() <= @last_pass
-      and (ending.last_tree() == @last_pass) == any later: Int { @successors.has(node, later) }
+      and (ending.last_tree() == @last_pass) == any later: Int { @sources.has(later, node) }
   }
 
   // No node comes from nowhere.
-  claim every node in 0..@sources.size() {
+  claim every node in 0..@sources.output_size() {
     @sources.row(node).size > 0 or @inventors.row(node).size > 0
   }
 
 pub fn Step.of_pass(pass: Int, input_size: Size, links: [Link]) -> Step {
   require every link in links { link.is_invented or link.sources.size > 0 }
 
-  require every link in links {
-    every source in link.sources { 0 <= source < input_size }
-  }
-
   claim result.first_pass == pass and result.last_pass == pass
   claim result.input_size() == input_size and result.output_size() == links.size
 
   claim every node in 0..links.size {
     result.hows[node] == links[node].reported_how()
-      and result.sources.row(node) == links[node].sources
+      and result.sources.row(node) == links[node].sources.value
       and result.inventors.row(node) == if links[node].is_invented { [pass] } else { [] }
   }
 
   claim every node: Int { result.doubts(node) == result.hops_cast_doubt_on(node) }
 
-  var sources = Rows.new(), inventors = Rows.new()
+  var inventors = Rows.new()
   for done, link in links {
-    // Each link so far has its two rows. Saying so saves the prover a long search.
-    invariant sources.size() == done and inventors.size() == done and every node in 0..done {
-      sources.row(node) == links[node].sources
-        and inventors.row(node) == if links[node].is_invented { [pass] } else { [] }
+    // Each link so far has its row. Saying so saves the prover a long search.
+    invariant inventors.size() == done and every node in 0..done {
+      inventors.row(node) == if links[node].is_invented { [pass] } else { [] }
     }
 
-    sources.push(link.sources)
     if link.is_invented { inventors.push([pass]) } else { inventors.push([]) }
   }
 
   hows = links.map(link => link.reported_how())
   has_guess = hows.has(:inferred)
-  successors = sources.inverted(input_size)
+  sources = Sources.of_links(links, input_size)
+  is_linked = sources.has_flagged_successor(List.filled(links.size, true))
+  is_guessed_at = sources.has_flagged_successor(hows.map(how => how == :inferred))
   endings = List.filled_by(input_size, node => {
-    if successors.row(node).is_empty() {
+    if is_linked[node] {
+      Ending.new(pass, is_doubtful: is_guessed_at[node])
+    } else {
       // Any node whose origin was guessed might really have come from this one.
       Ending.new(pass - 1, is_doubtful: has_guess)
-    } else {
-      Ending.new(pass, is_doubtful: successors.row(node).any(later => hows[later] == :inferred))
     }
   })
 
-  prove every node in 0..input_size {
-    successors.row(node).is_empty() or successors.has(node, successors.row(node)[0])
-  }
-
-  Step { first_pass: pass, last_pass: pass, hows, sources, inventors, successors, endings }
+  Step { first_pass: pass, last_pass: pass, hows, sources, inventors, endings }
 }
 
-pub fn Step.input_size(self) -> Size { @successors.size() }
+pub fn Step.input_size(self) -> Size { @sources.input_size() }
 
-pub fn Step.output_size(self) -> Size { @sources.size() }
+pub fn Step.output_size(self) -> Size { @sources.output_size() }
 
 // Returns how much lower a waiting node's position is after the step than before it.
 pub fn Step.shrinkage(self) -> Int { @input_size() - @output_size() }
@@ -185,12 +177,9 @@ fn Step.widened(self, output_size: Size) -> Step {
 }
 
 fn Step.keep_one_more(edit self) {
-  source = @input_size()
-  node = @output_size()
   @hows.push(:kept)
-  @sources.push([source])
+  @sources.keep_one_more()
   @inventors.push([])
-  @successors.push([node])
   @endings.push(Ending.new(@last_pass, is_doubtful: false))
 }
 
@@ -274,56 +263,27 @@ fn Step.joined_directly(self, next: Step) -> Step {
     inventors.push(passes)
   }
 
-  endings = List.filled_by(@input_size(), node => {
-    Ending.new(@last_tree_across(next, node), @doubts_across(next, node))
-  })
-
-  successors = sources.inverted(@input_size())
-  prove every node in 0..@input_size() {
-    (endings[node].last_tree() == next.last_pass) == any later: Int { successors.has(node, later) }
-  } by {
-    prove (endings[node].last_tree() == next.last_pass) == any middle: Int {
-      @sources.has(middle, node) and next.lasts(middle, next.last_pass)
-    }
-  }
-
   Step {
     first_pass: @first_pass,
     last_pass: next.last_pass,
     hows,
-    sources,
+    sources: Sources.new(sources, @input_size()),
     inventors,
-    successors,
-    endings,
+    endings: @endings_across(next),
   }
 }
 
-// Returns the number of the last tree, of this step or the next, that has anything of an input
-// node.
-fn Step.last_tree_across(self, next: Step, node: Int) -> Int {
-  claim if @output_size() == next.input_size() and @last_pass + 1 == next.first_pass {
-    @first_pass - 1 <= result <= next.last_pass and every tree: Int {
-      (tree <= result)
-        == (@lasts(node, tree)
-          or any middle: Int { @sources.has(middle, node) and next.lasts(middle, tree) })
-    }
-  }
-
-  prove every middle: Int {
-    @successors.has(node, middle)
-      == (0 <= node < @input_size() and @successors.row(node).has(middle))
-  }
-
-  next.last_tree_of(@successors.row(node)) else @endings[node].last_tree()
-}
-
-// The joined `hows` can't say this. They lose the guesses about nodes that were later removed, and
+// Returns how this step and the next, taken together, ended for each input node. The joined `hows`
+// can't say which are in doubt. They lose the guesses about nodes that were later removed, and
 // spread a guess about one part of a merge to the others.
-fn Step.doubts_across(self, next: Step, node: Int) -> Bool {
-  claim result
-    == (@doubts(node) or any middle: Int { @sources.has(middle, node) and next.doubts(middle) })
-
-  @endings[node].is_doubtful() or next.doubts_any(@successors.row(node))
+fn Step.endings_across(self, next: Step) -> List<Ending> {
+  last_trees =
+    @sources.highest_of_successors(next.endings.map(ending => ending.last_tree()), @first_pass - 1)
+  doubts = @sources.has_flagged_successor(next.endings.map(ending => ending.is_doubtful()))
+  List.filled_by(@input_size(), node => {
+    own = @endings[node]
+    Ending.new(max(own.last_tree(), last_trees[node]), own.is_doubtful() or doubts[node])
+  })
 }
 
 fn Step.combined_how(self, nodes: [Int], then: How) -> How {
@@ -337,9 +297,9 @@ fn Step.combined_how(self, nodes: [Int], then: How) -> How {
   how
 }
 
-// Counts the numbers that the step stores. Each link is stored in both directions.
+// Counts the numbers that the step stores.
 pub fn Step.size(self) -> Int {
-  3 * @output_size() + 2 * @input_size() + 2 * @sources.item_count() + @inventors.item_count()
+  2 * @output_size() + @input_size() + @sources.size() + @inventors.item_count()
 }
 
 // Returns a limit on the size of `joined`, without building it. That can be far above the two
@@ -443,7 +403,7 @@ pub spec fn Step.is_one_pass(self) -> Bool {
 pub spec fn Step.stores(self, node: Int, link: Link) -> Bool {
   0 <= node < @output_size()
     and @hows[node] == link.reported_how()
-    and @sources.row(node) == link.sources
+    and @sources.row(node) == link.sources.value
     and @inventors.row(node) == if link.is_invented { [@last_pass] } else { [] }
 }
 

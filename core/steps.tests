@@ -1,19 +1,18 @@
 // The proof that a squash never grows a history takes `size` at its word, so this counts for
-// itself.
+// itself. sources.tests does the same for the sources.
 fn Step.stored_count(self) -> Int {
-  @hows.size
-    + @endings.size
-    + [@sources, @inventors, @successors].sum(rows => rows.size() + rows.item_count())
+  @hows.size + @endings.size + @sources.size() + @inventors.size() + @inventors.item_count()
 }
 
 test "a step's size counts every number that it stores" {
   first = Step.of_pass(1, 4, [
-    Link { how: :merged, sources: [0, 1, 3], is_invented: true },
-    Link { how: :copied, sources: [1] },
-    Link { how: :invented, sources: [], is_invented: true },
+    Link { how: :merged, sources: Frozen.of([0, 1, 3]), is_invented: true },
+    Link { how: :copied, sources: Frozen.of([1]) },
+    Link { how: :invented, sources: Frozen.of([]), is_invented: true },
   ])
 
-  second =
-    Step.of_pass(2, each(3, 5), [Link { how: :merged, sources: [0, 1, 2], is_invented: true }])
+  second = Step.of_pass(2, each(3, 5), [
+    Link { how: :merged, sources: Frozen.of([0, 1, 2]), is_invented: true },
+  ])
   for step in [first, second, first.joined(second)] { expect step.size() == step.stored_count() }
 }

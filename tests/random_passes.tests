@@ -44,9 +44,7 @@ pub fn reusing_edit(edit rng: Rng, trees: [Tree<Recipe>]) -> Tree<Recipe> {
   }
 
   var output = random_edit(edit rng, trees)
-  for _ in 0..rng.below(6) {
-    graft(edit rng, edit output, random_tree(edit rng, [], 2))
-  }
+  for _ in 0..rng.below(6) { graft(edit rng, edit output, random_tree(edit rng, [], 2)) }
 
   output.rewrite((take node) => {
     if rng.below(2) == 0 { return node }
