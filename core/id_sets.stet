@@ -1,11 +1,16 @@
 // A set of ids that's cheap to copy. Stet copies a node whenever a pass both stores and reads it,
 // and a merged node may stand for most of the tree.
 
+import splitmix
 import ./ids { Id }
+import ./names
 
 // The ids are in runs that copies share. No two runs have the same rank, so there are only a few,
 // though an id may be in several of them.
-pub type IdSet { runs: List<Frozen<List<Id>>> = [] }
+//
+// `==` is true of sets that were built in the same way, and is quick for a set and its copy. Those
+// have the same digest, and others seldom do.
+pub type IdSet { pub readonly digest: u64 = 0, runs: List<Frozen<List<Id>>> = [] }
 
 pub fn IdSet.new() -> IdSet {
   claim every id: Id { not result.has(id) }
@@ -23,14 +28,36 @@ pub fn IdSet.is_empty(self) -> Bool {
 pub fn IdSet.add(edit self, added: Id) {
   claim every id: Id { @has(id) == ((old self).has(id) or id == added) }
 
+  @add_digest(
+    names.digest(added.history.value, seed: mixed(u64.wrap(added.tree), u64.wrap(added.position)))
+  )
   @add_run(Frozen.of([added].list()))
 }
 
 pub fn IdSet.add_all(edit self, other: IdSet) {
   claim every id: Id { @has(id) == ((old self).has(id) or other.has(id)) }
 
+  @add_digest(other.digest)
   for run in other.runs { @add_run(run) }
 }
+
+// Takes the sets in any order, and goes through only one of those that are equal.
+pub fn IdSet.add_each(edit self, take sets: List<IdSet>) {
+  claim every id: Id {
+    @has(id) == ((old self).has(id) or any set in old sets { set.has(id) })
+  }
+
+  sets.sort_by(set => set.digest)
+  sets.dedup()
+  for set in sets { @add_all(set) }
+}
+
+// An empty set that takes in another becomes a copy of it.
+fn IdSet.add_digest(edit self, added: u64) {
+  @digest = if @runs.is_empty() { added } else { mixed(@digest, added) }
+}
+
+fn mixed(a: u64, b: u64) -> u64 { splitmix.mix(a *% splitmix.increment +% b) }
 
 // Returns the ids in order, without repeats.
 pub fn IdSet.list(self) -> List<Id> {

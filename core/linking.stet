@@ -1,9 +1,10 @@
 // Turns the marks that a pass left on its output into links to its input.
 
+import ./id_sets { IdSet }
 import ./ids { HistoryName, Id, Problem }
 import ./names { Names }
 import ./steps { Link }
-import ./trees { Mark }
+import ./trees { Mark, Parts }
 
 // The trees that a pass may build on, end to end: its own history's, and then those that it
 // includes.
@@ -44,18 +45,46 @@ pub fn read_marks(marks: [Mark], input: Input) -> List<Link?> fails Problem {
     }
   }
 
-  marks.map(mark => match mark {
-    :unmarked => none
-    :kept(id) => Link { how: :kept, sources: Frozen.of([input.position_of(id)]) }
-    :copied(id) => Link { how: :copied, sources: Frozen.of([input.position_of(id)]) }
-    :merged(parts) => Link {
-      how: if parts.sources.is_empty() { :invented } else { :merged },
-      sources: Frozen.of(input.positions_of(parts.sources.list())),
-      is_invented: parts.has_invented_part,
-      has_unmarked_part: parts.has_unmarked_part,
-    }
-    :invented => Link { how: :invented, sources: Frozen.of([]), is_invented: true }
-  })
+  var links = List<Link?>(), merges = Merges()
+  for node, mark in marks {
+    links.push(match mark {
+      :unmarked => none
+      :kept(id) => Link { how: :kept, sources: Frozen.of([input.position_of(id)]) }
+      :copied(id) => Link { how: :copied, sources: Frozen.of([input.position_of(id)]) }
+      :merged(parts) => merge_link(edit merges, node, parts, input)
+      :invented => Link { how: :invented, sources: Frozen.of([]), is_invented: true }
+    })
+  }
+
+  links
+}
+
+// The merges that a pass has used so far, by the digest of their parts' ids.
+type Merges = Map<u64, List<Merge>>
+
+data Merge { ids: IdSet, sources: Frozen<List<Int>>, first_use: Int }
+
+// Only a merge's first use goes through its parts.
+fn merge_link(edit merges: Merges, node: Int, parts: Parts, input: Input) -> Link fails Problem {
+  var link = Link {
+    how: if parts.sources.is_empty() { :invented } else { :merged },
+    sources: Frozen.of([]),
+    is_invented: parts.has_invented_part,
+    has_unmarked_part: parts.has_unmarked_part,
+  }
+
+  edit alike = merges.get_or_insert(parts.sources.digest, [])
+  if edit alike.first_where(merge => merge.ids == parts.sources) is some(merge) {
+    // An equal set that was built separately is slow to compare, but its own copies won't be.
+    merge.ids = parts.sources
+    link.sources = merge.sources
+    link.first_use = merge.first_use
+  } else {
+    link.sources = Frozen.of(input.positions_of(parts.sources.list()))
+    alike.push(Merge { ids: parts.sources, sources: link.sources, first_use: node })
+  }
+
+  link
 }
 
 // A pass can put one node in its output twice without saying so. The first in document order is

@@ -1,5 +1,6 @@
 // A list of histories' names, in which one is found quickly however many or long they are.
 
+import xxh
 import ./ids { HistoryName }
 
 // Hashing a name reads all of it, but comparing it with a copy that's shared doesn't. So the first
@@ -65,6 +66,12 @@ pub fn Names.find(self, name: HistoryName) -> Int? {
 
   if name == @list[0] { return 0 }
   @later.get(name)
+}
+
+// Returns a hash that reads only the ends of a long name.
+pub fn digest(name: Str, seed: u64) -> u64 {
+  if not is_long(name) { return xxh.xxh64(name, seed) }
+  xxh.xxh64(ends(name), seed)
 }
 
 fn is_long(name: Str) -> Bool { name.size > 2 * end_size }

@@ -84,11 +84,13 @@ pub fn Tree.merged<T: Owned, S: Owned>(
   claim result.mark.is_guess()
     == (result.mark is :unmarked or any part in old parts { part.guesses_within() })
 
-  var all = Parts {}, waiting = parts
+  var all = Parts {}, merges = List<IdSet>(), waiting = parts
   while waiting.pop() is some(part) {
     invariant every id: Id {
       (any part in old parts { part.names_within(id) })
-        == (all.sources.has(id) or any part in waiting { part.names_within(id) })
+        == (all.sources.has(id)
+          or (any set in merges { set.has(id) })
+          or any part in waiting { part.names_within(id) })
     }
 
     invariant (any part in old parts { part.invents_within() })
@@ -97,10 +99,11 @@ pub fn Tree.merged<T: Owned, S: Owned>(
     invariant (any part in old parts { part.guesses_within() })
       == (all.has_unmarked_part or any part in waiting { part.guesses_within() })
 
-    all.add(part.mark)
+    all.add(part.mark, edit merges)
     waiting.append(take part.children)
   }
 
+  all.sources.add_each(merges)
   Tree { value, children, mark: all.into_mark() }
 }
 
@@ -117,9 +120,11 @@ spec fn Tree.guesses_within(self) -> Bool {
   @mark.is_guess() or any child in @children { child.guesses_within() }
 }
 
-fn Parts.add(edit self, mark: Mark) {
+// A merge's sources are set aside, since the same merge may be among the parts many times.
+fn Parts.add(edit self, mark: Mark, edit merges: List<IdSet>) {
   claim every id: Id {
-    @sources.has(id) == ((old @sources).has(id) or mark.names(id))
+    (@sources.has(id) or any set in merges { set.has(id) })
+      == ((old @sources).has(id) or (any set in old merges { set.has(id) }) or mark.names(id))
   }
 
   claim @has_invented_part == (old @has_invented_part or mark.invents())
@@ -130,7 +135,7 @@ fn Parts.add(edit self, mark: Mark) {
     :kept(id) | :copied(id) => @sources.add(id)
     :invented => @has_invented_part = true
     :merged(parts) => {
-      @sources.add_all(parts.sources)
+      merges.push(parts.sources)
       if parts.has_invented_part { @has_invented_part = true }
       if parts.has_unmarked_part { @has_unmarked_part = true }
     }
