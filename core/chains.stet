@@ -225,7 +225,7 @@ fn join_last_two(edit steps: List<Step>) {
   claim steps.size == old steps.size - 1
   claim is_chain(steps) and has_same_ends(steps, old steps)
   claim gives_same_answers(steps, old steps)
-  claim if is_worth_joining((old steps)[steps.size - 1], (old steps)[steps.size]) returns is_worth {
+  claim if (old steps)[steps.size - 1].is_worth_joining((old steps)[steps.size]) returns is_worth {
     not is_worth or space(steps) <= space(old steps)
   }
 
@@ -249,11 +249,7 @@ fn join_last_two(edit steps: List<Step>) {
 fn should_join(earlier: Step, later: Step, scope: Scope) -> Bool {
   scope.first <= earlier.last_pass < scope.last
     and not (scope.skips_lopsided and earlier.size() > 2 * later.size())
-    and is_worth_joining(earlier, later)
-}
-
-fn is_worth_joining(earlier: Step, later: Step) -> Bool {
-  earlier.joined_size_limit(later) <= earlier.size() + later.size()
+    and earlier.is_worth_joining(later)
 }
 
 // Whether a path of links leads from a node of the chain's last tree to an entry, or the node is

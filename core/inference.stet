@@ -99,12 +99,24 @@ fn infer_from_parents(before: Shape, after: Shape, edit placements: [Placement])
 
   if placements[0].link is none { placements[0].link = inferred([0]) }
   lost_children = missing_children(before, missing_nodes(before, placements))
+  lost_by_merge = lost_under_repeats(after, lost_children, placements)
   for parent in 0..after.size() {
     children = after.children_of(parent)
     if children.all(child => placements[child].link is not none) { continue }
-    sources = placements[parent].link?.sources else panic("a parent is placed before its children")
-    if not placements[parent].is_extra {
-      fill_gaps(before, lost_children, sources, children, edit placements)
+    link = placements[parent].link else panic("a parent is placed before its children")
+    sources = copy link.sources
+    if link.first_use is some(first) {
+      fill_gaps(
+        before,
+        lost_children,
+        lost_by_merge[first],
+        sources.value,
+        children,
+        edit placements,
+      )
+    } else if not placements[parent].is_extra {
+      lost = lost_under(sources.value, lost_children, children.size)
+      fill_gaps(before, lost_children, lost, sources.value, children, edit placements)
     }
 
     for child in children {
@@ -115,37 +127,70 @@ fn infer_from_parents(before: Shape, after: Shape, edit placements: [Placement])
   }
 }
 
+// The lost children of some old parents. Gathering a long row of them would be quadratic if many
+// nodes shared that origin, and searching every short row for each gap would be if many nodes were
+// joined. So only the short ones are gathered.
+data Lost { gathered: List<Int>, other_parents: List<Int> }
+
+// A row is short if it has no more than the new children that it's to be matched with.
+fn lost_under(old_parents: [Int], lost_children: Rows, child_count: Int) -> Lost {
+  Lost {
+    gathered: lost_children.gather(
+      old_parents.filter(at => lost_children.row(at).size <= child_count)
+    ),
+    other_parents: old_parents.filter(at => lost_children.row(at).size > child_count),
+  }
+}
+
+// Goes through a merge's parts once for all its later uses that have children. The result is keyed
+// by the first use.
+fn lost_under_repeats(
+  after: Shape,
+  lost_children: Rows,
+  placements: [Placement],
+) -> Map<Int, Lost> {
+  var child_counts = Map<Int, Int>()
+  for node, placement in placements {
+    first = placement.link?.first_use else continue
+    if after.children_of(node).size > 0 {
+      child_counts.get_or_insert(first, 0) += after.children_of(node).size
+    }
+  }
+
+  Map.of_pairs(child_counts.map((first, child_count) => {
+    link = placements[first].link else panic("a merge is marked")
+    (first, lost_under(link.sources.value, lost_children, child_count))
+  }))
+}
+
 // The children that were already under one of their parent's origins divide the others into gaps,
 // and divide those origins' lost children in the same way. This matches each gap with what was lost
 // there.
 fn fill_gaps(
   before: Shape,
   lost_children: Rows,
+  lost: Lost,
   old_parents: [Int],
   children: [Int],
   edit placements: [Placement],
 ) {
   claim only_adds_guesses(old placements, placements)
 
-  // Gathering a long row would be quadratic if many nodes shared that origin, and searching every
-  // short row for each gap would be if many nodes were joined. So only the short ones are gathered.
-  short =
-    lost_children.gather(old_parents.filter(at => lost_children.row(at).size <= children.size))
-  var lost = old_parents.map(at => lost_children.row(at)).filter(row => row.size > children.size)
-  lost.push(short[..])
+  var rows = lost.other_parents.map(at => lost_children.row(at))
+  rows.push(lost.gathered[..])
 
   var gap_start = 0, left = -1
   for at, child in children {
     right = placements[child].anchor else continue
     old_parent = before.parent_of(right) else continue
     if not has_sorted(old_parents, old_parent) { continue }
-    fill_gap(lost.map(row => between(row, left, right)), children[gap_start..at], edit placements)
+    fill_gap(rows.map(row => between(row, left, right)), children[gap_start..at], edit placements)
     gap_start = at + 1
     left = right
   }
 
   fill_gap(
-    lost.map(row => between(row, left, before.size())),
+    rows.map(row => between(row, left, before.size())),
     children[gap_start..],
     edit placements,
   )
@@ -189,7 +234,7 @@ fn missing_children(before: Shape, is_missing: [Bool]) -> Rows {
 fn missing_nodes(before: Shape, placements: [Placement]) -> List<Bool> {
   var is_missing = List.filled(before.size(), true)
   for placement in placements {
-    if placement.link is some(link) and link.how != :copied {
+    if placement.link is some(link) and link.how != :copied and link.first_use is none {
       for source in link.sources { is_missing[source] = false }
     }
   }

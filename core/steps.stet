@@ -134,7 +134,10 @@ pub fn Step.joined(self, next: Step) -> Step {
   claim result.first_pass == @first_pass and result.last_pass == next.last_pass
   claim result.input_size() == next.input_size() + @shrinkage()
   claim result.output_size() == next.output_size()
-  claim if @joined_size_limit(next) returns limit { result.size() <= limit }
+  claim if @is_worth_joining(next) returns is_worth {
+    not is_worth or result.size() <= @size() + next.size()
+  }
+
   claim result.does_both(self, next)
 
   if @output_size() == next.input_size() { return @joined_directly(next) }
@@ -302,15 +305,18 @@ pub fn Step.size(self) -> Int {
   2 * @output_size() + @input_size() + @sources.size() + @inventors.item_count()
 }
 
-// Returns a limit on the size of `joined`, without building it. That can be far above the two
-// steps' own sizes: if n nodes are merged and then copied m times, n + m links become n * m.
-pub fn Step.joined_size_limit(self, next: Step) -> Int {
-  if @output_size() == next.input_size() { return @direct_size_limit(next) }
-  @widened(next.input_size()).direct_size_limit(next)
+// Says whether `joined` is sure to be no larger than the two steps are, without building it. It can
+// be far larger: if n nodes are merged and then copied m times, n + m links become n * m. So it can
+// if one pass does both, since a joined step has no bundles.
+pub fn Step.is_worth_joining(self, next: Step) -> Bool {
+  room = @size() + next.size()
+  if @output_size() == next.input_size() { return @fits_joined(next, room) }
+  @widened(next.input_size()).fits_joined(next, room)
 }
 
-fn Step.direct_size_limit(self, next: Step) -> Int {
-  claim result == @size_across(next, next.output_size())
+// This gives up once the room is used, since counting n * m links would be slow too.
+fn Step.fits_joined(self, next: Step, room: Int) -> Bool {
+  claim if result { @size_across(next, next.output_size()) <= room }
 
   var size = 2 * @input_size()
   for node in 0..next.output_size() {
@@ -328,9 +334,11 @@ fn Step.direct_size_limit(self, next: Step) -> Int {
 
       size += 2 * @sources.row(middle).size + @inventors.row(middle).size
     }
+
+    if size > room { return false }
   }
 
-  size
+  size <= room
 }
 
 // Whether there's such an output node, and a link on its way through the step was inferred.
