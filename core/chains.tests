@@ -1,6 +1,7 @@
+import ./positions { Positions }
 import ./steps { Link }
 
-fn kept(source: Int) -> Link { Link { how: :kept, sources: Frozen.of([source]) } }
+fn kept(source: Int) -> Link { Link { how: :kept, sources: Positions.of([source]) } }
 
 // This starts on a b. Pass 1 drops b, pass 2 includes c d and makes d a, and pass 3 includes e and
 // merges it with both. So the entries are a b c d e.
@@ -8,7 +9,7 @@ fn including_chain() -> List<Step> {
   [
     Step.of_pass(1, 2, [kept(0)]),
     Step.of_pass(2, 3, [kept(2), kept(0)]),
-    Step.of_pass(3, 3, [Link { how: :merged, sources: Frozen.of([0, 1, 2]) }, kept(2)]),
+    Step.of_pass(3, 3, [Link { how: :merged, sources: Positions.of([0, 1, 2]) }, kept(2)]),
   ]
 }
 
@@ -25,7 +26,7 @@ test "included nodes are followed both ways, whichever passes are squashed" {
 
 test "a guess before a node was included doesn't put its fate in doubt" {
   var steps: List<Step> = [
-    Step.of_pass(1, 2, [Link { how: :inferred, sources: Frozen.of([0]) }]),
+    Step.of_pass(1, 2, [Link { how: :inferred, sources: Positions.of([0]) }]),
     Step.of_pass(2, 3, [kept(1)]),
   ]
 

@@ -13,3 +13,8 @@ pub fn Ending.new(last_tree: Int, is_doubtful: Bool) -> Ending {
 pub fn Ending.last_tree(self) -> Int { @packed.floor_div(2) }
 
 pub fn Ending.is_doubtful(self) -> Bool { @packed.floor_mod(2) == 1 }
+
+// Returns the ending of a node that went on as another, or of two nodes taken together.
+pub fn Ending.extended_by(self, other: Ending) -> Ending {
+  Ending.new(max(@last_tree(), other.last_tree()), @is_doubtful() or other.is_doubtful())
+}

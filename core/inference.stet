@@ -2,6 +2,7 @@
 // README.md has the rules. "Before" is the pass's input, which is the old tree and then any that it
 // includes, and "after" is its output.
 
+import ./positions { Positions }
 import ./rows { Rows }
 import ./shapes { Shape }
 import ./steps { Link }
@@ -54,7 +55,7 @@ fn infer_from_children(before: Shape, after: Shape, edit placements: [Placement]
     children = after.children_of(node)
     match placements[node].link?.how {
       :kept | :merged | :inferred =>
-        placements[node].anchor = placements[node].link?.sources.first()
+        placements[node].anchor = placements[node].link?.sources.list().first()
       :copied => {}
       :invented => placements[node].anchor = anchors(placements, children).min()
       none => {
@@ -110,18 +111,18 @@ fn infer_from_parents(before: Shape, after: Shape, edit placements: [Placement])
         before,
         lost_children,
         lost_by_merge[first],
-        sources.value,
+        sources.list(),
         children,
         edit placements,
       )
     } else if not placements[parent].is_extra {
-      lost = lost_under(sources.value, lost_children, children.size)
-      fill_gaps(before, lost_children, lost, sources.value, children, edit placements)
+      lost = lost_under(sources.list(), lost_children, children.size)
+      fill_gaps(before, lost_children, lost, sources.list(), children, edit placements)
     }
 
     for child in children {
       if placements[child].link is none {
-        placements[child] = Placement { link: inherited(sources.first()), is_extra: true }
+        placements[child] = Placement { link: inherited(sources.list().first()), is_extra: true }
       }
     }
   }
@@ -159,7 +160,7 @@ fn lost_under_repeats(
 
   Map.of_pairs(child_counts.map((first, child_count) => {
     link = placements[first].link else panic("a merge is marked")
-    (first, lost_under(link.sources.value, lost_children, child_count))
+    (first, lost_under(link.sources.list(), lost_children, child_count))
   }))
 }
 
@@ -235,7 +236,7 @@ fn missing_nodes(before: Shape, placements: [Placement]) -> List<Bool> {
   var is_missing = List.filled(before.size(), true)
   for placement in placements {
     if placement.link is some(link) and link.how != :copied and link.first_use is none {
-      for source in link.sources { is_missing[source] = false }
+      for source in link.sources.list() { is_missing[source] = false }
     }
   }
 
@@ -249,12 +250,13 @@ fn anchors(placements: [Placement], nodes: [Int]) -> List<Int> {
 fn inferred(take sources: List<Int>) -> Link {
   var ordered = sources.sorted()
   ordered.dedup()
-  Link { how: :inferred, sources: Frozen.of(ordered) }
+  Link { how: :inferred, sources: Positions.of(ordered) }
 }
 
 // A parent with no source was invented, and so is what's inside it.
 fn inherited(source: Int?) -> Link {
-  position = source else return Link { how: :inferred, sources: Frozen.of([]), is_invented: true }
+  position = source
+    else return Link { how: :inferred, sources: Positions.of([]), is_invented: true }
   inferred([position])
 }
 

@@ -3,6 +3,7 @@
 import ./id_sets { IdSet }
 import ./ids { HistoryName, Id, Problem }
 import ./names { Names }
+import ./positions { Positions }
 import ./steps { Link }
 import ./trees { Mark, Parts }
 
@@ -45,46 +46,48 @@ pub fn read_marks(marks: [Mark], input: Input) -> List<Link?> fails Problem {
     }
   }
 
-  var links = List<Link?>(), merges = Merges()
+  var links = List<Link?>(), last_uses = Map<u64, Int>()
+  links.reserve(marks.size)
   for node, mark in marks {
     links.push(match mark {
       :unmarked => none
-      :kept(id) => Link { how: :kept, sources: Frozen.of([input.position_of(id)]) }
-      :copied(id) => Link { how: :copied, sources: Frozen.of([input.position_of(id)]) }
-      :merged(parts) => merge_link(edit merges, node, parts, input)
-      :invented => Link { how: :invented, sources: Frozen.of([]), is_invented: true }
+      :kept(id) => Link { how: :kept, sources: :one([input.position_of(id)]) }
+      :copied(id) => Link { how: :copied, sources: :one([input.position_of(id)]) }
+      :merged(parts) => if note_use(edit last_uses, marks, node, parts.sources) is some(earlier) {
+        link = links[earlier] else panic("a merge has a link")
+        merge_link(parts.value, link.sources, link.first_use else earlier)
+      } else {
+        merge_link(parts.value, Positions.of(input.positions_of(parts.sources.list())), none)
+      }
+      :invented => Link { how: :invented, sources: Positions.of([]), is_invented: true }
     })
   }
 
   links
 }
 
-// The merges that a pass has used so far, by the digest of their parts' ids.
-type Merges = Map<u64, List<Merge>>
+// Notes that a node is a merge of these ids, and returns the last one before it that was. That one
+// is the likeliest to share its memory, which makes it quick to compare.
+fn note_use(edit last_uses: Map<u64, Int>, marks: [Mark], node: Int, ids: IdSet) -> Int? {
+  var key = ids.digest
+  loop {
+    edit last = last_uses.get_or_insert(key, node)
+    if last == node { return none }
+    if marks[last] is :merged(parts) and parts.sources == ids { return replace(edit last, node) }
 
-data Merge { ids: IdSet, sources: Frozen<List<Int>>, first_use: Int }
+    // Another merge has this digest.
+    key +%= 1
+  }
+}
 
-// Only a merge's first use goes through its parts.
-fn merge_link(edit merges: Merges, node: Int, parts: Parts, input: Input) -> Link fails Problem {
-  var link = Link {
+fn merge_link(parts: Parts, take sources: Positions, first_use: Int?) -> Link {
+  Link {
     how: if parts.sources.is_empty() { :invented } else { :merged },
-    sources: Frozen.of([]),
+    sources,
+    first_use,
     is_invented: parts.has_invented_part,
     has_unmarked_part: parts.has_unmarked_part,
   }
-
-  edit alike = merges.get_or_insert(parts.sources.digest, [])
-  if edit alike.first_where(merge => merge.ids == parts.sources) is some(merge) {
-    // An equal set that was built separately is slow to compare, but its own copies won't be.
-    merge.ids = parts.sources
-    link.sources = merge.sources
-    link.first_use = merge.first_use
-  } else {
-    link.sources = Frozen.of(input.positions_of(parts.sources.list()))
-    alike.push(Merge { ids: parts.sources, sources: link.sources, first_use: node })
-  }
-
-  link
 }
 
 // A pass can put one node in its output twice without saying so. The first in document order is
@@ -100,8 +103,9 @@ pub fn mark_repeats_as_copies(edit links: [Link], input_size: Size) {
   var is_kept = List.filled(input_size, false)
   for edit link in links {
     if link.how != :kept { continue }
-    if is_kept[link.sources[0]] { link.how = :copied }
-    is_kept[link.sources[0]] = true
+    source = link.sources.list()[0]
+    if is_kept[source] { link.how = :copied }
+    is_kept[source] = true
   }
 }
 
@@ -114,9 +118,9 @@ fn Input.positions_of(self, nodes: [Id]) -> List<Int> fails Problem {
     }
   }
 
-  var positions = nodes.map(id => @position_of(id))
-  positions.sort()
-  positions
+  var found = nodes.map(id => @position_of(id))
+  found.sort()
+  found
 }
 
 fn Input.position_of(self, id: Id) -> Int fails Problem {
@@ -155,6 +159,7 @@ pub spec fn says_the_same(link: Link, mark: Mark, input: Input) -> Bool {
     and link.is_invented == mark.invents()
     and link.has_unmarked_part == mark.is_guess()
     and every position: Int {
-      link.sources.has(position) == any id: Id { mark.names(id) and input.has_at(id, position) }
+      link.sources.list().has(position)
+        == any id: Id { mark.names(id) and input.has_at(id, position) }
     }
 }

@@ -3,6 +3,7 @@
 // If many nodes have the same sources, each is linked to a *bundle*, and that's linked to the
 // sources. Bundles have negative positions, so their rows come before those of the nodes.
 
+import ./endings { Ending }
 import ./rows { Rows }
 import ./steps { Link }
 
@@ -33,14 +34,14 @@ pub fn Sources.of_links(links: [Link], input_size: Size) -> Sources {
 
   // A bundle takes a row in each direction, which is as much as one more link.
   first_uses = repeat_counts.keys().filter(first => {
-    parts = links[first].sources.size
+    parts = links[first].sources.list().size
     uses = 1 + repeat_counts[first]
     parts + uses + 1 < parts * uses
   })
 
   var rows = Rows.new(), bundles = Map<Int, Int>()
   for at, first in first_uses {
-    push_sources(edit rows, links[first].sources.value)
+    push_sources(edit rows, links[first].sources.list())
     bundles[first] = at - first_uses.size
   }
 
@@ -48,7 +49,7 @@ pub fn Sources.of_links(links: [Link], input_size: Size) -> Sources {
     if bundles.get(link.first_use else node) is some(bundle) {
       rows.push([bundle])
     } else {
-      push_sources(edit rows, link.sources.value)
+      push_sources(edit rows, link.sources.list())
     }
   }
 
@@ -56,8 +57,7 @@ pub fn Sources.of_links(links: [Link], input_size: Size) -> Sources {
 }
 
 fn push_sources(edit rows: Rows, sources: [Int]) {
-  require every source in sources { source >= 0 }
-
+  if sources.any(source => source < 0) { panic("only a bundle has a negative position") }
   rows.push(sources)
 }
 
@@ -125,29 +125,24 @@ pub fn Sources.successors(self, sources: [Int]) -> List<Int> {
   found
 }
 
-// Takes a value for each output node. For each input node, returns the highest value of those that
-// came from it, or `least` if that's higher.
-pub fn Sources.highest_of_successors(self, values: [Int], least: Int) -> List<Int> {
-  require values.size == @output_size()
+// Takes an ending for each input node, and extends it by those of the output nodes that came from
+// it.
+pub fn Sources.extend_endings(self, edit endings: [Ending], later: [Ending]) {
+  require endings.size == @input_size() and later.size == @output_size()
 
-  of_bundles = List.filled_by(@bundle_count, at => highest(@forward.row(at), [], values, least))
-  List.filled_by(@input_size(), source => {
-    highest(@forward.row(source + @bundle_count), of_bundles, values, least)
-  })
-}
-
-fn highest(row: [Int], of_bundles: [Int], of_nodes: [Int], least: Int) -> Int {
-  var best = least
-  for next in row {
-    best = max(best, if next < 0 { of_bundles[next + of_bundles.size] } else { of_nodes[next] })
+  of_bundles = List.filled_by(@bundle_count, at => combined(@forward.row(at), later))
+  for source, edit ending in endings {
+    for next in @forward.row(source + @bundle_count) {
+      further = if next >= 0 { later[next] } else { of_bundles[next + @bundle_count] else continue }
+      ending = ending.extended_by(further)
+    }
   }
-
-  best
 }
 
-// Takes a flag for each output node, and says which input nodes are a source of one that's flagged.
-pub fn Sources.has_flagged_successor(self, flags: [Bool]) -> List<Bool> {
-  @highest_of_successors(flags.map(flag => if flag { 1 } else { 0 }), 0).map(value => value > 0)
+fn combined(nodes: [Int], endings: [Ending]) -> Ending? {
+  var all = endings[try nodes.first()]
+  for node in nodes { all = all.extended_by(endings[node]) }
+  all
 }
 
 // Whether there's such an output node, and it came from that input node.

@@ -1,4 +1,5 @@
 import random
+import ./positions { Positions }
 
 // Makes links whose sources are often those of an earlier one.
 fn random_links(edit rng: random.Rng, input_size: Int) -> List<Link> {
@@ -8,7 +9,7 @@ fn random_links(edit rng: random.Rng, input_size: Int) -> List<Link> {
       earlier = rng.below(node)
       links.push(Link { ..links[earlier], first_use: links[earlier].first_use else earlier })
     } else {
-      links.push(Link { how: :merged, sources: Frozen.of(some_of(edit rng, input_size)) })
+      links.push(Link { how: :merged, sources: Positions.of(some_of(edit rng, input_size)) })
     }
   }
 
@@ -27,12 +28,12 @@ test "sources agree with a plain list for each node, and take no more space" (se
   var sources = Sources.of_links(links, input_size)
   for _ in 0..rng.below(3) {
     sources.keep_one_more()
-    links.push(Link { how: :kept, sources: Frozen.of([input_size].list()) })
+    links.push(Link { how: :kept, sources: Positions.of([input_size]) })
     input_size += 1
   }
 
-  plain = links.map(link => link.sources.value)
-  expect List.filled_by(sources.output_size(), node => copy sources.row(node)) == plain
+  plain = links.map(link => link.sources.list())
+  expect List.filled_by(sources.output_size(), node => sources.row(node)) == plain
 
   nodes = some_of(edit rng, plain.size)
   expect sources.gather(nodes) == below(input_size).filter(at => nodes.any(n => plain[n].has(at)))
@@ -40,11 +41,14 @@ test "sources agree with a plain list for each node, and take no more space" (se
   expect sources.successors(inputs)
     == below(plain.size).filter(n => plain[n].any(at => inputs.has(at)))
 
-  values = plain.map(_ => rng.below(9))
-  expect sources.highest_of_successors(values, 2) == below(input_size).map(at => {
-    below(plain.size).filter(n => plain[n].has(at) and values[n] > 2).map(n => values[n]).max()
-      else 2
-  })
+  later = plain.map(_ => Ending.new(rng.below(9), is_doubtful: rng.below(9) == 0))
+  var endings = List.filled(input_size, Ending.new(2, is_doubtful: false))
+  sources.extend_endings(edit endings, later)
+  for at, ending in endings {
+    made = below(plain.size).filter(n => plain[n].has(at)).map(n => later[n])
+    expect ending.last_tree() == (made.map(other => other.last_tree()) + [2]).max()
+    expect ending.is_doubtful() == made.any(other => other.is_doubtful())
+  }
 
   stored = [sources.backward, sources.forward].sum(rows => rows.size() + rows.item_count())
   expect sources.size() == stored

@@ -5,6 +5,7 @@
 // include them. A step leaves those as they are, so they follow its output in the same order.
 
 import ./endings { Ending }
+import ./positions { Positions }
 import ./rows { Rows }
 import ./sources { Sources }
 
@@ -16,7 +17,7 @@ pub type How = kept | copied | invented | merged | inferred
 // Where one output node of a pass came from. The sources are in ascending order.
 pub data Link {
   how: How,
-  sources: Frozen<List<Int>>,
+  sources: Positions,
   // If the node is a merge that's been used before, this is the output node that first used it. The
   // two share one list of sources.
   first_use: Int? = none,
@@ -60,14 +61,14 @@ pub type Step {
   }
 
 pub fn Step.of_pass(pass: Int, input_size: Size, links: [Link]) -> Step {
-  require every link in links { link.is_invented or link.sources.size > 0 }
+  require every link in links { link.is_invented or link.sources.list().size > 0 }
 
   claim result.first_pass == pass and result.last_pass == pass
   claim result.input_size() == input_size and result.output_size() == links.size
 
   claim every node in 0..links.size {
     result.hows[node] == links[node].reported_how()
-      and result.sources.row(node) == links[node].sources.value
+      and result.sources.row(node) == links[node].sources.list()
       and result.inventors.row(node) == if links[node].is_invented { [pass] } else { [] }
   }
 
@@ -84,18 +85,15 @@ pub fn Step.of_pass(pass: Int, input_size: Size, links: [Link]) -> Step {
   }
 
   hows = links.map(link => link.reported_how())
-  has_guess = hows.has(:inferred)
   sources = Sources.of_links(links, input_size)
-  is_linked = sources.has_flagged_successor(List.filled(links.size, true))
-  is_guessed_at = sources.has_flagged_successor(hows.map(how => how == :inferred))
-  endings = List.filled_by(input_size, node => {
-    if is_linked[node] {
-      Ending.new(pass, is_doubtful: is_guessed_at[node])
-    } else {
-      // Any node whose origin was guessed might really have come from this one.
-      Ending.new(pass - 1, is_doubtful: has_guess)
+  var endings = List.filled(input_size, Ending.new(pass - 1, is_doubtful: false))
+  sources.extend_endings(edit endings, hows.map(how => Ending.new(pass, how == :inferred)))
+  if hows.has(:inferred) {
+    // Any node whose origin was guessed might really have come from one that was removed.
+    for edit ending in endings {
+      if ending.last_tree() < pass { ending = Ending.new(pass - 1, is_doubtful: true) }
     }
-  })
+  }
 
   Step { first_pass: pass, last_pass: pass, hows, sources, inventors, endings }
 }
@@ -266,27 +264,19 @@ fn Step.joined_directly(self, next: Step) -> Step {
     inventors.push(passes)
   }
 
+  // The joined `hows` can't say which fates are in doubt. They lose the guesses about nodes that
+  // were later removed, and spread a guess about one part of a merge to the others.
+  var endings = copy @endings
+  @sources.extend_endings(edit endings, next.endings)
+
   Step {
     first_pass: @first_pass,
     last_pass: next.last_pass,
     hows,
     sources: Sources.new(sources, @input_size()),
     inventors,
-    endings: @endings_across(next),
+    endings,
   }
-}
-
-// Returns how this step and the next, taken together, ended for each input node. The joined `hows`
-// can't say which are in doubt. They lose the guesses about nodes that were later removed, and
-// spread a guess about one part of a merge to the others.
-fn Step.endings_across(self, next: Step) -> List<Ending> {
-  last_trees =
-    @sources.highest_of_successors(next.endings.map(ending => ending.last_tree()), @first_pass - 1)
-  doubts = @sources.has_flagged_successor(next.endings.map(ending => ending.is_doubtful()))
-  List.filled_by(@input_size(), node => {
-    own = @endings[node]
-    Ending.new(max(own.last_tree(), last_trees[node]), own.is_doubtful() or doubts[node])
-  })
 }
 
 fn Step.combined_how(self, nodes: [Int], then: How) -> How {
@@ -411,7 +401,7 @@ pub spec fn Step.is_one_pass(self) -> Bool {
 pub spec fn Step.stores(self, node: Int, link: Link) -> Bool {
   0 <= node < @output_size()
     and @hows[node] == link.reported_how()
-    and @sources.row(node) == link.sources.value
+    and @sources.row(node) == link.sources.list()
     and @inventors.row(node) == if link.is_invented { [@last_pass] } else { [] }
 }
 

@@ -5,7 +5,7 @@ import ./ids { HistoryName, Id, Problem }
 import ./shapes { Shape }
 
 // What a pass says about where a node came from.
-pub type Mark = unmarked | kept(Id) | copied(Id) | merged(Parts) | invented
+pub type Mark = unmarked | kept(Id) | copied(Id) | merged(Frozen<Parts>) | invented
 
 // Whether the mark says that its node came from this one.
 pub spec fn Mark.names(self, source: Id) -> Bool {
@@ -143,7 +143,7 @@ fn Parts.add(edit self, mark: Mark, edit merges: List<IdSet>) {
 }
 
 fn Parts.into_mark(take self) -> Mark {
-  if @sources.is_empty() and not @has_invented_part { :unmarked } else { :merged(self) }
+  if @sources.is_empty() and not @has_invented_part { :unmarked } else { :merged(Frozen.of(self)) }
 }
 
 // Returns the id that the node was given when its tree was recorded. During a pass, that's the id
