@@ -97,6 +97,7 @@ pub fn Family.next_input(self, others: [read Family]) -> Input {
 // Records a pass whose input is the latest tree, and then each of the others' latest trees.
 pub fn Family.record(edit self, name: Str, links: [Link], others: [read Family]) {
   proved require @is_apart_from(others)
+  proved require steps.repeats_share_sources(links)
 
   claim @own.adds_pass(old @own, name, links) and @continues(old self, 0, 0)
   claim every at, other in others {

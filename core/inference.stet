@@ -22,7 +22,7 @@ type Placement {
 pub fn complete(before: Shape, after: Shape, take marked: List<Link?>) -> List<Link> {
   claim result.size == old marked.size
   claim every node, given in old marked {
-    if given is some(link) { result[node] == link } else { result[node].how == :inferred }
+    if given is some(link) { result[node] == link } else { is_guessed(result[node]) }
   }
 
   var placements = List<Placement>()
@@ -264,9 +264,11 @@ fn inherited(source: Int?) -> Link {
 spec fn only_adds_guesses(earlier: [Placement], later: [Placement]) -> Bool {
   later.size == earlier.size and every node in 0..later.size {
     if earlier[node].link is none {
-      if later[node].link is some(link) { link.how == :inferred }
+      if later[node].link is some(link) { is_guessed(link) }
     } else {
       later[node].link == earlier[node].link
     }
   }
 }
+
+pub spec fn is_guessed(link: Link) -> Bool { link.how == :inferred and link.first_use is none }

@@ -46,9 +46,25 @@ pub fn read_marks(marks: [Mark], input: Input) -> List<Link?> fails Problem {
     }
   }
 
+  claim if succeeds {
+    every node in 0..result.size { shares_sources(result, node) }
+  }
+
   var links = List<Link?>(), last_uses = Map<u64, Int>()
   links.reserve(marks.size)
   for node, mark in marks {
+    invariant links.size == node and every done in 0..node {
+      shares_sources(links, done)
+        and (every id: Id {
+          if marks[done].names(id) { input.has(id) }
+        })
+        and if links[done] is some(link) {
+          says_the_same(link, marks[done], input)
+        } else {
+          marks[done] is :unmarked
+        }
+    }
+
     links.push(match mark {
       :unmarked => none
       :kept(id) => Link { how: :kept, sources: :one([input.position_of(id)]) }
@@ -69,6 +85,10 @@ pub fn read_marks(marks: [Mark], input: Input) -> List<Link?> fails Problem {
 // Notes that a node is a merge of these ids, and returns the last one before it that was. That one
 // is the likeliest to share its memory, which makes it quick to compare.
 fn note_use(edit last_uses: Map<u64, Int>, marks: [Mark], node: Int, ids: IdSet) -> Int? {
+  claim if result is some(earlier) {
+    0 <= earlier < marks.size and marks[earlier] is :merged(parts) and parts.sources == ids
+  }
+
   var key = ids.digest
   loop {
     edit last = last_uses.get_or_insert(key, node)
@@ -95,6 +115,7 @@ fn merge_link(parts: Parts, take sources: Positions, first_use: Int?) -> Link {
 pub fn mark_repeats_as_copies(edit links: [Link], input_size: Size) {
   claim every node, link in old links {
     links[node].sources == link.sources
+      and links[node].first_use == link.first_use
       and links[node].is_invented == link.is_invented
       and links[node].has_unmarked_part == link.has_unmarked_part
       and (links[node].how == link.how or (link.how == :kept and links[node].how == :copied))
@@ -162,4 +183,11 @@ pub spec fn says_the_same(link: Link, mark: Mark, input: Input) -> Bool {
       link.sources.list().has(position)
         == any id: Id { mark.names(id) and input.has_at(id, position) }
     }
+}
+
+// Whether a node's link has the sources of its first use, if it repeats a merge.
+pub spec fn shares_sources(links: [Link?], node: Int) -> Bool {
+  if 0 <= node < links.size and links[node] is some(link) and link.first_use is some(first) {
+    0 <= first < links.size and links[first] is some(other) and other.sources == link.sources
+  }
 }

@@ -17,9 +17,27 @@ pub type Sources { backward: Rows, forward: Rows, bundle_count: Size }
 
   claim is_bundled_once(@backward, @bundle_count)
 
+// Takes a row for each output node.
+pub fn Sources.new(take rows: Rows, input_size: Size) -> Sources {
+  proved require every node: Int, source: Int {
+    if rows.has(node, source) { source >= 0 }
+  }
+
+  claim result.input_size() == input_size and result.output_size() == (old rows).size()
+  claim result.size() == (old rows).size() + input_size + 2 * (old rows).item_count()
+  claim every node: Int, source: Int { result.has(node, source) == (old rows).has(node, source) }
+  claim every node in 0..result.output_size() { result.row(node) == (old rows).row(node) }
+
+  Sources.with_bundles(rows, input_size, 0)
+}
+
 // Takes a row for each bundle, and then one for each output node.
-pub fn Sources.new(take backward: Rows, input_size: Size, bundle_count: Size = 0) -> Sources {
+fn Sources.with_bundles(take backward: Rows, input_size: Size, bundle_count: Size) -> Sources {
   proved require bundle_count <= backward.size() and is_bundled_once(backward, bundle_count)
+
+  claim result.input_size() == input_size
+    and result.output_size() == (old backward).size() - bundle_count
+  claim result.bundle_count == bundle_count and identical(result.backward, old backward)
 
   forward = backward.inverted(input_size, bundle_count)
   Sources { backward, forward, bundle_count }
@@ -27,6 +45,11 @@ pub fn Sources.new(take backward: Rows, input_size: Size, bundle_count: Size = 0
 
 // Gives a merge a bundle if that saves space.
 pub fn Sources.of_links(links: [Link], input_size: Size) -> Sources {
+  proved require steps.repeats_share_sources(links)
+
+  claim result.input_size() == input_size and result.output_size() == links.size
+  claim every node, link in links { result.row(node) == link.sources.list() }
+
   var repeat_counts = Map<Int, Int>()
   for link in links {
     if link.first_use is some(first) { repeat_counts.increment(first) }
@@ -41,11 +64,29 @@ pub fn Sources.of_links(links: [Link], input_size: Size) -> Sources {
 
   var rows = Rows.new(), bundles = Map<Int, Int>()
   for at, first in first_uses {
+    invariant rows.size() == at and is_bundled_once(rows, first_uses.size)
+    invariant every use, bundle in bundles {
+      0 <= use < links.size
+        and 0 <= bundle + first_uses.size < at
+        and rows.row(bundle + first_uses.size) == links[use].sources.list()
+    }
+
     push_sources(edit rows, links[first].sources.list())
     bundles[first] = at - first_uses.size
   }
 
   for node, link in links {
+    invariant rows.size() == first_uses.size + node and is_bundled_once(rows, first_uses.size)
+    invariant every use, bundle in bundles {
+      0 <= use < links.size
+        and 0 <= bundle + first_uses.size < first_uses.size
+        and rows.row(bundle + first_uses.size) == links[use].sources.list()
+    }
+
+    invariant every done in 0..node {
+      has_row(rows, first_uses.size, done, links[done].sources.list())
+    }
+
     if bundles.get(link.first_use else node) is some(bundle) {
       rows.push([bundle])
     } else {
@@ -53,7 +94,7 @@ pub fn Sources.of_links(links: [Link], input_size: Size) -> Sources {
     }
   }
 
-  Sources.new(rows, input_size, first_uses.size)
+  Sources.with_bundles(rows, input_size, first_uses.size)
 }
 
 fn push_sources(edit rows: Rows, sources: [Int]) {
@@ -63,6 +104,16 @@ fn push_sources(edit rows: Rows, sources: [Int]) {
 
 // Adds an input node, and an output node that comes from it.
 pub fn Sources.keep_one_more(edit self) {
+  spec before = old self
+  claim @input_size() == before.input_size() + 1 and @output_size() == before.output_size() + 1
+  claim every node in 0..before.output_size() { @row(node) == before.row(node) }
+  claim @row(before.output_size()) == [before.input_size()]
+  claim every node: Int, source: Int {
+    @has(node, source)
+      == (before.has(node, source)
+        or (node == before.output_size() and source == before.input_size()))
+  }
+
   source = @input_size()
   node = @output_size()
   @backward.push([source])
@@ -94,12 +145,30 @@ fn Sources.bundle_of(self, node: Int) -> Int? {
 pub fn Sources.gather(self, nodes: [Int]) -> List<Int> {
   require every node in nodes { 0 <= node < @output_size() }
 
+  claim every source: Int {
+    result.has(source) == any node in nodes { @has(node, source) }
+  }
+
+  claim every node in nodes { @row(node).is_empty() or result.size > 0 }
+  claim result.size <= @total_size(nodes)
+
   var found = List<Int>(), opened = Set<Int>()
-  for node in nodes {
+  for done, node in nodes {
+    invariant found.size <= @total_size(nodes[..done])
+    invariant every source: Int {
+      found.has(source) == any earlier in nodes[..done] { @has(earlier, source) }
+    }
+
+    invariant every bundle in opened {
+      0 <= bundle + @bundle_count < @bundle_count
+        and every source in @backward.row(bundle + @bundle_count) { found.has(source) }
+    }
+
     if @bundle_of(node) is some(bundle) and not opened.add(bundle) { continue }
     found.extend(@row(node))
   }
 
+  prove every node in nodes { @row(node).is_empty() or @has(node, @row(node)[0]) }
   found.sort()
   found.dedup()
   found
@@ -109,9 +178,27 @@ pub fn Sources.gather(self, nodes: [Int]) -> List<Int> {
 pub fn Sources.successors(self, sources: [Int]) -> List<Int> {
   require every source in sources { 0 <= source < @input_size() }
 
+  claim every node: Int {
+    result.has(node) == any source in sources { @has(node, source) }
+  }
+
   var found = List<Int>(), opened = Set<Int>()
-  for source in sources {
-    for next in @forward.row(source + @bundle_count) {
+  for done, source in sources {
+    invariant @has_opened(found, opened)
+    invariant every node: Int {
+      found.has(node) == any earlier in sources[..done] { @has(node, earlier) }
+    }
+
+    row = @forward.row(source + @bundle_count)
+    proof forward_row_leads_on(self, source)
+    for count, next in row {
+      invariant @has_opened(found, opened)
+      invariant every node: Int {
+        found.has(node)
+          == ((any earlier in sources[..done] { @has(node, earlier) })
+            or any other in row[..count] { @leads_on(other, node) })
+      }
+
       if next >= 0 {
         found.push(next)
       } else if opened.add(next) {
@@ -130,16 +217,50 @@ pub fn Sources.successors(self, sources: [Int]) -> List<Int> {
 pub fn Sources.extend_endings(self, edit endings: [Ending], later: [Ending]) {
   require endings.size == @input_size() and later.size == @output_size()
 
+  claim endings.size == old endings.size
+  claim every source in 0..endings.size {
+    @extends(source, (old endings)[source], endings[source], later)
+  }
+
   of_bundles = List.filled_by(@bundle_count, at => combined(@forward.row(at), later))
-  for source, edit ending in endings {
-    for next in @forward.row(source + @bundle_count) {
+  for source in 0..endings.size {
+    invariant every done in 0..source { @extends(done, (old endings)[done], endings[done], later) }
+    invariant every left in source..endings.size { endings[left] == (old endings)[left] }
+
+    var ending = endings[source]
+    row = @forward.row(source + @bundle_count)
+    proof forward_row_leads_on(self, source)
+    for count, next in row {
+      invariant every tree: Int {
+        (tree <= ending.last_tree())
+          == (tree <= endings[source].last_tree() or any other in row[..count] {
+            any node in 0..later.size { @leads_on(other, node) and tree <= later[node].last_tree() }
+          })
+      }
+
+      invariant ending.is_doubtful()
+        == (endings[source].is_doubtful() or any other in row[..count] {
+          any node in 0..later.size { @leads_on(other, node) and later[node].is_doubtful() }
+        })
+
       further = if next >= 0 { later[next] } else { of_bundles[next + @bundle_count] else continue }
       ending = ending.extended_by(further)
     }
+
+    endings[source] = ending
   }
 }
 
 fn combined(nodes: [Int], endings: [Ending]) -> Ending? {
+  claim (result is none) == nodes.is_empty()
+  claim if result is some(all) {
+    (every node in nodes { 0 <= node < endings.size })
+      and all.is_doubtful() == (any node in nodes { endings[node].is_doubtful() })
+      and every tree: Int {
+        (tree <= all.last_tree()) == any node in nodes { tree <= endings[node].last_tree() }
+      }
+  }
+
   var all = endings[try nodes.first()]
   for node in nodes { all = all.extended_by(endings[node]) }
   all
@@ -163,5 +284,57 @@ pub spec fn Sources.total_size(self, nodes: [Int]) -> Int {
 pub spec fn is_bundled_once(backward: Rows, bundle_count: Int) -> Bool {
   every at: Int, item: Int {
     if backward.has(at, item) and item < 0 { at >= bundle_count and backward.row(at).size == 1 }
+  }
+}
+
+// Whether an output node's row has these sources, or its bundle's does.
+spec fn has_row(backward: Rows, bundle_count: Int, node: Int, sources: [Int]) -> Bool {
+  if not 0 <= bundle_count <= node + bundle_count < backward.size() { return false }
+  row = backward.row(node + bundle_count)
+  if row.size > 0 and row[0] < 0 {
+    row[0] + bundle_count >= 0 and backward.row(row[0] + bundle_count) == sources
+  } else {
+    row == sources
+  }
+}
+
+// Whether an item of a forward row is this output node, or its bundle.
+spec fn Sources.leads_on(self, next: Int, node: Int) -> Bool {
+  if next >= 0 { next == node } else { @forward.has(next + @bundle_count, node) }
+}
+
+spec fn Sources.has_opened(self, found: [Int], opened: Set<Int>) -> Bool {
+  every bundle in opened {
+    every node: Int {
+      if @leads_on(bundle, node) { found.has(node) }
+    }
+  }
+}
+
+// Whether an input node's ending is the one that it had, taken together with its successors'.
+pub spec fn Sources.extends(
+  self,
+  source: Int,
+  before: Ending,
+  after: Ending,
+  later: [Ending],
+) -> Bool {
+  after.is_doubtful()
+      == (before.is_doubtful()
+        or any node in 0..later.size { @has(node, source) and later[node].is_doubtful() })
+    and every tree: Int {
+      (tree <= after.last_tree())
+        == (tree <= before.last_tree()
+          or any node in 0..later.size { @has(node, source) and tree <= later[node].last_tree() })
+    }
+}
+
+proof fn forward_row_leads_on(sources: Sources, source: Int) {
+  require 0 <= source < sources.input_size()
+
+  claim every node: Int {
+    sources.has(node, source) == any next in sources.forward.row(source + sources.bundle_count) {
+      sources.leads_on(next, node)
+    }
   }
 }

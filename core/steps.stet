@@ -62,6 +62,7 @@ pub type Step {
 
 pub fn Step.of_pass(pass: Int, input_size: Size, links: [Link]) -> Step {
   require every link in links { link.is_invented or link.sources.list().size > 0 }
+  proved require repeats_share_sources(links)
 
   claim result.first_pass == pass and result.last_pass == pass
   claim result.input_size() == input_size and result.output_size() == links.size
@@ -225,6 +226,7 @@ fn Step.joined_directly(self, next: Step) -> Step {
   var hows = List<How>(), sources = Rows.new(), inventors = Rows.new()
   for node in 0..next.output_size() {
     invariant hows.size == node and sources.size() == node and inventors.size() == node
+    invariant every at in 0..node { sources.row(at).size > 0 or inventors.row(at).size > 0 }
 
     // Dropping repeated links can only make the step smaller than its limit.
     invariant 3 * node + 2 * @input_size() + 2 * sources.item_count() + inventors.item_count()
@@ -268,12 +270,20 @@ fn Step.joined_directly(self, next: Step) -> Step {
   // were later removed, and spread a guess about one part of a merge to the others.
   var endings = copy @endings
   @sources.extend_endings(edit endings, next.endings)
+  joined = Sources.new(sources, @input_size())
+  prove every node in 0..@input_size() {
+    (endings[node].last_tree() == next.last_pass) == any later: Int { joined.has(later, node) }
+  } by {
+    prove (endings[node].last_tree() == next.last_pass) == any middle: Int {
+      @sources.has(middle, node) and next.lasts(middle, next.last_pass)
+    }
+  }
 
   Step {
     first_pass: @first_pass,
     last_pass: next.last_pass,
     hows,
-    sources: Sources.new(sources, @input_size()),
+    sources: joined,
     inventors,
     endings,
   }
@@ -415,4 +425,13 @@ pub spec fn Step.size_across(self, next: Step, count: Int) -> Int {
     + 2 * @sources.total_size(middles)
     + @inventors.total_size(middles)
     + next.inventors.row(count - 1).size
+}
+
+// Whether each link that repeats a merge has the sources of its first use.
+pub spec fn repeats_share_sources(links: [Link]) -> Bool {
+  every link in links {
+    if link.first_use is some(first) {
+      0 <= first < links.size and links[first].sources == link.sources
+    }
+  }
 }
