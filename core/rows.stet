@@ -68,11 +68,6 @@ pub fn Rows.inverted(self, size: Size, lead: Size = 0) -> Rows {
 
   var lists = List.filled(lead + size, List<Int>())
   for at in 0..@size() {
-    invariant lists.size == lead + size and every a: Int, b: Int {
-      (a + lead < at and @has(a + lead, b))
-        == (0 <= b + lead < lists.size and lists[b + lead].has(a))
-    }
-
     row = @row(at)
     for done, item in row {
       invariant every a: Int, b: Int {

@@ -184,7 +184,6 @@ pub fn Sources.successors(self, sources: [Int]) -> List<Int> {
 
   var found = List<Int>(), opened = Set<Int>()
   for done, source in sources {
-    invariant @has_opened(found, opened)
     invariant every node: Int {
       found.has(node) == any earlier in sources[..done] { @has(node, earlier) }
     }
@@ -225,7 +224,6 @@ pub fn Sources.extend_endings(self, edit endings: [Ending], later: [Ending]) {
   of_bundles = List.filled_by(@bundle_count, at => combined(@forward.row(at), later))
   for source in 0..endings.size {
     invariant every done in 0..source { @extends(done, (old endings)[done], endings[done], later) }
-    invariant every left in source..endings.size { endings[left] == (old endings)[left] }
 
     var ending = endings[source]
     row = @forward.row(source + @bundle_count)

@@ -273,10 +273,6 @@ fn Step.joined_directly(self, next: Step) -> Step {
   joined = Sources.new(sources, @input_size())
   prove every node in 0..@input_size() {
     (endings[node].last_tree() == next.last_pass) == any later: Int { joined.has(later, node) }
-  } by {
-    prove (endings[node].last_tree() == next.last_pass) == any middle: Int {
-      @sources.has(middle, node) and next.lasts(middle, next.last_pass)
-    }
   }
 
   Step {

@@ -99,10 +99,6 @@ proof fn visit_gets_further(
   }
 
   visit_is_sound(family, node, nodes, visit)
-  prove every member: Int, at: Int {
-    family.is_covered(visits + [visit], member, at)
-      == (family.is_covered(visits, member, at) or family.covers(visit, member, at))
-  }
 }
 
 proof fn member_is_visited(family: Family, node: Int, visits: [Visit], member: Int) {
