@@ -1,4 +1,4 @@
-import origins { History, Tree }
+import origins { History, Id, Tree }
 import random
 import ./helpers { Run }
 
@@ -39,26 +39,37 @@ fn flat(child_count: Int) -> Tree<Int> { Tree.new(0, List.filled(child_count, Tr
 test "merges take space for their parts plus their uses, however they're used" (seed: u64) {
   var rng = random.new(seed), files = List.filled_by(1 + rng.below(3), _ => flat(100))
   var histories = List<History>()
-  for at, edit file in files { histories.push(History.new("{at}.md", edit file)) }
 
-  var merges = List<Tree<Int>>(), part_count = 0
+  // Long names that differ only in the middle give different merges the same digest.
+  padding = "x".repeat(each(0, 200))
+  for at, edit file in files {
+    histories.push(History.new("{padding}{at}{padding}", edit file))
+  }
+
+  var merges = List<Tree<Int>>(), part_ids = List<List<Id>>()
   for _ in 0..=rng.below(4) {
     parts = files[rng.below(files.size)].children[rng.below(3)..]
-    part_count += parts.size
+    part_ids.push(parts.map(part => part.id()))
     merges.push(Tree.merged(copy parts, 0))
   }
 
   var nodes = List<Tree<Int>>()
   for _ in 0..300 {
-    var node = reused(merges[rng.below(merges.size)], Reuse.all[rng.below(Reuse.all.size)])
+    which = rng.below(merges.size)
+    var node = reused(merges[which], Reuse.all[rng.below(Reuse.all.size)])
+    node.value = which
     if rng.below(4) == 0 { node.children.push(nodes.pop() else Tree.new(0)) }
     nodes.push(node)
   }
 
   var history = histories.remove(0), tree = Tree.kept(files[0], 0, nodes)
   history.record("split", edit tree, histories)
+  for node in tree.children {
+    expect history.origin(node.id()).originals == part_ids[node.value]
+  }
 
   // A pass stores 2 numbers for an input node or a link, and under 10 for an output node.
+  part_count = part_ids.sum(ids => ids.size)
   expect history.size() <= 2 * 101 * files.size + 2 * part_count + 10 * tree.nodes().size
 }
 
