@@ -1,7 +1,7 @@
 # Notes
 
 ## Open questions about the spec
-None.
+- Should a squash keep a reused merge shared? Here it doesn't. It forgets a tree beside such a pass only if the history is no larger with the parts stored for each use, as for a merge that a later pass copies. So that merge can come to take more space, though the whole never does, and a split like the highlighter's keeps its trees.
 
 ## Rules that must always hold
 1. Every node leads back to an original node, or to the named pass that invented it.
@@ -15,6 +15,7 @@ None.
 9. Including a history never changes it, and nothing that's done to it afterwards changes an answer of the one that included it.
 10. A pass is left out only if the caller asks and it's idle. One that leaves a node unmarked isn't idle, even if it keeps the shape. A pass that's left out leaves the history exactly as it was. It takes no number, and each node has the id of the one that was in its place.
 11. A lookup never gives a copy while the tree holds the node itself.
+12. Using one merge many times in a pass never multiplies the space that it takes. A squash stores its parts for each use only where the history gets no larger by it.
 
 ## Other rules
 - The package supplies the tree. `Tree<T>` holds the user's own values, and a pass may change their type.

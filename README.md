@@ -180,6 +180,12 @@ Keep the root's mark in that first pass, since an unmarked root is inferred to c
 
 Until it's squashed, a pass takes 50 to 75 bytes a node. On a tree of 200,000 nodes, running and recording a small pass takes about 0.13 s, and a question about one node about a microsecond.
 
+A merge that one pass uses many times, by keeping it, copying it or just repeating it, takes space and time for its parts plus its uses. Merging 5,000 lines and splitting them into 30,000 tokens takes about 0.01 s and 15 MB. That has limits:
+- **Merges that differ may each take space for all their parts,** even if they differ by just one. If each of those tokens also merges in a node of its own, that's 5,000 parts 30,000 times. Record the large merge as a pass of its own first.
+- Make a merge once. Two that are made separately from the same parts, and then used by turns, may be compared part by part at each use.
+- Forgetting a tree would give each use that's left all the parts. So a squash keeps the trees on either side of such a pass, unless forgetting them saves at least as much as that costs.
+- Answers are in full. A trail through many of the uses has a hop for each, which lists all the parts.
+
 ## How origins are inferred
 An input node is *missing* if the pass neither kept nor merged it. An unmarked node comes from the first of these that applies:
 1. The old root, if it's the root and the old one is missing.
@@ -213,7 +219,7 @@ These are proved, for every call that returns. A *final node* is one of the late
 Recording a pass:
 - `record` refuses a pass with `:repeated_name` if it would repeat a name. Otherwise it refuses exactly when the pass uses an id that's in neither the latest tree nor that of a history that it lists. A refusal changes neither the history nor the tree.
 - No name appears twice in a history. A pass adds just itself, and the names, originals and passes of the histories that it includes.
-- A marked node gets just the originals and inventors of the nodes that it was made from, and its own pass if it or a part of it was invented. For an included node, those are the ones that its own history gave it. No guess overrules that.
+- A marked node, including each use of a merge, gets just the originals and inventors of the nodes that it was made from, and its own pass if it or a part of it was invented. For an included node, those are the ones that its own history gave it. No guess overrules that.
 - `Tree.merged` comes from just its marked parts, and the marked nodes below them. If nothing there is marked, the merge is unmarked. Otherwise the merge itself is a guess exactly when something that went into it is unmarked, even by way of another merge in the same pass.
 
 Asking:
@@ -236,15 +242,17 @@ The proofs stop here:
 - They take a tree's marks and shape as given. Making the marks, except by `Tree.merged`, is only tested. So are reading the marks and the shape, remembering the latest tree's shape, and giving each node its id.
 - They would hold whatever sources inference chose. So where a pass left nodes unmarked, they don't show that the right original or pass is blamed.
 - They compare the answers straight after a squash or a pass that's left out. That later passes are still inferred in the same way is only tested, and so is that a squash saves any space.
+- They don't say how much space or time a pass takes, even one that uses a merge many times.
 - They don't say which problem `record` refuses a node with, or which name a refusal has. They don't cover `find`, a trail's hops, or what's answered about the trees between the original and the latest. An included history's latest tree is one of those.
 - They say which items a list has, but not their order, or that none is repeated.
 - They're checked for the types of value that this folder uses, such as `Tree<Int>`, and not for every type.
 
 The rest is only tested:
-- Against a plain model, on random passes and squashes: the rules of inference, which the model works out for itself, the marks that `Tree`'s calls make, which passes are left out, new ids, and every node's whole `origin`, `fate` and `trail`, in the middle trees too. The same goes for files that include each other and are then rewritten and squashed, which checks the order of the answers, which repeated name is refused, and that neither history changes the other's answers.
-- On random trees: that a pass which keeps the shape is matched node for node, whichever nodes it marks, and so is one that also merges neighbors, or drops a node from between marked ones, or joins lists and cuts off their ends. That forgetting marks, in passes that copy nothing, never changes an origin or a fate without its being called a guess. That a node of a history with another name is refused with that name, and isn't found. That no two nodes print alike. Also that in the middle of a pass `find` gives a node that keeps the id, or else its first copy.
-- By examples: each rule of inference, each way to use a stale node or an included one, which trees a squash forgets, that `size()` counts all that's stored for the passes, and the other functions of `Tree`.
+- Against a plain model, on random passes and squashes, some of which use a merge many times: the rules of inference, which the model works out for itself, the marks that `Tree`'s calls make, which passes are left out, new ids, and every node's whole `origin`, `fate` and `trail`, in the middle trees too. The same goes for files that include each other and are then rewritten and squashed, which checks the order of the answers, which repeated name is refused, and that neither history changes the other's answers.
+- On random trees: that a pass which keeps the shape is matched node for node, whichever nodes it marks, and so is one that also merges neighbors, or drops a node from between marked ones, or joins lists and cuts off their ends. That forgetting marks, in passes that copy nothing, never changes an origin or a fate without its being called a guess. That a node of a history with another name is refused with that name, and isn't found. That a few merges, used many times in any way, take space for their parts plus their uses. Also that in the middle of a pass `find` gives a node that keeps the id, or else its first copy.
+- By examples: each rule of inference, each way to use a stale node or an included one, which trees a squash forgets, that `size()` counts all that's stored for the passes, and the other functions of `Tree`. On random ids, that no two print alike.
 - On wide, bushy and deep trees of 200,000 nodes, by test/large.stet: the three rules of SPEC.md, and that squashing saves most of the space.
 - On a book of 5,000 chapters, and 1,000 files inside each other, by test/book.stet: that nodes are traced both ways, in under ten seconds.
 - On 300 passes over 10,000 children, of which three aren't idle, by test/idle.stet: that the history's size and answers are those of one that was given just the three, in under ten seconds.
-- On large inputs: that long folds, large joins, long histories and many passes that include don't take quadratic time, and that a long name doesn't slow each node down.
+- On 5,000 lines that are merged and split into 30,000 tokens, by test/highlight.stet: the answers, and that recording, pruning and squashing each take under two seconds, with a size under a million.
+- On large inputs: that long folds, large joins, long histories, many passes that include and a merge that's used 100,000 times don't take quadratic time, and that a long name doesn't slow each node down.

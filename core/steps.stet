@@ -302,8 +302,8 @@ pub fn Step.size(self) -> Int {
 }
 
 // Says whether `joined` is sure to be no larger than the two steps are, without building it. It can
-// be far larger: if n nodes are merged and then copied m times, n + m links become n * m. So it can
-// if one pass does both, since a joined step has no bundles.
+// be far larger: if n nodes are merged and then copied m times, n + m links become n * m. That
+// happens even if one pass did both, since a joined step has no bundles.
 pub fn Step.is_worth_joining(self, next: Step) -> Bool {
   room = @size() + next.size()
   if @output_size() == next.input_size() { return @fits_joined(next, room) }
