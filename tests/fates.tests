@@ -90,3 +90,21 @@ test "being merged with an earlier guess doesn't put a fate in doubt" {
   if each(false, true) { run.history.squash() }
   expect run.fate("a") == "A&b (inferred)" and run.fate("b") == "A&b"
 }
+
+test "a node that waits under an invented holder keeps its origin" {
+  var run = Run.new("doc(p(note) q)")
+  run.pass("collect", "=doc(=p =q +holder(=note))")
+  holder = run.node("holder").id()
+  run.pass("place", "=doc(=p =q(=note))")
+  expect run.origin("note") == "note"
+  expect run.history.fate(holder)
+    == Fate { outcome: :removed_by(pass_of("main.md", 2, "place")), is_inferred: false }
+}
+
+test "a child that wasn't taken out of a merge's parts lives on in the merge" {
+  var run = Run.new("doc(l1(a) l2(b))")
+  list = Tree<Text>.merged(run.tree.children, "list", [run.node("a"), run.node("b")])
+  run.record("join", Tree.kept(run.tree, "doc", [list]))
+  run.pass("prune", "=doc(=list(=b))")
+  expect run.origin("list") == "l1, a, l2, b" and run.fate("a") == "list"
+}

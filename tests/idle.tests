@@ -133,3 +133,17 @@ test "an idle pass over a deep tree is left out" {
   var history = History.new("main.md", edit tree)
   expect history.record_unless_idle("nothing", edit tree) == :left_out
 }
+
+test "a copy of the tree from before a pass can be built on only if that pass was left out" {
+  var run = Run.new("doc(a b)"), plain = Run.new("doc(a b)")
+  pruned = run.output("=doc(=a)")
+  expect run.record_unless_idle("smarten", smartened(run)) == :left_out
+  run.record("prune", pruned)
+  expect run.history.fate(run.history.id(0, 2))
+    == Fate { outcome: :removed_by(pass_of("main.md", 1, "prune")), is_inferred: false }
+
+  plain.record("smarten", smartened(plain))
+  expect plain.record("prune", pruned) fails e
+    and "{e}"
+      == `a pass can only build on the latest tree, and not on node 0 of tree 0 in "main.md"`
+}

@@ -278,3 +278,13 @@ test "two outputs that include one parse each answer for themselves" {
   expect pdf.history.origin(html.node("b").id()) fails e
     and "{e}" == `node 1 of tree 1 belongs to another history, "html"`
 }
+
+test "an output's unmarked root comes from the node that it started on" {
+  main = Run.new("doc(a)")
+  var html = Run.new("start", "html")
+  html.pass("select", "root(=a)", [main])
+  expect html.origin("root") == "start (inferred)"
+  expect "{html.history.origin(html.tree.id()).originals[0]}" == `node 0 of tree 0 in "html"`
+  expect html.fate("doc") == "removed by select (inferred)" and html.origin("a") == "a"
+  expect html.history.origin(html.node("a").id()).originals == [main.node("a").id()]
+}

@@ -48,3 +48,24 @@ test "no two nodes are put into the same words" (tree: Int, position: Int, name:
     expect words.contains("\"{name}\"")
   }
 }
+
+test "of several nodes that would be refused, the message names the first" {
+  var run = Run.new("doc(a)")
+  run.record("nothing", run.tree)
+  a = run.original.children[0]
+  p = Run.new("doc(p)", "part.md").node("p")
+  expect run.record("steal", Tree.kept(run.tree, "doc", [a, p])) fails e
+    and "{e}"
+      == `a pass can only build on the latest tree, and not on node 1 of tree 0 in "main.md"`
+  expect run.record("steal", Tree.kept(run.tree, "doc", [p, a])) fails e
+    and "{e}" == `node 1 of tree 0 belongs to another history, "part.md"`
+}
+
+test "a node with no id, and passes that there aren't, have messages of their own" {
+  expect Tree<Text>.new("x").id() fails e
+    and "{e}" == "the node has no id until its pass is recorded"
+
+  var run = Run.new("doc")
+  for _ in 0..2 { run.record("nothing", run.tree) }
+  expect run.history.squash_passes(2, 3) fails e and "{e}" == "the history has no passes 2 to 3"
+}

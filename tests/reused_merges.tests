@@ -118,3 +118,23 @@ test "a merge takes time for its parts plus its uses, whatever is around it" {
     history.squash()
   }
 }
+
+test "a squash keeps the trees beside a reused merge, unless forgetting them saves space" {
+  (token_count, sizes, trees) =
+    each((100, (2323, 2323), [3, 2, 1].list()), (1, (1828, 410), [3].list()))
+  var tree = flat(100)
+  var history = History.new("main.md", edit tree)
+  lines = tree.children.map(line => line.id())
+  history.record("before", edit tree)
+  merge = Tree<Int>.merged(tree.children.take(), 0)
+  tree.children = List.filled(100, Tree.kept(merge, 0))
+  history.record("highlight", edit tree)
+  tree.children.truncate(token_count)
+  history.record("after", edit tree)
+
+  size = history.size()
+  history.squash()
+  expect (size, history.size()) == sizes
+  expect history.trail(tree.id()).map(hop => hop.node.tree) == trees
+  expect history.origin(tree.children[0].id()).originals == lines
+}
