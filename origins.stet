@@ -11,13 +11,13 @@ import ./core/ids
 import ./core/inference
 import ./core/linking
 import ./core/shapes { Shape }
-import ./core/steps
+import ./core/links { Link }
 import ./core/trees
 
 pub type Tree<T: Owned> = trees.Tree<T>
 pub type Id = ids.Id
 pub type Pass = ids.Pass
-pub type How = steps.How
+pub type How = links.How
 pub type Problem = ids.Problem
 
 // Where a node came from. At least one of the lists has something in it, and both do for a merge

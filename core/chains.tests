@@ -1,5 +1,5 @@
 import ./positions { Positions }
-import ./steps { Link }
+import ./links { Link }
 
 fn kept(source: Int) -> Link { Link { how: :kept, sources: Positions.of([source]) } }
 

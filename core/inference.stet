@@ -5,7 +5,7 @@
 import ./positions { Positions }
 import ./rows { Rows }
 import ./shapes { Shape }
-import ./steps { Link }
+import ./links { Link }
 
 // What's known so far of an output node.
 type Placement {

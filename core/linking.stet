@@ -4,7 +4,7 @@ import ./id_sets { IdSet }
 import ./ids { HistoryName, Id, Problem }
 import ./names { Names }
 import ./positions { Positions }
-import ./steps { Link }
+import ./links { Link }
 import ./trees { Mark, Parts }
 
 // The trees that a pass may build on, end to end: its own history's, and then those that it

@@ -2,7 +2,8 @@
 
 import ./chains
 import ./ids { HistoryName, Id, Pass, Problem }
-import ./steps { Link, Step }
+import ./links { Link, repeats_share_sources }
+import ./steps { Step }
 
 pub type PassLog {
   pub readonly name: HistoryName,
@@ -41,7 +42,7 @@ pub fn PassLog.new(take name: HistoryName, original_size: Size) -> PassLog {
 }
 
 pub fn PassLog.record(edit self, name: Str, included_size: Size, links: [Link]) {
-  proved require steps.repeats_share_sources(links)
+  proved require repeats_share_sources(links)
 
   claim @adds_pass(old self, name, links) and @entry_count == old @entry_count + included_size
   claim @steps.last()?.input_size() == (old self).latest_size() + included_size

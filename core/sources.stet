@@ -5,7 +5,7 @@
 
 import ./endings { Ending }
 import ./rows { Rows }
-import ./steps { Link }
+import ./links { Link, repeats_share_sources }
 
 pub type Sources { backward: Rows, forward: Rows, bundle_count: Size }
   claim @bundle_count <= @backward.size() and @bundle_count <= @forward.size()
@@ -45,7 +45,7 @@ fn Sources.with_bundles(take backward: Rows, input_size: Size, bundle_count: Siz
 
 // Gives a merge a bundle if that saves space.
 pub fn Sources.of_links(links: [Link], input_size: Size) -> Sources {
-  proved require steps.repeats_share_sources(links)
+  proved require repeats_share_sources(links)
 
   claim result.input_size() == input_size and result.output_size() == links.size
   claim every node, link in links { result.row(node) == link.sources.list() }

@@ -5,31 +5,9 @@
 // include them. A step leaves those as they are, so they follow its output in the same order.
 
 import ./endings { Ending }
-import ./positions { Positions }
+import ./links { How, Link, repeats_share_sources }
 import ./rows { Rows }
 import ./sources { Sources }
-
-// How a node was made. It's `inferred` if the pass left it, or a part of it, unmarked. Across
-// squashed passes, it's whichever of these comes last in the list, of all that happened to the node
-// on its way.
-pub type How = kept | copied | invented | merged | inferred
-
-// Where one output node of a pass came from. The sources are in ascending order.
-pub data Link {
-  how: How,
-  sources: Positions,
-  // If the node is a merge that's been used before, this is the output node that first used it. The
-  // two share one list of sources.
-  first_use: Int? = none,
-  is_invented: Bool = false,
-  has_unmarked_part: Bool = false,
-}
-
-// A merge with an unmarked part is reported as a guess. Its own `how` stays as it was marked, since
-// inference places its neighbors by that.
-pub fn Link.reported_how(self) -> How {
-  if @has_unmarked_part { :inferred } else { @how }
-}
 
 pub type Step {
   pub readonly first_pass: Int,
@@ -421,13 +399,4 @@ pub spec fn Step.size_across(self, next: Step, count: Int) -> Int {
     + 2 * @sources.total_size(middles)
     + @inventors.total_size(middles)
     + next.inventors.row(count - 1).size
-}
-
-// Whether each link that repeats a merge has the sources of its first use.
-pub spec fn repeats_share_sources(links: [Link]) -> Bool {
-  every link in links {
-    if link.first_use is some(first) {
-      0 <= first < links.size and links[first].sources == link.sources
-    }
-  }
 }

@@ -1,3 +1,5 @@
+import ./positions { Positions }
+
 // The proof that a squash never grows a history takes `size` at its word, so this counts for
 // itself. sources.tests does the same for the sources.
 fn Step.stored_count(self) -> Int {

@@ -21,12 +21,7 @@ proof fn input_is_latest_trees(
 }
 
 // Whether the last step has a link for each mark, which says what the mark does.
-spec fn History.has_links(
-  self,
-  input: linking.Input,
-  marks: [trees.Mark],
-  links: [steps.Link],
-) -> Bool {
+spec fn History.has_links(self, input: linking.Input, marks: [trees.Mark], links: [Link]) -> Bool {
   step = @family.own.steps.last() else return false
   step.output_size() == marks.size and links.size == marks.size and every position, mark in marks {
     step.stores(position, links[position])
@@ -273,7 +268,7 @@ proof fn history_goes_on(
   input: linking.Input,
   at: Int,
   marks: [trees.Mark],
-  links: [steps.Link],
+  links: [Link],
 ) {
   require after.family.continues(before.family, base, start),
     before.family.is_in_input(input, at, start)
@@ -337,7 +332,7 @@ proof fn mark_is_reported(
   before: History,
   includes: [History],
   position: Int,
-  link: steps.Link,
+  link: Link,
   mark: trees.Mark,
 ) {
   require after.family.continues(before.family, 0, 0)
@@ -379,7 +374,7 @@ proof fn pass_is_recorded(
   others: [read Family],
   input: linking.Input,
   marks: [trees.Mark],
-  links: [steps.Link],
+  links: [Link],
 ) {
   require are_families_of(others, includes),
     before.family.has_input(input, others),
