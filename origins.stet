@@ -11,7 +11,7 @@ import ./core/ids
 import ./core/inference
 import ./core/linking
 import ./core/shapes { Shape }
-import ./core/links { Link }
+import ./core/links { Link, Links }
 import ./core/trees
 
 pub type Tree<T: Owned> = trees.Tree<T>
@@ -134,11 +134,12 @@ pub fn History.record<T: Owned>(edit self, name: Str, edit tree: Tree<T>, includ
 
   shape = trees.shape(tree)
   for other in includes { @latest.append(other.latest) }
-  var links = inference.complete(@latest, shape, marked)
-  linking.mark_repeats_as_copies(edit links, input.size)
+  var completed = inference.complete(@latest, shape, take marked.links, marked.merges)
+  linking.mark_duplicates_as_copies(edit completed, input.size)
+  links = Links.new(completed, take marked.merges)
   @family.record(name, links, others)
   @latest = shape
-  proof pass_is_recorded(old self, self, includes, others, input, marks, links)
+  proof pass_is_recorded(old self, self, includes, others, input, marks, links.list)
   trees.assign_ids(edit tree, @family.own.name, @pass_count())
 }
 

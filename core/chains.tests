@@ -1,5 +1,5 @@
 import ./positions { Positions }
-import ./links { Link }
+import ./links { Link, Links }
 
 fn kept(source: Int) -> Link { Link { how: :kept, sources: Positions.of([source]) } }
 
@@ -7,9 +7,12 @@ fn kept(source: Int) -> Link { Link { how: :kept, sources: Positions.of([source]
 // merges it with both. So the entries are a b c d e.
 fn including_chain() -> List<Step> {
   [
-    Step.of_pass(1, 2, [kept(0)]),
-    Step.of_pass(2, 3, [kept(2), kept(0)]),
-    Step.of_pass(3, 3, [Link { how: :merged, sources: Positions.of([0, 1, 2]) }, kept(2)]),
+    Step.of_pass(1, 2, Links.new([kept(0)])),
+    Step.of_pass(2, 3, Links.new([kept(2), kept(0)])),
+    Step.of_pass(3, 3, Links.new([
+      Link { how: :merged, sources: Positions.of([0, 1, 2]) },
+      kept(2),
+    ])),
   ]
 }
 
@@ -26,8 +29,8 @@ test "included nodes are followed both ways, whichever passes are squashed" {
 
 test "a guess before a node was included doesn't put its fate in doubt" {
   var steps: List<Step> = [
-    Step.of_pass(1, 2, [Link { how: :inferred, sources: Positions.of([0]) }]),
-    Step.of_pass(2, 3, [kept(1)]),
+    Step.of_pass(1, 2, Links.new([Link { how: :inferred, sources: Positions.of([0]) }])),
+    Step.of_pass(2, 3, Links.new([kept(1)])),
   ]
 
   if each(false, true) { steps = squashed(steps, 1, 2) }

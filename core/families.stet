@@ -8,7 +8,7 @@ import ./ids { HistoryName, Id, Pass, Problem }
 import ./linking { Input }
 import ./logs { PassLog }
 import ./names { Names }
-import ./links { Link, repeats_share_sources }
+import ./links { Links }
 
 // A member as it stood when it was included. Its latest tree is among its parent's entries, from
 // `start` on. A family that's included shares these logs with the one that includes it.
@@ -95,11 +95,10 @@ pub fn Family.next_input(self, others: [read Family]) -> Input {
 }
 
 // Records a pass whose input is the latest tree, and then each of the others' latest trees.
-pub fn Family.record(edit self, name: Str, links: [Link], others: [read Family]) {
+pub fn Family.record(edit self, name: Str, links: Links, others: [read Family]) {
   proved require @is_apart_from(others)
-  proved require repeats_share_sources(links)
 
-  claim @own.adds_pass(old @own, name, links) and @continues(old self, 0, 0)
+  claim @own.adds_pass(old @own, name, links.list) and @continues(old self, 0, 0)
   claim every at, other in others {
     any base in 1..=@included.size {
       @continues(other, base, (old @own).latest_size() + latest_sizes(others[..at]))

@@ -3,6 +3,7 @@
 // includes, and "after" is its output.
 
 import ./positions { Positions }
+import ./reused_merges { ReusedMerges }
 import ./rows { Rows }
 import ./shapes { Shape }
 import ./links { Link }
@@ -19,10 +20,15 @@ type Placement {
 }
 
 // Returns a link for each output node. Those that the pass gave are returned as they are.
-pub fn complete(before: Shape, after: Shape, take marked: List<Link?>) -> List<Link> {
+pub fn complete(
+  before: Shape,
+  after: Shape,
+  take marked: List<Link?>,
+  merges: ReusedMerges,
+) -> List<Link> {
   claim result.size == old marked.size
   claim every node, given in old marked {
-    if given is some(link) { result[node] == link } else { is_guessed(result[node]) }
+    if given is some(link) { result[node] == link } else { result[node].how == :inferred }
   }
 
   var placements = List<Placement>()
@@ -32,8 +38,8 @@ pub fn complete(before: Shape, after: Shape, take marked: List<Link?>) -> List<L
     placements.push(Placement { link })
   }
 
-  infer_from_children(before, after, edit placements)
-  infer_from_parents(before, after, edit placements)
+  infer_from_children(before, after, merges, edit placements)
+  infer_from_parents(before, after, merges, edit placements)
 
   var links = List<Link>()
   spec placed = placements
@@ -47,10 +53,15 @@ pub fn complete(before: Shape, after: Shape, take marked: List<Link?>) -> List<L
 }
 
 // Goes up the output, and places each node that has something kept or merged below it.
-fn infer_from_children(before: Shape, after: Shape, edit placements: [Placement]) {
+fn infer_from_children(
+  before: Shape,
+  after: Shape,
+  merges: ReusedMerges,
+  edit placements: [Placement],
+) {
   claim only_adds_guesses(old placements, placements)
 
-  is_missing = missing_nodes(before, placements)
+  is_missing = missing_nodes(before, merges, placements)
   for node in reverse 0..after.size() {
     children = after.children_of(node)
     match placements[node].link?.how {
@@ -95,37 +106,64 @@ fn lost_parents(
 
 // Goes down the output. A node that's still unplaced comes from the missing node whose place it
 // took, or else from its parent's first origin.
-fn infer_from_parents(before: Shape, after: Shape, edit placements: [Placement]) {
+fn infer_from_parents(
+  before: Shape,
+  after: Shape,
+  merges: ReusedMerges,
+  edit placements: [Placement],
+) {
   claim only_adds_guesses(old placements, placements)
 
   if placements[0].link is none { placements[0].link = inferred([0]) }
-  lost_children = missing_children(before, missing_nodes(before, placements))
-  lost_by_merge = lost_under_repeats(after, lost_children, placements)
-  for parent in 0..after.size() {
-    children = after.children_of(parent)
-    if children.all(child => placements[child].link is not none) { continue }
-    link = placements[parent].link else panic("a parent is placed before its children")
-    sources = copy link.sources
-    if link.first_use is some(first) {
-      fill_gaps(
-        before,
-        lost_children,
-        lost_by_merge[first],
-        sources.list(),
-        children,
-        edit placements,
-      )
-    } else if not placements[parent].is_extra {
-      lost = lost_under(sources.list(), lost_children, children.size)
+  lost_children = missing_children(before, missing_nodes(before, merges, placements))
+
+  // A merge's uses are marked, so they needn't wait for their parents, and can be taken together.
+  for merge in merges.list {
+    place_children(before, after, lost_children, merge.uses, edit placements)
+  }
+
+  for node in 0..after.size() {
+    place_children(before, after, lost_children, [node], edit placements)
+  }
+}
+
+// Places the children of output nodes that all have the same sources.
+fn place_children(
+  before: Shape,
+  after: Shape,
+  lost_children: Rows,
+  parents: [Int],
+  edit placements: [Placement],
+) {
+  claim only_adds_guesses(old placements, placements)
+
+  if parents.all(parent => are_placed(placements, after.children_of(parent))) { return }
+  first = placements[parents[0]]
+  sources = copy (first.link?.sources else panic("a parent is placed before its children"))
+  if not first.is_extra {
+    lost = lost_under(
+      sources.list(),
+      lost_children,
+      parents.sum(parent => after.children_of(parent).size),
+    )
+    for parent in parents {
+      children = after.children_of(parent)
+      if are_placed(placements, children) { continue }
       fill_gaps(before, lost_children, lost, sources.list(), children, edit placements)
     }
+  }
 
-    for child in children {
+  for parent in parents {
+    for child in after.children_of(parent) {
       if placements[child].link is none {
         placements[child] = Placement { link: inherited(sources.list().first()), is_extra: true }
       }
     }
   }
+}
+
+fn are_placed(placements: [Placement], nodes: [Int]) -> Bool {
+  nodes.all(node => placements[node].link is not none)
 }
 
 // The lost children of some old parents. Gathering a long row of them would be quadratic if many
@@ -141,27 +179,6 @@ fn lost_under(old_parents: [Int], lost_children: Rows, child_count: Int) -> Lost
     ),
     other_parents: old_parents.filter(at => lost_children.row(at).size > child_count),
   }
-}
-
-// Goes through a merge's parts once for all its later uses that have children. The result is keyed
-// by the first use.
-fn lost_under_repeats(
-  after: Shape,
-  lost_children: Rows,
-  placements: [Placement],
-) -> Map<Int, Lost> {
-  var child_counts = Map<Int, Int>()
-  for node, placement in placements {
-    first = placement.link?.first_use else continue
-    if after.children_of(node).size > 0 {
-      child_counts.get_or_insert(first, 0) += after.children_of(node).size
-    }
-  }
-
-  Map.of_pairs(child_counts.map((first, child_count) => {
-    link = placements[first].link else panic("a merge is marked")
-    (first, lost_under(link.sources.list(), lost_children, child_count))
-  }))
 }
 
 // The children that were already under one of their parent's origins divide the others into gaps,
@@ -232,10 +249,16 @@ fn missing_children(before: Shape, is_missing: [Bool]) -> Rows {
 }
 
 // Says which input nodes nothing in the output carries on. Being copied doesn't count.
-fn missing_nodes(before: Shape, placements: [Placement]) -> List<Bool> {
+fn missing_nodes(before: Shape, merges: ReusedMerges, placements: [Placement]) -> List<Bool> {
   var is_missing = List.filled(before.size(), true)
-  for placement in placements {
-    if placement.link is some(link) and link.how != :copied and link.first_use is none {
+  for merge in merges.list {
+    for part in merge.parts.list() { is_missing[part] = false }
+  }
+
+  for node, placement in placements {
+    // A reused merge's parts were gone through above, once for all its uses.
+    if merges.used_by(node) is not none { continue }
+    if placement.link is some(link) and link.how != :copied {
       for source in link.sources.list() { is_missing[source] = false }
     }
   }
@@ -264,11 +287,9 @@ fn inherited(source: Int?) -> Link {
 spec fn only_adds_guesses(earlier: [Placement], later: [Placement]) -> Bool {
   later.size == earlier.size and every node in 0..later.size {
     if earlier[node].link is none {
-      if later[node].link is some(link) { is_guessed(link) }
+      if later[node].link is some(link) { link.how == :inferred }
     } else {
       later[node].link == earlier[node].link
     }
   }
 }
-
-pub spec fn is_guessed(link: Link) -> Bool { link.how == :inferred and link.first_use is none }

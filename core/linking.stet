@@ -4,6 +4,7 @@ import ./id_sets { IdSet }
 import ./ids { HistoryName, Id, Problem }
 import ./names { Names }
 import ./positions { Positions }
+import ./reused_merges { ReusedMerges }
 import ./links { Link }
 import ./trees { Mark, Parts }
 
@@ -34,27 +35,34 @@ pub fn Input.add(edit self, history: HistoryName, number: Int, size: Size) {
   @size += size
 }
 
-// Returns a link for each node that's marked.
-pub fn read_marks(marks: [Mark], input: Input) -> List<Link?> fails Problem {
+// A link for each output node that's marked, and the merges that several of them use.
+pub data Marked { links: List<Link?>, merges: ReusedMerges }
+
+pub fn read_marks(marks: [Mark], input: Input) -> Marked fails Problem {
   claim fails == any mark in marks {
     any id: Id { mark.names(id) and not input.has(id) }
   }
 
   claim if succeeds {
-    result.size == marks.size and every node, mark in marks {
-      if result[node] is some(link) { says_the_same(link, mark, input) } else { mark is :unmarked }
+    result.links.size == marks.size and every node, mark in marks {
+      if result.links[node] is some(link) {
+        says_the_same(link, mark, input)
+      } else {
+        mark is :unmarked
+      }
     }
   }
 
   claim if succeeds {
-    every node in 0..result.size { shares_sources(result, node) }
+    every node, link in result.links { result.merges.agrees_with(node, link?.sources) }
   }
 
-  var links = List<Link?>(), last_uses = Map<u64, Int>()
+  var links = List<Link?>(), merges = ReusedMerges.new(), last_uses = Map<u64, Int>()
   links.reserve(marks.size)
   for node, mark in marks {
+    invariant every later in node..marks.size { merges.used_by(later) is none }
     invariant links.size == node and every done in 0..node {
-      shares_sources(links, done)
+      merges.agrees_with(done, links[done]?.sources)
         and (every id: Id {
           if marks[done].names(id) { input.has(id) }
         })
@@ -71,15 +79,16 @@ pub fn read_marks(marks: [Mark], input: Input) -> List<Link?> fails Problem {
       :copied(id) => Link { how: :copied, sources: :one([input.position_of(id)]) }
       :merged(parts) => if note_use(edit last_uses, marks, node, parts.sources) is some(earlier) {
         link = links[earlier] else panic("a merge has a link")
-        merge_link(parts.value, link.sources, link.first_use else earlier)
+        merges.add_use(node, earlier, link.sources)
+        merge_link(parts.value, link.sources)
       } else {
-        merge_link(parts.value, Positions.of(input.positions_of(parts.sources.list())), none)
+        merge_link(parts.value, Positions.of(input.positions_of(parts.sources.list())))
       }
       :invented => Link { how: :invented, sources: Positions.of([]), is_invented: true }
     })
   }
 
-  links
+  Marked { links, merges }
 }
 
 // Notes that a node is a merge of these ids, and returns the last one before it that was. That one
@@ -100,11 +109,10 @@ fn note_use(edit last_uses: Map<u64, Int>, marks: [Mark], node: Int, ids: IdSet)
   }
 }
 
-fn merge_link(parts: Parts, take sources: Positions, first_use: Int?) -> Link {
+fn merge_link(parts: Parts, take sources: Positions) -> Link {
   Link {
     how: if parts.sources.is_empty() { :invented } else { :merged },
     sources,
-    first_use,
     is_invented: parts.has_invented_part,
     has_unmarked_part: parts.has_unmarked_part,
   }
@@ -112,10 +120,9 @@ fn merge_link(parts: Parts, take sources: Positions, first_use: Int?) -> Link {
 
 // A pass can put one node in its output twice without saying so. The first in document order is
 // then the one that's kept, and the others are copies.
-pub fn mark_repeats_as_copies(edit links: [Link], input_size: Size) {
+pub fn mark_duplicates_as_copies(edit links: [Link], input_size: Size) {
   claim every node, link in old links {
     links[node].sources == link.sources
-      and links[node].first_use == link.first_use
       and links[node].is_invented == link.is_invented
       and links[node].has_unmarked_part == link.has_unmarked_part
       and (links[node].how == link.how or (link.how == :kept and links[node].how == :copied))
@@ -183,11 +190,4 @@ pub spec fn says_the_same(link: Link, mark: Mark, input: Input) -> Bool {
       link.sources.list().has(position)
         == any id: Id { mark.names(id) and input.has_at(id, position) }
     }
-}
-
-// Whether a node's link has the sources of its first use, if it repeats a merge.
-pub spec fn shares_sources(links: [Link?], node: Int) -> Bool {
-  if 0 <= node < links.size and links[node] is some(link) and link.first_use is some(first) {
-    0 <= first < links.size and links[first] is some(other) and other.sources == link.sources
-  }
 }

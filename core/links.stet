@@ -1,6 +1,7 @@
 // Where each output node of one pass came from, before that's packed into a step.
 
 import ./positions { Positions }
+import ./reused_merges { ReusedMerges }
 
 // How a node was made. It's `inferred` if the pass left it, or a part of it, unmarked. Across
 // squashed passes, it's whichever of these comes last in the list, of all that happened to the node
@@ -11,9 +12,6 @@ pub type How = kept | copied | invented | merged | inferred
 pub data Link {
   how: How,
   sources: Positions,
-  // If the node is a merge that's been used before, this is the output node that first used it. The
-  // two share one list of sources.
-  first_use: Int? = none,
   is_invented: Bool = false,
   has_unmarked_part: Bool = false,
 }
@@ -24,11 +22,12 @@ pub fn Link.reported_how(self) -> How {
   if @has_unmarked_part { :inferred } else { @how }
 }
 
-// Whether each link that repeats a merge has the sources of its first use.
-pub spec fn repeats_share_sources(links: [Link]) -> Bool {
-  every link in links {
-    if link.first_use is some(first) {
-      0 <= first < links.size and links[first].sources == link.sources
-    }
-  }
+// A link for each output node, and which of them are uses of the same merge.
+pub type Links { pub readonly list: List<Link>, pub readonly merges: ReusedMerges }
+  claim every node, link in @list { @merges.agrees_with(node, link.sources) }
+
+pub fn Links.new(take list: List<Link>, take merges: ReusedMerges = ReusedMerges.new()) -> Links {
+  proved require every node, link in list { merges.agrees_with(node, link.sources) }
+
+  Links { list, merges }
 }

@@ -2,7 +2,7 @@
 
 import ./chains
 import ./ids { HistoryName, Id, Pass, Problem }
-import ./links { Link, repeats_share_sources }
+import ./links { Link, Links }
 import ./steps { Step }
 
 pub type PassLog {
@@ -41,10 +41,8 @@ pub fn PassLog.new(take name: HistoryName, original_size: Size) -> PassLog {
   }
 }
 
-pub fn PassLog.record(edit self, name: Str, included_size: Size, links: [Link]) {
-  proved require repeats_share_sources(links)
-
-  claim @adds_pass(old self, name, links) and @entry_count == old @entry_count + included_size
+pub fn PassLog.record(edit self, name: Str, included_size: Size, links: Links) {
+  claim @adds_pass(old self, name, links.list) and @entry_count == old @entry_count + included_size
   claim @steps.last()?.input_size() == (old self).latest_size() + included_size
 
   @steps.push(Step.of_pass(@pass_count() + 1, @latest_size() + included_size, links))

@@ -4,8 +4,9 @@
 // sources. Bundles have negative positions, so their rows come before those of the nodes.
 
 import ./endings { Ending }
+import ./reused_merges { ReusedMerge }
 import ./rows { Rows }
-import ./links { Link, repeats_share_sources }
+import ./links { Links }
 
 pub type Sources { backward: Rows, forward: Rows, bundle_count: Size }
   claim @bundle_count <= @backward.size() and @bundle_count <= @forward.size()
@@ -43,58 +44,38 @@ fn Sources.with_bundles(take backward: Rows, input_size: Size, bundle_count: Siz
   Sources { backward, forward, bundle_count }
 }
 
-// Gives a merge a bundle if that saves space.
-pub fn Sources.of_links(links: [Link], input_size: Size) -> Sources {
-  proved require repeats_share_sources(links)
+// Gives a reused merge a bundle if that saves space.
+pub fn Sources.of_links(links: Links, input_size: Size) -> Sources {
+  claim result.input_size() == input_size and result.output_size() == links.list.size
+  claim every node, link in links.list { result.row(node) == link.sources.list() }
 
-  claim result.input_size() == input_size and result.output_size() == links.size
-  claim every node, link in links { result.row(node) == link.sources.list() }
-
-  var repeat_counts = Map<Int, Int>()
-  for link in links {
-    if link.first_use is some(first) { repeat_counts.increment(first) }
+  merges = links.merges.list
+  count = merges.count(is_worth_bundling)
+  var rows = Rows.new(), bundles = List<Int?>()
+  for merge in merges {
+    if is_worth_bundling(merge) {
+      bundles.push(rows.size() - count)
+      push_sources(edit rows, merge.parts.list())
+    } else {
+      bundles.push(none)
+    }
   }
 
-  // A bundle takes a row in each direction, which is as much as one more link.
-  first_uses = repeat_counts.keys().filter(first => {
-    parts = links[first].sources.list().size
-    uses = 1 + repeat_counts[first]
-    parts + uses + 1 < parts * uses
-  })
-
-  var rows = Rows.new(), bundles = Map<Int, Int>()
-  for at, first in first_uses {
-    invariant rows.size() == at and is_bundled_once(rows, first_uses.size)
-    invariant every use, bundle in bundles {
-      0 <= use < links.size
-        and 0 <= bundle + first_uses.size < at
-        and rows.row(bundle + first_uses.size) == links[use].sources.list()
-    }
-
-    push_sources(edit rows, links[first].sources.list())
-    bundles[first] = at - first_uses.size
-  }
-
-  for node, link in links {
-    invariant rows.size() == first_uses.size + node and is_bundled_once(rows, first_uses.size)
-    invariant every use, bundle in bundles {
-      0 <= use < links.size
-        and 0 <= bundle + first_uses.size < first_uses.size
-        and rows.row(bundle + first_uses.size) == links[use].sources.list()
-    }
-
-    invariant every done in 0..node {
-      has_row(rows, first_uses.size, done, links[done].sources.list())
-    }
-
-    if bundles.get(link.first_use else node) is some(bundle) {
+  for node, link in links.list {
+    if links.merges.used_by(node) is some(at) and bundles[at] is some(bundle) {
       rows.push([bundle])
     } else {
       push_sources(edit rows, link.sources.list())
     }
   }
 
-  Sources.with_bundles(rows, input_size, first_uses.size)
+  Sources.with_bundles(rows, input_size, count)
+}
+
+// A bundle takes a row in each direction, which is as much as one more link.
+fn is_worth_bundling(merge: ReusedMerge) -> Bool {
+  parts = merge.parts.list().size
+  parts + merge.uses.size + 1 < parts * merge.uses.size
 }
 
 fn push_sources(edit rows: Rows, sources: [Int]) {

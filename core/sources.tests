@@ -1,19 +1,22 @@
 import random
+import ./links { Link }
 import ./positions { Positions }
+import ./reused_merges { ReusedMerges }
 
 // Makes links whose sources are often those of an earlier one.
-fn random_links(edit rng: random.Rng, input_size: Int) -> List<Link> {
-  var links = List<Link>()
+fn random_links(edit rng: random.Rng, input_size: Int) -> Links {
+  var links = List<Link>(), merges = ReusedMerges.new()
   for node in 0..rng.below(20) {
     if node > 0 and rng.below(3) > 0 {
       earlier = rng.below(node)
-      links.push(Link { ..links[earlier], first_use: links[earlier].first_use else earlier })
+      merges.add_use(node, earlier, links[earlier].sources)
+      links.push(links[earlier])
     } else {
       links.push(Link { how: :merged, sources: Positions.of(some_of(edit rng, input_size)) })
     }
   }
 
-  links
+  Links.new(links, merges)
 }
 
 fn below(size: Int) -> List<Int> { List.filled_by(size, at => at) }
@@ -24,16 +27,16 @@ fn some_of(edit rng: random.Rng, size: Int) -> List<Int> {
 
 test "sources agree with a plain list for each node, and take no more space" (seed: u64) {
   var rng = random.new(seed), input_size = rng.below(10)
-  var links = random_links(edit rng, input_size)
+  links = random_links(edit rng, input_size)
+  var plain = links.list.map(link => copy link.sources.list())
   var sources = Sources.of_links(links, input_size)
   for _ in 0..rng.below(3) {
     sources.keep_one_more()
-    links.push(Link { how: :kept, sources: Positions.of([input_size]) })
+    plain.push([input_size])
     input_size += 1
   }
 
-  plain = links.map(link => link.sources.list())
-  expect List.filled_by(sources.output_size(), node => sources.row(node)) == plain
+  expect List.filled_by(sources.output_size(), node => copy sources.row(node)) == plain
 
   nodes = some_of(edit rng, plain.size)
   expect sources.gather(nodes) == below(input_size).filter(at => nodes.any(n => plain[n].has(at)))

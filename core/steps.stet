@@ -5,7 +5,7 @@
 // include them. A step leaves those as they are, so they follow its output in the same order.
 
 import ./endings { Ending }
-import ./links { How, Link, repeats_share_sources }
+import ./links { How, Link, Links }
 import ./rows { Rows }
 import ./sources { Sources }
 
@@ -38,32 +38,31 @@ pub type Step {
     @sources.row(node).size > 0 or @inventors.row(node).size > 0
   }
 
-pub fn Step.of_pass(pass: Int, input_size: Size, links: [Link]) -> Step {
-  require every link in links { link.is_invented or link.sources.list().size > 0 }
-  proved require repeats_share_sources(links)
+pub fn Step.of_pass(pass: Int, input_size: Size, links: Links) -> Step {
+  require every link in links.list { link.is_invented or link.sources.list().size > 0 }
 
   claim result.first_pass == pass and result.last_pass == pass
-  claim result.input_size() == input_size and result.output_size() == links.size
+  claim result.input_size() == input_size and result.output_size() == links.list.size
 
-  claim every node in 0..links.size {
-    result.hows[node] == links[node].reported_how()
-      and result.sources.row(node) == links[node].sources.list()
-      and result.inventors.row(node) == if links[node].is_invented { [pass] } else { [] }
+  claim every node in 0..links.list.size {
+    result.hows[node] == links.list[node].reported_how()
+      and result.sources.row(node) == links.list[node].sources.list()
+      and result.inventors.row(node) == if links.list[node].is_invented { [pass] } else { [] }
   }
 
   claim every node: Int { result.doubts(node) == result.hops_cast_doubt_on(node) }
 
   var inventors = Rows.new()
-  for done, link in links {
+  for done, link in links.list {
     // Each link so far has its row. Saying so saves the prover a long search.
     invariant inventors.size() == done and every node in 0..done {
-      inventors.row(node) == if links[node].is_invented { [pass] } else { [] }
+      inventors.row(node) == if links.list[node].is_invented { [pass] } else { [] }
     }
 
     if link.is_invented { inventors.push([pass]) } else { inventors.push([]) }
   }
 
-  hows = links.map(link => link.reported_how())
+  hows = links.list.map(link => link.reported_how())
   sources = Sources.of_links(links, input_size)
   var endings = List.filled(input_size, Ending.new(pass - 1, is_doubtful: false))
   sources.extend_endings(edit endings, hows.map(how => Ending.new(pass, how == :inferred)))

@@ -7,14 +7,16 @@ fn Step.stored_count(self) -> Int {
 }
 
 test "a step's size counts every number that it stores" {
-  first = Step.of_pass(1, 4, [
+  first = Step.of_pass(1, 4, Links.new([
     Link { how: :merged, sources: Positions.of([0, 1, 3]), is_invented: true },
     Link { how: :copied, sources: Positions.of([1]) },
     Link { how: :invented, sources: Positions.of([]), is_invented: true },
-  ])
+  ]))
 
-  second = Step.of_pass(2, each(3, 5), [
-    Link { how: :merged, sources: Positions.of([0, 1, 2]), is_invented: true },
-  ])
+  second = Step.of_pass(
+    2,
+    each(3, 5),
+    Links.new([Link { how: :merged, sources: Positions.of([0, 1, 2]), is_invented: true }]),
+  )
   for step in [first, second, first.joined(second)] { expect step.size() == step.stored_count() }
 }
