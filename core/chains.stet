@@ -232,16 +232,9 @@ fn join_last_two(edit steps: List<Step>) {
   joined = steps[steps.size - 2].joined(steps[steps.size - 1])
   steps.truncate(steps.size - 2)
   steps.push(joined)
-  spec before = (old steps)[..steps.size]
-  prove identical(before[..before.size - 1], steps[..steps.size - 1])
-
-  proof follows_links(before, (old steps)[steps.size].input_size())
 
   // Taking the kinds of answer one at a time saves the prover a long search.
-  prove every node: Int, original: Int {
-    descends(steps, node, original) == descends(old steps, node, original)
-  }
-
+  proof join_keeps_links(old steps, steps)
   proof join_keeps_origins(old steps, steps)
   proof join_keeps_fates(old steps, steps)
 }
@@ -408,6 +401,22 @@ pub proof fn waiting_has_no_past(steps: [Step]) {
       steps.size > 0 and node < steps[steps.size - 1].output_size()
     }
   }
+}
+
+proof fn join_keeps_links(apart: [Step], joined: [Step]) {
+  require joined.size > 0, apart.size == joined.size + 1, is_chain(apart)
+
+  spec at = joined.size - 1
+
+  require identical(apart[..at], joined[..at]), joined[at].does_both(apart[at], apart[at + 1])
+  require joined[at].output_size() == apart[at + 1].output_size(),
+    shrinkage(joined) == shrinkage(apart)
+
+  claim every node: Int, original: Int {
+    descends(joined, node, original) == descends(apart, node, original)
+  }
+
+  follows_links(apart[..at + 1], apart[at + 1].input_size())
 }
 
 proof fn join_keeps_origins(apart: [Step], joined: [Step]) {

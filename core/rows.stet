@@ -12,6 +12,25 @@ pub fn Rows.new() -> Rows {
   Rows {}
 }
 
+pub fn Rows.of(lists: [List<Int>]) -> Rows {
+  claim result.size() == lists.size
+  claim every at: Int, item: Int {
+    result.has(at, item) == (0 <= at < lists.size and lists[at].has(item))
+  }
+
+  var rows = Rows.new()
+  for done, list in lists {
+    invariant rows.size() == done
+    invariant every at: Int, item: Int {
+      rows.has(at, item) == (0 <= at < done and lists[at].has(item))
+    }
+
+    rows.push(list)
+  }
+
+  rows
+}
+
 pub fn Rows.size(self) -> Size { @ends.size }
 
 pub fn Rows.item_count(self) -> Size { @items.size }
@@ -60,34 +79,25 @@ pub fn Rows.gather(self, chosen: [Int]) -> List<Int> {
   items
 }
 
-// Returns `size` rows, in which row n lists the positions of the rows here that have n. Both here
-// and there, the first `lead` rows count as having negative positions, and come on top of `size`.
-pub fn Rows.inverted(self, size: Size, lead: Size = 0) -> Rows {
-  claim result.size() == lead + size
-  claim every at: Int, item: Int { result.has(item + lead, at) == @has(at + lead, item) }
+// Returns `size` rows, in which row n lists the positions of the rows here that have n.
+pub fn Rows.inverted(self, size: Size) -> Rows {
+  claim result.size() == size
+  claim every at: Int, item: Int { result.has(item, at) == @has(at, item) }
 
-  var lists = List.filled(lead + size, List<Int>())
+  var lists = List.filled(size, List<Int>())
   for at in 0..@size() {
     row = @row(at)
     for done, item in row {
       invariant every a: Int, b: Int {
-        ((a + lead < at and @has(a + lead, b)) or (a + lead == at and row[..done].has(b)))
-          == (0 <= b + lead < lists.size and lists[b + lead].has(a))
+        ((a < at and @has(a, b)) or (a == at and row[..done].has(b)))
+          == (0 <= b < lists.size and lists[b].has(a))
       }
 
-      lists[item + lead].push(at - lead)
+      lists[item].push(at)
     }
   }
 
-  var inverse = Rows.new()
-  for done, list in lists {
-    invariant inverse.size() == done
-    invariant every a: Int, b: Int { inverse.has(b, a) == (0 <= b < done and lists[b].has(a)) }
-
-    inverse.push(list)
-  }
-
-  inverse
+  Rows.of(lists)
 }
 
 // Whether there's a row at that position, and it has that item.

@@ -53,7 +53,8 @@ test "sources agree with a plain list for each node, and take no more space" (se
     expect ending.is_doubtful() == made.any(other => other.is_doubtful())
   }
 
-  stored = [sources.backward, sources.forward].sum(rows => rows.size() + rows.item_count())
+  all_rows = [sources.backward, sources.forward].flat_map(side => [side.rows, side.bundles].list())
+  stored = all_rows.sum(rows => rows.size() + rows.item_count())
   expect sources.size() == stored
   expect stored <= input_size + plain.sum(row => 1 + 2 * row.size)
 }
