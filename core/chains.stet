@@ -4,6 +4,8 @@
 // So the chain's *entries* are its first tree, and then all that's included, in order. They're
 // numbered as if the included nodes had waited behind the first tree from the start.
 
+part proofs/chains
+
 import ./steps { Step }
 
 // What some nodes lead back to: entries and passes, both in ascending order.
@@ -247,11 +249,11 @@ fn should_join(earlier: Step, later: Step, scope: Scope) -> Bool {
 
 // Whether a path of links leads from a node of the chain's last tree to an entry, or the node is
 // that entry and is still waiting.
-pub spec fn descends(steps: [Step], node: Int, original: Int) -> Bool {
-  step = steps.last() else return node == original
-  if node >= step.output_size() { return original == node + shrinkage(steps) }
+pub spec fn descends(steps: [Step], node: Int, entry: Int) -> Bool {
+  step = steps.last() else return node == entry
+  if node >= step.output_size() { return entry == node + shrinkage(steps) }
   any source: Int {
-    step.sources.has(node, source) and descends(steps[..steps.size - 1], source, original)
+    step.sources.has(node, source) and descends(steps[..steps.size - 1], source, entry)
   }
 }
 
@@ -271,31 +273,30 @@ pub spec fn rests_on_guess(steps: [Step], node: Int) -> Bool {
   }
 }
 
-// Whether something of a node of the chain's first tree got at least as far as this tree, which may
-// be one that was squashed away. It's false if there are no steps.
-pub spec fn lasts(steps: [Step], original: Int, tree: Int) -> Bool {
+// Whether something of an entry got at least as far as this tree, which may be one that was
+// squashed away. It's false if there are no steps.
+pub spec fn lasts(steps: [Step], entry: Int, tree: Int) -> Bool {
   step = steps.last() else return false
-  lasts(steps[..steps.size - 1], original, tree) or any node: Int {
-    descends(steps[..steps.size - 1], node, original) and step.lasts(node, tree)
+  lasts(steps[..steps.size - 1], entry, tree) or any node: Int {
+    descends(steps[..steps.size - 1], node, entry) and step.lasts(node, tree)
   }
 }
 
-// Whether, in some step, the fate of a node of the chain's first tree or of anything that came from
-// it is a guess.
-pub spec fn is_doubted(steps: [Step], original: Int) -> Bool {
+// Whether, in some step, the fate of an entry or of anything that came from it is a guess.
+pub spec fn is_doubted(steps: [Step], entry: Int) -> Bool {
   step = steps.last() else return false
-  is_doubted(steps[..steps.size - 1], original) or any node: Int {
-    descends(steps[..steps.size - 1], node, original) and step.doubts(node)
+  is_doubted(steps[..steps.size - 1], entry) or any node: Int {
+    descends(steps[..steps.size - 1], node, entry) and step.doubts(node)
   }
 }
 
-// Whether two chains trace every node to the same originals and the same inventors, and agree on
-// how long each original lasted, and on which origins and fates are guesses.
+// Whether two chains trace every node to the same entries and the same inventors, and agree on
+// how long each entry lasted, and on which origins and fates are guesses.
 pub spec fn gives_same_answers(a: [Step], b: [Step]) -> Bool {
-  (every node: Int, original: Int { descends(a, node, original) == descends(b, node, original) })
+  (every node: Int, entry: Int { descends(a, node, entry) == descends(b, node, entry) })
     and (every node: Int { rests_on_guess(a, node) == rests_on_guess(b, node) })
-    and (every original: Int, tree: Int { lasts(a, original, tree) == lasts(b, original, tree) })
-    and (every original: Int { is_doubted(a, original) == is_doubted(b, original) })
+    and (every entry: Int, tree: Int { lasts(a, entry, tree) == lasts(b, entry, tree) })
+    and (every entry: Int { is_doubted(a, entry) == is_doubted(b, entry) })
     and every node: Int, pass: Int {
       is_invented_by(a, node, pass) == is_invented_by(b, node, pass)
     }
@@ -327,272 +328,8 @@ pub spec fn has_same_ends(a: [Step], b: [Step]) -> Bool {
     and a[a.size - 1].output_size() == b[b.size - 1].output_size()
 }
 
-proof fn extend_both(a: [Step], b: [Step], step: Step) {
-  require gives_same_answers(a, b), shrinkage(a) == shrinkage(b)
-
-  claim gives_same_answers(a + [step], b + [step])
-}
-
-// What some nodes lead back to, in terms of their sources in the last step.
-proof fn step_back(before: [Step], steps: [Step], nodes: [Int], sources: [Int]) {
-  require steps.size > 0, identical(before, steps[..steps.size - 1])
-
-  spec step = steps[steps.size - 1]
-
-  require every source: Int {
-    sources.has(source) == any node in nodes { step.sources.has(node, source) }
-  }
-
-  claim shrinkage(steps) == shrinkage(before) + step.input_size() - step.output_size()
-  claim every entry: Int {
-    (any node in nodes { descends(steps, node, entry) })
-      == ((any node in nodes {
-        node >= step.output_size() and entry == node + shrinkage(steps)
-      }) or any source in sources { descends(before, source, entry) })
-  }
-
-  claim every pass: Int {
-    (any node in nodes { is_invented_by(steps, node, pass) })
-      == ((any node in nodes { step.inventors.has(node, pass) })
-        or any source in sources { is_invented_by(before, source, pass) })
-  }
-
-  claim (any node in nodes { rests_on_guess(steps, node) })
-    == ((any node in nodes { step.is_guess(node) })
-      or any source in sources { rests_on_guess(before, source) })
-}
-
-// How far some entries get, in terms of what's left of them before the last step.
-proof fn step_forward(before: [Step], steps: [Step], entries: [Int], nodes: [Int]) {
-  require steps.size > 0, identical(before, steps[..steps.size - 1])
-  require every at: Int {
-    nodes.has(at) == any entry in entries { descends(before, at, entry) }
-  }
-
-  spec step = steps[steps.size - 1]
-  claim if every entry in entries { not is_waiting(steps, entry) } {
-    every at: Int {
-      (any entry in entries { descends(steps, at, entry) })
-        == any node in nodes { step.sources.has(at, node) }
-    }
-  }
-
-  claim every tree: Int {
-    (any entry in entries { lasts(steps, entry, tree) })
-      == ((any entry in entries { lasts(before, entry, tree) })
-        or any node in nodes { step.lasts(node, tree) })
-  }
-
-  claim (any entry in entries { is_doubted(steps, entry) })
-    == ((any entry in entries { is_doubted(before, entry) })
-      or any node in nodes { step.doubts(node) })
-}
-
-// A node that's waiting has no past.
-pub proof fn waiting_has_no_past(steps: [Step]) {
-  claim every node: Int, pass: Int {
-    if is_invented_by(steps, node, pass) {
-      steps.size > 0 and node < steps[steps.size - 1].output_size()
-    }
-  }
-
-  claim every node: Int {
-    if rests_on_guess(steps, node) {
-      steps.size > 0 and node < steps[steps.size - 1].output_size()
-    }
-  }
-}
-
-proof fn join_keeps_links(apart: [Step], joined: [Step]) {
-  require joined.size > 0, apart.size == joined.size + 1, is_chain(apart)
-
-  spec at = joined.size - 1
-
-  require identical(apart[..at], joined[..at]), joined[at].does_both(apart[at], apart[at + 1])
-  require joined[at].output_size() == apart[at + 1].output_size(),
-    shrinkage(joined) == shrinkage(apart)
-
-  claim every node: Int, original: Int {
-    descends(joined, node, original) == descends(apart, node, original)
-  }
-
-  follows_links(apart[..at + 1], apart[at + 1].input_size())
-}
-
-proof fn join_keeps_origins(apart: [Step], joined: [Step]) {
-  require joined.size > 0, apart.size == joined.size + 1, is_chain(apart)
-
-  spec at = joined.size - 1
-
-  require identical(apart[..at], joined[..at]), joined[at].does_both(apart[at], apart[at + 1])
-
-  claim every node: Int, pass: Int {
-    is_invented_by(joined, node, pass) == is_invented_by(apart, node, pass)
-  }
-
-  claim every node: Int { rests_on_guess(joined, node) == rests_on_guess(apart, node) }
-
-  waiting_has_no_past(apart[..at])
-  spec first = apart[..apart.size - 1]
-  prove every middle: Int, pass: Int {
-    is_invented_by(first, middle, pass)
-      == (apart[at].inventors.has(middle, pass) or any source: Int {
-        apart[at].links(middle, source) and is_invented_by(apart[..at], source, pass)
-      })
-  }
-
-  prove every middle: Int {
-    rests_on_guess(first, middle)
-      == (apart[at].is_guess(middle) or any source: Int {
-        apart[at].links(middle, source) and rests_on_guess(apart[..at], source)
-      })
-  }
-}
-
-// The nodes that are still waiting come from themselves, as if the last step had kept them.
-proof fn follows_links(steps: [Step], count: Size) {
-  require is_chain(steps), steps.size > 0
-
-  spec step = steps[steps.size - 1]
-  spec before = steps[..steps.size - 1]
-  claim every node: Int, original: Int {
-    if node < count {
-      descends(steps, node, original) == any source: Int {
-        step.links(node, source) and descends(before, source, original)
-      }
-    }
-  }
-
-  prove every node in step.output_size()..count {
-    step.links(node, node + step.input_size() - step.output_size())
-  }
-}
-
-// Proving this apart from the rest of `join_last_two` saves the prover a long search.
-proof fn join_keeps_fates(apart: [Step], joined: [Step]) {
-  require joined.size > 0, apart.size == joined.size + 1, is_chain(apart)
-
-  spec at = joined.size - 1
-
-  require identical(apart[..at], joined[..at])
-  require every node: Int, tree: Int {
-    joined[at].lasts(node, tree)
-      == (apart[at].lasts(node, tree) or any middle: Int {
-        apart[at].links(middle, node) and apart[at + 1].lasts(middle, tree)
-      })
-  }
-
-  require every node: Int {
-    joined[at].doubts(node)
-      == (apart[at].doubts(node) or any middle: Int {
-        apart[at].links(middle, node) and apart[at + 1].doubts(middle)
-      })
-  }
-
-  claim every original: Int, tree: Int {
-    lasts(joined, original, tree) == lasts(apart, original, tree)
-  }
-
-  claim every original: Int { is_doubted(joined, original) == is_doubted(apart, original) }
-
-  follows_links(apart[..at + 1], apart[at + 1].input_size())
-}
-
-// Whether nothing is left of an entry, and the first steps say all that there is to say of it.
-spec fn ends_within(steps: [Step], count: Int, original: Int) -> Bool {
-  0 <= count <= steps.size
-    and (every node: Int { not descends(steps, node, original) })
-    and (every tree: Int {
-      lasts(steps, original, tree) == lasts(steps[..count], original, tree)
-    })
-    and is_doubted(steps, original) == is_doubted(steps[..count], original)
-}
-
 // Whether none of the steps has taken an entry in.
 pub spec fn is_waiting(steps: [Step], entry: Int) -> Bool {
   step = steps.last() else return true
   entry >= step.output_size() + shrinkage(steps)
-}
-
-pub spec fn is_untouched(steps: [Step], entry: Int) -> Bool {
-  (every node: Int {
-    descends(steps, node, entry) == (node == entry - shrinkage(steps))
-  })
-    and (every tree: Int { not lasts(steps, entry, tree) })
-    and not is_doubted(steps, entry)
-}
-
-pub proof fn waiting_changes_nothing(steps: [Step], entry: Int) {
-  require is_chain(steps), is_waiting(steps, entry)
-
-  claim is_untouched(steps, entry)
-
-  if steps.size > 0 { waiting_changes_nothing(steps[..steps.size - 1], entry) }
-}
-
-// Once nothing is left of an original, no later step brings it back.
-proof fn stays_gone(steps: [Step], count: Int, original: Int) {
-  require is_chain(steps), 0 <= count <= steps.size, not is_waiting(steps[..count], original)
-  require every node: Int { not descends(steps[..count], node, original) }
-
-  claim ends_within(steps, count, original) and not is_waiting(steps, original)
-
-  if count < steps.size { stays_gone(steps[..steps.size - 1], count, original) }
-}
-
-// No node is credited to a pass that comes after the chain.
-pub proof fn inventors_have_run(steps: [Step]) {
-  require is_chain(steps)
-
-  claim every node: Int, pass: Int {
-    if is_invented_by(steps, node, pass) {
-      steps.size > 0 and pass <= steps[steps.size - 1].last_pass
-    }
-  }
-
-  if steps.size > 0 { inventors_have_run(steps[..steps.size - 1]) }
-}
-
-// An original gets as far as the chain's last tree exactly when a node of that tree descends from
-// it.
-pub proof fn survivors_last(steps: [Step], original: Int) {
-  require is_chain(steps), not is_waiting(steps, original)
-
-  spec end = steps[steps.size - 1].last_pass
-  claim every tree: Int {
-    if lasts(steps, original, tree) { tree <= end }
-  }
-
-  claim lasts(steps, original, end) == any node: Int { descends(steps, node, original) }
-  claim if lasts(steps, original, end) {
-    every tree: Int {
-      if tree <= end { lasts(steps, original, tree) }
-    }
-  }
-
-  spec before = steps[..steps.size - 1]
-  if is_waiting(before, original) {
-    waiting_changes_nothing(before, original)
-  } else {
-    survivors_last(before, original)
-  }
-
-  // Naming what the last step does saves the prover a long search.
-  spec step = steps[steps.size - 1]
-  prove every node: Int {
-    step.lasts(node, end) == any later: Int { step.sources.has(later, node) }
-  }
-}
-
-// Links lead from nodes to entries and back, and never to a position that there isn't.
-pub proof fn stays_in_range(steps: [Step]) {
-  require is_chain(steps)
-
-  claim every node: Int, entry: Int {
-    if descends(steps, node, entry) { (node >= 0) == (entry >= 0) }
-  }
-
-  claim steps.size == 0 or steps[steps.size - 1].output_size() + shrinkage(steps) >= 0
-
-  if steps.size > 0 { stays_in_range(steps[..steps.size - 1]) }
 }
