@@ -6,18 +6,20 @@ pub module
 part proofs/asking, proofs/idle, proofs/recording
 
 import ./core/chains
-import ./core/families { Family, Nodes }
+import ./core/families { Family }
 import ./core/ids
 import ./core/inference
 import ./core/linking
 import ./core/shapes { Shape }
 import ./core/links { Link, Links }
+import ./core/trails
 import ./core/trees
 
 pub type Tree<T: Owned> = trees.Tree<T>
 pub type Id = ids.Id
 pub type Pass = ids.Pass
 pub type How = links.How
+pub type Hop = trails.Hop
 pub type Problem = ids.Problem
 
 // Where a node came from. At least one of the lists has something in it, and both do for a merge
@@ -35,10 +37,6 @@ pub data Fate { outcome: Outcome, is_inferred: Bool }
 // Nodes of the latest tree, in document order, or else the pass that removed the last thing that
 // came from a node.
 pub type Outcome = became(List<Id>) | removed_by(Pass)
-
-// One link in a node's ancestry: how `node` was made, and from which nodes of the tree before
-// or of those that were included. The two passes are the same one unless several were squashed.
-pub data Hop { node: Id, how: How, sources: List<Id>, first_pass: Pass, last_pass: Pass }
 
 // What `record_unless_idle` did with a pass.
 pub type Recording = recorded | left_out
@@ -248,48 +246,7 @@ pub fn History.fate(self, id: Id) -> Fate fails Problem {
 pub fn History.trail(self, id: Id) -> List<Hop> fails Problem {
   claim if not @knows(id.history) { fails :other_history(_) }
 
-  var hops = List<Hop>(), waiting = List<Nodes>(), nodes = @family.locate(id)
-  loop {
-    member = nodes.member
-    @family.add_included(edit waiting, member, @add_hops(edit hops, nodes))
-    nodes = waiting.pop() else return hops
-  }
-}
-
-// Adds the hops that lead to these nodes in their own history's passes, and returns the included
-// entries that those come from.
-fn History.add_hops(self, edit hops: List<Hop>, take last: Nodes) -> List<Int> {
-  log = @family.log(last.member)
-  var nodes = take last.positions, included = List<Int>()
-  var offset = chains.entry_offset(log.steps[..last.step_count])
-  for before, step in reverse log.steps[..last.step_count] {
-    offset -= step.shrinkage()
-    own_size = log.size_after(before)
-    for position in nodes {
-      sources = step.sources.row(position).map(source => if source < own_size {
-        log.id(step.first_pass - 1, source)
-      } else {
-        @family.included_id(last.member, source + offset)
-      })
-
-      hops.push(Hop {
-        node: log.id(step.last_pass, position),
-        how: step.hows[position],
-        sources,
-        first_pass: log.pass(step.first_pass),
-        last_pass: log.pass(step.last_pass),
-      })
-    }
-
-    nodes = step.sources.gather(nodes)
-    while nodes.last() is some(source) and source >= own_size {
-      included.push(source + offset)
-      nodes.pop()
-    }
-  }
-
-  included.reverse()
-  included
+  trails.trail(@family, @family.locate(id))
 }
 
 // Saves space by forgetting the trees between the original and the latest one, here and in what's

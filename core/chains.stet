@@ -24,65 +24,93 @@ pub fn follow_back(steps: [Step], take last: List<Int>) -> Roots {
   claim result.is_inferred == any node in old last { rests_on_guess(steps, node) }
   claim (old last).is_empty() or result.entries.size > 0 or result.inventors.size > 0
 
-  var nodes = last, included = List<Int>(), inventors = List<Int>(), is_inferred = false
-  var offset = entry_offset(steps)
+  var walk = Walk.new(steps, last), inventors = List<Int>(), is_inferred = false
   for done, step in reverse steps {
     // The trail can only run out at something that was invented or included.
-    invariant (old last).is_empty() or nodes.size > 0 or inventors.size > 0 or included.size > 0
-    invariant offset == shrinkage(steps[..done])
+    invariant (old last).is_empty()
+      or walk.nodes.size > 0
+      or inventors.size > 0
+      or walk.included.size > 0
+    invariant walk.offset == shrinkage(steps[..done])
 
     invariant every entry: Int {
       (any node in old last { descends(steps, node, entry) })
-        == (included.has(entry) or any at in nodes { descends(steps[..done], at, entry) })
+        == (walk.included.has(entry) or any at in walk.nodes { descends(steps[..done], at, entry) })
     }
 
     invariant every pass: Int {
       (any node in old last { is_invented_by(steps, node, pass) })
-        == (inventors.has(pass) or any at in nodes { is_invented_by(steps[..done], at, pass) })
+        == (inventors.has(pass) or any at in walk.nodes { is_invented_by(steps[..done], at, pass) })
     }
 
     invariant (any node in old last { rests_on_guess(steps, node) })
-      == (is_inferred or any at in nodes { rests_on_guess(steps[..done], at) })
+      == (is_inferred or any at in walk.nodes { rests_on_guess(steps[..done], at) })
 
-    spec after = nodes
-    set_aside_waiting(edit nodes, edit included, step.output_size(), offset)
-    if nodes.any(at => step.hows[at] == :inferred) { is_inferred = true }
-    inventors.extend(step.inventors.gather(nodes))
-    nodes = step.sources.gather(nodes)
-    offset -= step.shrinkage()
-    proof step_back(steps[..done], steps[..done + 1], after, nodes)
+    spec after = walk.nodes
+    made = walk.cross(step)
+    if made.any(at => step.hows[at] == :inferred) { is_inferred = true }
+    inventors.extend(step.inventors.gather(made))
+    proof step_back(steps[..done], steps[..done + 1], after, walk.nodes)
   }
 
-  included.sort()
-  nodes.append(included)
   inventors.sort()
-  Roots { entries: nodes, inventors, is_inferred }
+  Roots { entries: walk.into_entries(), inventors, is_inferred }
 }
 
-// The nodes past the end of a tree came in later, so no earlier step needs to look at them.
-fn set_aside_waiting(edit nodes: List<Int>, edit entries: List<Int>, tree_size: Size, offset: Int) {
+// A walk from nodes of a chain's last tree back to its entries. `nodes` are in the input of the
+// last step that it crossed, and `included` are the entries that it has set aside on the way.
+pub type Walk { nodes: List<Int>, included: List<Int>, offset: Int }
+
+pub fn Walk.new(steps: [Step], take last: List<Int>) -> Walk {
+  Walk { nodes: last, included: [], offset: entry_offset(steps) }
+}
+
+// Goes back across the next step, and returns the nodes of its output that are on the way.
+pub fn Walk.cross(edit self, step: Step) -> List<Int> {
+  claim @offset == old @offset - step.shrinkage()
   claim every node: Int {
-    nodes.has(node) == ((old nodes).has(node) and node < tree_size)
+    result.has(node) == ((old @nodes).has(node) and node < step.output_size())
+  }
+
+  claim every source: Int {
+    @nodes.has(source) == any node in old @nodes { step.sources.has(node, source) }
   }
 
   claim every entry: Int {
-    entries.has(entry)
-      == ((old entries).has(entry)
-        or any node in old nodes { node >= tree_size and entry == node + offset })
+    @included.has(entry)
+      == ((old @included).has(entry)
+        or any node in old @nodes { node >= step.output_size() and entry == node + old @offset })
   }
 
-  claim nodes.size + entries.size == old nodes.size + old entries.size
+  claim result.size + @included.size == old @nodes.size + old @included.size
+  claim every node in result { step.sources.row(node).is_empty() or @nodes.size > 0 }
 
-  for node in nodes {
-    if node >= tree_size { entries.push(node + offset) }
+  // The nodes past the end of a tree came in later, so no earlier step needs to look at them.
+  var made = @nodes.take()
+  for node in made {
+    if node >= step.output_size() { @included.push(node + @offset) }
   }
 
-  nodes.retain(node => node < tree_size)
+  made.retain(node => node < step.output_size())
+  @nodes = step.sources.gather(made)
+  @offset -= step.shrinkage()
+  made
+}
+
+// Returns the entry that the last step to be crossed included at this position of its input.
+pub fn Walk.entry_at(self, position: Int) -> Int { position + @offset }
+
+// Returns the entries that were reached, in ascending order, once every step has been crossed.
+pub fn Walk.into_entries(take self) -> List<Int> {
+  var entries = take @nodes, included = take @included
+  included.sort()
+  entries.append(included)
+  entries
 }
 
 // Returns what to add to the position of a node that's waiting after these steps, to get its number
 // as an entry.
-pub fn entry_offset(steps: [Step]) -> Int {
+fn entry_offset(steps: [Step]) -> Int {
   claim result == shrinkage(steps)
 
   steps.sum(step => step.shrinkage())
