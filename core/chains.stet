@@ -237,29 +237,28 @@ fn join_in_order(take steps: List<Step>, scope: Scope) -> List<Step> {
 
     proof extend_both(done, (old steps)[..count], step)
     done.push(step)
-    while done.size >= 2 and should_join(done[done.size - 2], done[done.size - 1], scope) {
+    while done.size >= 2 and is_in_scope(done[done.size - 2], done[done.size - 1], scope) {
       invariant space(done) <= space((old steps)[..count + 1])
       decreases done.size
 
-      join_last_two(edit done)
+      if not join_last_two(edit done) { break }
     }
   }
 
   done
 }
 
-fn join_last_two(edit steps: List<Step>) {
+// Returns false, and leaves the two apart, if joining them could take more space.
+fn join_last_two(edit steps: List<Step>) -> Bool {
   require steps.size >= 2
   proved require is_chain(steps)
 
-  claim steps.size == old steps.size - 1
+  claim steps.size == old steps.size - if result { 1 } else { 0 }
   claim is_chain(steps) and has_same_ends(steps, old steps)
   claim gives_same_answers(steps, old steps)
-  claim if (old steps)[steps.size - 1].is_worth_joining((old steps)[steps.size]) returns is_worth {
-    not is_worth or space(steps) <= space(old steps)
-  }
+  claim space(steps) <= space(old steps)
 
-  joined = steps[steps.size - 2].joined(steps[steps.size - 1])
+  joined = steps[steps.size - 2].joined(steps[steps.size - 1]) else return false
   steps.truncate(steps.size - 2)
   steps.push(joined)
 
@@ -267,12 +266,12 @@ fn join_last_two(edit steps: List<Step>) {
   proof join_keeps_links(old steps, steps)
   proof join_keeps_origins(old steps, steps)
   proof join_keeps_fates(old steps, steps)
+  true
 }
 
-fn should_join(earlier: Step, later: Step, scope: Scope) -> Bool {
+fn is_in_scope(earlier: Step, later: Step, scope: Scope) -> Bool {
   scope.first <= earlier.last_pass < scope.last
     and not (scope.skips_lopsided and earlier.size() > 2 * later.size())
-    and earlier.is_worth_joining(later)
 }
 
 // Whether a path of links leads from a node of the chain's last tree to an entry, or the node is

@@ -4,6 +4,8 @@
 // The positions past the end of a tree are those of nodes that are *waiting* for a later pass to
 // include them. A step leaves those as they are, so they follow its output in the same order.
 
+part proofs/steps
+
 import ./endings { Ending }
 import ./links { How, Link, Links }
 import ./rows { Rows }
@@ -103,26 +105,25 @@ pub fn Step.doubts_any(self, nodes: [Int]) -> Bool {
   nodes.any(node => @endings[node].is_doubtful())
 }
 
-// Returns one step that does the work of this one and the next, and includes what either does.
-pub fn Step.joined(self, next: Step) -> Step {
+// Returns one step that does the work of this one and the next, and includes what either does, or
+// none if that could be larger than the two are. It can be far larger: if n nodes are merged and
+// then copied m times, n + m links become n * m. That happens even if one pass did both, since a
+// joined step has no bundles.
+pub fn Step.joined(self, next: Step) -> Step? {
   require @output_size() <= next.input_size() and @last_pass + 1 == next.first_pass
 
-  claim result.first_pass == @first_pass and result.last_pass == next.last_pass
-  claim result.input_size() == next.input_size() + @shrinkage()
-  claim result.output_size() == next.output_size()
-  claim if @is_worth_joining(next) returns is_worth {
-    not is_worth or result.size() <= @size() + next.size()
+  claim if result is some(both) {
+    both.does_both(self, next) and both.size() <= @size() + next.size()
   }
 
-  claim result.does_both(self, next)
-
-  if @output_size() == next.input_size() { return @joined_directly(next) }
+  room = @size() + next.size()
+  if @output_size() == next.input_size() { return @joined_directly(next, room) }
   wide = @widened(next.input_size())
   prove every node in @input_size()..wide.input_size() {
     wide.sources.has(node - @shrinkage(), node)
   }
 
-  wide.joined_directly(next)
+  wide.joined_directly(next, room)
 }
 
 // Returns a step that says the same as this one, but has that many output nodes, since it takes in
@@ -162,104 +163,34 @@ fn Step.keep_one_more(edit self) {
   @endings.push(Ending.new(@last_pass, is_doubtful: false))
 }
 
-// Joins this step with one that includes nothing.
-fn Step.joined_directly(self, next: Step) -> Step {
+// Joins this step with one that includes nothing, if the result is sure to fit in the room.
+fn Step.joined_directly(self, next: Step, room: Int) -> Step? {
   require @output_size() == next.input_size() and @last_pass + 1 == next.first_pass
 
-  claim result.first_pass == @first_pass and result.last_pass == next.last_pass
-  claim result.input_size() == @input_size() and result.output_size() == next.output_size()
-  claim result.size() <= @size_across(next, next.output_size())
+  claim if result is some(both) { both.does_both(self, next) and both.size() <= room }
 
-  claim every node: Int, source: Int {
-    result.sources.has(node, source) == any middle: Int {
-      next.sources.has(node, middle) and @sources.has(middle, source)
-    }
-  }
-
-  claim every node: Int, pass: Int {
-    result.inventors.has(node, pass)
-      == (next.inventors.has(node, pass) or any middle: Int {
-        next.sources.has(node, middle) and @inventors.has(middle, pass)
-      })
-  }
-
-  claim every node: Int {
-    result.is_guess(node)
-      == (next.is_guess(node)
-        or any middle: Int { next.sources.has(node, middle) and @is_guess(middle) })
-  }
-
-  claim every node: Int, tree: Int {
-    result.lasts(node, tree)
-      == (@lasts(node, tree)
-        or any middle: Int { @sources.has(middle, node) and next.lasts(middle, tree) })
-  }
-
-  claim every node: Int {
-    result.doubts(node)
-      == (@doubts(node) or any middle: Int { @sources.has(middle, node) and next.doubts(middle) })
-  }
-
-  var hows = List<How>(), sources = Rows.new(), inventors = Rows.new()
+  if not @fits_joined(next, room) { return none }
+  var hows = List<How>(), rows = Rows.new(), inventors = Rows.new()
   for node in 0..next.output_size() {
-    invariant hows.size == node and sources.size() == node and inventors.size() == node
-    invariant every at in 0..node { sources.row(at).size > 0 or inventors.row(at).size > 0 }
-
-    // Dropping repeated links can only make the step smaller than its limit.
-    invariant 3 * node + 2 * @input_size() + 2 * sources.item_count() + inventors.item_count()
-      <= @size_across(next, node)
-
-    invariant every at: Int, source: Int {
-      sources.has(at, source)
-        == (at < node and any middle: Int {
-          next.sources.has(at, middle) and @sources.has(middle, source)
-        })
-    }
-
-    invariant every at: Int, pass: Int {
-      inventors.has(at, pass)
-        == (at < node
-          and (next.inventors.has(at, pass) or any middle: Int {
-            next.sources.has(at, middle) and @inventors.has(middle, pass)
-          }))
-    }
-
-    invariant every at in 0..node {
-      (hows[at] == :inferred)
-        == (next.is_guess(at)
-          or any middle: Int { next.sources.has(at, middle) and @is_guess(middle) })
-    }
+    invariant @is_joined_up_to(next, node, hows, rows, inventors)
 
     middles = next.sources.row(node)
-    prove every middle: Int { next.sources.has(node, middle) == middles.has(middle) }
-    prove every pass: Int {
-      next.inventors.has(node, pass) == next.inventors.row(node).has(pass)
-    }
-
-    inputs = @sources.gather(middles)
-    passes = @inventors.gather(middles) + next.inventors.row(node)
+    proof rows_have_the_links(next, node)
     hows.push(@combined_how(middles, next.hows[node]))
-    sources.push(inputs)
-    inventors.push(passes)
+    rows.push(@sources.gather(middles))
+    inventors.push(@inventors.gather(middles) + next.inventors.row(node))
   }
 
   // The joined `hows` can't say which fates are in doubt. They lose the guesses about nodes that
   // were later removed, and spread a guess about one part of a merge to the others.
   var endings = copy @endings
   @sources.extend_endings(edit endings, next.endings)
-  joined = Sources.new(sources, @input_size())
+  sources = Sources.new(rows, @input_size())
   prove every node in 0..@input_size() {
-    (endings[node].last_tree() == next.last_pass) == any later: Int { joined.has(later, node) }
+    (endings[node].last_tree() == next.last_pass) == any later: Int { sources.has(later, node) }
   }
 
-  Step {
-    first_pass: @first_pass,
-    last_pass: next.last_pass,
-    hows,
-    sources: joined,
-    inventors,
-    endings,
-  }
+  Step { first_pass: @first_pass, last_pass: next.last_pass, hows, sources, inventors, endings }
 }
 
 fn Step.combined_how(self, nodes: [Int], then: How) -> How {
@@ -278,16 +209,8 @@ pub fn Step.size(self) -> Int {
   2 * @output_size() + @input_size() + @sources.size() + @inventors.item_count()
 }
 
-// Says whether `joined` is sure to be no larger than the two steps are, without building it. It can
-// be far larger: if n nodes are merged and then copied m times, n + m links become n * m. That
-// happens even if one pass did both, since a joined step has no bundles.
-pub fn Step.is_worth_joining(self, next: Step) -> Bool {
-  room = @size() + next.size()
-  if @output_size() == next.input_size() { return @fits_joined(next, room) }
-  @widened(next.input_size()).fits_joined(next, room)
-}
-
-// This gives up once the room is used, since counting n * m links would be slow too.
+// Says whether a joined step is sure to fit in the room, without building it. This gives up once
+// the room is used, since counting n * m links would be slow too.
 fn Step.fits_joined(self, next: Step, room: Int) -> Bool {
   claim if result { @size_across(next, next.output_size()) <= room }
 
@@ -332,22 +255,17 @@ pub spec fn Step.links(self, node: Int, source: Int) -> Bool {
 
 // Whether this step says just what those two do, one after the other.
 pub spec fn Step.does_both(self, first: Step, next: Step) -> Bool {
-  (every node: Int, source: Int {
-    @sources.has(node, source) == any middle: Int {
-      next.sources.has(node, middle) and first.links(middle, source)
-    }
-  })
+  @first_pass == first.first_pass
+    and @last_pass == next.last_pass
+    and @input_size() == next.input_size() + first.input_size() - first.output_size()
+    and @output_size() == next.output_size()
+    and (every node: Int, source: Int {
+      @sources.has(node, source) == first.links_across(next, node, source)
+    })
     and (every node: Int, pass: Int {
-      @inventors.has(node, pass)
-        == (next.inventors.has(node, pass) or any middle: Int {
-          next.sources.has(node, middle) and first.inventors.has(middle, pass)
-        })
+      @inventors.has(node, pass) == first.credits_across(next, node, pass)
     })
-    and (every node: Int {
-      @is_guess(node)
-        == (next.is_guess(node)
-          or any middle: Int { next.sources.has(node, middle) and first.is_guess(middle) })
-    })
+    and (every node: Int { @is_guess(node) == first.guesses_across(next, node) })
     and (every node: Int, tree: Int {
       @lasts(node, tree)
         == (first.lasts(node, tree)
@@ -358,6 +276,23 @@ pub spec fn Step.does_both(self, first: Step, next: Step) -> Bool {
         == (first.doubts(node)
           or any middle: Int { first.links(middle, node) and next.doubts(middle) })
     }
+}
+
+// Whether an output node of the next step came from an input node of this one.
+pub spec fn Step.links_across(self, next: Step, node: Int, source: Int) -> Bool {
+  any middle: Int { next.sources.has(node, middle) and @links(middle, source) }
+}
+
+// Whether a pass of either step invented it, or something that it came from.
+pub spec fn Step.credits_across(self, next: Step, node: Int, pass: Int) -> Bool {
+  next.inventors.has(node, pass) or any middle: Int {
+    next.sources.has(node, middle) and @inventors.has(middle, pass)
+  }
+}
+
+// Whether a link on its way through either step was inferred.
+pub spec fn Step.guesses_across(self, next: Step, node: Int) -> Bool {
+  next.is_guess(node) or any middle: Int { next.sources.has(node, middle) and @is_guess(middle) }
 }
 
 // Whether there's such an input node, and its fate in the step is a guess.
@@ -386,16 +321,4 @@ pub spec fn Step.stores(self, node: Int, link: Link) -> Bool {
     and @hows[node] == link.reported_how()
     and @sources.row(node) == link.sources.list()
     and @inventors.row(node) == if link.is_invented { [@last_pass] } else { [] }
-}
-
-// How many numbers a joined step would store if it had only the next step's first `count` nodes,
-// and dropped no repeated links.
-pub spec fn Step.size_across(self, next: Step, count: Int) -> Int {
-  if not 0 < count <= next.output_size() { return 2 * @input_size() }
-  middles = next.sources.row(count - 1)
-  @size_across(next, count - 1)
-    + 3
-    + 2 * @sources.total_size(middles)
-    + @inventors.total_size(middles)
-    + next.inventors.row(count - 1).size
 }

@@ -18,5 +18,6 @@ test "a step's size counts every number that it stores" {
     each(3, 5),
     Links.new([Link { how: :merged, sources: Positions.of([0, 1, 2]), is_invented: true }]),
   )
-  for step in [first, second, first.joined(second)] { expect step.size() == step.stored_count() }
+  both = first.joined(second) else panic("the join saves space")
+  for step in [first, second, both] { expect step.size() == step.stored_count() }
 }

@@ -78,15 +78,20 @@ pub proof fn waiting_has_no_past(steps: [Step]) {
   }
 }
 
+// Whether one chain is the other with its last two steps joined.
+spec fn joins_last_two(apart: [Step], joined: [Step]) -> Bool {
+  at = joined.size - 1
+  at >= 0
+    and apart.size == at + 2
+    and is_chain(apart)
+    and identical(apart[..at], joined[..at])
+    and joined[at].does_both(apart[at], apart[at + 1])
+}
+
 proof fn join_keeps_links(apart: [Step], joined: [Step]) {
-  require joined.size > 0, apart.size == joined.size + 1, is_chain(apart)
+  require joins_last_two(apart, joined)
 
   spec at = joined.size - 1
-
-  require identical(apart[..at], joined[..at]), joined[at].does_both(apart[at], apart[at + 1])
-  require joined[at].output_size() == apart[at + 1].output_size(),
-    shrinkage(joined) == shrinkage(apart)
-
   claim every node: Int, entry: Int {
     descends(joined, node, entry) == descends(apart, node, entry)
   }
@@ -95,12 +100,9 @@ proof fn join_keeps_links(apart: [Step], joined: [Step]) {
 }
 
 proof fn join_keeps_origins(apart: [Step], joined: [Step]) {
-  require joined.size > 0, apart.size == joined.size + 1, is_chain(apart)
+  require joins_last_two(apart, joined)
 
   spec at = joined.size - 1
-
-  require identical(apart[..at], joined[..at]), joined[at].does_both(apart[at], apart[at + 1])
-
   claim every node: Int, pass: Int {
     is_invented_by(joined, node, pass) == is_invented_by(apart, node, pass)
   }
@@ -122,6 +124,12 @@ proof fn join_keeps_origins(apart: [Step], joined: [Step]) {
         apart[at].links(middle, source) and rests_on_guess(apart[..at], source)
       })
   }
+
+  prove every node: Int, middle: Int, source: Int {
+    if apart[at + 1].sources.has(node, middle) and apart[at].links(middle, source) {
+      joined[at].sources.has(node, source)
+    }
+  }
 }
 
 // The nodes that are still waiting come from themselves, as if the last step had kept them.
@@ -142,27 +150,10 @@ proof fn follows_links(steps: [Step], count: Size) {
   }
 }
 
-// Proving this apart from the rest of `join_last_two` saves the prover a long search.
 proof fn join_keeps_fates(apart: [Step], joined: [Step]) {
-  require joined.size > 0, apart.size == joined.size + 1, is_chain(apart)
+  require joins_last_two(apart, joined)
 
   spec at = joined.size - 1
-
-  require identical(apart[..at], joined[..at])
-  require every node: Int, tree: Int {
-    joined[at].lasts(node, tree)
-      == (apart[at].lasts(node, tree) or any middle: Int {
-        apart[at].links(middle, node) and apart[at + 1].lasts(middle, tree)
-      })
-  }
-
-  require every node: Int {
-    joined[at].doubts(node)
-      == (apart[at].doubts(node) or any middle: Int {
-        apart[at].links(middle, node) and apart[at + 1].doubts(middle)
-      })
-  }
-
   claim every entry: Int, tree: Int { lasts(joined, entry, tree) == lasts(apart, entry, tree) }
 
   claim every entry: Int { is_doubted(joined, entry) == is_doubted(apart, entry) }
