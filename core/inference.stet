@@ -32,6 +32,7 @@ pub fn complete(
   }
 
   var placements = List<Placement>()
+  placements.reserve(marked.size)
   for done, link in take marked {
     invariant every node in 0..done { placements[node].link == (old marked)[node] }
 
@@ -42,6 +43,7 @@ pub fn complete(
   infer_from_parents(before, after, merges, edit placements)
 
   var links = List<Link>()
+  links.reserve(placements.size)
   spec placed = placements
   for done, placement in take placements {
     invariant links.size == done and every node in 0..done { placed[node].link == links[node] }
@@ -119,12 +121,21 @@ fn infer_from_parents(
 
   // A merge's uses are marked, so they needn't wait for their parents, and can be taken together.
   for merge in merges.list {
-    place_children(before, after, lost_children, merge.uses, edit placements)
+    parents = merge.uses.filter(node => has_unplaced_child(after, placements, node))
+    if not parents.is_empty() {
+      place_children(before, after, lost_children, parents, edit placements)
+    }
   }
 
   for node in 0..after.size() {
-    place_children(before, after, lost_children, [node], edit placements)
+    if has_unplaced_child(after, placements, node) {
+      place_children(before, after, lost_children, [node], edit placements)
+    }
   }
+}
+
+fn has_unplaced_child(after: Shape, placements: [Placement], node: Int) -> Bool {
+  after.children_of(node).any(child => placements[child].link is none)
 }
 
 // Places the children of output nodes that all have the same sources.
@@ -137,18 +148,13 @@ fn place_children(
 ) {
   claim only_adds_guesses(old placements, placements)
 
-  if parents.all(parent => are_placed(placements, after.children_of(parent))) { return }
   first = placements[parents[0]]
   sources = copy (first.link?.sources else panic("a parent is placed before its children"))
   if not first.is_extra {
-    lost = lost_under(
-      sources.list(),
-      lost_children,
-      parents.sum(parent => after.children_of(parent).size),
-    )
+    child_count = parents.sum(parent => after.children_of(parent).size)
+    lost = lost_under(sources.list(), lost_children, child_count)
     for parent in parents {
       children = after.children_of(parent)
-      if are_placed(placements, children) { continue }
       fill_gaps(before, lost_children, lost, sources.list(), children, edit placements)
     }
   }
@@ -160,10 +166,6 @@ fn place_children(
       }
     }
   }
-}
-
-fn are_placed(placements: [Placement], nodes: [Int]) -> Bool {
-  nodes.all(node => placements[node].link is not none)
 }
 
 // The lost children of some old parents. Gathering a long row of them would be quadratic if many
