@@ -1,5 +1,5 @@
-import origins { Fate, Id, Tree }
-import ./helpers { Run, pass_of }
+import origins { Tree }
+import ./helpers { Run, removed_by }
 
 test "before any pass, an original is still itself" { expect Run.new("a(b)").fate("b") == "b" }
 
@@ -17,8 +17,7 @@ test "a removal names its pass, whatever runs later" {
   run.record("before", run.tree)
   run.record("prune", Tree.kept(run.tree, "a", [run.node("c")]))
   run.record("after", run.tree)
-  expect run.history.fate(run.history.id(0, 1))
-    == Fate { outcome: :removed_by(pass_of("main.md", 2, "prune")), is_inferred: false }
+  expect run.history.fate(run.history.id(0, 1)) == removed_by("main.md", 2, "prune")
 }
 
 test "an original isn't removed until its last copy is" {
@@ -36,8 +35,7 @@ test "an invented node has a fate too" {
   run.record("wrap", Tree.invented("x", [run.tree]))
   wrapper = run.tree.id()
   run.record("unwrap", run.node("a"))
-  expect run.history.fate(wrapper)
-    == Fate { outcome: :removed_by(pass_of("main.md", 2, "unwrap")), is_inferred: false }
+  expect run.history.fate(wrapper) == removed_by("main.md", 2, "unwrap")
 }
 
 test "a removal that rests on a guess says so" {
@@ -67,8 +65,7 @@ test "a removal is a guess if the way to it was" {
   run.pass("rebuild", "=doc(A =b)")
   rebuilt = run.node("A").id()
   run.pass("prune", "=doc")
-  expect run.history.fate(rebuilt)
-    == Fate { outcome: :removed_by(pass_of("main.md", 2, "prune")), is_inferred: false }
+  expect run.history.fate(rebuilt) == removed_by("main.md", 2, "prune")
 
   if each(false, true) { run.history.squash() }
   expect run.fate("a") == "removed by prune (inferred)" and run.fate("b") == "removed by prune"
@@ -97,8 +94,7 @@ test "a node that waits under an invented holder keeps its origin" {
   holder = run.node("holder").id()
   run.pass("place", "=doc(=p =q(=note))")
   expect run.origin("note") == "note"
-  expect run.history.fate(holder)
-    == Fate { outcome: :removed_by(pass_of("main.md", 2, "place")), is_inferred: false }
+  expect run.history.fate(holder) == removed_by("main.md", 2, "place")
 }
 
 test "a child that wasn't taken out of a merge's parts lives on in the merge" {

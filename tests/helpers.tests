@@ -1,4 +1,4 @@
-import origins { History, Id, Pass, Recording, Tree }
+import origins { Fate, History, Hop, Id, Origin, Pass, Recording, Tree }
 
 // Reads a tree that's written as in "add(x neg(y))".
 pub fn parse(text: Str) -> Tree<Text> {
@@ -30,21 +30,51 @@ pub fn chain(size: Int) -> Tree<Int> {
   tree
 }
 
+// Returns a root with this many children, which have none.
+pub fn flat(child_count: Int) -> Tree<Int> { Tree.new(0, List.filled(child_count, Tree.new(0))) }
+
 pub fn pass_of(history: Str, number: Int, name: Str) -> Pass {
   Pass { number, name, history: Frozen.of(copy history) }
 }
 
-// The ways in which a pass can build on a node.
-pub type Use = keep | rebuild | copy_it | merge | merge_copy | merge_twice
+// The fate of a node that this pass removed, for certain.
+pub fn removed_by(history: Str, number: Int, name: Str) -> Fate {
+  Fate { outcome: :removed_by(pass_of(history, number, name)), is_inferred: false }
+}
 
-pub fn used(node: Tree<Text>, use: Use) -> Tree<Text> {
+// Returns all that a history says about the nodes of these trees.
+pub fn answers(history: History, trees: [Tree<Text>]) -> List<(Id, Origin, Fate, List<Hop>)> {
+  ids = trees.flat_map(tree => tree.nodes()).map(node => node.id())
+  ids.map(id => (id, history.origin(id), history.fate(id), history.trail(id)))
+}
+
+// The ways in which a pass can build on a node. None of them adds another source.
+pub table Use          | is_merge: Bool {
+  plainly              | false
+  by_kept              | false
+  by_copy_of           | false
+  by_map               | false
+  merged_alone         | true
+  merged_again         | true
+  merged_as_copy       | true
+  merged_with_copy     | true
+  merged_with_invented | true
+  merged_with_unmarked | true
+}
+
+pub fn used<T: Owned + Copy>(node: Tree<T>, use: Use) -> Tree<T> {
+  value = node.value
   match use {
-    :keep => node
-    :rebuild => Tree.kept(node, "x")
-    :copy_it => Tree.copy_of(node)
-    :merge => Tree.merged([Tree.invented("y"), node], "x")
-    :merge_copy => Tree.merged([Tree.copy_of(node)], "x")
-    :merge_twice => Tree.merged([Tree<Text>.merged([node], "y")], "x")
+    :plainly => node
+    :by_kept => Tree.kept(node, value)
+    :by_copy_of => Tree.copy_of(node)
+    :by_map => node.map(same => same)
+    :merged_alone => Tree.merged([node], value)
+    :merged_again => Tree.merged([Tree<T>.merged([node], value)], value)
+    :merged_as_copy => Tree.merged([Tree.copy_of(node)], value)
+    :merged_with_copy => Tree.merged([node, Tree.copy_of(node)], value)
+    :merged_with_invented => Tree.merged([Tree.invented(value), node], value)
+    :merged_with_unmarked => Tree.merged([Tree.invented(value), node, Tree.new(value)], value)
   }
 }
 
@@ -66,10 +96,7 @@ pub fn Run.new(text: Str, name: Str = "main.md") -> Run {
 pub fn Run.node(self, value: Str) -> Tree<Text> { named([@tree], value) }
 
 pub fn Run.record(edit self, name: Str, take output: Tree<Text>, includes: [Run] = []) {
-  var tree = output
-  @history.record(name, edit tree, includes.map(run => run.history))
-  @tree = tree
-  for run in includes { @included_originals.append(run.originals()) }
+  _ = @add_pass(name, output, includes, may_leave_out: false)
 }
 
 pub fn Run.record_unless_idle(
@@ -78,8 +105,24 @@ pub fn Run.record_unless_idle(
   take output: Tree<Text>,
   includes: [Run] = [],
 ) -> Recording {
-  var tree = output
-  recording = @history.record_unless_idle(name, edit tree, includes.map(run => run.history))
+  @add_pass(name, output, includes, may_leave_out: true)
+}
+
+fn Run.add_pass(
+  edit self,
+  name: Str,
+  take output: Tree<Text>,
+  includes: [Run],
+  may_leave_out: Bool,
+) -> Recording {
+  var tree = output, recording = Recording.recorded
+  histories = includes.map(run => run.history)
+  if may_leave_out {
+    recording = @history.record_unless_idle(name, edit tree, histories)
+  } else {
+    @history.record(name, edit tree, histories)
+  }
+
   @tree = tree
   for run in includes { @included_originals.append(run.originals()) }
   recording

@@ -1,11 +1,5 @@
-import origins { Fate, History, Hop, Id, Origin, Tree }
-import ./helpers { Run, chain, parse, pass_of, show }
-
-// Returns all that a history says about the nodes of these trees.
-fn answers(history: History, trees: [Tree<Text>]) -> List<(Id, Origin, Fate, List<Hop>)> {
-  ids = trees.flat_map(tree => tree.nodes()).map(node => node.id())
-  ids.map(id => (id, history.origin(id), history.fate(id), history.trail(id)))
-}
+import origins { History, Tree }
+import ./helpers { Run, answers, chain, parse, pass_of, removed_by, show }
 
 // Returns the latest tree with its first child's value edited in place.
 fn smartened(run: Run) -> Tree<Text> {
@@ -35,8 +29,7 @@ test "a pass that only edits a value is left out" {
 test "the pass after one that's left out takes the next number" {
   run = smartened_and_pruned()
   expect run.history.pass_count() == 1
-  expect run.history.fate(run.history.id(0, 2))
-    == Fate { outcome: :removed_by(pass_of("main.md", 1, "prune")), is_inferred: false }
+  expect run.history.fate(run.history.id(0, 2)) == removed_by("main.md", 1, "prune")
   expect run.origin("A") == "a" and run.history.trail(run.node("A").id()).size == 1
 }
 
@@ -139,8 +132,7 @@ test "a copy of the tree from before a pass can be built on only if that pass wa
   pruned = run.output("=doc(=a)")
   expect run.record_unless_idle("smarten", smartened(run)) == :left_out
   run.record("prune", pruned)
-  expect run.history.fate(run.history.id(0, 2))
-    == Fate { outcome: :removed_by(pass_of("main.md", 1, "prune")), is_inferred: false }
+  expect run.history.fate(run.history.id(0, 2)) == removed_by("main.md", 1, "prune")
 
   plain.record("smarten", smartened(plain))
   expect plain.record("prune", pruned) fails e

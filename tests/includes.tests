@@ -1,5 +1,5 @@
-import origins { Fate, History, Id, Problem, Tree }
-import ./helpers { Run, Use, pass_of, used }
+import origins { History, Id, Problem, Tree }
+import ./helpers { Run, Use, answers, pass_of, removed_by, used }
 
 fn stripped_part() -> Run {
   var part = Run.new("body(note text link)", "part.md")
@@ -11,10 +11,6 @@ fn expanded(part: Run) -> Run {
   var main = Run.new("doc(title slot)")
   main.pass("expand", "=doc(=title =link)", [part])
   main
-}
-
-fn removed_by(history: Str, number: Int, name: Str) -> Fate {
-  Fate { outcome: :removed_by(pass_of(history, number, name)), is_inferred: false }
 }
 
 test "an included node is traced to its own file, and what's left out was removed" {
@@ -115,11 +111,10 @@ fn cut_and_included_again(edit part: Run) -> Run {
 test "what's done to a history after it was included changes no answer" {
   var part = stripped_part()
   main = expanded(part)
-  ids = (part.original.nodes() + part.tree.nodes() + main.tree.nodes()).map(node => node.id())
-  before = ids.map(id => (main.history.origin(id), main.history.fate(id), main.history.trail(id)))
+  trees: List<Tree<Text>> = [part.original, part.tree, main.tree]
+  before = answers(main.history, trees)
   other = cut_and_included_again(edit part)
-  expect ids.map(id => (main.history.origin(id), main.history.fate(id), main.history.trail(id)))
-    == before
+  expect answers(main.history, trees) == before
 
   expect main.history.origin(part.tree.id()) fails :unknown_node(_)
   expect main.history.fate(part.tree.id()) fails :unknown_node(_)

@@ -1,6 +1,6 @@
 import origins { History, How, Id, Tree }
 import random { Rng }
-import ./helpers { Run }
+import ./helpers { Run, flat }
 import ./random_passes { random_tree }
 
 fn after(input: Str, output: Str) -> Run {
@@ -162,9 +162,7 @@ test "joined lists of any sizes are matched, however many items are cut off each
 }
 
 fn join_and_cut(edit rng: Rng) {
-  var tree = Tree.new(0, List.filled_by(2 + rng.below(3), _ => {
-    Tree.new(0, List.filled(2 + rng.below(8), Tree.new(0)))
-  }))
+  var tree = Tree.new(0, List.filled_by(2 + rng.below(3), _ => flat(2 + rng.below(8))))
 
   var history = History.new("main.md", edit tree)
   items = tree.children.flat_map(list => list.children)
@@ -192,7 +190,7 @@ test "the children of many joined lists are matched" {
 
 test "many nodes can share origins that each lost many children" {
   count = 50_000
-  var tree = Tree.new(0, List.filled(2, Tree.new(0, List.filled(2 * count, Tree.new(0)))))
+  var tree = Tree.new(0, List.filled(2, flat(2 * count)))
   var history = History.new("main.md", edit tree)
   last = tree.children[1].children[2 * count - 1].id()
   tree.children = List.filled_by(count, at => {

@@ -1,5 +1,5 @@
 import origins { History, Tree }
-import ./helpers { Run, chain }
+import ./helpers { Run, Use, chain, flat, used }
 
 test "each node of a copy is traced to the node that it copies" {
   var run = Run.new("a(b(c))")
@@ -108,23 +108,14 @@ test "a long chain is folded with a value that's worked out from each node" {
 
 fn total(node: Tree<Int>) -> Int { node.value + node.children.sum(child => child.value) }
 
-type Duplicate = plainly | by_kept | by_copy_of | by_map
-
 test "a merged node is cheap to duplicate, however much went into it" {
   count = 200_000
-  var tree = Tree.new(0, List.filled(count, Tree.new(0)))
+  var tree = flat(count)
   var history = History.new("main.md", edit tree), all = Tree.new(0)
-  way = each(Duplicate.all)
+  use = each(Use.all.filter(way => not way.is_merge))
   for child in tree.children {
-    twin = match way {
-      :plainly => copy all
-      :by_kept => Tree.kept(all, 0)
-      :by_copy_of => Tree.copy_of(all)
-      :by_map => all.map(value => value)
-    }
-
-    // The twin is merged while the node that it came from is still in use.
-    var next = Tree.merged([twin, child], 0)
+    // The duplicate is merged while the node that it came from is still in use.
+    var next = Tree.merged([used(all, use), child], 0)
     next.value = all.value + 1
     all = next
   }

@@ -1,6 +1,6 @@
 import origins { History, Id, Tree }
 import random { Rng }
-import ./helpers { Run, Use, show, used }
+import ./helpers { Run, Use, flat, show, used }
 import ./random_passes { random_tree }
 
 test "a node from another history is refused, though its numbers fit" {
@@ -96,7 +96,7 @@ test "a long name costs a node nothing" {
   // The default limit is in steps, which count the whole name even where a comparison skips it.
   set_time_limit(30s)
   count = 100_000
-  var tree = Tree.new(0, List.filled(count, Tree.new(0)))
+  var tree = flat(count)
   var history = History.new("x".repeat(10_000_000), edit tree)
   original = copy tree
   tree.children = tree.children.map(child => Tree.merged([Tree.copy_of(child), child], 0))
@@ -112,10 +112,10 @@ test "long names cost an included node nothing" {
   set_time_limit(30s)
   count = 50_000
   long = "x".repeat(10_000_000)
-  var tree = Tree.new(0, List.filled(count, Tree.new(0))), parts = List<History>()
+  var tree = flat(count), parts = List<History>()
   var history = History.new("{long}0.md", edit tree), originals = List<Id>()
   for number in 1..=2 {
-    var part = Tree.new(0, List.filled(count, Tree.new(0)))
+    var part = flat(count)
     parts.push(History.new("{long}{number}.md", edit part))
     tree.children.append(take part.children)
   }

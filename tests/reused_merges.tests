@@ -1,6 +1,6 @@
 import origins { History, Id, Tree }
 import random
-import ./helpers { Run }
+import ./helpers { Run, Use, flat, used }
 
 test "each use of a merge comes from its parts, and a larger merge from more" {
   var run = Run.new("code(a b c)")
@@ -17,23 +17,6 @@ test "each use of a merge comes from its parts, and a larger merge from more" {
   expect run.origin(each("token", "twin", "itself")) == "a, b" and run.origin("larger") == "a, b, c"
   expect run.fate("a") == "token, twin, itself, larger" and run.fate("c") == "larger"
 }
-
-// The ways to use a merge that leave it with the same parts.
-type Reuse = plainly | by_kept | by_copy_of | by_map | merged_alone | merged_with_new | merged_twice
-
-fn reused(merge: Tree<Int>, way: Reuse) -> Tree<Int> {
-  match way {
-    :plainly => merge
-    :by_kept => Tree.kept(merge, 0)
-    :by_copy_of => Tree.copy_of(merge)
-    :by_map => merge.map(value => value)
-    :merged_alone => Tree.merged([merge], 0)
-    :merged_with_new => Tree.merged([Tree.invented(0), merge, Tree.new(0)], 0)
-    :merged_twice => Tree.merged([merge, Tree.copy_of(merge)], 0)
-  }
-}
-
-fn flat(child_count: Int) -> Tree<Int> { Tree.new(0, List.filled(child_count, Tree.new(0))) }
 
 // The merges may overlap, and their parts may be from files whose nodes have the same numbers.
 test "merges take space for their parts plus their uses, however they're used" (seed: u64) {
@@ -56,7 +39,7 @@ test "merges take space for their parts plus their uses, however they're used" (
   var nodes = List<Tree<Int>>()
   for _ in 0..300 {
     which = rng.below(merges.size)
-    var node = reused(merges[which], Reuse.all[rng.below(Reuse.all.size)])
+    var node = used(merges[which], Use.all[rng.below(Use.all.size)])
     node.value = which
     if rng.below(4) == 0 { node.children.push(nodes.pop() else Tree.new(0)) }
     nodes.push(node)
@@ -95,7 +78,7 @@ test "a merge takes time for its parts plus its uses, whatever is around it" {
   if setting == :earlier_pass { history.record("nothing", edit tree) }
 
   merge = Tree<Int>.merged(tree.children.map(line => Tree.kept(line, 0)), 0)
-  tree.children = List.filled_by(count, at => reused(merge, Reuse.all[at % Reuse.all.size]))
+  tree.children = List.filled_by(count, at => used(merge, Use.all[at % Use.all.size]))
   if setting == :unmarked_children {
     for edit token in tree.children { token.children.push(Tree.new(0)) }
   }

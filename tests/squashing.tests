@@ -1,5 +1,5 @@
 import origins { History, Id, Tree }
-import ./helpers { Run, chain }
+import ./helpers { Run, chain, flat }
 
 fn four_passes() -> Run {
   var run = Run.new("doc(a b c d)")
@@ -122,7 +122,7 @@ test "a history's size is that of all its passes" {
 }
 
 test "many small passes after a large one are squashed quickly" {
-  var tree = Tree.new(0, List.filled(200_000, Tree.new(0)))
+  var tree = flat(200_000)
   var history = History.new("main.md", edit tree)
   tree.children.truncate(5)
   for _ in 0..20_000 { history.record("step", edit tree) }
@@ -135,7 +135,7 @@ type Bulk = in_first_tree | in_middle_tree | in_last_tree | in_inventors
 test "a long history is quick to ask about and to squash, wherever its bulk is" {
   bulk = each(Bulk.all)
   count = 100_000
-  var tree = Tree.new(0, List.filled(if bulk == :in_first_tree { count } else { 0 }, Tree.new(0)))
+  var tree = flat(if bulk == :in_first_tree { count } else { 0 })
   var history = History.new("main.md", edit tree)
   for pass in 1..=count {
     tree.children.clear()

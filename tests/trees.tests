@@ -45,24 +45,6 @@ test "a deep tree can be copied" {
   expect twin.nodes().last()?.value == 199_999 and tree.value == 0
 }
 
-test "in the middle of any pass, find gives a node with the id exactly if there is one" (
-  seed: u64,
-) {
-  var rng = random.new(seed)
-  size = 1 + rng.below(20)
-  var input = random_tree(edit rng, [], size)
-  history = History.new("main.md", edit input)
-  tree = random_edit(edit rng, [input])
-  for position in -1..=size {
-    id = history.id(0, position)
-    if tree.find(id) is some(found) {
-      expect found.id() == id
-    } else {
-      expect not tree.nodes().any(node => (node.id() == id) catch _ { false })
-    }
-  }
-}
-
 test "each node is found by its id, even after it's been moved" {
   var run = Run.new("a(b(c d) e f(g))")
   if each(false, true) { run.tree.children.reverse() }
@@ -102,8 +84,9 @@ test "looking a node up gives the node itself, even below its copy" {
 // A node's recipe says how it was made, so this doesn't ask the package which nodes are copies.
 test "find gives a node that keeps the id, or else the first copy, or else none" (seed: u64) {
   var rng = random.new(seed)
+  max_size = each(8, 20)
   for _ in 0..20 {
-    size = 1 + rng.below(8)
+    size = 1 + rng.below(max_size)
     var input = random_tree(edit rng, [], size)
     history = History.new("main.md", edit input)
     output = if rng.below(2) == 0 {
@@ -115,8 +98,12 @@ test "find gives a node that keeps the id, or else the first copy, or else none"
     recipes = output.nodes().map(node => node.value)
     var count = 0
     numbered = output.map(_ => replace(edit count, count + 1))
-    for source in 0..size {
-      found = numbered.find(history.id(0, source))?.value
+
+    // The first and the last of these ids are out of range.
+    for source in -1..=size {
+      id = history.id(0, source)
+      if output.find(id) is some(node) { expect node.id() == id }
+      found = numbered.find(id)?.value
       kept = Recipe { how: :kept, sources: [source] }
       if recipes.has(kept) {
         expect found is some(at) and recipes[at] == kept
