@@ -1,5 +1,5 @@
 import origins { Tree }
-import ./helpers { Run, removed_by }
+import ./support/helpers { Run, removed_by }
 
 test "before any pass, an original is still itself" { expect Run.new("a(b)").fate("b") == "b" }
 

@@ -3,7 +3,7 @@
 
 import origins { History, Tree }
 import random { Rng }
-import ./random_passes { random_tree }
+import ./support/random_passes { random_tree }
 
 // Drops, invents, moves or merges one of the node's children. It copies nothing, since the source
 // of an unmarked copy is still there, and nothing shows that it has another successor.

@@ -1,5 +1,5 @@
 import origins { History, Tree }
-import ./helpers { Run, answers, chain, parse, pass_of, removed_by, show }
+import ./support/helpers { Run, answers, chain, parse, pass_of, removed_by, show }
 
 // Returns the latest tree with its first child's value edited in place.
 fn smartened(run: Run) -> Tree<Text> {

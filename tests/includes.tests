@@ -1,5 +1,5 @@
 import origins { History, Id, Problem, Tree }
-import ./helpers { Run, Use, answers, pass_of, removed_by, used }
+import ./support/helpers { Run, Use, answers, pass_of, removed_by, used }
 
 fn stripped_part() -> Run {
   var part = Run.new("body(note text link)", "part.md")

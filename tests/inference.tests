@@ -1,7 +1,7 @@
 import origins { History, How, Id, Tree }
 import random { Rng }
-import ./helpers { Run, flat }
-import ./random_passes { random_tree }
+import ./support/helpers { Run, flat }
+import ./support/random_passes { random_tree }
 
 fn after(input: Str, output: Str) -> Run {
   var run = Run.new(input)

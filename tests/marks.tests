@@ -1,5 +1,5 @@
 import origins { History, Tree }
-import ./helpers { Run, Use, chain, flat, used }
+import ./support/helpers { Run, Use, chain, flat, used }
 
 test "each node of a copy is traced to the node that it copies" {
   var run = Run.new("a(b(c))")

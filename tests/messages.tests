@@ -1,5 +1,5 @@
 import origins { Id, Problem, Tree }
-import ./helpers { Run }
+import ./support/helpers { Run }
 
 test "an id says which history it's from, alone and in a message" {
   var main = Run.new("doc(a)"), part = Run.new("doc(p)", "part.md")

@@ -1,7 +1,7 @@
 import origins { History, Id, Tree }
 import random { Rng }
-import ./helpers { Run, Use, flat, show, used }
-import ./random_passes { random_tree }
+import ./support/helpers { Run, Use, flat, show, used }
+import ./support/random_passes { random_tree }
 
 test "a node from another history is refused, though its numbers fit" {
   var main = Run.new("doc(title include)")

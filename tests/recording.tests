@@ -1,5 +1,5 @@
 import origins { History, Id, Tree }
-import ./helpers { Run, Use, chain, parse, pass_of, used }
+import ./support/helpers { Run, Use, chain, parse, pass_of, used }
 
 test "an original is its own origin" { expect Run.new("a(b c)").origin("c") == "c" }
 

@@ -1,6 +1,6 @@
 import origins { History, Id, Tree }
 import random
-import ./helpers { Run, Use, flat, used }
+import ./support/helpers { Run, Use, flat, used }
 
 test "each use of a merge comes from its parts, and a larger merge from more" {
   var run = Run.new("code(a b c)")

@@ -1,5 +1,5 @@
 import origins { History, Id, Tree }
-import ./helpers { Run, chain, flat }
+import ./support/helpers { Run, chain, flat }
 
 fn four_passes() -> Run {
   var run = Run.new("doc(a b c d)")

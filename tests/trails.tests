@@ -1,5 +1,5 @@
 import origins { Hop, How, Id, Tree }
-import ./helpers { Run, pass_of }
+import ./support/helpers { Run, pass_of }
 
 test "an original has no trail" {
   run = Run.new("a")

@@ -1,8 +1,8 @@
 import origins { History, Id, Tree }
 import random
-import ./helpers { Run, chain, parse, show }
-import ./plain_inference { Recipe }
-import ./random_passes { random_edit, random_tree }
+import ./support/helpers { Run, chain, parse, show }
+import ./support/plain_inference { Recipe }
+import ./support/random_passes { random_edit, random_tree }
 
 test "nodes are listed in document order" {
   expect parse("a(b(c d) e)").nodes().map(node => node.value) == ["a", "b", "c", "d", "e"]
