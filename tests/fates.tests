@@ -1,3 +1,5 @@
+// What became of a node, and when that answer is a guess.
+
 import origins { Tree }
 import ./support/helpers { Run, removed_by }
 

@@ -1,3 +1,5 @@
+// Which passes `record_unless_idle` leaves out, and what that changes.
+
 import origins { History, Tree }
 import ./support/helpers { Run, answers, chain, parse, pass_of, removed_by, show }
 
@@ -109,16 +111,6 @@ test "a node of an older tree or another history is refused, though it's in the 
   expect run.record_unless_idle("steal", other.tree) fails :other_history(id)
     and id == other.tree.id()
   expect run.history.pass_count() == 1
-}
-
-test "a repeated name is refused whether or not the caller asks" {
-  x = Run.new("x", "x.md")
-  y = Run.new("y", "y.md")
-  var run = Run.new("doc(a b)")
-  message = "the pass would include a second history called \"y.md\""
-  expect run.record("expand", run.tree, [x, y, y, x]) fails e and "{e}" == message
-  expect run.record_unless_idle("expand", run.tree, [x, y, y, x]) fails e and "{e}" == message
-  expect run.history.pass_count() == 0
 }
 
 test "an idle pass over a deep tree is left out" {

@@ -1,17 +1,7 @@
+// Passes that include other histories, and their refusals, such as for a repeated name.
+
 import origins { History, Id, Problem, Tree }
-import ./support/helpers { Run, Use, answers, pass_of, removed_by, used }
-
-fn stripped_part() -> Run {
-  var part = Run.new("body(note text link)", "part.md")
-  part.pass("strip", "=body(=text =link)")
-  part
-}
-
-fn expanded(part: Run) -> Run {
-  var main = Run.new("doc(title slot)")
-  main.pass("expand", "=doc(=title =link)", [part])
-  main
-}
+import ./support/helpers { Run, Use, answers, expanded, pass_of, removed_by, stripped_part, used }
 
 test "an included node is traced to its own file, and what's left out was removed" {
   part = stripped_part()
@@ -176,6 +166,16 @@ test "of several repeated names, the refusal has the first that repeats an earli
   expect refusal(edit main, a.tree, [a.history, b.history, both.history]) == repeated("b.md")
 }
 
+test "a repeated name is refused whether or not the caller asks" {
+  x = Run.new("x", "x.md")
+  y = Run.new("y", "y.md")
+  var run = Run.new("doc(a b)")
+  message = "the pass would include a second history called \"y.md\""
+  expect run.record("expand", run.tree, [x, y, y, x]) fails e and "{e}" == message
+  expect run.record_unless_idle("expand", run.tree, [x, y, y, x]) fails e and "{e}" == message
+  expect run.history.pass_count() == 0
+}
+
 test "an included history's nodes are older ones, except in the pass that lists it" {
   part = stripped_part()
   text = part.node("text")
@@ -227,35 +227,6 @@ test "a squash of a range leaves the included history's passes alone" {
   main.history.squash_passes(1, 3)
   expect main.history.trail(main.node("link").id()).size == 3
   expect main.history.origin(part.history.id(1, 0)).originals == [part.original.id()]
-}
-
-test "a history's size counts those inside it" {
-  part = stripped_part()
-  main = expanded(part)
-  var book = Run.new("book", "book.md")
-  book.pass("expand", "=book", [main])
-
-  // Each pass stores 3 numbers for an output node, and 2 for an input node and for a link.
-  expect main.history.size() == part.history.size() + (9 + 12 + 6)
-  expect book.history.size() == main.history.size() + (3 + 8 + 2)
-}
-
-test "many passes that each include a file are quick to record and to squash" {
-  count = 20_000
-  var tree = Tree.new(0)
-  var history = History.new("main.md", edit tree), originals = List<Id>()
-  for number in 1..=count {
-    var link = Tree.new(number)
-    part = History.new("{number}.md", edit link)
-    originals.push(link.id())
-    tree = Tree.merged([tree, link], 0)
-    history.record("expand", edit tree, [part])
-  }
-
-  expect history.origin(tree.id()).originals[1..] == originals
-  history.squash()
-  expect history.origin(tree.id()).originals[1..] == originals
-  expect history.trail(tree.id()).size == 1
 }
 
 test "two outputs that include one parse each answer for themselves" {

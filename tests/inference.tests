@@ -1,3 +1,5 @@
+// The rules that give an unmarked node its origin.
+
 import origins { History, How, Id, Tree }
 import random { Rng }
 import ./support/helpers { Run, flat }
@@ -175,30 +177,6 @@ fn join_and_cut(edit rng: Rng) {
   for at, item in tree.children[0].children {
     expect history.origin(item.id()).originals == [items[first + at].id()]
   }
-}
-
-test "the children of many joined lists are matched" {
-  count = 50_000
-  var tree = Tree.new(0, List.filled(count, Tree.new(0, [Tree.new(0), Tree.new(0)])))
-  var history = History.new("main.md", edit tree), items = List<Tree<Int>>()
-  last = tree.children[count - 1].children[1].id()
-  for edit list in tree.children { items.append([list.children.take().remove(0), Tree.new(0)]) }
-  tree = Tree.merged([tree], 0, items)
-  history.record("join", edit tree)
-  expect history.origin(tree.children[2 * count - 1].id()).originals == [last]
-}
-
-test "many nodes can share origins that each lost many children" {
-  count = 50_000
-  var tree = Tree.new(0, List.filled(2, flat(2 * count)))
-  var history = History.new("main.md", edit tree)
-  last = tree.children[1].children[2 * count - 1].id()
-  tree.children = List.filled_by(count, at => {
-    Tree.new(0, tree.children.map(list => list.children[2 * at]) + [Tree.new(0)])
-  })
-
-  history.record("zip", edit tree)
-  expect history.origin(tree.children[count - 1].children[2].id()).originals == [last]
 }
 
 test "an extra node comes from the first of its parent's origins" {

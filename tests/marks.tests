@@ -1,5 +1,7 @@
-import origins { History, Tree }
-import ./support/helpers { Run, Use, chain, flat, used }
+// The origins of copied, merged and invented nodes.
+
+import origins { Tree }
+import ./support/helpers { Run }
 
 test "each node of a copy is traced to the node that it copies" {
   var run = Run.new("a(b(c))")
@@ -79,47 +81,4 @@ test "a merge with a node of an older tree is refused" {
   var run = Run.new("a")
   run.record("nothing", run.tree)
   expect run.record("fold", Tree.merged([run.tree, run.original], "x")) fails :not_in_latest_tree(_)
-}
-
-test "merging a node with its own copy over and over stays small" {
-  var run = Run.new("a(b)")
-  var node = copy run.tree
-  for _ in 0..100 { node = Tree.merged([Tree.copy_of(node), node], "x") }
-  run.record("double", node)
-  expect run.origin("x") == "a, b"
-}
-
-test "a long chain is folded in one pass" {
-  var tree = chain(50_000)
-  var history = History.new("main.md", edit tree)
-  tree = tree.rewrite((take node) => Tree.merged([node], 0))
-  history.record("fold", edit tree)
-  expect history.origin(tree.id()).originals.size == 50_000
-}
-
-test "a long chain is folded with a value that's worked out from each node" {
-  var tree = chain(200_000)
-  var history = History.new("main.md", edit tree)
-  tree = tree.rewrite((take node) => Tree.merged([node], total(node)))
-  history.record("fold", edit tree)
-  expect tree.value == 199_999 * 100_000
-  expect history.origin(tree.id()).originals.size == 200_000
-}
-
-fn total(node: Tree<Int>) -> Int { node.value + node.children.sum(child => child.value) }
-
-test "a merged node is cheap to duplicate, however much went into it" {
-  count = 200_000
-  var tree = flat(count)
-  var history = History.new("main.md", edit tree), all = Tree.new(0)
-  use = each(Use.all.filter(way => not way.is_merge))
-  for child in tree.children {
-    // The duplicate is merged while the node that it came from is still in use.
-    var next = Tree.merged([used(all, use), child], 0)
-    next.value = all.value + 1
-    all = next
-  }
-
-  history.record("join", edit all)
-  expect all.value == count and history.origin(all.id()).originals.size == count
 }

@@ -1,3 +1,5 @@
+// How ids and problems are put into words.
+
 import origins { Id, Problem, Tree }
 import ./support/helpers { Run }
 

@@ -1,4 +1,6 @@
-import origins { History, Id, Tree }
+// Recording a pass, and refusing a node of an older tree.
+
+import origins { History, Tree }
 import ./support/helpers { Run, Use, chain, parse, pass_of, used }
 
 test "an original is its own origin" { expect Run.new("a(b c)").origin("c") == "c" }

@@ -1,3 +1,5 @@
+// A merge that one pass uses many times. speed.tests checks the time that it takes.
+
 import origins { History, Id, Tree }
 import random
 import ./support/helpers { Run, Use, flat, used }
@@ -54,52 +56,6 @@ test "merges take space for their parts plus their uses, however they're used" (
   // A pass stores 2 numbers for an input node or a link, and under 10 for an output node.
   part_count = part_ids.sum(ids => ids.size)
   expect history.size() <= 2 * 101 * files.size + 2 * part_count + 10 * tree.nodes().size
-}
-
-// What else there is to work through, for each use or for each part.
-type Setting =
-  | nothing_else
-  | unmarked_children
-  | earlier_pass
-  | later_pass
-  | uses_merged_at_once
-  | uses_merged_later
-  | uses_pruned
-
-// Anything that goes through all the parts for each use would take ten billion steps.
-test "a merge takes time for its parts plus its uses, whatever is around it" {
-  set_time_limit(60s)
-  count = 100_000
-  setting = each(Setting.all)
-  var tree =
-    Tree.new(0, List.filled(count, flat(if setting == :unmarked_children { 1 } else { 0 })))
-  var history = History.new("main.md", edit tree)
-  lines = tree.children.map(line => line.id())
-  if setting == :earlier_pass { history.record("nothing", edit tree) }
-
-  merge = Tree<Int>.merged(tree.children.map(line => Tree.kept(line, 0)), 0)
-  tree.children = List.filled_by(count, at => used(merge, Use.all[at % Use.all.size]))
-  if setting == :unmarked_children {
-    for edit token in tree.children { token.children.push(Tree.new(0)) }
-  }
-
-  if setting == :uses_merged_at_once {
-    tree.children = [Tree.merged(tree.children + [Tree.kept(tree, 0)], 0)]
-  }
-
-  history.record("split", edit tree)
-  if setting == :uses_merged_later { tree.children = [Tree.merged(tree.children.take(), 0)] }
-  if setting == :uses_pruned { tree.children.truncate(1) }
-  if setting is :later_pass | :uses_merged_later | :uses_pruned {
-    history.record("next", edit tree)
-  }
-
-  tokens = tree.children.map(token => token.id())
-  for _ in 0..2 {
-    expect history.origin(tokens[0]).originals.last_items(count) == lines
-    expect history.fate(lines[count - 1]).outcome == :became(tokens)
-    history.squash()
-  }
 }
 
 test "a squash keeps the trees beside a reused merge, unless forgetting them saves space" {

@@ -1,5 +1,7 @@
-import origins { History, Id, Tree }
-import ./support/helpers { Run, chain, flat }
+// Which trees a squash forgets, and that the answers stay the same.
+
+import origins { History, Tree }
+import ./support/helpers { Run, chain, visible_trees }
 
 fn four_passes() -> Run {
   var run = Run.new("doc(a b c d)")
@@ -76,11 +78,6 @@ test "a large merge that's copied many times doesn't make a squashed history lar
   expect history.trail(leaf).map(hop => hop.node.tree) == [4, 2]
 }
 
-// Lists the trees after the original that a squash has left.
-fn visible_trees(history: History) -> List<Int> {
-  history.trail(history.id(history.pass_count(), 0)).map(hop => hop.node.tree).reversed()
-}
-
 test "a squash forgets every tree that it's asked to, even beside an earlier squash" {
   var run = Run.new("a(b)"), expected: List<Int> = [1, 2, 3, 4, 5]
   for _ in expected { run.pass("nothing", "=a(=b)") }
@@ -109,47 +106,4 @@ test "a tree that had to stay is forgotten once the copies that held it are remo
   history.record("prune", edit tree)
   history.squash()
   expect visible_trees(history) == [3]
-}
-
-test "a history's size is that of all its passes" {
-  var run = Run.new("a(b)")
-  expect run.history.size() == 0
-
-  // Each pass stores 3 numbers for an output node, and 2 for an input node and for a link.
-  run.pass("first", "=a(=b)")
-  run.pass("second", "=a")
-  expect run.history.size() == (6 + 4 + 4) + (3 + 4 + 2)
-}
-
-test "many small passes after a large one are squashed quickly" {
-  var tree = flat(200_000)
-  var history = History.new("main.md", edit tree)
-  tree.children.truncate(5)
-  for _ in 0..20_000 { history.record("step", edit tree) }
-  history.squash()
-  expect visible_trees(history) == [20_000]
-}
-
-type Bulk = in_first_tree | in_middle_tree | in_last_tree | in_inventors
-
-test "a long history is quick to ask about and to squash, wherever its bulk is" {
-  bulk = each(Bulk.all)
-  count = 100_000
-  var tree = flat(if bulk == :in_first_tree { count } else { 0 })
-  var history = History.new("main.md", edit tree)
-  for pass in 1..=count {
-    tree.children.clear()
-    if (bulk == :in_middle_tree and pass == count / 2)
-        or (bulk == :in_last_tree and pass == count) {
-      tree.children = List.filled(count, Tree.copy_of(tree))
-    }
-
-    if bulk == :in_inventors { tree = Tree.merged([tree, Tree.invented(0)], 0) }
-    history.record("step", edit tree)
-  }
-
-  origin = history.origin(tree.id())
-  expect origin.invented_by.size == if bulk == :in_inventors { count } else { 0 }
-  history.squash()
-  expect visible_trees(history) == [count] and history.origin(tree.id()) == origin
 }

@@ -1,4 +1,6 @@
-import origins { Hop, How, Id, Tree }
+// The hops that explain an origin.
+
+import origins { Hop, How, Tree }
 import ./support/helpers { Run, pass_of }
 
 test "an original has no trail" {

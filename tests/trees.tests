@@ -1,4 +1,6 @@
-import origins { History, Id, Tree }
+// `Tree`'s own functions, such as `rewrite`, `map` and `find`.
+
+import origins { History, Tree }
 import random
 import ./support/helpers { Run, chain, parse, show }
 import ./support/plain_inference { Recipe }

@@ -1,3 +1,5 @@
+// Trees that are written as text, and other things that several files of tests use.
+
 import origins { Fate, History, Hop, Id, Origin, Pass, Recording, Tree }
 
 // Reads a tree that's written as in "add(x neg(y))".
@@ -46,6 +48,11 @@ pub fn removed_by(history: Str, number: Int, name: Str) -> Fate {
 pub fn answers(history: History, trees: [Tree<Text>]) -> List<(Id, Origin, Fate, List<Hop>)> {
   ids = trees.flat_map(tree => tree.nodes()).map(node => node.id())
   ids.map(id => (id, history.origin(id), history.fate(id), history.trail(id)))
+}
+
+// Lists the trees after the original that a squash has left.
+pub fn visible_trees(history: History) -> List<Int> {
+  history.trail(history.id(history.pass_count(), 0)).map(hop => hop.node.tree).reversed()
 }
 
 // The ways in which a pass can build on a node. None of them adds another source.
@@ -171,6 +178,20 @@ pub fn Run.fate(self, value: Str) -> Text {
   }
 
   words + if fate.is_inferred { " (inferred)" } else { "" }
+}
+
+// Returns part.md, after a pass that dropped its note.
+pub fn stripped_part() -> Run {
+  var part = Run.new("body(note text link)", "part.md")
+  part.pass("strip", "=body(=text =link)")
+  part
+}
+
+// Returns main.md, after a pass that included the part and kept just its link.
+pub fn expanded(part: Run) -> Run {
+  var main = Run.new("doc(title slot)")
+  main.pass("expand", "=doc(=title =link)", [part])
+  main
 }
 
 fn named(trees: [Tree<Text>], value: Str) -> Tree<Text> {

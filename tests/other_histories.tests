@@ -1,6 +1,8 @@
-import origins { History, Id, Tree }
+// A node of a history that hasn't been included is refused, going by that history's name.
+
+import origins { Tree }
 import random { Rng }
-import ./support/helpers { Run, Use, flat, show, used }
+import ./support/helpers { Run, Use, show, used }
 import ./support/random_passes { random_tree }
 
 test "a node from another history is refused, though its numbers fit" {
@@ -82,48 +84,4 @@ test "no history records or answers for a node of one with another name" (
 test "names are compared exactly" {
   other_name = each("", "CAFÉ.md", "café.md ", "./café.md", "cafe\u{301}.md", "café.md\u{0}")
   expect_strangers(each(u64(1), 2, 3), "café.md", other_name)
-}
-
-test "a merge that's doubled over and over stays small with a stranger in it" {
-  var run = Run.new("a(b)")
-  var node = Tree<Text>.merged([run.tree, Run.new("a(b)", "part.md").tree], "x")
-  for _ in 0..100 { node = Tree.merged([Tree.copy_of(node), node], "x") }
-  expect run.record("double", node) fails :other_history(_)
-}
-
-// Copying or reading the name once for each node would take a terabyte, or many minutes.
-test "a long name costs a node nothing" {
-  // The default limit is in steps, which count the whole name even where a comparison skips it.
-  set_time_limit(30s)
-  count = 100_000
-  var tree = flat(count)
-  var history = History.new("x".repeat(10_000_000), edit tree)
-  original = copy tree
-  tree.children = tree.children.map(child => Tree.merged([Tree.copy_of(child), child], 0))
-  history.record("double", edit tree)
-  for at, child in tree.children {
-    [source] = history.origin(child.id()).originals else panic("expected one original")
-    expect original.find(source)?.id() == history.id(0, 1 + at)
-  }
-}
-
-// The names have the same size and differ only near the end, so even telling them apart is slow.
-test "long names cost an included node nothing" {
-  set_time_limit(30s)
-  count = 50_000
-  long = "x".repeat(10_000_000)
-  var tree = flat(count), parts = List<History>()
-  var history = History.new("{long}0.md", edit tree), originals = List<Id>()
-  for number in 1..=2 {
-    var part = flat(count)
-    parts.push(History.new("{long}{number}.md", edit part))
-    tree.children.append(take part.children)
-  }
-
-  for child in tree.children { originals.push(child.id()) }
-  history.record("expand", edit tree, parts)
-  for at, child in tree.children {
-    expect history.origin(child.id()).originals == [originals[at]]
-    expect history.fate(originals[at]).outcome == :became([child.id()])
-  }
 }
