@@ -1,4 +1,4 @@
-// README.md's example of an include.
+// Includes one file in another, and blames a broken link on the included file's line.
 
 import origins { History, Tree }
 

@@ -1,4 +1,4 @@
-// README.md's example of one parse with two outputs.
+// Makes two outputs from one parse, each with a history of its own.
 
 import origins { History, Tree }
 
