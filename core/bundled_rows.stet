@@ -252,11 +252,4 @@ proof fn inverse_has_the_same(a: BundledRows, b: BundledRows) {
   }
 
   claim every at: Int, position: Int { b.has(position, at) == a.has(at, position) }
-
-  prove every at: Int, position: Int, stored: Int {
-    if stored < 0 {
-      (a.rows.has(at, stored) and a.stands_for(stored, position))
-        == (b.rows.has(position, stored) and b.stands_for(stored, at))
-    }
-  }
 }

@@ -21,9 +21,6 @@ pub fn Rows.of(lists: [List<Int>]) -> Rows {
   var rows = Rows.new()
   for done, list in lists {
     invariant rows.size() == done
-    invariant every at: Int, item: Int {
-      rows.has(at, item) == (0 <= at < done and lists[at].has(item))
-    }
 
     rows.push(list)
   }

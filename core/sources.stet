@@ -60,10 +60,8 @@ pub fn Sources.of_links(links: Links, input_size: Size) -> Sources {
   }
 
   var backward = BundledRows.with_bundles(bundles)
-  spec all_bundles = backward.bundles
   for node, link in links.list {
     invariant backward.size() == node and backward.is_unmixed()
-    invariant identical(backward.bundles, all_bundles)
     invariant every done in 0..node { backward.row(done) == links.list[done].sources.list() }
 
     if links.merges.used_by(node) is some(at) and bundle_of[at] is some(bundle) {
@@ -159,6 +157,7 @@ pub fn Sources.extend_endings(self, edit endings: [Ending], later: [Ending]) {
   of_bundles =
     List.filled_by(@forward.bundles.size(), at => combined(@forward.bundles.row(at), later))
   for source in 0..endings.size {
+    // Each input node so far has its final ending.
     invariant every done in 0..source { @extends(done, (old endings)[done], endings[done], later) }
 
     var ending = endings[source]

@@ -47,6 +47,7 @@ internal proof fn idle_pass_keeps_fate(
     after.removes(pass, original) == before.removes(pass, original)
   }
 
+  // Each final node keeps its origin, so what was left of the original is still there.
   prove every node: Id {
     if before.traces(node, original) {
       after.traces(after.id(after.pass_count(), node.position), original)

@@ -276,6 +276,7 @@ proof fn history_goes_on(
 
   claim after.builds_on(before, base, marks)
 
+  // The history's members are all still there, and so are their originals and passes.
   members_are_kept(after, before, base, start)
   all_is_kept(after, before, base)
   prove every position, mark in marks {

@@ -97,6 +97,13 @@ proof fn join_keeps_links(apart: [Step], joined: [Step]) {
   }
 
   follows_links(apart[..at + 1], apart[at + 1].input_size())
+
+  // A path through both steps is one link of the joined step.
+  prove every node: Int, middle: Int, source: Int {
+    if apart[at + 1].sources.has(node, middle) and apart[at].links(middle, source) {
+      joined[at].sources.has(node, source)
+    }
+  }
 }
 
 proof fn join_keeps_origins(apart: [Step], joined: [Step]) {
